@@ -1,0 +1,56 @@
+// One child's layer. Drawing goes into a draft that only this module can read, so the rest of the
+// program can't put an unfinished frame on the wall.
+import ./area { Area, nowhere }
+import ./color { Ink }
+import ./grid { Grid }
+import ./shape { Shape }
+
+pub type Layer {
+  pub readonly finished: Grid<Ink>,
+  draft: Grid<Ink>,
+  pub readonly changed: Area = nowhere,  // Outside this, the draft is the finished frame.
+}
+  claim @draft.area() == @finished.area() and @finished.area().contains(@changed)
+  claim every y in 0..@draft.rows.size, x in 0..@draft.width {
+    @changed.has(x, y) or @draft.at(x, y) == @finished.at(x, y)
+  }
+
+pub fn Layer.new(width: Size, height: Size) -> Layer {
+  blank = Grid<Ink>.filled(width, height, none)
+  Layer { finished: blank, draft: blank }
+}
+
+pub fn Layer.area(self) -> Area { @finished.area() }
+
+pub fn Layer.draw(edit self, shape: Shape, ink: Ink) {
+  // Nobody can see it yet.
+  claim @finished == old @finished
+
+  wall = @area()
+  for piece in shape.pieces(wall) {
+    @changed = @changed.joined(piece)
+    @draft.fill(piece, ink)
+  }
+}
+
+// Finishes the frame. The next one starts as a copy of it.
+pub fn Layer.show(edit self) {
+  // All of the draft appears, and nothing of the last frame is left over.
+  claim @area() == old @area()
+  claim every y in 0..@draft.rows.size, x in 0..@draft.width {
+    @finished.at(x, y) == (old @draft).at(x, y) and @draft.at(x, y) == @finished.at(x, y)
+  }
+
+  @finished.copy_from(@draft, @changed)
+  @changed = nowhere
+}
+
+pub fn Layer.forget_draft(edit self) {
+  claim @finished == old @finished
+  claim every y in 0..@draft.rows.size, x in 0..@draft.width {
+    @draft.at(x, y) == @finished.at(x, y)
+  }
+
+  @draft.copy_from(@finished, @changed)
+  @changed = nowhere
+}
