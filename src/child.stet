@@ -1,0 +1,85 @@
+// One child's waiting commands, and the turns in which they're drawn.
+//
+// Each turn is worth the same number of pixels. A job that costs more than is left waits, and the
+// child saves up for it over as many turns as it takes (deficit round robin).
+import ./command { Command }
+import ./layer { Layer }
+
+// With this many jobs waiting, the worker stops reading from the child's program, which slows it.
+pub const max_waiting = 1024
+
+// Even a line that touches nothing takes time to read, so a loop of those isn't free.
+pub const least_cost = 8
+
+pub type Job =
+  | run(Command)
+  | nothing       // a blank line or a mistake
+  | forget_draft  // a new program has taken over
+
+pub type Child {
+  pub readonly layer: Layer,
+  pub readonly waiting: Deque<Job> = Deque(),
+  pub readonly saved_pixels: Size = 0,
+}
+  claim @waiting.size <= max_waiting
+
+  // Sitting out earns nothing, so nobody can store up turns for one long burst.
+  claim if @waiting.is_empty() { @saved_pixels == 0 }
+
+pub fn Child.new(width: Size, height: Size) -> Child { Child { layer: Layer.new(width, height) } }
+
+pub fn Child.has_room(self) -> Bool { @waiting.size < max_waiting }
+
+pub fn Child.add(edit self, job: Job) {
+  require @has_room()
+  claim identical(@layer, old @layer)
+
+  @waiting.push_back(job)
+}
+
+pub data Turn { pixels: Size, has_new_frame: Bool }
+
+pub fn Child.take_turn(edit self, allowance: Size) -> Turn {
+  // A child never spends more than their turns have been worth.
+  claim result.pixels + @saved_pixels <= old @saved_pixels + allowance
+
+  // None of the turn is lost while they have anything to draw.
+  claim @waiting.is_empty() or result.pixels + @saved_pixels == old @saved_pixels + allowance
+  claim @waiting.is_empty() or @saved_pixels < max(@layer.area().pixels(), least_cost)
+
+  // What can be seen changes only if the result says so.
+  claim result.has_new_frame or @layer.finished == old @layer.finished
+  claim @layer.area() == old @layer.area()
+
+  budget = @saved_pixels + allowance
+  var spent: Size = 0, has_new_frame = false
+  while @waiting.first() is some(job) {
+    cost = max(pixels_touched(job, @layer), least_cost)
+    if cost > budget - spent { break }
+    spent += cost
+    match job {
+      :run(:draw(shape, ink)) => @layer.draw(shape, ink)
+      :run(:show) => {
+        @layer.show()
+        has_new_frame = true
+      }
+      :forget_draft => @layer.forget_draft()
+      :nothing => {}
+    }
+
+    _ = @waiting.pop_front()
+  }
+
+  @saved_pixels = if @waiting.is_empty() { 0 } else { budget - spent }
+  Turn { pixels: spent, has_new_frame }
+}
+
+fn pixels_touched(job: Job, layer: Layer) -> Size {
+  claim result <= layer.area().pixels()
+
+  match job {
+    :run(:draw(shape, _)) => shape.pixels(layer.area())
+    :run(:show) | :forget_draft => layer.changed.pixels()
+    :nothing => 0
+  }
+}
