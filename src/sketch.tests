@@ -1,0 +1,15 @@
+// Helpers for writing pictures in tests.
+import ./color { Color }
+import ./grid { Grid }
+
+const letters = [('.', "black"), ('r', "red"), ('g', "green"), ('b', "blue"), ('w', "white")]
+
+// The picture's rows with spaces between them, and a letter for each light.
+pub fn sketch(picture: Grid<Color>) -> Text {
+  picture.rows.map(row => row.map(light => letter(light)).join("")).join(" ")
+}
+
+fn letter(light: Color) -> Text {
+  (initial, _) = letters.first_where(((_, name)) => color.parse(name) == light) else return "?"
+  "{initial}"
+}

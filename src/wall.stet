@@ -1,0 +1,96 @@
+// All the children's layers, and the picture that they make together.
+import ./area { Area }
+import ./child { Child, Job }
+import ./color { Color, black }
+import ./grid { Grid }
+
+pub type Wall {
+  pub readonly area: Area,
+  pub readonly children: List<Child>,  // The first is at the back, and the last in front.
+  pub readonly turn_pixels: Size,
+  pub readonly version: u64 = 0,  // This changes whenever the picture may have.
+}
+  claim every child in @children { child.layer.area() == @area }
+
+pub fn Wall.new(width: Size, height: Size, children: Size, turn_pixels: Size) -> Wall {
+  Wall {
+    area: Area.of_size(width, height),
+    children: List.filled(children, Child.new(width, height)),
+    turn_pixels,
+  }
+}
+
+pub fn Wall.add(edit self, who: Size, job: Job) {
+  require who < @children.size and @children[who].has_room()
+  claim only_changed(who, old @children, @children)
+
+  @children[who].add(job)
+}
+
+spec fn only_changed(who: Int, before: [Child], after: [Child]) -> Bool {
+  after.size == before.size
+    and every other in 0..after.size { other == who or identical(after[other], before[other]) }
+}
+
+// Gives every child one turn.
+pub fn Wall.play_round(edit self) {
+  // Each child gets exactly as far as they would have with the wall to themselves.
+  claim @children.size == old @children.size
+  claim every who in 0..@children.size {
+    identical(@children[who], alone(old @children[who], @turn_pixels))
+  }
+
+  claim @version != old @version or every who in 0..@children.size {
+    @children[who].layer.finished == old @children[who].layer.finished
+  }
+
+  var has_new_frame = false
+  for edit child in @children {
+    if child.take_turn(@turn_pixels).has_new_frame { has_new_frame = true }
+  }
+
+  if has_new_frame { @version +%= 1 }
+}
+
+fn alone(take child: Child, allowance: Size) -> Child {
+  _ = child.take_turn(allowance)
+  child
+}
+
+// What one part of the wall should show. It's only worked out when a panel is ready for it, so
+// frames that a slow panel has no time for cost nothing.
+pub fn Wall.picture(self, part: Area) -> Grid<Color> {
+  require @area.contains(part)
+  claim result.width == part.width() and result.rows.size == part.height()
+  claim every y in 0..part.height(), x in 0..part.width() {
+    result.at(x, y) == stacked(@children, part.left + x, part.top + y)
+  }
+
+  var picture = Grid.filled(part.width(), part.height(), black)
+  for y in 0..part.height() {
+    for x in 0..part.width() { picture.set(x, y, @color_at(part.left + x, part.top + y)) }
+  }
+
+  picture
+}
+
+// Looks from the front, and never reaches the layers behind the first that has a color here.
+fn Wall.color_at(self, x: Int, y: Int) -> Color {
+  require @area.has(x, y)
+  claim result == stacked(@children, x, y)
+
+  for at, child in reverse @children {
+    invariant stacked(@children, x, y) == stacked(@children[..at], x, y)
+
+    if child.layer.finished.at(x, y) is some(color) { return color }
+  }
+
+  black
+}
+
+// The combined layers: each finished frame is laid over those before it, on a dark wall.
+spec fn stacked(children: [Child], x: Int, y: Int) -> Color {
+  front = children.last() else return black
+  ink = front.layer.finished.rows.get(y)?.get(x) else none
+  ink else stacked(children[..children.size - 1], x, y)
+}
