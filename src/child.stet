@@ -2,6 +2,7 @@
 //
 // Each turn is worth the same number of pixels. A job that costs more than is left waits, and the
 // child saves up for it over as many turns as it takes (deficit round robin).
+import ./area { Area }
 import ./command { Command }
 import ./layer { Layer }
 
@@ -10,6 +11,9 @@ pub const max_waiting = 1024
 
 // Even a line that touches nothing takes time to read, so a loop of those isn't free.
 pub const least_cost = 8
+
+// How many jobs to search for a rectangle that hides a shape. The search has to stay cheap.
+const look_ahead = 32
 
 pub type Job =
   | run(Command)
@@ -53,7 +57,8 @@ pub fn Child.take_turn(edit self, allowance: Size) -> Turn {
 
   budget = @saved_pixels + allowance
   var spent: Size = 0, has_new_frame = false
-  while @waiting.first() is some(job) {
+  while @waiting.first() is some(next) {
+    job: Job = if is_next_hidden(@waiting, @layer.area()) { :nothing } else { next }
     cost = max(pixels_touched(job, @layer), least_cost)
     if cost > budget - spent { break }
     spent += cost
@@ -82,4 +87,34 @@ fn pixels_touched(job: Job, layer: Layer) -> Size {
     :run(:show) | :forget_draft => layer.changed.pixels()
     :nothing => 0
   }
+}
+
+// Whether the next job is a shape that will be painted over or erased before anyone can see it.
+fn is_next_hidden(waiting: Deque<Job>, wall: Area) -> Bool {
+  // A shape is skipped only if a rectangle covers all of it, with no `show` between the two.
+  claim if result {
+    waiting[0] is :run(:draw(shape, _)) and any later in 1..waiting.size {
+      waiting[later] is :run(:draw(cover, _))
+        and cover is :rectangle(_, _, _)
+        and cover.bounds(wall).contains(shape.bounds(wall))
+        and every between in 1..later { waiting[between] is not :run(:show) }
+    }
+  }
+
+  some(:run(:draw(shape, _))) = waiting.first() else return false
+  if shape.pixels(wall) <= least_cost { return false }  // Skipping it would save nothing.
+
+  bounds = shape.bounds(wall)
+  for later in 1..min(waiting.size, 1 + look_ahead) {
+    match waiting[later] {
+      :run(:draw(cover, _)) => if cover is :rectangle(_, _, _)
+          and cover.bounds(wall).contains(bounds) {
+        return true
+      }
+      :run(:show) | :forget_draft => return false
+      :nothing => {}
+    }
+  }
+
+  false
 }

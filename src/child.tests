@@ -10,7 +10,8 @@ fn child_with(lines: [Str]) -> Child {
 }
 
 test "a turn is measured in pixels, and not in commands" {
-  var small = child_with(List.filled_by(100, i => "rect 0 {i % 10} 10 1 red").map(line => line[..]))
+  var small =
+    child_with(List.filled_by(100, i => "line 0 {i % 10} 9 {i % 10} red").map(line => line[..]))
   var large = child_with(["rect 0 0 10 5 red", "rect 0 5 10 5 red", "rect 0 0 5 10 red"])
   expect small.take_turn(100).pixels == 100 and small.waiting.size == 90
   expect large.take_turn(100).pixels == 100 and large.waiting.size == 1
@@ -35,4 +36,18 @@ test "sitting out earns nothing" {
   for _ in 0..50 { _ = child.take_turn(30) }
   child.add(:run(command.clear))
   expect child.take_turn(30).pixels == 0
+}
+
+test "a shape that's covered before the frame is finished isn't drawn or paid for" {
+  var child = child_with(["clear", "rect 1 1 8 8 red", "rect -5 -5 20 20 blue"])
+  expect child.take_turn(1000).pixels == 2 * least_cost + 100
+}
+
+test "a shape is drawn if any of it will be seen" {
+  var shown = child_with(["rect 0 0 10 10 red", "show", "clear"])
+  var partly_covered = child_with(["rect 0 0 10 10 red", "rect 0 0 10 9 blue"])
+  var crossed = child_with(["rect 0 0 10 10 red", "line 0 0 9 9 blue"])
+  expect shown.take_turn(1000).pixels == 300
+  expect partly_covered.take_turn(1000).pixels == 190
+  expect crossed.take_turn(1000).pixels == 110
 }

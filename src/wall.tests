@@ -1,4 +1,5 @@
 import ./command
+import ./model { Stroke, Who }
 import ./sketch { sketch }
 
 fn Wall.send(edit self, who: Size, lines: [Str]) {
@@ -43,4 +44,34 @@ test "endless loops on both sides don't delay a child by one round" {
     wall.play_round()
     expect sketch(wall.picture(wall.area)) == if round < 3 { "...." } else { "gg.." }
   }
+}
+
+type Step = frame(Who, List<Stroke>) | stroke(Who, Stroke) | round
+type TurnPixels = Int where 1 <= it <= 100
+
+test "after every round, the wall is the model's for the commands that have had their turn" (
+  steps: List<Step>,
+  turn_pixels: TurnPixels,
+) {
+  var wall = Wall.new(model.width, model.height, children: 3, turn_pixels: turn_pixels)
+  var sent = List.filled(3, List<Stroke>())
+  for step in steps {
+    (who, strokes): (Who, List<Stroke>) = match step {
+      :frame(who, strokes) => (who, strokes + [:show])
+      :stroke(who, stroke) => (who, [stroke])
+      :round => (0, [])
+    }
+
+    for stroke in strokes {
+      while not wall.children[who].has_room() { wall.play_round() }
+      wall.send(who, [stroke.typed()])
+      sent[who].push(stroke)
+    }
+
+    wall.play_round()
+    done = List.filled_by(3, at => copy sent[at][..sent[at].size - wall.children[at].waiting.size])
+    expect sketch(wall.picture(wall.area)) == model.expected(done)
+  }
+
+  expect wall.settled() == model.expected(sent)
 }
