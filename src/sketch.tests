@@ -13,3 +13,17 @@ fn letter(light: Color) -> Text {
   (initial, _) = letters.first_where(((_, name)) => color.parse(name) == light) else return "?"
   "{initial}"
 }
+
+pub fn picture_of(text: Str) -> Grid<Color> {
+  rows = text.words().list()
+  var picture = Grid.filled(rows[0].size, rows.size, color.black)
+  for y, row in rows {
+    for x, initial in row.bytes {
+      (_, name) =
+        letters.first_where(((each, _)) => each == Char(initial)) else panic("no such letter")
+      picture.set(x, y, color.parse(name) else panic("no such color"))
+    }
+  }
+
+  picture
+}
