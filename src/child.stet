@@ -15,6 +15,9 @@ pub const least_cost = 8
 // How many jobs to search for a rectangle that hides a shape. The search has to stay cheap.
 const look_ahead = 32
 
+// A child who hasn't caught up in this many turns is drawing too fast.
+pub const turns_to_catch_up = 100
+
 pub type Job =
   | run(Command)
   | nothing       // a blank line or a mistake
@@ -24,6 +27,7 @@ pub type Child {
   pub readonly layer: Layer,
   pub readonly waiting: Deque<Job> = Deque(),
   pub readonly saved_pixels: Size = 0,
+  pub readonly turns_behind: Size = 0,  // turns in a row that weren't enough
 }
   claim @waiting.size <= max_waiting
 
@@ -41,6 +45,28 @@ pub fn Child.add(edit self, job: Job) {
   @waiting.push_back(job)
 }
 
+pub fn Child.is_too_fast(self) -> Bool { @turns_behind >= turns_to_catch_up }
+
+// Gets ready for another program. What the last one finished sending is still drawn, unless it ran
+// away, since its backlog would then keep going long after the child had stopped it.
+pub fn Child.start_over(edit self) {
+  claim identical(@layer, old @layer)
+
+  // The next program's first frame can't pick up the last one's unfinished drawing.
+  claim @waiting.last() == :forget_draft
+
+  // Starting again and again earns no extra pixels.
+  claim @saved_pixels <= old @saved_pixels
+
+  if @is_too_fast() or not @has_room() {
+    @waiting.clear()
+    @saved_pixels = 0
+    @turns_behind = 0
+  }
+
+  @waiting.push_back(:forget_draft)
+}
+
 pub data Turn { pixels: Size, has_new_frame: Bool }
 
 pub fn Child.take_turn(edit self, allowance: Size) -> Turn {
@@ -55,6 +81,7 @@ pub fn Child.take_turn(edit self, allowance: Size) -> Turn {
   claim result.has_new_frame or @layer.finished == old @layer.finished
   claim @layer.area() == old @layer.area()
 
+  was_full = not @has_room()
   budget = @saved_pixels + allowance
   var spent: Size = 0, has_new_frame = false
   while @waiting.first() is some(next) {
@@ -76,6 +103,7 @@ pub fn Child.take_turn(edit self, allowance: Size) -> Turn {
   }
 
   @saved_pixels = if @waiting.is_empty() { 0 } else { budget - spent }
+  @turns_behind = if was_full or not @waiting.is_empty() { @turns_behind + 1 } else { 0 }
   Turn { pixels: spent, has_new_frame }
 }
 

@@ -26,6 +26,20 @@ const everywhere: Shape = :rectangle(Point { x: 0, y: 0 }, max_coordinate, max_c
 
 pub const clear: Command = :draw(everywhere, none)
 
+pub type Entry = command(Command) | blank | mistake(Mistake)
+
+pub fn Entry.of(line: [u8]) -> Entry {
+  parsed = parse(line) catch mistake { return :mistake(mistake) }
+  :command(parsed else return :blank)
+}
+
+// Reads a program's first line, such as "name Te Aroha".
+pub fn parse_name(line: [u8]) -> Text? {
+  words = (try line.utf8()).words().list()
+  if words.size < 2 or not words[0].equals_no_case_ascii("name") { return none }
+  words[1..].join(" ")
+}
+
 // Returns none for a blank line.
 pub fn parse(line: [u8]) -> Command? fails Mistake {
   words = (line.utf8() else fail :not_text).words().list()

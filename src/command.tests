@@ -30,3 +30,10 @@ test "a mistake says which word was wrong" {
   expect parse("rect 1 1 0 5 red") fails :too_small("0")
   expect parse("dot 1 1 bleu") fails :unknown_color("bleu")
 }
+
+test parse_name {
+  "name Mere"         => "Mere"
+  " NAME  Te  Aroha " => "Te Aroha"
+  "name"              => none
+  "dot 1 1 red"       => none
+}

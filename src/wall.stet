@@ -27,6 +27,13 @@ pub fn Wall.add(edit self, who: Size, job: Job) {
   @children[who].add(job)
 }
 
+pub fn Wall.start_over(edit self, who: Size) {
+  require who < @children.size
+  claim only_changed(who, old @children, @children)
+
+  @children[who].start_over()
+}
+
 spec fn only_changed(who: Int, before: [Child], after: [Child]) -> Bool {
   after.size == before.size
     and every other in 0..after.size { other == who or identical(after[other], before[other]) }
