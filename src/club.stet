@@ -14,16 +14,19 @@ type Member { name_key: Text, program: Size = 0 }
 pub type Club { wall: Wall, members: List<Member> }
   claim @members.size == @wall.children.size
 
+// Names are the same if they differ only in capitals or spacing.
+pub fn name_key(name: Str) -> Text { unicode.name_key(name.words().list().join(" ")) }
+
 pub fn Club.new(names: [Text], width: Size, height: Size, turn_pixels: Size) -> Club {
   Club {
     wall: Wall.new(width, height, names.size, turn_pixels),
-    members: names.map(name => Member { name_key: unicode.name_key(name) }),
+    members: names.map(name => Member { name_key: name_key(name) }),
   }
 }
 
 // Returns none if the club has nobody by that name.
 pub fn Club.join(edit self, name: Str) -> Seat? {
-  key = unicode.name_key(name)
+  key = name_key(name)
   who = try @members.find_where(member => member.name_key == key)
   @unseat(who)
   Seat { who, program: @members[who].program }

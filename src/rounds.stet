@@ -1,0 +1,28 @@
+// The club as the worker's tasks share it, and the beat that they all follow.
+import tasks
+import ./club { Club }
+
+pub const round_time = 20ms
+pub const round_played = tasks.Notify.new()
+
+pub shared port Shared = Club {
+  join,
+  break_off,
+  is_seated,
+  has_room,
+  is_too_fast,
+  is_caught_up,
+  submit,
+  play_round,
+  version,
+  picture,
+}
+
+// Plays rounds until it's canceled. Sleeping after each one, however long it took, leaves time for
+// the children's and the panels' tasks.
+pub fn play() {
+  while tasks.sleep(round_time) is :woke {
+    Shared.play_round()
+    round_played.wake_all()
+  }
+}
