@@ -1,15 +1,19 @@
 // light-wall: merges children's drawing commands onto a wall of light panels. See README.md.
 import cli
+import net
 import settings
 import tasks
+import server/listener
 import ./club { Club }
 import ./layout { Count, Layout, Side }
 import ./painter
 import ./rounds { Shared }
+import ./session
 
 // Merges children's drawing commands onto a wall of light panels.
 data Worker {
   children: Names,                  // who may draw, from the back layer to the front
+  listen: net.Address,              // where children's programs connect
   panels: List<settings.Peer>,      // one for each panel, in reading order
   columns: Count?,                  // how many panels are in a row, if not all
   panel_width: Side = 32,           // lights across one panel
@@ -31,14 +35,30 @@ fn are_usable(names: [Text]) -> Bool {
 }
 
 fn run_worker(options: Worker, layout: Layout) -> u8 {
-  turn = options.turn else layout.width() * layout.height()
-  with Shared = Club.new(options.children, layout.width(), layout.height(), turn) {
-    tasks.all(rounds.play, () => tasks.each_index(options.panels.size, at => {
-      painter.keep_painted(at + 1, options.panels[at], layout.area_of(at), options.ack_timeout)
-    }))
-  }
+  (width, height) = (layout.width(), layout.height())
+  with Shared = Club.new(options.children, width, height, options.turn else width * height) {
+    has_listened = listener.serve(
+      options.listen.host,
+      options.listen.port,
+      session.options,
+      port => Console.line(
+        "a wall of {width} by {height} is listening on {options.listen.line_with_port(port)}"
+      ),
+      connection => session.serve(edit connection),
+      session.say_goodbye,
+      background: () => {
+        _ = tasks.all(rounds.play, () => paint_panels(options, layout))
+      },
+    )
 
-  0
+    if has_listened { 0 } else { 1 }
+  }
+}
+
+fn paint_panels(options: Worker, layout: Layout) {
+  tasks.each_index(options.panels.size, at => {
+    painter.keep_painted(at + 1, options.panels[at], layout.area_of(at), options.ack_timeout)
+  })
 }
 
 fn main() -> u8 {

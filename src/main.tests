@@ -1,7 +1,10 @@
 // These tests run the real main on a simulated network and clock, beside two fake panels.
 import net
 import tasks
-import server/scenarios { checkpoint, run_command, start_command, wait }
+import server/scenarios {
+  becomes_true, checkpoint, close, kill, run_command, send_sigterm, start, wait, write_bytes,
+}
+import ./model { Stroke }
 import ./packet { Packet }
 import ./panel { Panel }
 import ./sketch { sketch }
@@ -51,17 +54,26 @@ fn run_panels() {
 with scenarios, Panels = FakePanels {}
 
 // The panels are one above the other, and make a wall of 6 by 4.
-const arguments =
-  "--panel 127.0.0.1:9001 --panel 127.0.0.1:9002 --columns 1 --panel-width 6 --panel-height 2"
+const arguments = """
+  --listen 127.0.0.1:8090 --panel 127.0.0.1:9001 --panel 127.0.0.1:9002 --columns 1
+  --panel-width 6 --panel-height 2 Mere Tāne Sam
+  """
+
+const dark = "...... ...... ...... ......"
 
 fn with_worker(scene: fn()) {
-  scenarios.run(main, autostart: false, beside: run_panels, () => {
-    worker = start_command("{arguments} Mere Tāne Sam")
+  scenarios.run(main, settings: arguments.words().list(), beside: run_panels, () => {
     wait(100ms)
     scene()
-    worker.signal(:kill)
   })
 }
+
+// Sends text on the named connection, and returns what the worker says within 200 ms.
+fn send(connection: Str, text: Str) -> Text {
+  write_bytes(connection, text, 200ms).bytes().utf8_lossy()
+}
+
+fn soon_shows(picture: Str) -> Bool { becomes_true(3s, () => Panels.lights() == picture) }
 
 test "a panel is painted at the start, and then only checked" {
   with_worker(() => {
@@ -103,7 +115,101 @@ test "a command line that can't make a wall is refused" {
       ("--panel a:1 --turn 0 Mere", "--turn"),
     )
 
-    result = run_command(wrong)
+    result = run_command("--listen 127.0.0.1:8090 {wrong}")
     expect result.exit_code == 2 and result.stderr.contains(complaint)
+  })
+}
+
+test "frames appear across the panels when they're finished, and erasing reveals what's beneath" {
+  with_worker(() => {
+    expect send("mere", "name mere\nrect 0 1 6 2 red\n") == ""
+    expect Panels.lights() == dark
+    expect send("mere", "show\n") == ""
+    expect send("sam", "name Sam\r\nline 1 0 1 3 blue\r\nshow\r\nclear\r\n") == ""
+    expect Panels.lights() == ".b.... rbrrrr rbrrrr .b...."
+    expect send("sam", "show\n") == ""
+    expect Panels.lights() == "...... rrrrrr rrrrrr ......"
+  })
+}
+
+test "drawing behind someone else sends nothing to the panels" {
+  with_worker(() => {
+    _ = send("sam", "name Sam\nrect 0 0 6 4 blue\nshow\n")
+    _ = send("mere", "name Mere\nrect 0 0 3 3 red\nshow\n")
+    expect Panels.packets(each(0, 1)).count(packet => packet.shows) == 2
+  })
+}
+
+test "a picture outlasts its program, and a panel's restart" {
+  with_worker(() => {
+    _ = send("mere", "name Mere\ndot 5 3 green\nshow")
+    close("mere")
+    expect soon_shows("...... ...... ...... .....g")
+    Panels.switch(1, true)
+    expect Panels.lights() == dark and soon_shows("...... ...... ...... .....g")
+  })
+}
+
+test "a worker that restarts wipes what the last one left" {
+  with_worker(() => {
+    _ = send("mere", "name Mere\nrect 0 0 6 4 red\nshow\n")
+    kill()
+    start([])
+    expect soon_shows(dark)
+  })
+}
+
+test "a dead panel doesn't hold up the other" {
+  with_worker(() => {
+    Panels.switch(0, false)
+    _ = send("mere", "name Mere\nrect 0 0 1 4 red\nshow\n")
+    expect Panels.lights() == "...... ...... r..... r....."
+  })
+}
+
+test "an endless loop doesn't delay another child, and stops when its program is run again" {
+  with_worker(() => {
+    _ = send("loop", "name Sam\n" + "clear\ndot 0 0 red\nshow\n".repeat(2000))
+    _ = send("mere", "name Mere\ndot 5 3 green\nshow\n")
+    expect Panels.lights() == "r..... ...... ...... .....g"
+
+    _ = send("sam", "name Sam\nclear\nshow\n")
+    expect Panels.lights() == "...... ...... ...... .....g"
+    last_words = write_bytes("loop", "", 1s)
+    expect last_words.bytes().contains("Another program has started")
+  })
+}
+
+test "a program has to start with a name from the list" {
+  with_worker(() => {
+    expect send("a", "dot 0 0 red\n").contains("name Mere")
+    expect send("b", "name Meer\n").contains("isn't on the club's list")
+  })
+}
+
+type Strokes = List<Stroke> where it.size <= 12
+
+test "children who draw at once end with the model's picture" (strokes: [Strokes; 3], lost: u8) {
+  with_worker(() => {
+    Panels.lose_replies(0, lost % 3)
+    names = ["Mere", "Tāne", "Sam"]
+    sent: List<List<Stroke>> = strokes.map(own => own + [:show] + own.first_items(2))
+    simulate(only: [], () => tasks.each_index(3, who => {
+      lines = sent[who].map(stroke => "{stroke.typed()}\n")
+      _ = send(names[who], "name {names[who]}\n{lines.join("")}")
+    }))
+
+    wait(2s)
+    expect Panels.lights() == model.expected(sent)
+  })
+}
+
+test "SIGTERM stops the worker, even during an endless loop" {
+  with_worker(() => {
+    _ = send("loop", "name Sam\n" + "clear\n".repeat(5000))
+    _ = send("mere", "name Mere\n")
+    since = checkpoint()
+    send_sigterm()
+    expect since.exit_codes() == [0] and send("mere", "").contains("switching off")
   })
 }
