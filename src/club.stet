@@ -1,6 +1,7 @@
 // The children by name, and which of their programs is drawing.
 import unicode
 import ./area { Area }
+import ./coach { Coach }
 import ./color { Color }
 import ./command { Entry }
 import ./grid { Grid }
@@ -9,7 +10,7 @@ import ./wall { Wall }
 // One program's right to draw on a child's layer. It lasts until they start another.
 pub data Seat { who: Size, program: Size }
 
-type Member { name_key: Text, program: Size = 0 }
+type Member { name_key: Text, program: Size = 0, coach: Coach? = none }
 
 pub type Club { wall: Wall, members: List<Member> }
   claim @members.size == @wall.children.size
@@ -29,6 +30,7 @@ pub fn Club.join(edit self, name: Str) -> Seat? {
   key = name_key(name)
   who = try @members.find_where(member => member.name_key == key)
   @unseat(who)
+  @members[who].coach = Coach.new(@wall.area)
   Seat { who, program: @members[who].program }
 }
 
@@ -39,6 +41,7 @@ pub fn Club.break_off(edit self, seat: Seat) {
 
 fn Club.unseat(edit self, who: Size) {
   @members[who].program += 1
+  @members[who].coach = none
   @wall.start_over(who)
 }
 
@@ -56,10 +59,34 @@ pub fn Club.submit(edit self, seat: Seat, entry: Entry) {
   claim if not old @is_seated(seat) { identical(self, old self) }
 
   if not @is_seated(seat) { return }
+  if edit @members[seat.who].coach is some(coach) { coach.see_line(entry) }
   @wall.add(seat.who, if entry is :command(command) { :run(command) } else { :nothing })
 }
 
-pub fn Club.play_round(edit self) { @wall.play_round() }
+// For a program that has sent its last line.
+pub fn Club.finish(edit self, seat: Seat) {
+  if @is_seated(seat) and edit @members[seat.who].coach is some(coach) { coach.see_end() }
+}
+
+// Whether the program has notices to take, or has lost its seat.
+pub fn Club.has_news(self, seat: Seat) -> Bool {
+  not @is_seated(seat) or @members[seat.who].coach?.has_notices() == true
+}
+
+pub fn Club.take_notices(edit self, seat: Seat) -> Text {
+  if @is_seated(seat) and edit @members[seat.who].coach is some(coach) {
+    coach.take_notices()
+  } else {
+    ""
+  }
+}
+
+pub fn Club.play_round(edit self) {
+  @wall.play_round()
+  for who, edit member in @members {
+    if edit member.coach is some(coach) { coach.see_round(@wall.children[who].is_too_fast()) }
+  }
+}
 
 pub fn Club.version(self) -> u64 { @wall.version }
 

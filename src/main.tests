@@ -213,3 +213,32 @@ test "SIGTERM stops the worker, even during an endless loop" {
     expect since.exit_codes() == [0] and send("mere", "").contains("switching off")
   })
 }
+
+test "a mistake costs only its own line, and only its child is told" {
+  with_worker(() => {
+    _ = send("sam", "name Sam\n")
+    notices = send("mere", "name Mere\ndot 0 0 bleu\n{"x".repeat(5000)}\ndot 1 0 blue\nshow\n")
+    [first, second] = notices.lines()[..] else panic("expected two notices")
+    expect first.starts_with("Oops, I skipped line 2. I don't know the colour \"bleu\".")
+    expect second.starts_with("Oops, I skipped line 3. It's very long.")
+    expect soon_shows(".b.... ...... ...... ......") and send("sam", "") == ""
+  })
+}
+
+test "a child who draws too fast is told, and one who sleeps between frames isn't" {
+  with_worker(() => {
+    frame = "clear\ndot 0 0 red\nshow\n"
+    _ = send("loop", "name Sam\n" + frame.repeat(1000))
+    _ = send("mere", "name Mere\n")
+    for _ in 0..12 { expect send("mere", frame) == "" }
+    expect send("loop", "").starts_with("Whoa, you're drawing faster")
+  })
+}
+
+test "a child who draws and then just waits is reminded to show" {
+  with_worker(() => {
+    _ = send("mere", "name Mere\ndot 0 0 red\n")
+    wait(6s)
+    expect send("mere", "").contains("send: show")
+  })
+}

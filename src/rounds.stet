@@ -13,6 +13,9 @@ pub shared port Shared = Club {
   is_too_fast,
   is_caught_up,
   submit,
+  finish,
+  has_news,
+  take_notices,
   play_round,
   version,
   picture,

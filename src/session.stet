@@ -39,6 +39,7 @@ pub fn serve(edit connection: Connection) {
 
 fn Session.run(edit self, edit connection: Connection) fails listener.EndReason {
   @read_to_end(edit connection)
+  Shared.finish(@seat)
 
   // Staying open until it's all drawn lets a program wait for that.
   seat = @seat
@@ -53,7 +54,7 @@ fn Session.read_to_end(edit self, edit connection: Connection) fails listener.En
     line = connection.read_line_or(
       max_line_bytes,
       round_played,
-      () => not Shared.is_seated(seat),
+      () => Shared.has_news(seat),
     ) catch reason {
       match reason {
         :too_long => {
@@ -74,9 +75,14 @@ fn Session.read_to_end(edit self, edit connection: Connection) fails listener.En
   }
 }
 
-// Returns false if the program loses its seat first.
+// Passes on notices meanwhile. Returns false if the program loses its seat first.
 fn Session.wait_until(edit self, is_ready: fn() -> Bool) -> Bool fails listener.EndReason {
   while Shared.is_seated(@seat) {
+    if Shared.has_news(@seat) {
+      @say(Shared.take_notices(@seat))
+      continue  // The seat may have been lost during that write.
+    }
+
     // When a runaway loop is stopped, the network still holds a great many of its lines.
     if Shared.is_too_fast(@seat) and (@is_deaf or Net.peek(@socket) is :broken) { fail :aborted }
     if is_ready() { return true }

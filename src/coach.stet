@@ -1,0 +1,102 @@
+// The friendly notices for one program, and how often it gets them. Time is counted in rounds.
+import printf
+import ./area { Area }
+import ./command { Entry, Mistake, Verb }
+import ./shape { max_coordinate }
+import ./color
+
+// About five seconds. A loop that repeats a mistake is told of only a few in each such period.
+pub const period = 250
+const problems_per_period = 5
+const max_quoted_bytes = 30
+
+pub type Coach {
+  wall: Area,
+  notices: Text = "",
+  line_number: Size = 1,  // The first line was the child's name.
+  round: Size = 0,
+  problems: Size = 0,  // in this period
+  next_speed_notice: Size = 0,
+  unshown_since: Size? = none,  // the round of the first drawing since the last `show`
+}
+
+pub fn Coach.new(wall: Area) -> Coach { Coach { wall } }
+
+pub fn Coach.has_notices(self) -> Bool { not @notices.is_empty() }
+
+pub fn Coach.take_notices(edit self) -> Text { replace(edit @notices, "") }
+
+pub fn Coach.see_line(edit self, entry: Entry) {
+  @line_number += 1
+  match entry {
+    :blank => {}
+    :mistake(mistake) => @point_out("Oops, I skipped line {@line_number}. {explain(mistake)}")
+    :command(:show) => @unshown_since = none
+    :command(:draw(shape, _)) => {
+      @unshown_since = @unshown_since else @round
+      if shape.bounds(@wall).is_empty() {
+        @point_out(
+          "Line {@line_number} is off the edge of the wall. "
+            + "Try x from 0 to {@wall.right - 1} and y from 0 to {@wall.bottom - 1}."
+        )
+      }
+    }
+  }
+}
+
+pub fn Coach.see_round(edit self, is_too_fast: Bool) {
+  @round += 1
+  if @round % period == 0 { @sum_up_problems() }
+  if is_too_fast and @round >= @next_speed_notice {
+    @next_speed_notice = @round + period
+    @tell("Whoa, you're drawing faster than the wall can keep up! Try a short sleep in your loop.")
+  }
+
+  if @unshown_since is some(since) and @round - since == period {
+    @tell("Nobody can see your new drawing yet. When it's ready, send: show")
+  }
+}
+
+// For when the program has sent its last line.
+pub fn Coach.see_end(edit self) {
+  @sum_up_problems()
+  if @unshown_since.take() is not none {
+    @tell("Your last drawing didn't go on the wall. Next time, finish with: show")
+  }
+}
+
+fn Coach.point_out(edit self, problem: Str) {
+  @problems += 1
+  if @problems <= problems_per_period { @tell(problem) }
+}
+
+fn Coach.sum_up_problems(edit self) {
+  untold = replace(edit @problems, 0) - problems_per_period
+  if untold > 0 {
+    @tell(
+      "I couldn't draw {untold.with_noun("more line", "more lines")} either. Try fixing the ones above first."
+    )
+  }
+}
+
+fn Coach.tell(edit self, notice: Str) { @notices.add("{notice}\n") }
+
+fn explain(mistake: Mistake) -> Text {
+  match mistake {
+    :not_text => "I couldn't read its letters. Send it as UTF-8 text."
+    :too_long => "It's very long. Put each command on a line of its own."
+    :unknown_command(word) =>
+      "I don't know {quoted(word)}. Try one of these: {Verb.all.map(verb => verb.name).join(", ")}."
+    :wrong_parts(verb) => "It should look like this: {verb.example}"
+    :not_whole_number(word) => "I need a whole number like 7, but I got {quoted(word)}."
+    :too_far(word) => "{quoted(word)} is huge! Stay between -{max_coordinate} and {max_coordinate}."
+    :too_small(word) => "A width or a height has to be 1 or more, but I got {quoted(word)}."
+    :unknown_color(word) =>
+      "I don't know the colour {quoted(word)}. Try {color.english_names()}, or a code like #ff8000."
+  }
+}
+
+fn quoted(word: Str) -> Text {
+  more = if word.size > max_quoted_bytes { "..." } else { "" }
+  "\"{printf.replace_control_chars(word.first_bytes(max_quoted_bytes))}{more}\""
+}

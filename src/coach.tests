@@ -1,0 +1,51 @@
+fn after(lines: [Str]) -> Coach {
+  var coach = Coach.new(Area.of_size(8, 4))
+  for line in lines { coach.see_line(Entry.of(line)) }
+  coach
+}
+
+fn Coach.during(edit self, rounds: Size, is_too_fast: Bool = false) -> List<Text> {
+  for _ in 0..rounds { @see_round(is_too_fast) }
+  notices = @take_notices()
+  notices.lines().map(line => copy line)
+}
+
+fn notice_for(line: Str) -> Text { after(["", line]).notices }
+
+test notice_for {
+  "dot 7 3 red"        => ""
+  "rect -5 -5 6 6 red" => ""
+  "dot 1 red"          => "Oops, I skipped line 3. It should look like this: dot 3 4 red\n"
+  "dot 1.5 1 red"      => "Oops, I skipped line 3. I need a whole number like 7, but I got \"1.5\".\n"
+  "dot 8 0 red"        => "Line 3 is off the edge of the wall. Try x from 0 to 7 and y from 0 to 3.\n"
+}
+
+test "every mistake gets one short line of plain text" (mistake: Mistake) {
+  explanation = explain(mistake)
+  expect explanation.size < 250 and not explanation.bytes.any(byte => byte < ' ')
+}
+
+test "a loop of mistakes is told of a few, and then how many more there were" {
+  var coach = after("oops ".repeat(1000).words().list())
+  notices = coach.during(period)
+  expect notices.size == 6 and notices[5].starts_with("I couldn't draw 995 more lines")
+
+  coach.see_line(Entry.of("oops"))
+  expect coach.during(1)[0].starts_with("Oops, I skipped line 1002.")
+}
+
+test "a child who is too fast is told at once, and then once in each period" {
+  var coach = after([])
+  expect coach.during(3 * period).is_empty()
+  expect coach.during(1, is_too_fast: true).size == 1
+  expect coach.during(2 * period, is_too_fast: true).size == 2
+}
+
+test "a child who forgets to show is reminded once, and again at the end" {
+  var forgot = after(["show", "dot 1 1 red"]), remembered = after(["dot 1 1 red", "show"])
+  expect forgot.during(3 * period).size == 1 and remembered.during(3 * period).is_empty()
+
+  forgot.see_end()
+  remembered.see_end()
+  expect forgot.has_notices() and not remembered.has_notices()
+}
