@@ -3,7 +3,7 @@ import ./area { Area }
 import ./brush { max_side }
 
 pub type Side = Int where 1 <= it <= max_side
-pub type Count = Size where it >= 1
+pub type Count = Int where it >= 1
 
 pub data Layout { columns: Count, rows: Count, panel_width: Side, panel_height: Side }
 

@@ -1,5 +1,6 @@
 // light-wall: merges children's drawing commands onto a wall of light panels. See README.md.
 import cli
+import io
 import net
 import settings
 import tasks
@@ -7,24 +8,37 @@ import server/listener
 import ./club { Club }
 import ./layout { Count, Layout, Side }
 import ./painter
+import ./pretend
 import ./rounds { Shared }
 import ./session
 
 // Merges children's drawing commands onto a wall of light panels.
+data Options {
+  columns: Count?,          // how many panels are in a row, if not all
+  panel_width: Side = 32,   // lights across one panel
+  panel_height: Side = 32,  // lights down one panel
+  mode: Mode,
+}
+
+type Mode =
+  // run the wall for these children, from the back layer to the front
+  | run(children: Names, Worker)
+  | pretend(PretendPanels)  // show pretend panels in this terminal
+
 data Worker {
-  children: Names,                  // who may draw, from the back layer to the front
   listen: net.Address,              // where children's programs connect
   panels: List<settings.Peer>,      // one for each panel, in reading order
-  columns: Count?,                  // how many panels are in a row, if not all
-  panel_width: Side = 32,           // lights across one panel
-  panel_height: Side = 32,          // lights down one panel
   turn: Count?,                     // pixels in each child's turn, if not the whole wall
   ack_timeout: AckTimeout = 250ms,  // how long to wait for a panel before sending again
-} where not panels.is_empty(), "there has to be a --panel"
-
-Worker is cli.Cli {
-  children as "CHILD", panels as "--panel HOST:PORT", turn as "--turn PIXELS"
 }
+
+data PretendPanels {
+  ports: List<net.Port>,  // one for each panel, on this computer, in reading order
+}
+
+Options is cli.Cli { mode as "COMMAND" }
+Worker is cli.Cli { panels as "--panel HOST:PORT", turn as "--turn PIXELS" }
+PretendPanels is cli.Cli { ports as "--port PORT" }
 
 type Names = List<Text> where are_usable(it), "each child needs a name of their own"
 type AckTimeout = Duration where it >= 1ms
@@ -34,20 +48,31 @@ fn are_usable(names: [Text]) -> Bool {
   not names.is_empty() and keys.size == names.size and not keys.has("")
 }
 
-fn run_worker(options: Worker, layout: Layout) -> u8 {
+fn Options.layout(self) -> Layout fails cli.Error {
+  panel_count = match @mode {
+    :run(_, worker) => worker.panels.size
+    :pretend(panels) => panels.ports.size
+  }
+
+  count = Count.of(panel_count) else fail cli.invalid("light-wall", "give each panel's address")
+  Layout.of(count, @columns, @panel_width, @panel_height)
+    else fail cli.invalid("light-wall", "the panels don't fill rows of --columns")
+}
+
+fn run_worker(children: [Text], worker: Worker, layout: Layout) -> u8 {
   (width, height) = (layout.width(), layout.height())
-  with Shared = Club.new(options.children, width, height, options.turn else width * height) {
+  with Shared = Club.new(children, width, height, worker.turn else width * height) {
     has_listened = listener.serve(
-      options.listen.host,
-      options.listen.port,
+      worker.listen.host,
+      worker.listen.port,
       session.options,
       port => Console.line(
-        "a wall of {width} by {height} is listening on {options.listen.line_with_port(port)}"
+        "a wall of {width} by {height} is listening on {worker.listen.line_with_port(port)}"
       ),
       connection => session.serve(edit connection),
       session.say_goodbye,
       background: () => {
-        _ = tasks.all(rounds.play, () => paint_panels(options, layout))
+        _ = tasks.all(rounds.play, () => paint_panels(worker, layout))
       },
     )
 
@@ -55,16 +80,20 @@ fn run_worker(options: Worker, layout: Layout) -> u8 {
   }
 }
 
-fn paint_panels(options: Worker, layout: Layout) {
-  tasks.each_index(options.panels.size, at => {
-    painter.keep_painted(at + 1, options.panels[at], layout.area_of(at), options.ack_timeout)
+fn paint_panels(worker: Worker, layout: Layout) {
+  tasks.each_index(worker.panels.size, at => {
+    painter.keep_painted(at + 1, worker.panels[at], layout.area_of(at), worker.ack_timeout)
   })
 }
 
 fn main() -> u8 {
-  options = cli.read<Worker>("light-wall") catch e { return cli.report(e) }
-  layout = Layout.of(
-    options.panels.size, options.columns, options.panel_width, options.panel_height,
-  ) else return cli.report(cli.invalid("light-wall", "the panels don't fill rows of --columns"))
-  run_worker(options, layout)
+  options = cli.read<Options>("light-wall") catch e { return cli.report(e) }
+  layout = options.layout() catch e { return cli.report(e) }
+  match options.mode {
+    :run(children, worker) => run_worker(children, worker, layout)
+    :pretend(panels) => {
+      pretend.run(panels.ports, layout) catch e { return io.report(1, "light-wall: {e}") }
+      0
+    }
+  }
 }

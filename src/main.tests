@@ -2,7 +2,8 @@
 import net
 import tasks
 import server/scenarios {
-  becomes_true, checkpoint, close, kill, run_command, send_sigterm, start, wait, write_bytes,
+  becomes_true, checkpoint, close, kill, run_command, send_sigterm, start, start_command, wait,
+  write_bytes,
 }
 import ./model { Stroke }
 import ./packet { Packet }
@@ -55,7 +56,7 @@ with scenarios, Panels = FakePanels {}
 
 // The panels are one above the other, and make a wall of 6 by 4.
 const arguments = """
-  --listen 127.0.0.1:8090 --panel 127.0.0.1:9001 --panel 127.0.0.1:9002 --columns 1
+  run --listen 127.0.0.1:8090 --panel 127.0.0.1:9001 --panel 127.0.0.1:9002 --columns 1
   --panel-width 6 --panel-height 2 Mere Tāne Sam
   """
 
@@ -107,7 +108,7 @@ test "the leader is told when a panel goes quiet, and it's repainted when it's b
 test "a command line that can't make a wall is refused" {
   scenarios.run(main, autostart: false, () => {
     (wrong, complaint) = each(
-      ("Mere", "--panel"),
+      ("Mere", "each panel's address"),
       ("--panel a:1", "child"),
       ("--panel a:1 Mere mere", "a name of their own"),
       ("--panel a:1 --columns 2 Mere", "don't fill rows"),
@@ -115,7 +116,7 @@ test "a command line that can't make a wall is refused" {
       ("--panel a:1 --turn 0 Mere", "--turn"),
     )
 
-    result = run_command("--listen 127.0.0.1:8090 {wrong}")
+    result = run_command("run --listen 127.0.0.1:8090 {wrong}")
     expect result.exit_code == 2 and result.stderr.contains(complaint)
   })
 }
@@ -240,5 +241,17 @@ test "a child who draws and then just waits is reminded to show" {
     _ = send("mere", "name Mere\ndot 0 0 red\n")
     wait(6s)
     expect send("mere", "").contains("send: show")
+  })
+}
+
+test "pretend panels show the wall in the terminal" {
+  size = "--panel-width 1 --panel-height 2"
+  worker = "run {size} --listen 127.0.0.1:8090 --panel 127.0.0.1:9101 --panel 127.0.0.1:9102 Mere"
+  scenarios.run(main, settings: worker.words().list(), () => {
+    _ = send("mere", "name Mere\ndot 0 0 red\ndot 1 1 blue\nshow\n")
+    panels = start_command("pretend {size} --port 9101 --port 9102")
+    screen = "\u{1b}[38;2;255;0;0;48;2;0;0;0m▀\u{1b}[38;2;0;0;0;48;2;0;0;255m▀\u{1b}[0m\n"
+    expect becomes_true(3s, () => panels.stdout().ends_with(screen))
+    panels.signal(:kill)
   })
 }
