@@ -27,9 +27,9 @@ pub fn Coach.has_notices(self) -> Bool { not @notices.is_empty() }
 pub fn Coach.take_notices(edit self) -> Text { replace(edit @notices, "") }
 
 pub fn Coach.see_line(edit self, entry: Entry) {
-  @line_number += 1
+  if entry is not :rest_of_line { @line_number += 1 }
   match entry {
-    :blank => {}
+    :blank | :rest_of_line => {}
     :mistake(mistake) => @point_out("Oops, I skipped line {@line_number}. {explain(mistake)}")
     :command(:show) => @unshown_since = none
     :command(:draw(shape, _)) => {
@@ -84,7 +84,7 @@ fn Coach.tell(edit self, notice: Str) { @notices.add("{notice}\n") }
 fn explain(mistake: Mistake) -> Text {
   match mistake {
     :not_text => "I couldn't read its letters. Send it as UTF-8 text."
-    :too_long => "It's very long. Put each command on a line of its own."
+    :too_long => "It's very long. Put each command on a line of its own, ending with \\n."
     :unknown_command(word) =>
       "I don't know {quoted(word)}. Try one of these: {Verb.all.map(verb => verb.name).join(", ")}."
     :wrong_parts(verb) => "It should look like this: {verb.example}"

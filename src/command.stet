@@ -26,7 +26,11 @@ const everywhere: Shape = :rectangle(Point { x: 0, y: 0 }, max_coordinate, max_c
 
 pub const clear: Command = :draw(everywhere, none)
 
-pub type Entry = command(Command) | blank | mistake(Mistake)
+pub type Entry =
+  | command(Command)
+  | blank
+  | mistake(Mistake)
+  | rest_of_line  // more of a line that was too long
 
 pub fn Entry.of(line: [u8]) -> Entry {
   parsed = parse(line) catch mistake { return :mistake(mistake) }

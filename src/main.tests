@@ -255,3 +255,11 @@ test "pretend panels show the wall in the terminal" {
     panels.signal(:kill)
   })
 }
+
+test "a loop that forgets its newlines is told while it's still going" {
+  with_worker(() => {
+    expect send("sam", "name Sam" + "show".repeat(1000)).contains("name Mere")
+    expect send("mere", "name Mere\n" + "show".repeat(1000)).contains("line 2. It's very long.")
+    expect send("mere", "\noops\n").contains("line 3.")
+  })
+}

@@ -8,6 +8,12 @@ import ./rounds { Shared, round_played }
 
 const max_line_bytes = 1024
 
+const ask_for_name =
+  "Kia ora! Please start with a line that says who you are, like this: name Mere\n"
+
+const unknown_name =
+  "Sorry, that name isn't on the club's list. Check its spelling, or ask your leader.\n"
+
 pub const options: listener.Options = listener.Options {
   idle_timeout: forever,  // A child may think for as long as they like.
   shutdown_timeout: 1s,
@@ -19,12 +25,9 @@ type Session { seat: Seat, socket: net.ConnId, is_deaf: Bool = false }
 
 pub fn serve(edit connection: Connection) {
   connection.mark_idle()
-  name = command.parse_name(connection.read_line(max_line_bytes)) else return connection.send(
-    "Kia ora! Please start by saying who you are, like this: name Mere\n"
-  )
-  seat = Shared.join(name) else return connection.send(
-    "Sorry, that name isn't on the club's list. Check its spelling, or ask your leader.\n"
-  )
+  first_line = connection.read_line(max_line_bytes)
+  name = command.parse_name(first_line) else return connection.send(ask_for_name)
+  seat = Shared.join(name) else return connection.send(unknown_name)
 
   var session = Session { seat, socket: connection.socket }
   session.run(edit connection) catch reason {
@@ -49,6 +52,7 @@ fn Session.run(edit self, edit connection: Connection) fails listener.EndReason 
 // Returns when the program has sent everything, or has lost its seat.
 fn Session.read_to_end(edit self, edit connection: Connection) fails listener.EndReason {
   seat = @seat
+  var is_in_long_line = false
   while @wait_until(() => Shared.has_room(seat)) {
     connection.mark_idle()
     line = connection.read_line_or(
@@ -57,21 +61,26 @@ fn Session.read_to_end(edit self, edit connection: Connection) fails listener.En
       () => Shared.has_news(seat),
     ) catch reason {
       match reason {
+        // A loop that forgets its newlines sends one endless line. Skipping that a piece at a time
+        // makes it take turns, and lets its notice out.
         :too_long => {
-          Shared.submit(seat, :mistake(:too_long))
-          connection.skip_line()
+          Shared.submit(seat, if is_in_long_line { :rest_of_line } else { :mistake(:too_long) })
+          is_in_long_line = true
+          connection.skip(max_line_bytes)
           continue
         }
         :closed => {
-          // The last line may have no newline.
-          if connection.buffered_size() > 0 { Shared.submit(seat, Entry.of(connection.buffered())) }
+          last = connection.buffered()  // It had no newline.
+          if not last.is_empty() and not is_in_long_line { Shared.submit(seat, Entry.of(last)) }
           return
         }
         else => fail reason
       }
     }
 
-    if line is some(bytes) { Shared.submit(seat, Entry.of(bytes)) }
+    bytes = line else continue
+    Shared.submit(seat, if is_in_long_line { :rest_of_line } else { Entry.of(bytes) })
+    is_in_long_line = false
   }
 }
 
@@ -102,6 +111,7 @@ pub fn say_goodbye(socket: net.Conn, reason: listener.EndReason) {
   match reason {
     :full => _ = Net.write(socket, "The wall is too busy just now. Please try again soon.\n")
     :draining => _ = Net.write(socket, "The wall is switching off. Ka kite!\n")
-    :idle | :too_long | :stopped(_) | :closed | :aborted => {}
+    :too_long => _ = Net.write(socket, ask_for_name)  // Only a first line ends this way.
+    :idle | :stopped(_) | :closed | :aborted => {}
   }
 }
