@@ -94,8 +94,9 @@ fn Session.wait_until(edit self, is_ready: fn() -> Bool) -> Bool fails listener.
 
     // When a runaway loop is stopped, the network still holds a great many of its lines.
     if Shared.is_too_fast(@seat) and (@is_deaf or Net.peek(@socket) is :broken) { fail :aborted }
+    if listener.is_draining() { fail :draining }
     if is_ready() { return true }
-    if listener.is_draining() or round_played.wait() is not :woke { fail :draining }
+    if round_played.wait() is not :woke { fail :draining }
   }
 
   false
