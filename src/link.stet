@@ -65,17 +65,27 @@ pub fn Link.hear(edit self, reply: Reply) -> Answer? {
 }
 
 // Splits the brushes into as few packets' worth as will keep them in order.
-fn into_batches(take brushes: List<Brush>) -> List<List<Brush>> {
-  var batches = List<List<Brush>>(), room = 0
-  for brush in take brushes {
-    if brush.byte_count() > room {
-      batches.push([])
-      room = max_packet_bytes - header_bytes
+fn into_batches(brushes: [Brush]) -> List<List<Brush>> {
+  claim result.flat_map(batch => batch) == brushes
+  claim result.all(
+    batch => header_bytes + batch.sum(brush => brush.byte_count()) <= max_packet_bytes
+  )
+
+  var batches = List<List<Brush>>(), open = List<Brush>(), size = header_bytes
+  for at, brush in brushes {
+    invariant batches.flat_map(batch => batch) + open == brushes[..at]
+    invariant size == header_bytes + open.sum(each => each.byte_count())
+      and size <= max_packet_bytes
+
+    if size + brush.byte_count() > max_packet_bytes {
+      batches.push(replace(edit open, []))
+      size = header_bytes
     }
 
-    room -= brush.byte_count()
-    batches[batches.size - 1].push(brush)
+    size += brush.byte_count()
+    open.push(brush)
   }
 
+  if not open.is_empty() { batches.push(open) }
   batches
 }

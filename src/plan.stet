@@ -25,7 +25,7 @@ pub fn update(current: Picture, target: Picture) -> List<Brush> {
 
   claim result.all(brush => target.area().contains(brush.area()))
 
-  changes = patch([], current, target)
+  changes = patch(current, target)
   if changes.size <= 1 { return changes }
   fresh = repaint(target)
   if byte_count(fresh) < byte_count(changes) { fresh } else { changes }
@@ -41,7 +41,22 @@ pub fn repaint(target: Picture) -> List<Brush> {
 
   background = commonest_color(target)
   cover = fill(target.area(), background)
-  patch([cover], Grid.filled(target.width, target.rows.size, background), target)
+  details = patch(Grid.filled(target.width, target.rows.size, background), target)
+  prove every y in 0..target.rows.size, x in 0..target.width, before: Color {
+    painted([cover] + details, before, x, y) == target.at(x, y)
+  } by {
+    first_brush_goes_first(cover, details, before, x, y)
+  }
+
+  [cover] + details
+}
+
+proof fn first_brush_goes_first(first: Brush, rest: [Brush], before: Color, x: Int, y: Int) {
+  claim painted([first] + rest, before, x, y) == painted(rest, first.over(before, x, y), x, y)
+
+  if rest.size > 0 {
+    first_brush_goes_first(first, rest[..rest.size - 1], before, x, y)
+  }
 }
 
 pub fn byte_count(brushes: [Brush]) -> Int { brushes.sum(brush => brush.byte_count()) }
@@ -55,11 +70,34 @@ fn commonest_color(picture: Picture) -> Color {
   counts.entry_list().max_by(entry => entry.value)?.key else black
 }
 
-// Adds to the brushes that made `canvas`, until every light is right. No brush spoils a light, so
-// one pass is enough.
-fn patch(take brushes: List<Brush>, take canvas: Picture, target: Picture) -> List<Brush> {
+// Puts each wrong light right, in reading order. No brush spoils a light, so one pass is enough.
+fn patch(current: Picture, target: Picture) -> List<Brush> {
+  require current.area() == target.area()
+  claim every y in 0..target.rows.size, x in 0..target.width {
+    painted(result, current.at(x, y), x, y) == target.at(x, y)
+  }
+
+  claim result.all(brush => target.area().contains(brush.area()))
+
+  var brushes = List<Brush>(), canvas: Grid<Color> = copy current
   for y in 0..target.rows.size {
+    invariant canvas.area() == target.area()
+    invariant brushes.all(brush => target.area().contains(brush.area()))
+    invariant every row in 0..target.rows.size, column in 0..target.width {
+      canvas.at(column, row) == painted(brushes, current.at(column, row), column, row)
+        and (row >= y or canvas.at(column, row) == target.at(column, row))
+    }
+
     for x in 0..target.width {
+      invariant canvas.area() == target.area()
+      invariant brushes.all(brush => target.area().contains(brush.area()))
+      invariant every row in 0..target.rows.size, column in 0..target.width {
+        canvas.at(column, row) == painted(brushes, current.at(column, row), column, row)
+          and (row > y
+            or (row == y and column >= x)
+            or canvas.at(column, row) == target.at(column, row))
+      }
+
       if canvas.at(x, y) == target.at(x, y) { continue }
       brush = brush_at(x, y, canvas, target)
       brush.paint(edit canvas)
@@ -70,8 +108,15 @@ fn patch(take brushes: List<Brush>, take canvas: Picture, target: Picture) -> Li
   brushes
 }
 
-// A brush that starts at this light, and paints only the target's colors.
-fn brush_at(x: Size, y: Size, canvas: Picture, target: Picture) -> Brush {
+// A brush that covers this light, and paints only the target's colors.
+fn brush_at(x: Size, y: Size, canvas: Grid<Color>, target: Picture) -> Brush {
+  require target.area().has(x, y)
+  claim result.area().has(x, y) and target.area().contains(result.area())
+  claim every row in 0..target.rows.size, column in 0..target.width, before: Color {
+    result.over(before, column, row)
+      == if result.area().has(column, row) { target.at(column, row) } else { before }
+  }
+
   wide = widest_block(x, y, target)
   tall = tallest_block(x, y, target)
   (fixed_by_wide, fixed_by_tall) =
@@ -94,22 +139,39 @@ fn fill(area: Area, color: Color) -> Brush {
   :fill(u8(area.left), u8(area.top), u8(area.width()), u8(area.height()), color)
 }
 
-// A block is an area of one color, with its top left corner at the given light.
+// A block is an area of one color.
+spec fn is_block(area: Area, picture: Picture) -> Bool {
+  area.left < area.right <= picture.width
+    and area.top < area.bottom <= picture.rows.size
+    and every y in area.top..area.bottom, x in area.left..area.right {
+      picture.rows[y][x] == picture.rows[area.top][area.left]
+    }
+}
+
 fn widest_block(x: Size, y: Size, picture: Picture) -> Area {
+  require picture.area().has(x, y)
+
   grow_down(grow_right(one_light(x, y), picture), picture)
 }
 
 fn tallest_block(x: Size, y: Size, picture: Picture) -> Area {
+  require picture.area().has(x, y)
+
   grow_right(grow_down(one_light(x, y), picture), picture)
 }
 
 fn one_light(x: Size, y: Size) -> Area { Area { left: x, top: y, right: x + 1, bottom: y + 1 } }
 
 fn grow_right(block: Area, picture: Picture) -> Area {
+  proved require is_block(block, picture)
+  claim is_block(result, picture) and result.left == block.left and result.top == block.top
+
   color = picture.at(block.left, block.top)
   var right = block.right
   while right < picture.width
       and picture.rows[block.top..block.bottom].all(row => row[right] == color) {
+    invariant block.right <= right and is_block(Area { ..block, right }, picture)
+
     right += 1
   }
 
@@ -117,10 +179,15 @@ fn grow_right(block: Area, picture: Picture) -> Area {
 }
 
 fn grow_down(block: Area, picture: Picture) -> Area {
+  proved require is_block(block, picture)
+  claim is_block(result, picture) and result.left == block.left and result.top == block.top
+
   color = picture.at(block.left, block.top)
   var bottom = block.bottom
   while bottom < picture.rows.size
       and picture.rows[bottom][block.left..block.right].all(light => light == color) {
+    invariant block.bottom <= bottom and is_block(Area { ..block, bottom }, picture)
+
     bottom += 1
   }
 
@@ -132,7 +199,7 @@ fn starts_stripe(x: Size, y: Size, picture: Picture) -> Bool {
   end <= picture.width and picture.rows[y][x..end].all(light => light == picture.at(x, y))
 }
 
-fn count_wrong(area: Area, canvas: Picture, target: Picture) -> Int {
+fn count_wrong(area: Area, canvas: Grid<Color>, target: Picture) -> Int {
   var count = 0
   for y in area.top..area.bottom {
     for x in area.left..area.right {
