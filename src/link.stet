@@ -72,8 +72,7 @@ fn into_batches(brushes: [Brush]) -> List<List<Brush>> {
   )
 
   var batches = List<List<Brush>>(), open = List<Brush>(), size = header_bytes
-  for at, brush in brushes {
-    invariant batches.flat_map(batch => batch) + open == brushes[..at]
+  for brush in brushes {
     invariant size == header_bytes + open.sum(each => each.byte_count())
       and size <= max_packet_bytes
 

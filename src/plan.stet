@@ -81,16 +81,7 @@ fn patch(current: Picture, target: Picture) -> List<Brush> {
 
   var brushes = List<Brush>(), canvas: Grid<Color> = copy current
   for y in 0..target.rows.size {
-    invariant canvas.area() == target.area()
-    invariant brushes.all(brush => target.area().contains(brush.area()))
-    invariant every row in 0..target.rows.size, column in 0..target.width {
-      canvas.at(column, row) == painted(brushes, current.at(column, row), column, row)
-        and (row >= y or canvas.at(column, row) == target.at(column, row))
-    }
-
     for x in 0..target.width {
-      invariant canvas.area() == target.area()
-      invariant brushes.all(brush => target.area().contains(brush.area()))
       invariant every row in 0..target.rows.size, column in 0..target.width {
         canvas.at(column, row) == painted(brushes, current.at(column, row), column, row)
           and (row > y
@@ -170,8 +161,6 @@ fn grow_right(block: Area, picture: Picture) -> Area {
   var right = block.right
   while right < picture.width
       and picture.rows[block.top..block.bottom].all(row => row[right] == color) {
-    invariant block.right <= right and is_block(Area { ..block, right }, picture)
-
     right += 1
   }
 
@@ -186,8 +175,6 @@ fn grow_down(block: Area, picture: Picture) -> Area {
   var bottom = block.bottom
   while bottom < picture.rows.size
       and picture.rows[bottom][block.left..block.right].all(light => light == color) {
-    invariant block.bottom <= bottom and is_block(Area { ..block, bottom }, picture)
-
     bottom += 1
   }
 

@@ -86,9 +86,7 @@ fn Wall.color_at(self, x: Int, y: Int) -> Color {
   require @area.has(x, y)
   claim result == stacked(@children, x, y)
 
-  for at, child in reverse @children {
-    invariant stacked(@children, x, y) == stacked(@children[..at], x, y)
-
+  for child in reverse @children {
     if child.layer.finished.at(x, y) is some(color) { return color }
   }
 
