@@ -11,6 +11,7 @@ import ./painter
 import ./pretend
 import ./rounds { Shared }
 import ./session
+import ./shape
 
 // Merges children's drawing commands onto a wall of light panels.
 data Options {
@@ -28,9 +29,9 @@ type Mode =
 data Worker {
   listen: net.Address,              // where children's programs connect
   panels: List<settings.Peer>,      // one for each panel, in reading order
-  turn: Count?,                     // pixels in each child's turn, if not the whole wall
+  turn: TurnPixels?,                // pixels in each child's turn, if not the whole wall
   ack_timeout: AckTimeout = 250ms,  // how long to wait for a panel before sending again
-}
+} where are_distinct(panels), "each --panel needs an address of its own"
 
 data PretendPanels {
   ports: List<net.Port>,  // one for each panel, on this computer, in reading order
@@ -41,11 +42,16 @@ Worker is cli.Cli { panels as "--panel HOST:PORT", turn as "--turn PIXELS" }
 PretendPanels is cli.Cli { ports as "--port PORT" }
 
 type Names = List<Text> where are_usable(it), "each child needs a name of their own"
+type TurnPixels = Int where 1 <= it <= 1_000_000_000
 type AckTimeout = Duration where it >= 1ms
 
 fn are_usable(names: [Text]) -> Bool {
   keys = Set.of(names.map(name => club.name_key(name)))
   not names.is_empty() and keys.size == names.size and not keys.has("")
+}
+
+fn are_distinct(panels: [settings.Peer]) -> Bool {
+  Set.of(panels.map(panel => "{panel.host}:{panel.port.number()}")).size == panels.size
 }
 
 fn Options.layout(self) -> Layout fails cli.Error {
@@ -55,8 +61,13 @@ fn Options.layout(self) -> Layout fails cli.Error {
   }
 
   count = Count.of(panel_count) else fail cli.invalid("light-wall", "give each panel's address")
-  Layout.of(count, @columns, @panel_width, @panel_height)
+  layout = Layout.of(count, @columns, @panel_width, @panel_height)
     else fail cli.invalid("light-wall", "the panels don't fill rows of --columns")
+  if max(layout.width(), layout.height()) > shape.max_coordinate {
+    fail cli.invalid("light-wall", "the wall is over a million lights wide or high")
+  }
+
+  layout
 }
 
 fn run_worker(children: [Text], worker: Worker, layout: Layout) -> u8 {

@@ -114,6 +114,8 @@ test "a command line that can't make a wall is refused" {
       ("--panel a:1 --columns 2 Mere", "don't fill rows"),
       ("--panel a:1 --panel-width 256 Mere", "255"),
       ("--panel a:1 --turn 0 Mere", "--turn"),
+      ("--panel a:1 --turn 9000000000000000000 Mere", "--turn"),
+      ("--panel a:1 --panel a:1 Mere", "an address of its own"),
     )
 
     result = run_command("run --listen 127.0.0.1:8090 {wrong}")
