@@ -265,3 +265,18 @@ test "a loop that forgets its newlines is told while it's still going" {
     expect send("mere", "\noops\n").contains("line 3.")
   })
 }
+
+test "whatever fails, the panels end with the last frames" {
+  with_worker(() => {
+    simulate(() => {
+      _ = send("mere", "name Mere\nrect 0 0 6 4 red\nshow\n")
+      Panels.switch(0, true)
+      _ = send("sam", "name Sam\nrect 0 0 6 4 blue\nshow\nrect 0 0 6 4 white\n")
+      wait(1s)
+    })
+
+    _ = send("mere again", "name Mere\nclear\nline 0 0 0 3 green\nshow\n")
+    _ = send("sam again", "name Sam\nrect 0 0 6 3 erase\nline 0 3 5 3 blue\nshow\n")
+    expect becomes_true(10s, () => Panels.lights() == "g..... g..... g..... bbbbbb")
+  })
+}
