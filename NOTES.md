@@ -20,3 +20,22 @@ SPEC.md is a brief, so these were decided without the owner.
 4. Someone else's endless loop never takes my turn.
 5. Skipping hidden work never changes the picture.
 6. A mistake costs me only that line, and I'm told about it kindly.
+
+## Other rules
+- A child has one program at a time. A new one takes over, and the old one is told and hung up on.
+- A finished frame stays when its program ends. An unfinished one is dropped.
+- A child is too fast once they haven't caught up for 100 turns, or about two seconds.
+- When a program is replaced or its connection breaks, its unread lines are lost. Those that were
+  read are still drawn, unless the child is too fast or has a full 1,024 waiting.
+- A program that's too fast and exits without listening counts as broken, at its next notice. That
+  is how Ctrl-C stops a runaway loop's backlog within seconds.
+- Black is a colour, and hides what's beneath. A light that nobody has drawn on is dark.
+- Each panel changes by itself, so neighbours may briefly show different finished frames.
+- Every five seconds, a program is told of at most five mistakes, then how many more there were, and
+  once that it's too fast. A shape that's wholly off the wall counts as a mistake.
+- A child who hasn't sent `show` five seconds after drawing is reminded, and again if they end so.
+- Names, commands and colours can be in any capitals. Colours don't need their macrons, but names do.
+- A number is whole and within a million of zero, a line is at most 1,024 bytes, and a panel is at
+  most 255 lights each way.
+- The leader's log says when a panel goes quiet, comes back or has to be repainted.
+- At SIGTERM the worker stops without drawing what's waiting, and the panels keep their pictures.
