@@ -26,6 +26,12 @@ const everywhere: Shape = :rectangle(Point { x: 0, y: 0 }, max_coordinate, max_c
 
 pub const clear: Command = :draw(everywhere, none)
 
+// The command line refuses a wall that's any bigger than this.
+pub proof fn clear_erases_every_light(x: Size, y: Size) {
+  require x < max_coordinate and y < max_coordinate
+  claim clear is :draw(shape, none) and shape.touches(x, y)
+}
+
 pub type Entry =
   | command(Command)
   | blank

@@ -26,8 +26,19 @@ pub fn Layer.draw(edit self, shape: Shape, ink: Ink) {
   // Nobody can see it yet.
   claim @finished == old @finished
 
+  // The shape's lights get the ink, even if that's none, and no other light changes.
+  claim every y in 0..@draft.rows.size, x in 0..@draft.width {
+    @draft.at(x, y) == if shape.touches(x, y) { ink } else { (old @draft).at(x, y) }
+  }
+
   wall = @area()
-  for piece in shape.pieces(wall) {
+  pieces = shape.pieces(wall)
+  for at, piece in pieces {
+    invariant every y in 0..@draft.rows.size, x in 0..@draft.width {
+      @draft.at(x, y)
+        == if pieces[..at].any(done => done.has(x, y)) { ink } else { (old @draft).at(x, y) }
+    }
+
     @changed = @changed.joined(piece)
     @draft.fill(piece, ink)
   }

@@ -123,6 +123,19 @@ test "a command line that can't make a wall is refused" {
   })
 }
 
+test "a wall is refused if `clear` couldn't reach all of it" {
+  (panels, is_allowed) = each((4000, true), (4001, false))
+  ports = List.filled(panels, net.Port.of(9001) else panic("it's in range"))
+  options = Options {
+    columns: each(1, panels),
+    panel_width: 250,
+    panel_height: 250,
+    mode: :pretend(PretendPanels { ports }),
+  }
+
+  if is_allowed { expect options.layout() succeeds } else { expect options.layout() fails _ }
+}
+
 test "frames appear across the panels when they're finished, and erasing reveals what's beneath" {
   with_worker(() => {
     expect send("mere", "name mere\nrect 0 1 6 2 red\n") == ""

@@ -99,3 +99,14 @@ spec fn stacked(children: [Child], x: Int, y: Int) -> Color {
   ink = front.layer.finished.rows.get(y)?.get(x) else none
   ink else stacked(children[..children.size - 1], x, y)
 }
+
+// Where a child has erased, the wall is what it would be without them.
+pub proof fn erasing_reveals_what_is_beneath(children: [Child], who: Size, x: Size, y: Size) {
+  require who < children.size and children[who].layer.area().has(x, y)
+  require children[who].layer.finished.at(x, y) is none
+  claim stacked(children, x, y) == stacked(children.without(who), x, y)
+
+  if who < children.size - 1 {
+    erasing_reveals_what_is_beneath(children[..children.size - 1], who, x, y)
+  }
+}
