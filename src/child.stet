@@ -5,6 +5,7 @@
 import ./area { Area }
 import ./command { Command }
 import ./layer { Layer }
+import ./replay { overwrites, replayed }
 
 // With this many jobs waiting, the worker stops reading from the child's program, which slows it.
 pub const max_waiting = 1024
@@ -27,20 +28,37 @@ pub type Child {
   pub readonly layer: Layer,
   pub readonly waiting: Deque<Job> = Deque(),
   pub readonly saved_pixels: Size = 0,
-  pub readonly turns_behind: Size = 0,  // turns in a row that weren't enough
+  pub readonly turns_behind: Size = 0,                       // turns in a row that weren't enough
+  pub readonly done: ProofOnly<List<Job>> = proof_only([]),  // every job that has had its turn
 }
   claim @waiting.size <= max_waiting
+
+  // The finished frame is what those jobs give when they're all drawn, so skipping never shows.
+  claim follows(@layer, @done, @waiting.items())
 
   // Sitting out earns nothing, so nobody can store up turns for one long burst.
   claim if @waiting.is_empty() { @saved_pixels == 0 }
 
-pub fn Child.new(width: Size, height: Size) -> Child { Child { layer: Layer.new(width, height) } }
+// A skipped shape leaves the draft wrong, but only at lights that a waiting job will put right.
+spec fn follows(layer: Layer, done: [Job], waiting: [Job]) -> Bool {
+  every y in 0..layer.finished.rows.size, x in 0..layer.finished.width {
+    layer.finished.at(x, y) == replayed(done, x, y).finished
+      and (layer.drafted(x, y) == replayed(done, x, y).draft or overwrites(waiting, x, y))
+  }
+}
+
+pub fn Child.new(width: Size, height: Size) -> Child {
+  claim result.done.is_empty() and result.waiting.is_empty()
+
+  Child { layer: Layer.new(width, height) }
+}
 
 pub fn Child.has_room(self) -> Bool { @waiting.size < max_waiting }
 
 pub fn Child.add(edit self, job: Job) {
   require @has_room()
-  claim identical(@layer, old @layer)
+  claim identical(self, Child { ..old self, waiting: @waiting })
+  claim @waiting.items() == old @waiting.items() + [job]
 
   @waiting.push_back(job)
 }
@@ -67,15 +85,32 @@ pub fn Child.start_over(edit self) {
   @waiting.push_back(:forget_draft)
 }
 
+spec fn dearest_job(layer: Layer) -> Int {
+  max(layer.finished.width * layer.finished.rows.size, least_cost)
+}
+
+spec fn can_cost(jobs: Int, pixels: Int, layer: Layer) -> Bool {
+  jobs * least_cost <= pixels <= jobs * dearest_job(layer)
+}
+
 pub data Turn { pixels: Size, has_new_frame: Bool }
 
 pub fn Child.take_turn(edit self, allowance: Size) -> Turn {
+  // Jobs are done in the order that they came, and none is lost or done twice.
+  claim @done + @waiting.items() == old @done + old @waiting.items()
+
   // A child never spends more than their turns have been worth.
   claim result.pixels + @saved_pixels <= old @saved_pixels + allowance
 
   // None of the turn is lost while they have anything to draw.
   claim @waiting.is_empty() or result.pixels + @saved_pixels == old @saved_pixels + allowance
   claim @waiting.is_empty() or @saved_pixels < max(@layer.area().pixels(), least_cost)
+
+  // Those pixels go on jobs, and a turn ends only at a job that what's left can't pay for.
+  claim can_cost(old @waiting.size - @waiting.size, result.pixels, @layer)
+  claim if @waiting.first() is some(next) {
+    @saved_pixels < max(pixels_touched(next, @layer), least_cost)
+  }
 
   // What can be seen changes only if the result says so.
   claim result.has_new_frame or @layer.finished == old @layer.finished
@@ -85,10 +120,15 @@ pub fn Child.take_turn(edit self, allowance: Size) -> Turn {
   budget = @saved_pixels + allowance
   var spent: Size = 0, has_new_frame = false
   while @waiting.first() is some(next) {
+    invariant follows(@layer, @done, @waiting.items())
+    invariant @done + @waiting.items() == old @done + old @waiting.items()
+    invariant can_cost(old @waiting.size - @waiting.size, spent, @layer)
+
     job: Job = if is_next_hidden(@waiting, @layer.area()) { :nothing } else { next }
     cost = max(pixels_touched(job, @layer), least_cost)
     if cost > budget - spent { break }
     spent += cost
+    proof replay.first_job_decides(@waiting.items())
     match job {
       :run(:draw(shape, ink)) => @layer.draw(shape, ink)
       :run(:show) => {
@@ -99,12 +139,35 @@ pub fn Child.take_turn(edit self, allowance: Size) -> Turn {
       :nothing => {}
     }
 
+    @done = proof_only(@done + [next])
     _ = @waiting.pop_front()
   }
 
   @saved_pixels = if @waiting.is_empty() { 0 } else { budget - spent }
   @turns_behind = if was_full or not @waiting.is_empty() { @turns_behind + 1 } else { 0 }
   Turn { pixels: spent, has_new_frame }
+}
+
+// This is here for its claim: a child with work waiting gets all of it drawn, in a known time.
+pub fn after_turns(take child: Child, allowance: Size, turns: Size) -> Child {
+  claim if turns * allowance >= old child.waiting.size * dearest_job(old child.layer) {
+    result.waiting.is_empty() and result.done == old child.done + old child.waiting.items()
+  }
+
+  for turn in 0..turns {
+    invariant dearest_job(child.layer) == dearest_job(old child.layer)
+    invariant child.done + child.waiting.items() == old child.done + old child.waiting.items()
+    invariant child.waiting.is_empty()
+      or turn * allowance < old child.waiting.size * dearest_job(child.layer)
+    invariant child.waiting.is_empty()
+      or turn * allowance
+        <= (old child.waiting.size - child.waiting.size) * dearest_job(child.layer)
+          + child.saved_pixels
+
+    _ = child.take_turn(allowance)
+  }
+
+  child
 }
 
 fn pixels_touched(job: Job, layer: Layer) -> Size {
@@ -127,6 +190,14 @@ fn is_next_hidden(waiting: Deque<Job>, wall: Area) -> Bool {
         and cover.bounds(wall).contains(shape.bounds(wall))
         and every between in 1..later { waiting[between] is not :run(:show) }
     }
+  }
+
+  // So each of its lights is drawn again before anyone sees it.
+  claim if result {
+    waiting[0] is :run(:draw(shape, _))
+      and every y in wall.top..wall.bottom, x in wall.left..wall.right {
+        if shape.touches(x, y) { overwrites(waiting.items()[1..], x, y) }
+      }
   }
 
   some(:run(:draw(shape, _))) = waiting.first() else return false

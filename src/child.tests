@@ -51,3 +51,16 @@ test "a shape is drawn if any of it will be seen" {
   expect partly_covered.take_turn(1000).pixels == 190
   expect crossed.take_turn(1000).pixels == 110
 }
+
+test "a shape that's skipped in one turn is covered in a later one, before anything is shown" {
+  var child = child_with(["rect 0 0 9 9 red", "dot 0 0 red", "rect 0 0 9 9 erase", "show"])
+  expect child.take_turn(2 * least_cost).pixels == 2 * least_cost and child.waiting.size == 2
+  expect child.take_turn(1000).has_new_frame
+  expect child.layer.finished == Child.new(10, 10).layer.finished
+}
+
+test "the dearest jobs take just the turns that are promised" {
+  child = child_with(["clear", "show", "clear"])
+  expect after_turns(child, allowance: 30, turns: 9).waiting.size == 1
+  expect after_turns(child, allowance: 30, turns: 10).waiting.is_empty()
+}

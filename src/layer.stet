@@ -15,6 +15,9 @@ pub type Layer {
     @changed.has(x, y) or @draft.at(x, y) == @finished.at(x, y)
   }
 
+// Claims in other modules can read the draft through this, though their code can't.
+pub spec fn Layer.drafted(self, x: Int, y: Int) -> Ink { @draft.rows.get(y)?.get(x) else none }
+
 pub fn Layer.new(width: Size, height: Size) -> Layer {
   blank = Grid<Ink>.filled(width, height, none)
   Layer { finished: blank, draft: blank }
