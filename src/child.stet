@@ -73,6 +73,18 @@ pub fn Child.start_over(edit self) {
   // The next program's first frame can't pick up the last one's unfinished drawing.
   claim @waiting.last() == :forget_draft
 
+  // The waiting jobs stay, unless the child is too fast or their queue is full.
+  claim @done == old @done
+  claim @waiting.items()
+    == if old @turns_behind >= turns_to_catch_up or old @waiting.size == max_waiting {
+      [:forget_draft]
+    } else {
+      old @waiting.items() + [:forget_draft]
+    }
+
+  // The new program doesn't start out as too fast, which would cost it its own lines.
+  claim @turns_behind <= old @turns_behind and not @is_too_fast()
+
   // Starting again and again earns no extra pixels.
   claim @saved_pixels <= old @saved_pixels
 
@@ -111,6 +123,14 @@ pub fn Child.take_turn(edit self, allowance: Size) -> Turn {
   claim if @waiting.first() is some(next) {
     @saved_pixels < max(pixels_touched(next, @layer), least_cost)
   }
+
+  // A child is behind only while their turns leave work over, or their program is kept waiting.
+  claim @turns_behind
+    == if @waiting.is_empty() and old @waiting.size < max_waiting {
+      0
+    } else {
+      old @turns_behind + 1
+    }
 
   // What can be seen changes only if the result says so.
   claim result.has_new_frame or @layer.finished == old @layer.finished

@@ -64,3 +64,18 @@ test "the dearest jobs take just the turns that are promised" {
   expect after_turns(child, allowance: 30, turns: 9).waiting.size == 1
   expect after_turns(child, allowance: 30, turns: 10).waiting.is_empty()
 }
+
+test "starting over keeps the waiting lines, until the turn that makes a child too fast" {
+  (turns, kept) = each((99, 3), (100, 0))
+  var child = child_with(["rect 0 0 10 10 red", "show", "clear"])
+  for _ in 0..turns { _ = child.take_turn(0) }
+  child.start_over()
+  expect child.waiting.size == kept + 1
+}
+
+test "starting over keeps the waiting lines, until there are 1,024" {
+  (lines, kept) = each((1023, 1023), (1024, 0))
+  var child = child_with(List.filled(lines, "show"))
+  child.start_over()
+  expect child.waiting.size == kept + 1
+}
