@@ -168,6 +168,22 @@ pub fn Child.take_turn(edit self, allowance: Size) -> Turn {
   Turn { pixels: spent, has_new_frame }
 }
 
+// A claim can't call a method that edits, so these do that to a copy.
+pub fn Child.with_job(take self, job: Job) -> Child {
+  @add(job)
+  self
+}
+
+pub fn Child.started_over(take self) -> Child {
+  @start_over()
+  self
+}
+
+pub fn Child.after_turn(take self, allowance: Size) -> Child {
+  _ = @take_turn(allowance)
+  self
+}
+
 // This is here for its claim: a child with work waiting gets all of it drawn, in a known time.
 pub fn after_turns(take child: Child, allowance: Size, turns: Size) -> Child {
   claim if turns * allowance >= old child.waiting.size * dearest_job(old child.layer) {

@@ -1,11 +1,12 @@
 // The children by name, and which of their programs is drawing.
 import unicode
 import ./area { Area }
+import ./child { Job }
 import ./coach { Coach }
 import ./color { Color }
 import ./command { Entry }
 import ./grid { Grid }
-import ./wall { Wall }
+import ./wall { Wall, stacked }
 
 // One program's right to draw on a child's layer. It lasts until they start another.
 pub data Seat { who: Size, program: Size }
@@ -15,10 +16,50 @@ type Member { name_key: Text, program: Size = 0, coach: Coach? = none }
 pub type Club { wall: Wall, members: List<Member> }
   claim @members.size == @wall.children.size
 
+  // Nothing that a program does changes the size of a turn, or who has which layer.
+  claim every method {
+    @wall.turn_pixels == old @wall.turn_pixels
+      and @wall.area == old @wall.area
+      and @members.size == old @members.size
+      and every who in 0..@members.size { @members[who].name_key == old @members[who].name_key }
+  }
+
+  // Frames are only finished in a round, and then the painters can tell from the version.
+  claim every method except [play_round] { has_same_frames(old @wall, @wall) }
+  claim every method {
+    @wall.version != old @wall.version or has_same_frames(old @wall, @wall)
+  }
+
+  // Only a round can change more than one child.
+  claim every method except [play_round] {
+    every a in 0..@members.size, b in 0..a {
+      is_untouched(a, old self, self) or is_untouched(b, old self, self)
+    }
+  }
+
+spec fn has_same_frames(before: Wall, after: Wall) -> Bool {
+  after.children.size == before.children.size and every who in 0..after.children.size {
+    after.children[who].layer.finished == before.children[who].layer.finished
+  }
+}
+
+// Whether this child's layer, queue, savings, seat and notices are all as they were.
+spec fn is_untouched(who: Int, before: Club, after: Club) -> Bool {
+  identical(after.members.get(who), before.members.get(who))
+    and identical(after.wall.children.get(who), before.wall.children.get(who))
+}
+
+spec fn touches_only(who: Int, before: Club, after: Club) -> Bool {
+  every other in 0..before.members.size { other == who or is_untouched(other, before, after) }
+}
+
 // Names are the same if they differ only in capitals or spacing.
 pub fn name_key(name: Str) -> Text { unicode.name_key(name.words().list().join(" ")) }
 
 pub fn Club.new(names: [Text], width: Size, height: Size, turn_pixels: Size) -> Club {
+  claim result.wall.turn_pixels == turn_pixels and result.members.size == names.size
+  claim every who, name in names { result.members[who].name_key == name_key(name) }
+
   Club {
     wall: Wall.new(width, height, names.size, turn_pixels),
     members: names.map(name => Member { name_key: name_key(name) }),
@@ -27,6 +68,19 @@ pub fn Club.new(names: [Text], width: Size, height: Size, turn_pixels: Size) -> 
 
 // Returns none if the club has nobody by that name.
 pub fn Club.join(edit self, name: Str) -> Seat? {
+  claim (result is none) == (old @members).all(member => member.name_key != name_key(name))
+  claim if result is none { identical(self, old self) }
+
+  // The named child starts over, with a seat that no earlier program had, and nobody else notices.
+  claim if result is some(seat) {
+    seat.who < @members.size
+      and @members[seat.who].name_key == name_key(name)
+      and @is_seated(seat)
+      and seat.program > old @members[seat.who].program
+      and identical(@wall.children[seat.who], (old @wall.children[seat.who]).started_over())
+      and touches_only(seat.who, old self, self)
+  }
+
   key = name_key(name)
   who = try @members.find_where(member => member.name_key == key)
   @unseat(who)
@@ -36,6 +90,14 @@ pub fn Club.join(edit self, name: Str) -> Seat? {
 
 // For a program whose connection broke.
 pub fn Club.break_off(edit self, seat: Seat) {
+  claim touches_only(seat.who, old self, self)
+  claim if old @is_seated(seat) {
+    not @is_seated(seat)
+      and identical(@wall.children[seat.who], (old @wall.children[seat.who]).started_over())
+  } else {
+    identical(self, old self)
+  }
+
   if @is_seated(seat) { @unseat(seat.who) }
 }
 
@@ -57,14 +119,33 @@ pub fn Club.is_caught_up(self, seat: Seat) -> Bool { @wall.children[seat.who].wa
 pub fn Club.submit(edit self, seat: Seat, entry: Entry) {
   // A program that's been replaced can't slip a line into the new one's frame.
   claim if not old @is_seated(seat) { identical(self, old self) }
+  claim touches_only(seat.who, old self, self)
+
+  // The line goes at the end of that child's queue. A mistake takes its place there, and no more.
+  claim if old @is_seated(seat) {
+    @is_seated(seat)
+      and identical(
+        @wall.children[seat.who],
+        (old @wall.children[seat.who]).with_job(job_for(entry)),
+      )
+  }
 
   if not @is_seated(seat) { return }
   if edit @members[seat.who].coach is some(coach) { coach.see_line(entry) }
   @wall.add(seat.who, if entry is :command(command) { :run(command) } else { :nothing })
 }
 
+spec fn job_for(entry: Entry) -> Job {
+  match entry {
+    :command(command) => :run(command)
+    :blank | :mistake(_) | :rest_of_line => :nothing
+  }
+}
+
 // For a program that has sent its last line.
 pub fn Club.finish(edit self, seat: Seat) {
+  claim identical(@wall, old @wall) and touches_only(seat.who, old self, self)
+
   if @is_seated(seat) and edit @members[seat.who].coach is some(coach) { coach.see_end() }
 }
 
@@ -74,6 +155,8 @@ pub fn Club.has_news(self, seat: Seat) -> Bool {
 }
 
 pub fn Club.take_notices(edit self, seat: Seat) -> Text {
+  claim identical(@wall, old @wall) and touches_only(seat.who, old self, self)
+
   if @is_seated(seat) and edit @members[seat.who].coach is some(coach) {
     coach.take_notices()
   } else {
@@ -82,6 +165,12 @@ pub fn Club.take_notices(edit self, seat: Seat) -> Text {
 }
 
 pub fn Club.play_round(edit self) {
+  // Each child keeps their seat, and gets exactly as far as they would with the wall to themselves.
+  claim every who in 0..@members.size {
+    @members[who].program == old @members[who].program
+      and identical(@wall.children[who], (old @wall.children[who]).after_turn(@wall.turn_pixels))
+  }
+
   @wall.play_round()
   for who, edit member in @members {
     if edit member.coach is some(coach) { coach.see_round(@wall.children[who].is_too_fast()) }
@@ -90,4 +179,11 @@ pub fn Club.play_round(edit self) {
 
 pub fn Club.version(self) -> u64 { @wall.version }
 
-pub fn Club.picture(self, part: Area) -> Grid<Color> { @wall.picture(part) }
+pub fn Club.picture(self, part: Area) -> Grid<Color> {
+  claim result.width == part.width() and result.rows.size == part.height()
+  claim every y in 0..part.height(), x in 0..part.width() {
+    result.at(x, y) == stacked(@wall.children, part.left + x, part.top + y)
+  }
+
+  @wall.picture(part)
+}

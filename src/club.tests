@@ -1,4 +1,5 @@
 import ./child
+import ./model { Stroke }
 import ./sketch { sketch }
 
 fn new_club() -> Club {
@@ -57,4 +58,45 @@ test "a program that has been replaced can't break off the new one" {
   (first, second) = (club.seat("Mere"), club.seat("Mere"))
   club.break_off(first)
   expect club.is_seated(second)
+}
+
+type Action = join | break_off | finish | stroke(Stroke) | mistake | flood
+type Step = mere(Action) | tane(Action) | rounds(u8)
+
+fn Club.act(edit self, name: Str, edit seat: Seat, action: Action) {
+  match action {
+    :join => seat = @seat(name)
+    :break_off => @break_off(seat)
+    :finish => @finish(seat)
+    :stroke(stroke) => if @has_room(seat) { @send(seat, [stroke.typed()]) }
+    :mistake => if @has_room(seat) { @send(seat, ["oops"]) }
+    :flood => while @is_seated(seat) and @has_room(seat) { @submit(seat, :blank) }
+  }
+}
+
+test "a child's frames and notices are the same whatever another child does" (steps: List<Step>) {
+  var busy = new_club(), quiet = new_club()
+  var mere = busy.seat("Mere"), tane = busy.seat("Tāne"), tane_alone = quiet.seat("Tāne")
+  for step in steps {
+    match step {
+      :mere(action) => busy.act("Mere", edit mere, action)
+      :tane(action) => {
+        busy.act("Tāne", edit tane, action)
+        quiet.act("Tāne", edit tane_alone, action)
+      }
+      :rounds(count) => _ = (busy.after(count), quiet.after(count))
+    }
+
+    expect busy.wall.children[1].layer.finished == quiet.wall.children[1].layer.finished
+    expect busy.take_notices(tane) == quiet.take_notices(tane_alone)
+  }
+}
+
+test "another child's runaway loop doesn't get a child told off" {
+  var club = new_club()
+  var runaway = club.seat(each("Mere", "Tāne"))
+  other = club.seat(if runaway.who == 0 { "Tāne" } else { "Mere" })
+  club.act("", edit runaway, :flood)
+  _ = club.after(child.turns_to_catch_up)
+  expect club.take_notices(runaway).starts_with("Whoa") and not club.has_news(other)
 }

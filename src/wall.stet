@@ -34,7 +34,7 @@ pub fn Wall.start_over(edit self, who: Size) {
   @children[who].start_over()
 }
 
-spec fn only_changed(who: Int, before: [Child], after: [Child]) -> Bool {
+pub spec fn only_changed(who: Int, before: [Child], after: [Child]) -> Bool {
   after.size == before.size
     and every other in 0..after.size { other == who or identical(after[other], before[other]) }
 }
@@ -44,7 +44,7 @@ pub fn Wall.play_round(edit self) {
   // Each child gets exactly as far as they would have with the wall to themselves.
   claim @children.size == old @children.size
   claim every who in 0..@children.size {
-    identical(@children[who], alone(old @children[who], @turn_pixels))
+    identical(@children[who], (old @children[who]).after_turn(@turn_pixels))
   }
 
   claim @version != old @version or every who in 0..@children.size {
@@ -57,11 +57,6 @@ pub fn Wall.play_round(edit self) {
   }
 
   if has_new_frame { @version +%= 1 }
-}
-
-fn alone(take child: Child, allowance: Size) -> Child {
-  _ = child.take_turn(allowance)
-  child
 }
 
 // What one part of the wall should show. It's only worked out when a panel is ready for it, so
@@ -94,7 +89,7 @@ fn Wall.color_at(self, x: Int, y: Int) -> Color {
 }
 
 // The combined layers: each finished frame is laid over those before it, on a dark wall.
-spec fn stacked(children: [Child], x: Int, y: Int) -> Color {
+pub spec fn stacked(children: [Child], x: Int, y: Int) -> Color {
   front = children.last() else return black
   ink = front.layer.finished.rows.get(y)?.get(x) else none
   ink else stacked(children[..children.size - 1], x, y)
