@@ -4,6 +4,7 @@
 // on that one. So a repeated, late or out-of-order packet can't spoil a picture, and a panel that
 // has restarted gives itself away by refusing the next one.
 import cursor
+import ./area { Area }
 import ./brush { Brush }
 import ./color
 
@@ -24,6 +25,10 @@ pub data Packet {
 
 // The panel has drawn the packet that it `answers` if the two stamps are the same.
 pub data Reply { answers: Stamp, panel_stamp: Stamp }
+
+pub spec fn Packet.fits(self, panel: Area) -> Bool {
+  every brush in @brushes { panel.contains(brush.area()) }
+}
 
 pub fn Packet.encode(self) -> List<u8> {
   var bytes: List<u8> = [if @shows { 'S' } else { 'D' }]

@@ -37,7 +37,7 @@ pub fn repaint(target: Picture) -> List<Brush> {
     painted(result, before, x, y) == target.at(x, y)
   }
 
-  claim result.all(brush => target.area().contains(brush.area()))
+  claim not result.is_empty() and result.all(brush => target.area().contains(brush.area()))
 
   background = commonest_color(target)
   cover = fill(target.area(), background)
@@ -45,17 +45,17 @@ pub fn repaint(target: Picture) -> List<Brush> {
   prove every y in 0..target.rows.size, x in 0..target.width, before: Color {
     painted([cover] + details, before, x, y) == target.at(x, y)
   } by {
-    first_brush_goes_first(cover, details, before, x, y)
+    painted_in_two_parts([cover], details, before, x, y)
   }
 
   [cover] + details
 }
 
-proof fn first_brush_goes_first(first: Brush, rest: [Brush], before: Color, x: Int, y: Int) {
-  claim painted([first] + rest, before, x, y) == painted(rest, first.over(before, x, y), x, y)
+pub proof fn painted_in_two_parts(first: [Brush], second: [Brush], before: Color, x: Int, y: Int) {
+  claim painted(first + second, before, x, y) == painted(second, painted(first, before, x, y), x, y)
 
-  if rest.size > 0 {
-    first_brush_goes_first(first, rest[..rest.size - 1], before, x, y)
+  if second.size > 0 {
+    painted_in_two_parts(first, second[..second.size - 1], before, x, y)
   }
 }
 
