@@ -57,32 +57,66 @@ pub fn Brush.byte_count(self) -> Size {
   }
 }
 
+// A brush's bytes, as README.md gives them.
+pub spec fn Brush.bytes(self) -> [u8] {
+  match self {
+    :fill(x, y, width, height, color) => [0, x, y, width, height] + color_bytes(color)
+    :run(x, y, colors) => [u8(colors.size), x, y] + colors.flat_map(color_bytes)
+  }
+}
+
+spec fn color_bytes(color: Color) -> [u8] { [color.red, color.green, color.blue] }
+
 pub fn Brush.write(self, edit out: List<u8>) {
   claim out.size == old out.size + @byte_count()
+  claim out == old out + @bytes()
 
   match self {
     :fill(x, y, width, height, color) =>
       out.extend([fill_code, x, y, width, height, color.red, color.green, color.blue])
     :run(x, y, colors) => {
       out.extend([u8(colors.size), x, y])
-      for color in colors { out.extend([color.red, color.green, color.blue]) }
+      for at, color in colors {
+        invariant out == old out + [u8(colors.size), x, y] + colors[..at].flat_map(color_bytes)
+
+        out.extend([color.red, color.green, color.blue])
+      }
     }
   }
 }
 
 // Returns none for a run that's too long.
 pub fn read(edit input: Cursor) -> Brush? fails cursor.Error {
+  claim every brush: Brush {
+    if (old input.rest).starts_with(brush.bytes()) {
+      succeeds and result == brush and old input.rest == brush.bytes() + input.rest
+    }
+  }
+
   (code, x, y) = (input.u8(), input.u8(), input.u8())
   if code == fill_code {
     return :fill(x, y, input.u8(), input.u8(), read_color(edit input))
   }
 
   var colors = List<Color>()
-  for _ in 0..code { colors.push(read_color(edit input)) }
+  for at in 0..code {
+    invariant every all: Colors {
+      if (old input.rest).starts_with(Brush.run(x, y, all).bytes()) {
+        colors == all[..at]
+          and old input.rest == [code, x, y] + all[..at].flat_map(color_bytes) + input.rest
+      }
+    }
+
+    colors.push(read_color(edit input))
+  }
+
   :run(x, y, try Colors.of(colors))
 }
 
 fn read_color(edit input: Cursor) -> Color fails cursor.Error {
+  claim succeeds == (old input.rest.size >= 3)
+  claim if succeeds { old input.rest == color_bytes(result) + input.rest }
+
   Color { red: input.u8(), green: input.u8(), blue: input.u8() }
 }
 

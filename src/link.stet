@@ -57,6 +57,8 @@ pub fn Link.aim_at(edit self, take target: Picture) {
       and @unanswered[at].fits(target.area())
   }
 
+  claim every packet in @unanswered { packet.encode().size <= max_packet_bytes }
+
   brushes = if @picture is some(current) {
     plan.update(current, target)
   } else {

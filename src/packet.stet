@@ -30,21 +30,53 @@ pub spec fn Packet.fits(self, panel: Area) -> Bool {
   every brush in @brushes { panel.contains(brush.area()) }
 }
 
+// A packet's bytes, as README.md gives them.
+spec fn Packet.bytes(self) -> [u8] {
+  [if @shows { 'S' } else { 'D' }]
+    + big_endian_bytes(Int(@builds_on), 8)
+    + big_endian_bytes(Int(@stamp), 8)
+    + bytes_of(@brushes)
+}
+
+spec fn bytes_of(brushes: [Brush]) -> [u8] { brushes.flat_map(each => each.bytes()) }
+
 pub fn Packet.encode(self) -> List<u8> {
+  claim result == @bytes()
+  claim result.size == header_bytes + @brushes.sum(each => each.byte_count())
+
   var bytes: List<u8> = [if @shows { 'S' } else { 'D' }]
   bytes.put_be64(@builds_on)
   bytes.put_be64(@stamp)
-  for brush in @brushes { brush.write(edit bytes) }
+  spec header = bytes
+  for at, brush in @brushes {
+    invariant bytes == header + bytes_of(@brushes[..at])
+    invariant bytes.size == header_bytes + @brushes[..at].sum(each => each.byte_count())
+
+    brush.write(edit bytes)
+  }
+
   bytes
 }
 
 pub fn Packet.decode(bytes: [u8]) -> Packet? {
+  claim every packet: Packet {
+    if bytes == packet.bytes() { result == packet }
+  }
+
   kind = try bytes.first()
   if kind is not 'D' | 'S' { return none }
   (builds_on, stamp) = (try bytes.be64(1), try bytes.be64(9))
 
   var input = cursor.new(bytes[header_bytes..]), brushes = List<Brush>()
   while not input.is_at_end() {
+    invariant every packet: Packet {
+      if bytes == packet.bytes() {
+        brushes.size <= packet.brushes.size
+          and brushes == packet.brushes[..brushes.size]
+          and input.rest == bytes_of(packet.brushes[brushes.size..])
+      }
+    }
+
     next = brush.read(edit input) catch _ { return none }
     brushes.push(try next)
   }
@@ -59,6 +91,11 @@ pub fn Reply.encode(self) -> List<u8> {
 pub fn Reply.decode(bytes: [u8]) -> Reply? {
   if bytes.size != reply_bytes or bytes[0] != 'A' { return none }
   Reply { answers: try bytes.be64(1), panel_stamp: try bytes.be64(9) }
+}
+
+pub proof fn nothing_changes_on_the_way(packet: Packet, reply: Reply) {
+  claim Packet.decode(packet.encode()) == packet
+  claim Reply.decode(reply.encode()) == reply
 }
 
 test "packets and replies read back as they were written" (packet: Packet, reply: Reply) {
