@@ -24,10 +24,18 @@ pub fn Layout.area_of(self, panel: Size) -> Area {
   Area { left, top, right: left + @panel_width, bottom: top + @panel_height }
 }
 
+// Each light of the wall is on exactly one panel: the one that reading order gives.
+pub proof fn panels_tile_the_wall(layout: Layout, panel: Size, x: Size, y: Size) {
+  require panel < layout.columns * layout.rows and x < layout.width() and y < layout.height()
+  claim layout.area_of(panel).has(x, y)
+    == (panel == (y / layout.panel_height) * layout.columns + x / layout.panel_width)
+}
+
 test "panels fill the wall in reading order" {
   layout = Layout.of(6, 3, 8, 4) else panic("six panels make two rows of three")
   expect layout.width() == 24 and layout.height() == 8
   expect layout.area_of(5) == Area { left: 16, top: 4, right: 24, bottom: 8 }
+  expect layout.area_of(1) == Area { left: 8, top: 0, right: 16, bottom: 4 }
   expect Layout.of(6, none, 8, 4)?.rows == 1
   expect Layout.of(6, each(4, 12), 8, 4) is none
 }

@@ -6,7 +6,7 @@ import server/scenarios {
   write_bytes,
 }
 import ./model { Stroke }
-import ./packet { Packet }
+import ./packet { Packet, Reply, Stamp }
 import ./panel { Panel }
 import ./sketch { sketch }
 
@@ -14,18 +14,40 @@ type FakePanel {
   panel: Panel = Panel.new(6, 2),
   is_on: Bool = true,
   replies_to_lose: Size = 0,
+  delay: Duration = 0s,
+  refuses_all: Bool = false,
   packets: List<Packet> = [],
 }
 
-type FakePanels { all: List<FakePanel> = List.filled(2, FakePanel {}) }
+type FakePanels {
+  all: List<FakePanel> = List.filled(2, FakePanel {}),
+  by_stamp: Map<(Size, Stamp), Packet> = Map(),  // every packet that each panel has had
+}
 
-shared port Panels = FakePanels { receive, lights, packets, switch, lose_replies }
+shared port Panels = FakePanels {
+  receive,
+  lights,
+  packets,
+  switch,
+  lose_replies,
+  slow_down,
+  delay,
+  refuse_all,
+}
 
 fn FakePanels.receive(edit self, at: Size, bytes: List<u8>) -> List<u8>? {
   edit fake = @all[at]
   if not fake.is_on { return none }
   packet = Packet.decode(bytes) else panic("the worker sent something that isn't a packet")
   fake.packets.push(packet)
+
+  // The proof in delivery.stet assumes this.
+  if @by_stamp.get_or_insert((at, packet.stamp), packet) != packet { panic("a stamp was reused") }
+
+  if fake.refuses_all {
+    return Reply { answers: packet.stamp, panel_stamp: 0 }.encode()
+  }
+
   reply = try fake.panel.receive(packet)
   if fake.replies_to_lose == 0 { return reply.encode() }
   fake.replies_to_lose -= 1
@@ -40,6 +62,12 @@ fn FakePanels.switch(edit self, at: Size, is_on: Bool) { @all[at] = FakePanel { 
 
 fn FakePanels.lose_replies(edit self, at: Size, count: Size) { @all[at].replies_to_lose = count }
 
+fn FakePanels.slow_down(edit self, at: Size, delay: Duration) { @all[at].delay = delay }
+
+fn FakePanels.delay(self, at: Size) -> Duration { @all[at].delay }
+
+fn FakePanels.refuse_all(edit self, at: Size) { @all[at].refuses_all = true }
+
 fn run_panels() {
   tasks.each_index(2, at => {
     port = net.Port.of(9001 + at) else panic("it's in range")
@@ -47,6 +75,7 @@ fn run_panels() {
     loop {
       var bytes = List<u8>()
       :ok(_, sender) = Udp.receive(socket, edit bytes, packet.max_packet_bytes) else return
+      if Panels.delay(at) > 0s { _ = tasks.sleep(Panels.delay(at)) }
       if Panels.receive(at, bytes) is some(reply) { _ = Udp.reply(socket, sender, reply) }
     }
   })
@@ -102,6 +131,56 @@ test "the leader is told when a panel goes quiet, and it's repainted when it's b
     expect Panels.packets(1).count(packet => packet.shows) == 1
     expect since.log_lines().count(line => line.contains("panel 2 isn't answering")) == 1
     expect since.was_logged("panel 2 is answering again") and not since.was_logged("panel 1")
+  })
+}
+
+test "a panel that's slower than the timeout is painted, and isn't called quiet" {
+  with_worker(() => {
+    since = checkpoint()
+    Panels.slow_down(0, 600ms)
+    _ = send("mere", "name Mere\ndot 0 0 red\nshow\n")
+    wait(10s)
+    expect Panels.lights() == "r..... ...... ...... ......" and not since.was_logged("panel 1")
+  })
+}
+
+test "a frame that's finished while a packet is unanswered is painted next" {
+  with_worker(() => {
+    Panels.lose_replies(0, 2)
+    _ = send("mere", "name Mere\ndot 0 0 red\nshow\n")
+    _ = send("mere", "dot 0 0 blue\nshow\n")
+    expect Panels.lights() == "r..... ...... ...... ......"
+    expect soon_shows("b..... ...... ...... ......")
+  })
+}
+
+test "a restart is noticed and logged while frames keep coming for the other panel" {
+  with_worker(() => {
+    since = checkpoint()
+    _ = send("mere", "name Mere\ndot 0 0 red\nshow\n" + "line 0 3 5 3 blue\nshow\n".repeat(1000))
+    Panels.switch(0, true)
+    expect soon_shows("r..... ...... ...... bbbbbb")
+    expect since.was_logged("panel 1 has lost its picture") and not since.was_logged("panel 2")
+  })
+}
+
+test "a panel that refuses everything isn't sent repaints at full speed" {
+  with_worker(() => {
+    Panels.refuse_all(0)
+    wait(6s)
+    expect 15 <= Panels.packets(0).size <= 25
+  })
+}
+
+test "a panel that keeps going quiet gets the latest frame each time" {
+  with_worker(() => {
+    for (color, letter) in [("red", "r"), ("blue", "b"), ("green", "g")] {
+      Panels.switch(0, false)
+      _ = send(color, "name Mere\ndot 0 0 {color}\nshow\n")
+      wait(5s)
+      Panels.switch(0, true)
+      expect soon_shows("{letter}..... ...... ...... ......")
+    }
   })
 }
 
