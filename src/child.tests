@@ -79,3 +79,9 @@ test "starting over keeps the waiting lines, until there are 1,024" {
   child.start_over()
   expect child.waiting.size == kept + 1
 }
+
+test "showing or dropping a draft costs the rectangle around what changed" {
+  var child = child_with(["dot 1 1 red", "dot 5 4 red"])
+  child.add(each(:run(:show), :forget_draft))
+  expect child.take_turn(1000).pixels == 2 * least_cost + 5 * 4
+}

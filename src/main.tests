@@ -103,6 +103,22 @@ fn send(connection: Str, text: Str) -> Text {
   write_bytes(connection, text, 200ms).bytes().utf8_lossy()
 }
 
+// A connection that the test can half close or reset, which `send`'s can't be.
+fn connect_and_send(text: Str) -> net.Conn {
+  port = net.Port.of(8090) else panic("it's in range")
+  program = net.connect("127.0.0.1", port) catch e { panic("{e}") }
+  expect Net.write(program, text) is :sent
+  program
+}
+
+// Closes the sending side, and returns all that the worker says before it hangs up.
+fn last_words(program: net.Conn) -> Text {
+  Net.shutdown(program)
+  var heard = List<u8>()
+  while Net.read(program, edit heard, 4096) is :ok(_) {}
+  heard.utf8_lossy()
+}
+
 fn soon_shows(picture: Str) -> Bool { becomes_true(3s, () => Panels.lights() == picture) }
 
 test "a panel is painted at the start, and then only checked" {
@@ -370,5 +386,88 @@ test "whatever fails, the panels end with the last frames" {
     _ = send("mere again", "name Mere\nclear\nline 0 0 0 3 green\nshow\n")
     _ = send("sam again", "name Sam\nrect 0 0 6 3 erase\nline 0 3 5 3 blue\nshow\n")
     expect becomes_true(10s, () => Panels.lights() == "g..... g..... g..... bbbbbb")
+  })
+}
+
+// A frame that takes about `rounds` to draw, since each line costs a third of a turn.
+fn slow_frame(rounds: Size) -> Text { "dot 0 0 red\n".repeat(3 * rounds) + "show\n" }
+
+test "the wall hangs up once a program's lines are drawn, and says what it forgot" {
+  with_worker(() => {
+    started = Clock.monotonic()
+    said = last_words(connect_and_send("name Mere\n{slow_frame(50)}dot 1 0 red\n"))
+    expect said == "Your last drawing didn't go on the wall. Next time, finish with: show\n"
+    expect 1s <= Clock.monotonic() - started <= 1200ms
+    expect soon_shows("r..... ...... ...... ......")
+  })
+}
+
+test "when a connection breaks, the frames that were read are drawn, and the draft is dropped" {
+  with_worker(() => {
+    program = connect_and_send("name Mere\n{slow_frame(50)}dot 1 0 red\n")
+    wait(100ms)
+    net.reset(program)
+    expect Panels.lights() == dark and soon_shows("r..... ...... ...... ......")
+    _ = send("again", "name Mere\ndot 2 0 blue\nshow\n")
+    expect Panels.lights() == "r.b... ...... ...... ......"
+  })
+}
+
+test "when a runaway's connection breaks, its backlog is dropped" {
+  with_worker(() => {
+    program = connect_and_send("name Mere\n{slow_frame(each(200, 400))}")
+    wait(2500ms)
+    net.reset(program)
+    wait(10s)
+    expect Panels.lights() == dark
+  })
+}
+
+test "a runaway that has sent its last line and gone is dropped at its next notice" {
+  with_worker(() => {
+    program = connect_and_send("name Mere\n" + "clear\nshow\n".repeat(300) + slow_frame(1))
+    Net.shutdown(program)
+    wait(2500ms)
+    net.reset(program)
+    wait(15s)
+    expect Panels.lights() == dark
+  })
+}
+
+test "a line can have 1,024 bytes, and the end of a longer one is never taken for a command" {
+  with_worker(() => {
+    ending = each("\n", "\r\n", "")
+    lines = "name Mere\n{"dot 0 0 red".pad_start(1024)}\r\nshow\ndot 1 0 red\n"
+    too_long = "show".pad_start(each(1025, 1028, 2048, 2052))
+    said = last_words(connect_and_send(lines + too_long + ending))
+    expect said.starts_with("Oops, I skipped line 5. It's very long.") and said.count("Oops") == 1
+    wait(1s)
+    expect Panels.lights() == "r..... ...... ...... ......"
+  })
+}
+
+test "a child can think for minutes, even in the middle of a line" {
+  with_worker(() => {
+    _ = send("mere", "name Mere\n")
+    wait(70s)
+    _ = send("mere", "dot 0 0 r")
+    wait(70s)
+    _ = send("mere", "ed\nshow\n")
+    expect Panels.lights() == "r..... ...... ...... ......"
+  })
+}
+
+test "--turn sets how fast each child draws" {
+  settings = "{arguments} --turn 240"
+  scenarios.run(main, settings: settings.words().list(), beside: run_panels, () => {
+    started = Clock.monotonic()
+    expect last_words(connect_and_send("name Mere\n{slow_frame(200)}")) == ""
+    expect 400ms <= Clock.monotonic() - started <= 500ms
+  })
+}
+
+test "a second worker on the same address fails" {
+  with_worker(() => {
+    expect run_command(arguments.words().list().join(" ")).exit_code == 1
   })
 }

@@ -71,7 +71,11 @@ fn Session.read_to_end(edit self, edit connection: Connection) fails listener.En
         }
         :closed => {
           last = connection.buffered()  // It had no newline.
-          if not last.is_empty() and not is_in_long_line { Shared.submit(seat, Entry.of(last)) }
+          if last.is_empty() or is_in_long_line { return }
+          Shared.submit(
+            seat,
+            if last.size > max_line_bytes { :mistake(:too_long) } else { Entry.of(last) },
+          )
           return
         }
         else => fail reason

@@ -152,6 +152,17 @@ def a_stopped_runaway_stops_drawing():
         eventually("the wall is still", lambda: time.monotonic() - shows[-1] > 1, seconds=20)
 
 
+def a_runaway_that_is_stopped_after_its_last_line_is_dropped():
+    # The simulated network doesn't report a reset after a half close, so this is tried here.
+    with wall(["Sam"], panels=1, side=5) as [panel]:
+        program = join("Sam", "dot 0 0 green\n" * 700 + "show\n")  # 4.5 s of turns
+        program.shutdown(socket.SHUT_WR)
+        assert program.recv(4, socket.MSG_PEEK) == b"Whoa"
+        program.close()  # With the notice unread, this resets the connection.
+        time.sleep(4)
+        assert panel.at(0, 0) == BLACK
+
+
 def the_largest_panels_take_a_frame_of_noise():
     with wall(["Mere"], panels=2, side=255) as panels:
         lines, lights = noise(510, 255)
@@ -164,4 +175,5 @@ slow_lossy_panels_show_only_whole_frames()
 thirty_runaways_leave_a_child_their_turn()
 a_program_need_not_listen()
 a_stopped_runaway_stops_drawing()
+a_runaway_that_is_stopped_after_its_last_line_is_dropped()
 the_largest_panels_take_a_frame_of_noise()
