@@ -37,6 +37,15 @@ pub type Club { wall: Wall, members: List<Member> }
     }
   }
 
+  // A program that has found room for a line still has it once the line is read, unless it has lost
+  // its seat. Queuing a line without room would end the worker.
+  claim every method except [submit] {
+    every who in 0..@members.size {
+      @members[who].program != old @members[who].program
+        or @wall.children[who].waiting.size <= old @wall.children[who].waiting.size
+    }
+  }
+
 spec fn has_same_frames(before: Wall, after: Wall) -> Bool {
   after.children.size == before.children.size and every who in 0..after.children.size {
     after.children[who].layer.finished == before.children[who].layer.finished

@@ -21,6 +21,26 @@ pub spec fn replayed(jobs: [Job], x: Int, y: Int) -> Light {
   }
 }
 
+// A mistake costs only its own line: the layer is what it would have been without it.
+pub proof fn a_mistake_changes_nothing(before: [Job], after: [Job], x: Int, y: Int) {
+  claim replayed(before + [:nothing] + after, x, y) == replayed(before + after, x, y)
+
+  if after.size > 0 {
+    a_mistake_changes_nothing(before, after[..after.size - 1], x, y)
+  }
+}
+
+// Nothing that comes after a `show` is seen until the next one.
+pub proof fn frames_are_never_mixed(finished: [Job], unfinished: [Job], x: Int, y: Int) {
+  require every job in unfinished { job is not :run(:show) }
+  claim replayed(finished + [:run(:show)] + unfinished, x, y).finished
+    == replayed(finished, x, y).draft
+
+  if unfinished.size > 0 {
+    frames_are_never_mixed(finished, unfinished[..unfinished.size - 1], x, y)
+  }
+}
+
 // Whether the jobs replace this light of the draft before they show it.
 pub spec fn overwrites(jobs: [Job], x: Int, y: Int) -> Bool {
   any at in 0..jobs.size {
