@@ -76,11 +76,7 @@ pub fn Brush.write(self, edit out: List<u8>) {
       out.extend([fill_code, x, y, width, height, color.red, color.green, color.blue])
     :run(x, y, colors) => {
       out.extend([u8(colors.size), x, y])
-      for at, color in colors {
-        invariant out == old out + [u8(colors.size), x, y] + colors[..at].flat_map(color_bytes)
-
-        out.extend([color.red, color.green, color.blue])
-      }
+      for color in colors { out.extend([color.red, color.green, color.blue]) }
     }
   }
 }

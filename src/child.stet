@@ -191,7 +191,6 @@ pub fn after_turns(take child: Child, allowance: Size, turns: Size) -> Child {
   }
 
   for turn in 0..turns {
-    invariant dearest_job(child.layer) == dearest_job(old child.layer)
     invariant child.done + child.waiting.items() == old child.done + old child.waiting.items()
     invariant child.waiting.is_empty()
       or turn * allowance < old child.waiting.size * dearest_job(child.layer)

@@ -4,7 +4,6 @@
 // each thing that can happen to them. They can be called in any order, so a packet or a reply may
 // be lost, repeated or late.
 import ./color { Color }
-import ./grid
 import ./link { Link, delivered }
 import ./packet { Packet, Reply, Stamp, power_on_stamp }
 import ./panel { Panel }
@@ -79,7 +78,7 @@ spec fn has_drawn(panel: Panel, sent: Sent) -> Bool {
     }
 }
 
-// The worker starts, and the panel may have anything on it.
+// The worker starts or restarts, and the panel may have anything on it.
 pub fn Delivery.new(first_stamp: Stamp, take panel: Panel) -> Delivery {
   require first_stamp != power_on_stamp
 
@@ -104,32 +103,20 @@ pub fn Delivery.aim_at(edit self, target: Picture) {
   spec packets = @link.unanswered.items()
   spec added = toward(target, packets)
   spec all = @sent + added
-  prove every at in 0..@sent.size { all[at] == @sent[at] }
-  prove every at in @sent.size..all.size { all[at] == added[at - @sent.size] }
   prove every at in 0..added.size { added[at].packet == @link.unanswered[at] }
   prove every at in 0..added.size { added[at].packet.stamp == @first_stamp + @sent.size + at }
   prove every at in 0..added.size { added[at].packet.fits(@panel.lights.area()) }
-  prove every at in 0..all.size { all[at].packet.stamp == @first_stamp + at } by {
-    cases at < @sent.size
-  }
 
-  prove every at in 0..all.size { all[at].packet.fits(@panel.lights.area()) } by {
-    cases at < @sent.size
-  }
-
-  prove every at in 1..added.size { carries_on(added[at - 1], added[at]) }
+  // The first packet is a repaint, or goes on from the picture that the link believed in.
   prove if added.size > 0 {
     starts_afresh(added[0]) or (@sent.size > 0 and carries_on(@sent[@sent.size - 1], added[0]))
-  }
-
-  prove if added.size == 0 { old @link.picture == target } by {
-    if old @link.picture is some(current) { grid.same_lights_are_equal(current, target) }
   }
 
   @wanted = proof_only(@wanted + [target])
   @sent = proof_only(all)
 }
 
+// The records of one picture's packets.
 spec fn toward(goal: Picture, packets: [Packet]) -> [Sent] {
   claim result.size == packets.size
   claim every at, each in result {
@@ -199,7 +186,6 @@ fn Delivery.deliver_all(edit self) {
   while not @link.unanswered.is_empty() {
     decreases @link.unanswered.size
     invariant @is_in_step() or self == old self
-    invariant if old @is_in_step() { @is_in_step() and @link.picture == old @link.picture }
 
     packet = copy @link.unanswered[0]
     if @receive(packet) is some(reply) { @hear(reply) }

@@ -1,6 +1,5 @@
 // A value for each light of a wall or a panel.
 import ./area { Area }
-import ./color { Color }
 
 pub type Grid<T> { pub readonly width: Size, pub readonly rows: List<List<T>> }
   claim every row in @rows { row.size == @width }
@@ -47,12 +46,5 @@ pub fn Grid.copy_from<T: Plain + Equal>(edit self, source: Grid<T>, area: Area) 
 
   for y in area.top..area.bottom {
     for x in area.left..area.right { @rows[y][x] = source.at(x, y) }
-  }
-}
-
-pub proof fn same_lights_are_equal(a: Grid<Color>, b: Grid<Color>) {
-  claim if a.area() == b.area()
-      and every y in 0..a.rows.size, x in 0..a.width { a.rows[y][x] == b.rows[y][x] } {
-    a == b
   }
 }

@@ -68,7 +68,6 @@ pub fn Link.aim_at(edit self, take target: Picture) {
   batches = into_batches(brushes)
   for at, batch in batches {
     invariant @unanswered.size == at and @next_stamp == old @next_stamp + at
-    invariant (@unanswered.first()?.builds_on else @panel_stamp) == old @panel_stamp
     invariant every done in 0..at {
       @unanswered[done].stamp == old @next_stamp + done
         and @unanswered[done].shows == (done == batches.size - 1)

@@ -50,7 +50,6 @@ pub fn Packet.encode(self) -> List<u8> {
   spec header = bytes
   for at, brush in @brushes {
     invariant bytes == header + bytes_of(@brushes[..at])
-    invariant bytes.size == header_bytes + @brushes[..at].sum(each => each.byte_count())
 
     brush.write(edit bytes)
   }

@@ -58,6 +58,4 @@ pub proof fn first_job_decides(jobs: [Job]) {
     overwrites(jobs, x, y)
       == (replaces(jobs[0], x, y) or (jobs[0] is not :run(:show) and overwrites(jobs[1..], x, y)))
   }
-
-  prove every at in 1..jobs.size { jobs[at] == jobs[1..][at - 1] }
 }
