@@ -24,9 +24,11 @@ SPEC.md is a brief, so these were decided without the owner.
 ## Other rules
 - A child has one program at a time. A new one takes over, and the old one is told and hung up on.
 - A finished frame stays when its program ends. An unfinished one is dropped.
-- A child is too fast once they haven't caught up for 100 turns, or about two seconds.
+- A child is too fast once they haven't caught up for 100 turns, or about two seconds. A turn that
+  began with a full queue doesn't count as catching up.
 - When a program is replaced or its connection breaks, its unread lines are lost. Those that were
-  read are still drawn, unless the child is too fast or has a full 1,024 waiting.
+  read are still drawn, unless the child is too fast or has a full 1,024 waiting. Each
+  takeover or break counts as one of those.
 - A program that's too fast and exits without listening counts as broken, at its next notice. That
   is how Ctrl-C stops a runaway loop's backlog within seconds.
 - Black is a colour, and hides what's beneath. A light that nobody has drawn on is dark.

@@ -67,20 +67,54 @@ the packet's stamp. After an `S` it also copies that picture to its lights. It a
 drawn or not. An idle panel gets an empty packet each second, which is how a restart is noticed.
 
 ## What's proved and what's tested
-Proved, for all inputs:
-- Drawing, or dropping a draft, never changes a layer's finished frame, and `show` makes it exactly
-  the draft.
-- The picture that's worked out for a panel is the finished frames stacked in order, with the
-  layers beneath showing wherever one is erased.
-- The brushes that are chosen turn a panel's last picture into the new one, and a repaint does so
-  from any picture. Splitting them into packet-sized batches loses none and keeps their order.
-- In a round, each child gets exactly as far as they would alone, and is never charged more than
-  their turns have been worth. Queuing one child's line changes nothing of another's.
-- A shape is skipped as hidden only if a rectangle covers its bounds before the next `show`.
+These are proved for all inputs, of the calls that return.
 
-Only tested: the code that joins those pieces, which lights a shape touches and what it costs, the
-packets' bytes and compactness, the notices, and all that involves the network or time. That
-includes the main promise, that the panels end up right and show only whole frames despite lost,
-repeated and late packets and restarts. It's tried against a simple model, in simulations, and on
-real sockets in test/club_night.py, which also runs 30 endless loops at once. Indexes and arithmetic
-that aren't proved safe are checked at run time.
+**Drawing** (shape.stet, layer.stet, wall.stet)
+- A shape puts its ink, or erases, on just its own lights of the draft. A line has the nearest
+  light at each step, has both of its ends, and is the same from either. `clear` reaches every
+  light, on a wall of up to a million each way.
+- Drawing, or dropping a draft, never changes the finished frame, and `show` makes it exactly the
+  draft.
+- The picture that's worked out for a panel is the finished frames stacked in order. Where a child
+  has erased, it's what it would be without them. Each light of the wall is on just one panel.
+
+**A child's lines** (child.stet, replay.stet)
+- Queued lines take their turns in order, and the finished frame is always what those that have had
+  theirs give when every one is drawn. So skipping hidden work never changes the picture, nothing
+  after a `show` is seen before the next, and a mistake changes no light.
+- A child is never charged more than their turns have been worth, and loses none of a turn while
+  they have work waiting. A turn ends only at a line that what's left can't pay for. If no more
+  lines come, the queue is empty once the turns have been worth a whole wall (or 8) for each line.
+- When a child starts over, their waiting lines are kept unless they're too fast or their queue is
+  full, and the old program's draft is dropped after them.
+
+**Each other** (club.stet, which is what the worker calls)
+- Joining, sending a line, finishing or breaking off changes nothing of another child's: not their
+  layer, queue, savings, seat or notices. A program that's been replaced can't queue a line.
+- In a round, each child gets exactly as far as they would alone. That's counted in pixels, and not
+  in the computer's time.
+
+**Panels** (delivery.stet, on top of link.stet, plan.stet, packet.stet and panel.stet)
+- The worker's packets only ever change a panel's lights to the whole of a picture that it chose for
+  that panel, however packets and answers are lost, repeated or late, and whenever the panel or the
+  worker restarts. A late packet can bring an earlier picture back to a panel that has restarted.
+- After any of that, once packets get through, the panel shows the latest picture. That takes the
+  packets that were already queued, and then at most two updates or checks.
+- A packet has the bytes that are given above, and at most 512. Packets and answers read back as
+  they were written.
+
+Those proofs take for granted that a panel does what panel.stet does, that packets aren't damaged
+on the way, and that two runs of the worker never use the same stamp. Each starts from one of 2^62
+at random. They're about the real link, but delivery.stet stands in for the loop that drives it.
+
+**Only tested**
+- That loop, in painter.stet: asking for a new picture, resending, and checking an idle panel.
+- Reading a program's lines and working out what they say, and noticing that it has gone.
+- What each line costs, how much hidden work is skipped, and how compact the brushes are.
+- The notices, the command line, the pretend wall, and all timing.
+
+The tests compare the worker with a simple model, run it in simulations, and run it on real sockets
+in test/club_night.py, with a separately written panel and 30 endless loops at once.
+
+**Checked at run time:** each `require`, and indexes and arithmetic that aren't proved safe. If one
+fails during a round, or while a line is queued or a panel painted, the worker stops.

@@ -34,7 +34,7 @@ pub fn Wall.start_over(edit self, who: Size) {
   @children[who].start_over()
 }
 
-pub spec fn only_changed(who: Int, before: [Child], after: [Child]) -> Bool {
+spec fn only_changed(who: Int, before: [Child], after: [Child]) -> Bool {
   after.size == before.size
     and every other in 0..after.size { other == who or identical(after[other], before[other]) }
 }
