@@ -160,6 +160,15 @@ test "a panel that's slower than the timeout is painted, and isn't called quiet"
   })
 }
 
+test "a panel that takes a second over each packet keeps getting new frames" {
+  with_worker(() => {
+    Panels.slow_down(0, 1s)
+    wait(30s)
+    _ = send("mere", "name Mere\ndot 0 0 red\nshow\n")
+    expect soon_shows("r..... ...... ...... ......")
+  })
+}
+
 test "a frame that's finished while a packet is unanswered is painted next" {
   with_worker(() => {
     Panels.lose_replies(0, 2)
