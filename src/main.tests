@@ -169,6 +169,31 @@ test "a panel that takes a second over each packet keeps getting new frames" {
   })
 }
 
+type Tenths = Int where 0 <= it <= 50
+
+test "a panel of any speed catches up after a stall, and is then painted as fast as it can be" (
+  pace: Tenths,
+  stall: Tenths,
+) {
+  with_worker(() => {
+    delay = 100ms * pace
+    Panels.slow_down(0, 200ms * stall)
+    wait(1100ms)  // It has begun on a check by now, and what's sent meanwhile piles up.
+    Panels.slow_down(0, delay)
+    wait(15s + delay * 30)
+
+    // A frame waits for one check at most. Nothing is lost, so nothing needs to be sent twice.
+    since = checkpoint()
+    earlier = Panels.packets(0).size
+    _ = send("mere", "name Mere\ndot 0 0 red\nshow\n")
+    wait(delay * 2)
+    expect Panels.lights() == "r..... ...... ...... ......"
+    wait(2s + delay * 3)
+    stamps = Panels.packets(0)[earlier..].map(packet => packet.stamp)
+    expect Set.of(stamps).size == stamps.size and not since.was_logged("panel 1")
+  })
+}
+
 test "a frame that's finished while a packet is unanswered is painted next" {
   with_worker(() => {
     Panels.lose_replies(0, 2)
