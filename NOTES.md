@@ -39,5 +39,7 @@ SPEC.md is a brief, so these were decided without the owner.
 - Names, commands and colours can be in any capitals. Colours don't need their macrons, but names do.
 - A number is whole and within a million of zero, a line is at most 1,024 bytes, and a panel is at
   most 255 lights each way.
+- The wait before a resend starts at `--ack-timeout`, and follows a slow panel's pace, up to 64 times
+  that. A panel that needs several seconds for a packet may be called quiet until that's learned.
 - The leader's log says when a panel goes quiet, comes back or has to be repainted.
 - At SIGTERM the worker stops without drawing what's waiting, and the panels keep their pictures.

@@ -108,7 +108,8 @@ on the way, and that two runs of the worker never use the same stamp. Each start
 at random. They're about the real link, but delivery.stet stands in for the loop that drives it.
 
 **Only tested**
-- That loop, in painter.stet: asking for a new picture, resending, and checking an idle panel.
+- That loop, in painter.stet: asking for a new picture, resending at the panel's pace, and checking
+  an idle panel.
 - Reading a program's lines and working out what they say, and noticing that it has gone.
 - What each line costs, how much hidden work is skipped, and how compact the brushes are.
 - The notices, the command line, the pretend wall, and all timing.

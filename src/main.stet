@@ -30,7 +30,7 @@ data Worker {
   listen: net.Address,              // where children's programs connect
   panels: List<settings.Peer>,      // one for each panel, in reading order
   turn: TurnPixels?,                // pixels in each child's turn, if not the whole wall
-  ack_timeout: AckTimeout = 250ms,  // how long to wait for a panel before sending again
+  ack_timeout: AckTimeout = 250ms,  // the least time to wait for a panel before sending again
 } where are_distinct(panels), "each --panel needs an address of its own"
 
 data PretendPanels {

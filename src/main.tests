@@ -16,6 +16,8 @@ type FakePanel {
   replies_to_lose: Size = 0,
   delay: Duration = 0s,
   refuses_all: Bool = false,
+  last_sender: net.Peer? = none,
+  cut_off: List<net.Peer> = [],  // sockets that no longer lead to this panel
   packets: List<Packet> = [],
 }
 
@@ -33,11 +35,13 @@ shared port Panels = FakePanels {
   slow_down,
   delay,
   refuse_all,
+  move,
 }
 
-fn FakePanels.receive(edit self, at: Size, bytes: List<u8>) -> List<u8>? {
+fn FakePanels.receive(edit self, at: Size, sender: net.Peer, bytes: List<u8>) -> List<u8>? {
   edit fake = @all[at]
-  if not fake.is_on { return none }
+  if not fake.is_on or fake.cut_off.has(sender) { return none }
+  fake.last_sender = sender
   packet = Packet.decode(bytes) else panic("the worker sent something that isn't a packet")
   fake.packets.push(packet)
 
@@ -68,6 +72,12 @@ fn FakePanels.delay(self, at: Size) -> Duration { @all[at].delay }
 
 fn FakePanels.refuse_all(edit self, at: Size) { @all[at].refuses_all = true }
 
+// Only a new socket reaches it after this, as if its name stood for another address.
+fn FakePanels.move(edit self, at: Size) {
+  edit fake = @all[at]
+  fake.cut_off.push(fake.last_sender else panic("it has been painted"))
+}
+
 fn run_panels() {
   tasks.each_index(2, at => {
     port = net.Port.of(9001 + at) else panic("it's in range")
@@ -76,7 +86,7 @@ fn run_panels() {
       var bytes = List<u8>()
       :ok(_, sender) = Udp.receive(socket, edit bytes, packet.max_packet_bytes) else return
       if Panels.delay(at) > 0s { _ = tasks.sleep(Panels.delay(at)) }
-      if Panels.receive(at, bytes) is some(reply) { _ = Udp.reply(socket, sender, reply) }
+      if Panels.receive(at, sender, bytes) is some(reply) { _ = Udp.reply(socket, sender, reply) }
     }
   })
 }
@@ -191,6 +201,32 @@ test "a panel of any speed catches up after a stall, and is then painted as fast
     wait(2s + delay * 3)
     stamps = Panels.packets(0)[earlier..].map(packet => packet.stamp)
     expect Set.of(stamps).size == stamps.size and not since.was_logged("panel 1")
+  })
+}
+
+test "a panel that's quick again is soon resent a lost packet as quickly as before" {
+  with_worker(() => {
+    Panels.slow_down(0, 2s)
+    wait(30s)
+    Panels.slow_down(0, 0s)
+    wait(10s)
+    Panels.lose_replies(0, 1)
+    _ = send("mere", "name Mere\ndot 0 0 red\nshow\n")
+    _ = send("mere", "dot 0 0 blue\nshow\n")
+    expect Panels.lights() == "b..... ...... ...... ......"
+  })
+}
+
+test "a panel that keeps moving to another address is found each time" {
+  with_worker(() => {
+    Panels.slow_down(0, each(0s, 1s))
+    for (color, letter) in [("red", "r"), ("blue", "b"), ("green", "g")] {
+      wait(20s)
+      Panels.move(0)
+      _ = send(color, "name Mere\ndot 0 0 {color}\nshow\n")
+      within_time = 10s + Panels.delay(0) * 60
+      expect becomes_true(within_time, () => Panels.lights().starts_with(letter))
+    }
   })
 }
 
