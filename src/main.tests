@@ -504,6 +504,17 @@ test "a runaway that has sent its last line and gone is dropped at its next noti
   })
 }
 
+test "a program isn't told off or dropped for the backlog that the last one left" {
+  with_worker(() => {
+    _ = send("first", "name Mere\n{slow_frame(200)}")
+    wait(1s)
+    second = connect_and_send("name Mere\ndot 1 0 green\nshow\n")
+    if each(true, false) { expect last_words(second) == "" } else { Net.close(second) }
+    wait(5s)
+    expect Panels.lights() == "rg.... ...... ...... ......"
+  })
+}
+
 test "a line can have 1,024 bytes, and the end of a longer one is never taken for a command" {
   with_worker(() => {
     ending = each("\n", "\r\n", "")
