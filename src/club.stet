@@ -16,6 +16,14 @@ type Member { name_key: Text, program: Size = 0, coach: Coach? = none }
 pub type Club { wall: Wall, members: List<Member> }
   claim @members.size == @wall.children.size
 
+  // A program is never too fast while its lines wait behind an earlier program's. One that is too
+  // fast loses its backlog when it breaks off.
+  claim every who, child in @wall.children {
+    if @is_too_fast(Seat { who, program: @members[who].program }) {
+      child.is_too_fast() and every job in child.waiting { job is not :forget_draft }
+    }
+  }
+
   // Nothing that a program does changes the size of a turn, or who has which layer.
   claim every method {
     @wall.turn_pixels == old @wall.turn_pixels

@@ -100,3 +100,22 @@ test "another child's runaway loop doesn't get a child told off" {
   _ = club.after(child.turns_to_catch_up)
   expect club.take_notices(runaway).starts_with("Whoa") and not club.has_news(other)
 }
+
+type Few = Int where 0 <= it <= 300
+
+test "a program is told the same, whatever the child's last one left" (
+  backlog: Few,
+  pause: Few,
+  dots: Few,
+) {
+  var used = new_club(), fresh = new_club()
+  used.send(used.seat("Mere"), List.filled(backlog, "dot 0 0 red"))
+  _ = used.after(pause)
+
+  lines = List.filled(dots, "dot 1 0 blue") + ["show"]
+  (second, first) = (used.seat("Mere"), fresh.seat("Mere"))
+  used.send(second, lines)
+  fresh.send(first, lines)
+  expect used.after(700) == fresh.after(700)
+  expect used.take_notices(second) == fresh.take_notices(first)
+}
