@@ -25,7 +25,8 @@ SPEC.md is a brief, so these were decided without the owner.
 - A child has one program at a time. A new one takes over, and the old one is told and hung up on.
 - A finished frame stays when its program ends. An unfinished one is dropped.
 - A child is too fast once they haven't caught up for 100 turns, or about two seconds. A turn that
-  began with a full queue doesn't count as catching up.
+  began with a full queue doesn't count as catching up. A program is too fast, and is told so, once
+  100 of those turns have gone on its own lines, and not on what an earlier program left.
 - When a program is replaced or its connection breaks, its unread lines are lost. Those that were
   read are still drawn, unless the child is too fast or has a full 1,024 waiting. Each
   takeover or break counts as one of those.

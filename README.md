@@ -91,6 +91,7 @@ These are proved for all inputs, of the calls that return.
 **Each other** (club.stet, which is what the worker calls)
 - Joining, sending a line, finishing or breaking off changes nothing of another child's: not their
   layer, queue, savings, seat or notices. A program that's been replaced can't queue a line.
+- A program is never counted as too fast while its lines wait behind an earlier program's.
 - In a round, each child gets exactly as far as they would alone. That's counted in pixels, and not
   in the computer's time.
 

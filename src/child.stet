@@ -65,6 +65,11 @@ pub fn Child.add(edit self, job: Job) {
 
 pub fn Child.is_too_fast(self) -> Bool { @turns_behind >= turns_to_catch_up }
 
+// Whether the last turn wasn't enough, although every earlier program's jobs were done.
+pub fn Child.is_behind_on_own_lines(self) -> Bool {
+  @turns_behind > 0 and @waiting.all(job => job is not :forget_draft)
+}
+
 // Gets ready for another program. What the last one finished sending is still drawn, unless it ran
 // away, since its backlog would then keep going long after the child had stopped it.
 pub fn Child.start_over(edit self) {

@@ -1,7 +1,7 @@
 // The children by name, and which of their programs is drawing.
 import unicode
 import ./area { Area }
-import ./child { Job }
+import ./child { Child, Job, turns_to_catch_up }
 import ./coach { Coach }
 import ./color { Color }
 import ./command { Entry }
@@ -11,10 +11,27 @@ import ./wall { Wall, stacked }
 // One program's right to draw on a child's layer. It lasts until they start another.
 pub data Seat { who: Size, program: Size }
 
-type Member { name_key: Text, program: Size = 0, coach: Coach? = none }
+type Member {
+  name_key: Text,
+  program: Size = 0,
+  coach: Coach? = none,
+  turns_behind: Size = 0,  // those of the child's that are down to this program's own lines
+}
+
+fn Member.is_too_fast(self) -> Bool { @turns_behind >= turns_to_catch_up }
+
+fn Member.see_round(edit self, child: Child) {
+  claim @name_key == old @name_key and @program == old @program
+  claim @turns_behind == if child.is_behind_on_own_lines() { old @turns_behind + 1 } else { 0 }
+
+  @turns_behind = if child.is_behind_on_own_lines() { @turns_behind + 1 } else { 0 }
+  is_too_fast = @is_too_fast()
+  if edit @coach is some(coach) { coach.see_round(is_too_fast) }
+}
 
 pub type Club { wall: Wall, members: List<Member> }
   claim @members.size == @wall.children.size
+  claim every who, child in @wall.children { @members[who].turns_behind <= child.turns_behind }
 
   // A program is never too fast while its lines wait behind an earlier program's. One that is too
   // fast loses its backlog when it breaks off.
@@ -121,6 +138,7 @@ pub fn Club.break_off(edit self, seat: Seat) {
 fn Club.unseat(edit self, who: Size) {
   @members[who].program += 1
   @members[who].coach = none
+  @members[who].turns_behind = 0
   @wall.start_over(who)
 }
 
@@ -128,7 +146,7 @@ pub fn Club.is_seated(self, seat: Seat) -> Bool { @members[seat.who].program == 
 
 pub fn Club.has_room(self, seat: Seat) -> Bool { @wall.children[seat.who].has_room() }
 
-pub fn Club.is_too_fast(self, seat: Seat) -> Bool { @wall.children[seat.who].is_too_fast() }
+pub fn Club.is_too_fast(self, seat: Seat) -> Bool { @members[seat.who].is_too_fast() }
 
 pub fn Club.is_caught_up(self, seat: Seat) -> Bool { @wall.children[seat.who].waiting.is_empty() }
 
@@ -189,9 +207,7 @@ pub fn Club.play_round(edit self) {
   }
 
   @wall.play_round()
-  for who, edit member in @members {
-    if edit member.coach is some(coach) { coach.see_round(@wall.children[who].is_too_fast()) }
-  }
+  for who, edit member in @members { member.see_round(@wall.children[who]) }
 }
 
 pub fn Club.version(self) -> u64 { @wall.version }
