@@ -515,6 +515,32 @@ test "a program isn't told off or dropped for the backlog that the last one left
   })
 }
 
+test "a program that never reads its notices keeps drawing, however many there are" {
+  with_worker(() => {
+    // These notices come to over 64 KB, which is all that the simulated network holds.
+    program = connect_and_send("name Mere\n")
+    for _ in 0..40 {
+      for (color, letter) in [("red", "r"), ("blue", "b")] {
+        expect Net.write(program, "dot 0 0 bleu\n".repeat(6) + "dot 0 0 {color}\nshow\n") is :sent
+        wait(1s)
+        expect Panels.lights().starts_with(letter)
+        wait(4s)
+      }
+    }
+
+    // If it does read them in the end, they're whole, and new ones follow.
+    var heard = List<u8>()
+    while tasks.limit_waits(1s, () => Net.read(program, edit heard, 4096)) is :ok(_) {}
+    expect Net.write(program, "dot 0 0 red\n") is :sent
+    notices = (heard.utf8_lossy() + last_words(program)).lines().map(line => copy line)
+    expect notices.last()?.starts_with("Your last drawing") == true
+    expect notices[..notices.size - 1].all(notice => {
+      (notice.count("Oops") == 1 and notice.starts_with("Oops") and notice.ends_with("#ff8000."))
+        or notice == "I couldn't draw 1 more line either. Try fixing the ones above first."
+    })
+  })
+}
+
 test "a line can have 1,024 bytes, and the end of a longer one is never taken for a command" {
   with_worker(() => {
     ending = each("\n", "\r\n", "")
