@@ -36,6 +36,7 @@ SPEC.md is a brief, so these were decided without the owner.
 - Each panel changes by itself, so neighbours may briefly show different finished frames.
 - Every five seconds, a program is told of at most five mistakes, then how many more there were, and
   once that it's too fast. A shape that's wholly off the wall counts as a mistake.
+- A program needn't read its notices. While its connection is full of them, new ones are dropped.
 - A child who hasn't sent `show` five seconds after drawing is reminded, and again if they end so.
 - Names, commands and colours can be in any capitals. Colours don't need their macrons, but names do.
 - A number is whole and within a million of zero, a line is at most 1,024 bytes, and a panel is at

@@ -21,7 +21,12 @@ pub const options: listener.Options = listener.Options {
   memory_per_connection: 128 << 10,
 }
 
-type Session { seat: Seat, socket: net.ConnId, is_deaf: Bool = false }
+type Session {
+  seat: Seat,
+  socket: net.ConnId,
+  is_deaf: Bool = false,
+  unsent: List<u8> = [],  // the rest of a notice that the network had no room for
+}
 
 pub fn serve(edit connection: Connection) {
   connection.mark_idle()
@@ -91,10 +96,7 @@ fn Session.read_to_end(edit self, edit connection: Connection) fails listener.En
 // Passes on notices meanwhile. Returns false if the program loses its seat first.
 fn Session.wait_until(edit self, is_ready: fn() -> Bool) -> Bool fails listener.EndReason {
   while Shared.is_seated(@seat) {
-    if Shared.has_news(@seat) {
-      @say(Shared.take_notices(@seat))
-      continue  // The seat may have been lost during that write.
-    }
+    if Shared.has_news(@seat) { @say(Shared.take_notices(@seat)) }
 
     // When a runaway loop is stopped, the network still holds a great many of its lines.
     if Shared.is_too_fast(@seat) and (@is_deaf or Net.peek(@socket) is :broken) { fail :aborted }
@@ -107,9 +109,22 @@ fn Session.wait_until(edit self, is_ready: fn() -> Bool) -> Bool fails listener.
 }
 
 // A simple program sends its picture and exits without listening, and its lines still count. So
-// this writes to the socket itself, where `Connection.send` would end the session on a failure.
+// this writes to the socket itself, where `Connection.send` would end the session on a failure. It
+// never waits either: while the network is full of unread notices, new ones are dropped.
 fn Session.say(edit self, text: Str) {
-  if not @is_deaf and Net.write(@socket, text) is not :sent { @is_deaf = true }
+  @send_what_fits()
+  if @unsent.is_empty() {
+    @unsent.extend(text)
+    @send_what_fits()
+  }
+}
+
+fn Session.send_what_fits(edit self) {
+  if @is_deaf or @unsent.is_empty() { return }
+  match Net.write_some(@socket, @unsent) {
+    :sent(count) => @unsent.remove_range(0, count)
+    :closed | :secured => @is_deaf = true
+  }
 }
 
 pub fn say_goodbye(socket: net.Conn, reason: listener.EndReason) {
