@@ -444,6 +444,12 @@ test "a loop that forgets its newlines is told while it's still going" {
   })
 }
 
+test "a short program that forgets its newlines is told" {
+  with_worker(() => {
+    expect last_words(connect_and_send("name Meredot 1 1 redshow")).contains("end with \\n")
+  })
+}
+
 test "whatever fails, the panels end with the last frames" {
   with_worker(() => {
     simulate(() => {
