@@ -450,6 +450,25 @@ test "a short program that forgets its newlines is told" {
   })
 }
 
+test "whatever a program sends first, it's either let in or told what to send" (
+  start: List<u8>,
+  has_name: Bool,
+  keeps_waiting: Bool,
+) {
+  with_worker(() => {
+    sent = concat([if has_name { "name Mere" } else { "x" }, start])
+    program = connect_and_send("")
+    expect Net.write(program, sent) is :sent
+    if not keeps_waiting { Net.shutdown(program) }
+
+    var heard = List<u8>()
+    while tasks.limit_waits(11s, () => Net.read(program, edit heard, 4096)) is :ok(_) {}
+    (first_line, rest) = sent.cut('\n')
+    is_let_in = rest is not none and club.name_key(first_line.utf8_lossy()) == "name mere"
+    expect is_let_in or heard.contains("name")
+  })
+}
+
 test "whatever fails, the panels end with the last frames" {
   with_worker(() => {
     simulate(() => {
