@@ -23,6 +23,8 @@ SPEC.md is a brief, so these were decided without the owner.
 
 ## Other rules
 - A child has one program at a time. A new one takes over, and the old one is told and hung up on.
+- A program that ends partway through its first line, or stops there for ten seconds, is told what
+  to send and hung up on. Anywhere else, it may pause for as long as it likes.
 - A finished frame stays when its program ends. An unfinished one is dropped.
 - A child is too fast once they haven't caught up for 100 turns, or about two seconds. A turn that
   began with a full queue doesn't count as catching up. A program is too fast, and is told so, once

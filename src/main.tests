@@ -580,6 +580,8 @@ test "a line can have 1,024 bytes, and the end of a longer one is never taken fo
 
 test "a child can think for minutes, even in the middle of a line" {
   with_worker(() => {
+    _ = send("mere", "")
+    wait(70s)
     _ = send("mere", "name Mere\n")
     wait(70s)
     _ = send("mere", "dot 0 0 r")

@@ -8,8 +8,13 @@ import ./rounds { Shared, round_played }
 
 const max_line_bytes = 1024
 
+// How long a program may stop partway through its first line.
+const first_line_timeout = 10s
+
 const ask_for_name =
   "Kia ora! Please start with a line that says who you are, like this: name Mere\n"
+
+const ask_for_whole_line = ask_for_name + "Each line has to end with \\n.\n"
 
 const unknown_name =
   "Sorry, that name isn't on the club's list. Check its spelling, or ask your leader.\n"
@@ -30,7 +35,9 @@ type Session {
 
 pub fn serve(edit connection: Connection) {
   connection.mark_idle()
+  connection.read_timeout = first_line_timeout
   first_line = connection.read_line(max_line_bytes)
+  connection.read_timeout = none
   name = command.parse_name(first_line) else return connection.send(ask_for_name)
   seat = Shared.join(name) else return connection.send(unknown_name)
 
@@ -131,7 +138,8 @@ pub fn say_goodbye(socket: net.Conn, reason: listener.EndReason) {
   match reason {
     :full => _ = Net.write(socket, "The wall is too busy just now. Please try again soon.\n")
     :draining => _ = Net.write(socket, "The wall is switching off. Ka kite!\n")
-    :too_long => _ = Net.write(socket, ask_for_name)  // Only a first line ends this way.
-    :idle | :stopped(_) | :closed | :aborted => {}
+    // Only a first line ends in these ways.
+    :too_long | :idle | :closed => _ = Net.write(socket, ask_for_whole_line)
+    :stopped(_) | :aborted => {}
   }
 }
