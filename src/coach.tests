@@ -18,6 +18,7 @@ test notice_for {
   "dot 1 red"          => "Oops, I skipped line 3. It should look like this: dot 3 4 red\n"
   "dot 1.5 1 red"      => "Oops, I skipped line 3. I need a whole number like 7, but I got \"1.5\".\n"
   "dot 8 0 red"        => "Line 3 is off the edge of the wall. Try x from 0 to 7 and y from 0 to 3.\n"
+  "line -5 2 2 -5 red" => "Line 3 is off the edge of the wall. Try x from 0 to 7 and y from 0 to 3.\n"
 }
 
 test "every mistake gets one short line of plain text" (mistake: Mistake) {
