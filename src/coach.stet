@@ -27,6 +27,12 @@ pub fn Coach.has_notices(self) -> Bool { not @notices.is_empty() }
 pub fn Coach.take_notices(edit self) -> Text { replace(edit @notices, "") }
 
 pub fn Coach.see_line(edit self, entry: Entry) {
+  // A shape counts as a mistake just when it has no light on the wall.
+  claim if entry is :command(:draw(shape, _)) {
+    (@problems == old @problems)
+      == any y in @wall.top..@wall.bottom, x in @wall.left..@wall.right { shape.touches(x, y) }
+  }
+
   if entry is not :rest_of_line { @line_number += 1 }
   match entry {
     :blank | :rest_of_line => {}
