@@ -40,7 +40,7 @@ pub fn Coach.see_line(edit self, entry: Entry) {
     :command(:show) => @unshown_since = none
     :command(:draw(shape, _)) => {
       @unshown_since = @unshown_since else @round
-      if shape.bounds(@wall).is_empty() {
+      if shape.misses(@wall) {
         @point_out(
           "Line {@line_number} is off the edge of the wall. "
             + "Try x from 0 to {@wall.right - 1} and y from 0 to {@wall.bottom - 1}."

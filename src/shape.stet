@@ -115,6 +115,16 @@ pub fn Shape.pieces(self, wall: Area) -> List<Area> {
   lights
 }
 
+// A slanted line can pass a corner of the wall although its bounds reach inside.
+pub fn Shape.misses(self, wall: Area) -> Bool {
+  claim result
+    == every y in wall.top..wall.bottom, x in wall.left..wall.right { not @touches(x, y) }
+
+  lit = @pieces(wall).first_where(piece => not piece.is_empty()) else return true
+  prove lit.has(lit.left, lit.top) and @touches(lit.left, lit.top)
+  false
+}
+
 spec fn lights_in(areas: [Area]) -> Int {
   areas.sum(area => (area.right - area.left) * (area.bottom - area.top))
 }
