@@ -10,6 +10,16 @@ SPEC.md is a brief, so these were decided without the owner.
 - **Whose layer is on top?** The order of that list, which never changes. So a child who is high in
   it can cover the others' pictures, though not take their turns.
 - **Should pictures outlast the worker?** They don't. A worker that starts again has a dark wall.
+- **Should a long drawing be finished after its program has gone?** It isn't, since it looks just
+  like a loop that was stopped with Ctrl-C. A program that sends 60 frames at once, each with a
+  `clear`, and exits without listening, never gets its last frame shown. Drawing it all would let a
+  stopped loop run on for minutes.
+- **Should a child's new program wait for their last one?** It doesn't, so what the last one sent
+  can be lost without a notice. A loop that opens a connection for each dot lost 7 to 10 of 32.
+  Waiting would save them, but would slow a child who is trying to replace a runaway. Lines that
+  were already read do go first, which can hold the new program up for 20 seconds.
+- **Should a panel's time be shared out too?** Only drawing is. A loop that draws noise makes every
+  update long, so at 0.1 s a packet, another child's dot takes 1.4 s and not 0.1 s.
 
 ## Rules that must always hold
 1. Once we stop drawing, every panel shows exactly our layers combined, even if messages were lost

@@ -41,14 +41,16 @@ The wall answers only when it has a notice for you:
     Oops, I skipped line 3. I need a whole number like 7, but I got "1.5".
     Whoa, you're drawing faster than the wall can keep up! Try a short sleep in your loop.
 
-To be sure that a long drawing all arrives, close only your sending side, and read until the wall
-hangs up, as examples/wall.py does.
+To be sure that all of your drawing arrives, close only your sending side, and read until the wall
+hangs up, as examples/wall.py does. A program that just exits can lose the end of its drawing, if
+that takes the wall over two seconds, or if your next program starts before it has all been read.
 
 ## Turns
 Every 20 ms each child gets a turn of the same number of pixels, by default as many as the wall has.
-A shape costs the lights that it touches, `show` costs the rectangle around what changed, and every
-line costs at least 8. A child saves up over several turns for something bigger than one. A program
-that gets 1,024 lines ahead has to wait.
+A shape costs the lights that it touches, though a slanted line that leaves the wall may also pay
+for some that it misses. `show` costs the rectangle around what changed, and every line of text
+costs at least 8. A child saves up over several turns for something bigger than one. A program that
+gets 1,024 lines ahead has to wait.
 
 Hidden work is skipped: shapes that a rectangle or `clear` soon covers in the same frame, whatever
 is off the wall or behind another layer, and frames that a slow panel has no time for.
@@ -64,15 +66,17 @@ UDP packets of up to 512 bytes, and waits for each one's answer before it sends 
 
 If a packet builds on the panel's stamp, the panel draws the brushes on its hidden picture and takes
 the packet's stamp. After an `S` it also copies that picture to its lights. It answers every packet,
-drawn or not. An idle panel gets an empty packet each second, which is how a restart is noticed.
+drawn or not, unless a brush doesn't fit on it. An idle panel gets an empty packet each second,
+which is how a restart is noticed.
 
 ## What's proved and what's tested
 These are proved for all inputs, of the calls that return.
 
-**Drawing** (shape.stet, layer.stet, wall.stet)
+**Drawing** (shape.stet, layer.stet, wall.stet, coach.stet)
 - A shape puts its ink, or erases, on just its own lights of the draft. A line has the nearest
   light at each step, has both of its ends, and is the same from either. `clear` reaches every
   light, on a wall of up to a million each way.
+- A shape is counted as off the wall just when none of its lights is on it.
 - Drawing, or dropping a draft, never changes the finished frame, and `show` makes it exactly the
   draft.
 - The picture that's worked out for a panel is the finished frames stacked in order. Where a child
@@ -86,7 +90,8 @@ These are proved for all inputs, of the calls that return.
   they have work waiting. A turn ends only at a line that what's left can't pay for. If no more
   lines come, the queue is empty once the turns have been worth a whole wall (or 8) for each line.
 - When a child starts over, their waiting lines are kept unless they're too fast or their queue is
-  full, and the old program's draft is dropped after them.
+  full, and the old program's draft is dropped after them. That's only the lines that were queued,
+  and not those that the worker had yet to read.
 
 **Each other** (club.stet, which is what the worker calls)
 - Joining, sending a line, finishing or breaking off changes nothing of another child's: not their
@@ -99,8 +104,8 @@ These are proved for all inputs, of the calls that return.
 - The worker's packets only ever change a panel's lights to the whole of a picture that it chose for
   that panel, however packets and answers are lost, repeated or late, and whenever the panel or the
   worker restarts. A late packet can bring an earlier picture back to a panel that has restarted.
-- After any of that, once packets get through, the panel shows the latest picture. That takes the
-  packets that were already queued, and then at most two updates or checks.
+- After any of that, once packets get through and their answers are heard, the panel shows the
+  latest picture. That takes the packets already queued, and then at most two updates or checks.
 - A packet has the bytes that are given above, and at most 512. Packets and answers read back as
   they were written.
 
@@ -109,10 +114,11 @@ on the way, and that two runs of the worker never use the same stamp. Each start
 at random. They're about the real link, but delivery.stet stands in for the loop that drives it.
 
 **Only tested**
-- That loop, in painter.stet: asking for a new picture, resending at the panel's pace, and checking
-  an idle panel.
+- That loop, in painter.stet: asking for a new picture, resending at the panel's pace, hearing its
+  answers, and checking an idle panel.
 - Reading a program's lines and working out what they say, and noticing that it has gone.
 - What each line costs, how much hidden work is skipped, and how compact the brushes are.
+- That a runaway program is counted as too fast.
 - The notices, the command line, the pretend wall, and all timing.
 
 The tests compare the worker with a simple model, run it in simulations, and run it on real sockets
