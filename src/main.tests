@@ -36,6 +36,7 @@ shared port Panels = FakePanels {
   delay,
   refuse_all,
   move,
+  enlarge,
 }
 
 fn FakePanels.receive(edit self, at: Size, sender: net.Peer, bytes: List<u8>) -> List<u8>? {
@@ -76,6 +77,10 @@ fn FakePanels.refuse_all(edit self, at: Size) { @all[at].refuses_all = true }
 fn FakePanels.move(edit self, at: Size) {
   edit fake = @all[at]
   fake.cut_off.push(fake.last_sender else panic("it has been painted"))
+}
+
+fn FakePanels.enlarge(edit self) {
+  for edit fake in @all { fake.panel = Panel.new(32, 32) }
 }
 
 fn run_panels() {
@@ -603,5 +608,48 @@ test "--turn sets how fast each child draws" {
 test "a second worker on the same address fails" {
   with_worker(() => {
     expect run_command(arguments.words().list().join(" ")).exit_code == 1
+  })
+}
+
+// The club's own wall, of 64 by 32, with Sam behind Mere.
+fn with_club_wall(scene: fn()) {
+  settings = "run --listen 127.0.0.1:8090 --panel 127.0.0.1:9001 --panel 127.0.0.1:9002 Sam Mere"
+  Panels.enlarge()
+  scenarios.run(main, settings: settings.words().list(), beside: run_panels, () => {
+    wait(100ms)
+    scene()
+  })
+}
+
+// The first row of the club's wall, without the dark lights at its end.
+fn top_row() -> Text {
+  rows = Panels.lights().words().map(row => copy row)
+  "{rows[0]}{rows[32]}".replace(".", " ").trim_end().replace(" ", ".")
+}
+
+// Each of these takes two of the club wall's turns.
+fn square_frames(count: Size) -> Text { "clear\nrect 3 3 3 3 red\nshow\n".repeat(count) }
+
+fn has_square() -> Bool {
+  Panels.lights().words().list()[3..6].all(row => row.starts_with("...rrr."))
+}
+
+fn send_and_exit(text: Str) { Net.close(connect_and_send(text)) }
+
+// Returns all that the worker has said, and leaves the connection open.
+fn heard_so_far(program: net.Conn) -> Text {
+  var heard = List<u8>()
+  while tasks.limit_waits(100ms, () => Net.read(program, edit heard, 4096)) is :ok(_) {}
+  heard.utf8_lossy()
+}
+
+test "a new program doesn't have to watch the last one's frames play" {
+  with_club_wall(() => {
+    send_and_exit("name Mere\n{square_frames(300)}dot 1 0 green\nshow\ndot 2 0 green\n")
+    wait(500ms)
+    second = connect_and_send("name Mere\ndot 0 0 blue\nshow\n")
+    expect becomes_true(1s, () => top_row() == "bg" and has_square())
+    wait(10s)
+    expect top_row() == "bg" and heard_so_far(second) == ""
   })
 }
