@@ -119,3 +119,47 @@ test "a program is told the same, whatever the child's last one left" (
   expect used.after(700) == fresh.after(700)
   expect used.take_notices(second) == fresh.take_notices(first)
 }
+
+fn model_club(turn_pixels: Size) -> Club {
+  Club.new(["Mere"], model.width, model.height, turn_pixels)
+}
+
+fn Club.draw(edit self, seat: Seat, strokes: [Stroke]) {
+  for stroke in strokes { @send(seat, [stroke.typed()]) }
+}
+
+type Frame = List<Stroke> where it.size <= 8
+type Frames = List<Frame> where it.size <= 20
+type Pause = Int where 0 <= it <= 40
+
+test "a program that's replaced goes straight to the last frame that it finished" (
+  frames: Frames,
+  unfinished: Frame,
+  pause: Pause,
+) {
+  var club = model_club(turn_pixels: 8)
+  strokes = frames.flat_map(frame => frame + [:show]) + unfinished
+  club.draw(club.seat("Mere"), strokes)
+  before = club.after(pause)
+
+  second = club.seat("Mere")
+  club.send(second, ["show"])
+  last_frame = model.expected([strokes])
+  while not club.is_caught_up(second) { expect [before, last_frame].has(club.after(1)) }
+  expect club.after(0) == last_frame
+}
+
+test "a replaced program's shapes are hidden work if a later frame soon covers them" (
+  frames: Frames,
+  has_clear: Bool,
+) {
+  var club = model_club(turn_pixels: 8)
+  cover: Stroke = if has_clear { :clear } else { :rect(0, 0, 9, 9, :red) }
+  strokes = frames.flat_map(frame => frame + [:show, cover]) + [:show]
+  club.draw(club.seat("Mere"), strokes)
+  second = club.seat("Mere")
+
+  // A line takes one turn, and only the last cover and its `show` take three.
+  _ = club.after(strokes.size + 6)
+  expect club.is_caught_up(second)
+}

@@ -8,12 +8,12 @@ type X = Int where -2 <= it <= width + 1
 type Y = Int where -2 <= it <= height + 1
 type Extent = Int where 1 <= it <= 9
 
-table Paint | letter: Str {
-  red       | "r"
-  green     | "g"
-  blue      | "b"
-  black     | "."
-  erase     | ""
+pub table Paint | letter: Str {
+  red           | "r"
+  green         | "g"
+  blue          | "b"
+  black         | "."
+  erase         | ""
 }
 
 pub type Stroke =
