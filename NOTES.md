@@ -40,8 +40,7 @@ SPEC.md is a brief, so these were decided without the owner.
   began with a full queue doesn't count as catching up. A program is too fast, and is told so, once
   100 of those turns have gone on its own lines, and not on what an earlier program left.
 - When a program is replaced or its connection breaks, its unread lines are lost. Those that were
-  read are still drawn, unless the child is too fast or has a full 1,024 waiting. Each
-  takeover or break counts as one of those.
+  read are still drawn, unless the child is too fast or has a full 1,024 waiting.
 - A program that's too fast and exits without listening counts as broken, at its next notice. That
   is how Ctrl-C stops a runaway loop's backlog within seconds.
 - Black is a colour, and hides what's beneath. A light that nobody has drawn on is dark.

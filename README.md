@@ -53,7 +53,9 @@ costs at least 8. A child saves up over several turns for something bigger than 
 gets 1,024 lines ahead has to wait.
 
 Hidden work is skipped: shapes that a rectangle or `clear` soon covers in the same frame, whatever
-is off the wall or behind another layer, and frames that a slow panel has no time for.
+is off the wall or behind another layer, and frames that a slow panel has no time for. A program
+that's been replaced goes straight to the last frame that it finished, so a shape of its own that's
+soon covered is skipped even with a `show` in between. The rest is paid for in that child's turns.
 
 ## What a panel has to do
 A panel has a hidden picture, and an 8-byte *stamp* that is all zeros at power-on. The worker sends

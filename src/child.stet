@@ -22,16 +22,17 @@ pub const turns_to_catch_up = 100
 pub type Job =
   | run(Command)
   | nothing       // a blank line or a mistake
-  | forget_draft  // a new program has taken over
+  | forget_draft  // drops what a program left unfinished
 
 pub type Child {
   pub readonly layer: Layer,
   pub readonly waiting: Deque<Job> = Deque(),
+  pub readonly left_over: Size = 0,  // how many of those, at the front, are earlier programs'
   pub readonly saved_pixels: Size = 0,
   pub readonly turns_behind: Size = 0,                       // turns in a row that weren't enough
   pub readonly done: ProofOnly<List<Job>> = proof_only([]),  // every job that has had its turn
 }
-  claim @waiting.size <= max_waiting
+  claim @left_over <= @waiting.size <= max_waiting
 
   // The finished frame is what those jobs give when they're all drawn, so skipping never shows.
   claim follows(@layer, @done, @waiting.items())
@@ -66,26 +67,32 @@ pub fn Child.add(edit self, job: Job) {
 pub fn Child.is_too_fast(self) -> Bool { @turns_behind >= turns_to_catch_up }
 
 // Whether the last turn wasn't enough, although every earlier program's jobs were done.
-pub fn Child.is_behind_on_own_lines(self) -> Bool {
-  @turns_behind > 0 and @waiting.all(job => job is not :forget_draft)
-}
+pub fn Child.is_behind_on_own_lines(self) -> Bool { @turns_behind > 0 and @left_over == 0 }
 
-// Gets ready for another program. What the last one finished sending is still drawn, unless it ran
-// away, since its backlog would then keep going long after the child had stopped it.
-pub fn Child.start_over(edit self) {
-  claim identical(@layer, old @layer)
-
-  // The next program's first frame can't pick up the last one's unfinished drawing.
-  claim @waiting.last() == :forget_draft
+// For a program that has gone. What it sent is still drawn, unless it ran away, since its backlog
+// would then keep going long after the child had stopped it.
+pub fn Child.break_off(edit self) {
+  claim identical(@layer, old @layer) and @done == old @done
 
   // The waiting jobs stay, unless the child is too fast or their queue is full.
-  claim @done == old @done
-  claim @waiting.items()
-    == if old @turns_behind >= turns_to_catch_up or old @waiting.size == max_waiting {
-      [:forget_draft]
-    } else {
-      old @waiting.items() + [:forget_draft]
-    }
+  claim if old @turns_behind >= turns_to_catch_up or old @waiting.size == max_waiting {
+    @waiting.items() == [:forget_draft]
+  } else {
+    identical(self, old self)
+  }
+
+  if @is_too_fast() or not @has_room() {
+    @waiting = Deque.of([:forget_draft])
+    @left_over = 1
+    @saved_pixels = 0
+    @turns_behind = 0
+  }
+}
+
+// Gets ready for another program. The last one goes straight to the last frame that it finished.
+pub fn Child.start_over(edit self) {
+  claim identical(@layer, old @layer) and @done == old @done
+  claim @left_over == @waiting.size
 
   // The new program doesn't start out as too fast, which would cost it its own lines.
   claim @turns_behind <= old @turns_behind and not @is_too_fast()
@@ -93,13 +100,19 @@ pub fn Child.start_over(edit self) {
   // Starting again and again earns no extra pixels.
   claim @saved_pixels <= old @saved_pixels
 
-  if @is_too_fast() or not @has_room() {
-    @waiting.clear()
-    @saved_pixels = 0
-    @turns_behind = 0
-  }
+  @break_off()
+  jobs = @waiting.map(job => job)
+  kept = jobs[..@left_over] + as_one_frame(jobs[@left_over..])
 
-  @waiting.push_back(:forget_draft)
+  // The draft may already have part of a frame that will now never be finished.
+  @waiting = Deque.of(if kept.is_empty() { [:forget_draft] } else { kept })
+  @left_over = @waiting.size
+}
+
+// The shapes of all of one program's finished frames, with a single `show` after them.
+fn as_one_frame(jobs: [Job]) -> List<Job> {
+  last_show = jobs.find_last_where(job => job is :run(:show)) else return []
+  jobs[..last_show].filter(job => job is :run(:draw(_, _))) + [:run(:show)]
 }
 
 spec fn dearest_job(layer: Layer) -> Int {
@@ -166,6 +179,7 @@ pub fn Child.take_turn(edit self, allowance: Size) -> Turn {
 
     @done = proof_only(@done + [next])
     _ = @waiting.pop_front()
+    if @left_over > 0 { @left_over -= 1 }
   }
 
   @saved_pixels = if @waiting.is_empty() { 0 } else { budget - spent }
@@ -176,6 +190,11 @@ pub fn Child.take_turn(edit self, allowance: Size) -> Turn {
 // A claim can't call a method that edits, so these do that to a copy.
 pub fn Child.with_job(take self, job: Job) -> Child {
   @add(job)
+  self
+}
+
+pub fn Child.broken_off(take self) -> Child {
+  @break_off()
   self
 }
 

@@ -9,6 +9,8 @@ fn child_with(lines: [Str]) -> Child {
   child
 }
 
+fn only_forget_draft() -> Deque<Job> { Deque.of([:forget_draft]) }
+
 test "a turn is measured in pixels, and not in commands" {
   var small =
     child_with(List.filled_by(100, i => "line 0 {i % 10} 9 {i % 10} red").map(line => line[..]))
@@ -66,18 +68,31 @@ test "the dearest jobs take just the turns that are promised" {
 }
 
 test "starting over keeps the waiting lines, until the turn that makes a child too fast" {
-  (turns, kept) = each((99, 3), (100, 0))
-  var child = child_with(["rect 0 0 10 10 red", "show", "clear"])
+  (turns, is_kept) = each((99, true), (100, false))
+  var child = child_with(["rect 0 0 10 10 red", "clear", "show"])
   for _ in 0..turns { _ = child.take_turn(0) }
-  child.start_over()
-  expect child.waiting.size == kept + 1
+  expect child.started_over().waiting == if is_kept { child.waiting } else { only_forget_draft() }
 }
 
 test "starting over keeps the waiting lines, until there are 1,024" {
-  (lines, kept) = each((1023, 1023), (1024, 0))
-  var child = child_with(List.filled(lines, "show"))
+  (lines, is_kept) = each((1023, true), (1024, false))
+  child = child_with(List.filled(lines - 1, "clear") + ["show"])
+  expect child.started_over().waiting == if is_kept { child.waiting } else { only_forget_draft() }
+}
+
+test "each program that's replaced keeps its own last frame, and nothing that came after it" {
+  var child = child_with(["dot 0 0 red", "show", "dot 1 0 red", "show", "dot 2 0 red"])
   child.start_over()
-  expect child.waiting.size == kept + 1
+  for job in child_with(["dot 3 0 red", "show", "clear"]).waiting { child.add(job) }
+  child.start_over()
+  expect child.waiting
+    == child_with(["dot 0 0 red", "dot 1 0 red", "show", "dot 3 0 red", "show"]).waiting
+}
+
+test "a replaced program's shapes that nothing covers are paid for in the child's turns" {
+  var child = child_with(["rect 0 0 10 5 red", "show", "rect 0 5 10 5 red", "show"])
+  child.start_over()
+  expect List.filled_by(5, _ => child.take_turn(50).pixels) == [50, 50, 0, 100, 0]
 }
 
 test "showing or dropping a draft costs the rectangle around what changed" {

@@ -20,6 +20,12 @@ type Member {
 
 fn Member.is_too_fast(self) -> Bool { @turns_behind >= turns_to_catch_up }
 
+fn Member.unseat(edit self) {
+  @program += 1
+  @coach = none
+  @turns_behind = 0
+}
+
 fn Member.see_round(edit self, child: Child) {
   claim @name_key == old @name_key and @program == old @program
   claim @turns_behind == if child.is_behind_on_own_lines() { old @turns_behind + 1 } else { 0 }
@@ -37,7 +43,7 @@ pub type Club { wall: Wall, members: List<Member> }
   // fast loses its backlog when it breaks off.
   claim every who, child in @wall.children {
     if @is_too_fast(Seat { who, program: @members[who].program }) {
-      child.is_too_fast() and every job in child.waiting { job is not :forget_draft }
+      child.is_too_fast() and child.left_over == 0
     }
   }
 
@@ -117,7 +123,8 @@ pub fn Club.join(edit self, name: Str) -> Seat? {
 
   key = name_key(name)
   who = try @members.find_where(member => member.name_key == key)
-  @unseat(who)
+  @members[who].unseat()
+  @wall.start_over(who)
   @members[who].coach = Coach.new(@wall.area)
   Seat { who, program: @members[who].program }
 }
@@ -127,19 +134,14 @@ pub fn Club.break_off(edit self, seat: Seat) {
   claim touches_only(seat.who, old self, self)
   claim if old @is_seated(seat) {
     not @is_seated(seat)
-      and identical(@wall.children[seat.who], (old @wall.children[seat.who]).started_over())
+      and identical(@wall.children[seat.who], (old @wall.children[seat.who]).broken_off())
   } else {
     identical(self, old self)
   }
 
-  if @is_seated(seat) { @unseat(seat.who) }
-}
-
-fn Club.unseat(edit self, who: Size) {
-  @members[who].program += 1
-  @members[who].coach = none
-  @members[who].turns_behind = 0
-  @wall.start_over(who)
+  if not @is_seated(seat) { return }
+  @members[seat.who].unseat()
+  @wall.break_off(seat.who)
 }
 
 pub fn Club.is_seated(self, seat: Seat) -> Bool { @members[seat.who].program == seat.program }

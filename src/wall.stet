@@ -27,6 +27,13 @@ pub fn Wall.add(edit self, who: Size, job: Job) {
   @children[who].add(job)
 }
 
+pub fn Wall.break_off(edit self, who: Size) {
+  require who < @children.size
+  claim only_changed(who, old @children, @children)
+
+  @children[who].break_off()
+}
+
 pub fn Wall.start_over(edit self, who: Size) {
   require who < @children.size
   claim only_changed(who, old @children, @children)
