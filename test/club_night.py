@@ -1,99 +1,7 @@
 #!/usr/bin/env python3
-"""Runs the built worker on real sockets, with panels that are written from README.md alone."""
-import contextlib, os, random, socket, subprocess, threading, time
-
-PORT = int(os.environ["PORT"])
-GREEN, BLACK = b"\0\xff\0", b"\0\0\0"
-
-
-class Panel:
-    def __init__(self, side, delay, loss):
-        self.side, self.delay, self.loss = side, delay, loss
-        self.socket = socket.socket(type=socket.SOCK_DGRAM)
-        self.socket.bind(("127.0.0.1", 0))
-        self.on_show = lambda lights: None
-        self.lock = threading.Lock()
-        self.restart()
-        threading.Thread(target=self.run, daemon=True).start()
-
-    def restart(self):
-        with self.lock:
-            self.stamp = bytes(8)
-            self.hidden = bytearray(os.urandom(3 * self.side**2))
-            self.lights = bytes(self.hidden)
-
-    def run(self):
-        while True:
-            packet, sender = self.socket.recvfrom(512)
-            if random.random() < self.loss:
-                continue
-            time.sleep(self.delay)
-            with self.lock:
-                if packet[1:9] == self.stamp:
-                    self.draw(packet[17:])
-                    self.stamp = packet[9:17]
-                    if packet[:1] == b"S":
-                        self.lights = bytes(self.hidden)
-                        self.on_show(self.lights)
-                reply = b"A" + packet[9:17] + self.stamp
-            if random.random() >= self.loss:
-                self.socket.sendto(reply, sender)
-
-    def draw(self, brushes):
-        while brushes:
-            count, x, y = brushes[:3]
-            if count:
-                rows, brushes = [brushes[3 : 3 + 3 * count]], brushes[3 + 3 * count :]
-            else:
-                rows, brushes = [brushes[5:8] * brushes[3]] * brushes[4], brushes[8:]
-            for down, row in enumerate(rows):
-                start = 3 * ((y + down) * self.side + x)
-                self.hidden[start : start + len(row)] = row
-
-    def at(self, x, y):
-        return self.lights[3 * (y * self.side + x) :][:3]
-
-
-@contextlib.contextmanager
-def wall(names, panels, side, delay=0, loss=0):
-    panels = [Panel(side, delay, loss) for _ in range(panels)]
-    command = [os.environ["PROGRAM"], "run", "--listen", f"127.0.0.1:{PORT}", *names]
-    command += ["--panel-width", str(side), "--panel-height", str(side), "--ack-timeout", "50ms"]
-    for panel in panels:
-        command += ["--panel", "%s:%d" % panel.socket.getsockname()]
-    worker = subprocess.Popen(command, stdout=subprocess.PIPE)
-    try:
-        assert b"listening" in worker.stdout.readline()
-        yield panels
-        worker.terminate()
-        assert worker.wait(20) == 0
-    finally:
-        worker.kill()
-
-
-def join(name, lines=""):
-    program = socket.create_connection(("127.0.0.1", PORT), timeout=60)
-    program.sendall(f"name {name}\n{lines}".encode())
-    return program
-
-
-def run_away(name, lines):
-    def loop():
-        with contextlib.suppress(OSError):
-            while True:
-                program.sendall(lines.encode() * 100)
-
-    program = join(name)
-    threading.Thread(target=loop, daemon=True).start()
-    return program
-
-
-def eventually(what, condition, seconds=40):
-    start = time.monotonic()
-    while not condition():
-        assert time.monotonic() - start < seconds, f"never happened: {what}"
-        time.sleep(0.01)
-    print(f"{what}: {time.monotonic() - start:.2f} s")
+"""Tries the built worker with bad panels, runaway loops and the largest frames."""
+import os, socket, time
+from rig import BLACK, GREEN, eventually, join, run_away, wall
 
 
 def noise(width, side):
