@@ -646,10 +646,36 @@ fn heard_so_far(program: net.Conn) -> Text {
 test "a new program doesn't have to watch the last one's frames play" {
   with_club_wall(() => {
     send_and_exit("name Mere\n{square_frames(300)}dot 1 0 green\nshow\ndot 2 0 green\n")
-    wait(500ms)
+    wait(each(500ms, 3s))
     second = connect_and_send("name Mere\ndot 0 0 blue\nshow\n")
     expect becomes_true(1s, () => top_row() == "bg" and has_square())
     wait(10s)
     expect top_row() == "bg" and heard_so_far(second) == ""
+  })
+}
+
+test "a short program that exits without listening gets its last frame, though it's too fast" {
+  with_club_wall(() => {
+    // With its name, the second has exactly 1,000 lines.
+    (frames, blank_lines, time) = each((60, 0, 5s), (80, 757, 6s))
+    send_and_exit(
+      "name Mere\n{square_frames(frames)}{"\n".repeat(blank_lines)}dot 0 0 green\nshow\n"
+    )
+    expect becomes_true(time, () => top_row() == "g" and has_square())
+  })
+}
+
+test "a short program that's replaced keeps its lines, and so does the next" {
+  with_club_wall(() => {
+    first = connect_and_send("name Mere\n{square_frames(300)}")
+    wait(500ms)
+    send_and_exit("name Mere\ndot 0 0 green\nshow\n")
+    wait(3s)
+    var heard = List<u8>()
+    while Net.read(first, edit heard, 4096) is :ok(_) {}
+    expect heard.starts_with("Another program has started")
+
+    _third = connect_and_send("name Mere\ndot 1 0 green\nshow\n")
+    expect becomes_true(1s, () => top_row() == "gg" and has_square())
   })
 }

@@ -1,0 +1,36 @@
+#!/usr/bin/env python3
+"""Tries short programs on real sockets, which close and reset as the simulated ones don't."""
+import time
+from rig import BLACK, BLUE, GREEN, RED, eventually, join, wall
+
+FRAME = "clear\nrect 3 3 3 3 red\nshow\n"
+
+
+def club_wall():
+    return wall(["Sam", "Mere"], panels=2, side=32)
+
+
+def shows(panel, *top_row):
+    """Whether it has the red square, and its first row starts with these colours."""
+    square = {panel.at(x, y) for x in range(3, 6) for y in range(3, 6)}
+    return square == {RED} and all(panel.at(x, 0) == color for x, color in enumerate(top_row))
+
+
+def a_short_program_that_exits_gets_its_last_frame(frames, blank_lines, seconds):
+    with club_wall() as [panel, _]:
+        join("Mere", FRAME * frames + "\n" * blank_lines + "dot 0 0 green\nshow\n").close()
+        eventually(f"the dot after {frames} frames", lambda: shows(panel, GREEN), seconds)
+
+
+def a_new_program_skips_to_the_last_frame(pause):
+    with club_wall() as [panel, _]:
+        join("Mere", FRAME * 300 + "dot 1 0 green\nshow\ndot 2 0 green\n").close()
+        time.sleep(pause)
+        with join("Mere", "dot 0 0 blue\nshow\n"):
+            eventually("the second program's dot", lambda: shows(panel, BLUE, GREEN, BLACK), 1)
+
+
+a_short_program_that_exits_gets_its_last_frame(frames=60, blank_lines=0, seconds=5)
+a_short_program_that_exits_gets_its_last_frame(frames=80, blank_lines=757, seconds=6)
+a_new_program_skips_to_the_last_frame(pause=0.5)
+a_new_program_skips_to_the_last_frame(pause=3)
