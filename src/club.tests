@@ -163,3 +163,31 @@ test "a replaced program's shapes are hidden work if a later frame soon covers t
   _ = club.after(strokes.size + 6)
   expect club.is_caught_up(second)
 }
+
+// Three of these come to less than 1,000 lines.
+type ShortProgram {
+  blank_lines: Few,
+  last_frame: Frame,
+  unfinished: Frame,
+  rounds: u8,
+  breaks: Bool,
+}
+
+test "a short program's last frame goes on its layer, however and whenever it ends" (
+  programs: [ShortProgram; 3],
+) {
+  var club = model_club(turn_pixels: 8), finished = List<Stroke>()
+  for program in programs {
+    seat = club.seat("Mere")
+    club.send(seat, List.filled(program.blank_lines, ""))
+    club.draw(
+      seat,
+      program.last_frame + [:show] + program.unfinished.filter(stroke => stroke != :show),
+    )
+    finished += program.last_frame + [:show]
+    _ = club.after(program.rounds)
+    if program.breaks { club.break_off(seat) }
+  }
+
+  expect club.after(1200) == model.expected([finished])
+}
