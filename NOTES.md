@@ -39,10 +39,11 @@ SPEC.md is a brief, so these were decided without the owner.
 - A child is too fast once they haven't caught up for 100 turns, or about two seconds. A turn that
   began with a full queue doesn't count as catching up. A program is too fast, and is told so, once
   100 of those turns have gone on its own lines, and not on what an earlier program left.
-- When a program is replaced or its connection breaks, its unread lines are lost. Those that were
-  read are still drawn, unless the child is too fast or has a full 1,024 waiting.
+- When a program of over 1,000 lines is replaced or its connection breaks, its waiting lines are
+  dropped if the child is too fast or 1,000 are waiting. Otherwise they're still drawn.
+- A name isn't one of a child's waiting lines. A line that's too long counts once, whatever its size.
 - A program that's too fast and exits without listening counts as broken, at its next notice. That
-  is how Ctrl-C stops a runaway loop's backlog within seconds.
+  is how Ctrl-C stops a long loop's backlog within seconds.
 - Black is a colour, and hides what's beneath. A light that nobody has drawn on is dark.
 - Each panel changes by itself, so neighbours may briefly show different finished frames.
 - Every five seconds, a program is told of at most five mistakes, then how many more there were, and

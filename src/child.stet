@@ -7,7 +7,11 @@ import ./command { Command }
 import ./layer { Layer }
 import ./replay { overwrites, replayed }
 
-// With this many jobs waiting, the worker stops reading from the child's program, which slows it.
+// A program is short while it has sent at most this many lines, and then none of them is dropped,
+// unless the child has more than this many waiting in all.
+pub const max_short_lines = 1000
+
+// With this many jobs waiting, the worker stops reading from a longer program, which slows it.
 pub const max_waiting = 1024
 
 // Even a line that touches nothing takes time to read, so a loop of those isn't free.
@@ -22,17 +26,21 @@ pub const turns_to_catch_up = 100
 pub type Job =
   | run(Command)
   | nothing       // a blank line or a mistake
+  | rest_of_line  // more of a line that was too long
   | forget_draft  // drops what a program left unfinished
+
+pub fn Job.is_line(self) -> Bool { self is :run(_) | :nothing }
 
 pub type Child {
   pub readonly layer: Layer,
   pub readonly waiting: Deque<Job> = Deque(),
-  pub readonly left_over: Size = 0,  // how many of those, at the front, are earlier programs'
+  pub readonly left_over: Size = 0,   // how many of those, at the front, are earlier programs'
+  pub readonly lines_sent: Size = 1,  // by the latest program, counting its name
   pub readonly saved_pixels: Size = 0,
   pub readonly turns_behind: Size = 0,                       // turns in a row that weren't enough
   pub readonly done: ProofOnly<List<Job>> = proof_only([]),  // every job that has had its turn
 }
-  claim @left_over <= @waiting.size <= max_waiting
+  claim @left_over <= @waiting.size <= max_waiting + max_short_lines
 
   // The finished frame is what those jobs give when they're all drawn, so skipping never shows.
   claim follows(@layer, @done, @waiting.items())
@@ -54,13 +62,24 @@ pub fn Child.new(width: Size, height: Size) -> Child {
   Child { layer: Layer.new(width, height) }
 }
 
-pub fn Child.has_room(self) -> Bool { @waiting.size < max_waiting }
+pub fn Child.is_short(self) -> Bool { @lines_sent <= max_short_lines }
+
+pub fn Child.is_full(self) -> Bool { @waiting.size >= max_waiting }
+
+// A short program's lines always fit, whatever earlier programs have left.
+pub fn Child.has_room(self) -> Bool { @is_short() or not @is_full() }
 
 pub fn Child.add(edit self, job: Job) {
   require @has_room()
-  claim identical(self, Child { ..old self, waiting: @waiting })
-  claim @waiting.items() == old @waiting.items() + [job]
+  claim identical(self, Child { ..old self, waiting: @waiting, lines_sent: @lines_sent })
+  claim @lines_sent == old @lines_sent + if job.is_line() { 1 } else { 0 }
+  claim if job.is_line() or not old @is_full() {
+    @waiting.items() == old @waiting.items() + [job]
+  } else {
+    @waiting == old @waiting
+  }
 
+  if job.is_line() { @lines_sent += 1 } else if @is_full() { return }
   @waiting.push_back(job)
 }
 
@@ -69,19 +88,23 @@ pub fn Child.is_too_fast(self) -> Bool { @turns_behind >= turns_to_catch_up }
 // Whether the last turn wasn't enough, although every earlier program's jobs were done.
 pub fn Child.is_behind_on_own_lines(self) -> Bool { @turns_behind > 0 and @left_over == 0 }
 
-// For a program that has gone. What it sent is still drawn, unless it ran away, since its backlog
-// would then keep going long after the child had stopped it.
+// A runaway's backlog would keep going long after the child had stopped it, and so would that of an
+// endless loop of short programs.
+fn Child.has_run_away(self) -> Bool {
+  @waiting.count(job => job.is_line()) > max_short_lines
+    or (not @is_short() and (@is_too_fast() or @waiting.size >= max_short_lines))
+}
+
+// For a program that has gone. What it sent is still drawn, unless the child has run away.
 pub fn Child.break_off(edit self) {
   claim identical(@layer, old @layer) and @done == old @done
-
-  // The waiting jobs stay, unless the child is too fast or their queue is full.
-  claim if old @turns_behind >= turns_to_catch_up or old @waiting.size == max_waiting {
+  claim if old @has_run_away() {
     @waiting.items() == [:forget_draft]
   } else {
     identical(self, old self)
   }
 
-  if @is_too_fast() or not @has_room() {
+  if @has_run_away() {
     @waiting = Deque.of([:forget_draft])
     @left_over = 1
     @saved_pixels = 0
@@ -94,7 +117,7 @@ pub fn Child.start_over(edit self) {
   claim identical(@layer, old @layer) and @done == old @done
   claim @left_over == @waiting.size
 
-  // The new program doesn't start out as too fast, which would cost it its own lines.
+  // The new program doesn't start out as too fast, which could cost it its own lines.
   claim @turns_behind <= old @turns_behind and not @is_too_fast()
 
   // Starting again and again earns no extra pixels.
@@ -107,6 +130,8 @@ pub fn Child.start_over(edit self) {
   // The draft may already have part of a frame that will now never be finished.
   @waiting = Deque.of(if kept.is_empty() { [:forget_draft] } else { kept })
   @left_over = @waiting.size
+  @lines_sent = 1
+  if @is_too_fast() { @turns_behind = 0 }
 }
 
 // The shapes of all of one program's finished frames, with a single `show` after them.
@@ -154,7 +179,7 @@ pub fn Child.take_turn(edit self, allowance: Size) -> Turn {
   claim result.has_new_frame or @layer.finished == old @layer.finished
   claim @layer.area() == old @layer.area()
 
-  was_full = not @has_room()
+  was_full = @is_full()
   budget = @saved_pixels + allowance
   var spent: Size = 0, has_new_frame = false
   while @waiting.first() is some(next) {
@@ -174,7 +199,7 @@ pub fn Child.take_turn(edit self, allowance: Size) -> Turn {
         has_new_frame = true
       }
       :forget_draft => @layer.forget_draft()
-      :nothing => {}
+      :nothing | :rest_of_line => {}
     }
 
     @done = proof_only(@done + [next])
@@ -235,7 +260,7 @@ fn pixels_touched(job: Job, layer: Layer) -> Size {
   match job {
     :run(:draw(shape, _)) => shape.pixels(layer.area())
     :run(:show) | :forget_draft => layer.changed.pixels()
-    :nothing => 0
+    :nothing | :rest_of_line => 0
   }
 }
 
@@ -270,7 +295,7 @@ fn is_next_hidden(waiting: Deque<Job>, wall: Area) -> Bool {
         return true
       }
       :run(:show) | :forget_draft => return false
-      :nothing => {}
+      :nothing | :rest_of_line => {}
     }
   }
 

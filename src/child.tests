@@ -67,17 +67,53 @@ test "the dearest jobs take just the turns that are promised" {
   expect after_turns(child, allowance: 30, turns: 10).waiting.is_empty()
 }
 
-test "starting over keeps the waiting lines, until the turn that makes a child too fast" {
-  (turns, is_kept) = each((99, true), (100, false))
-  var child = child_with(["rect 0 0 10 10 red", "clear", "show"])
-  for _ in 0..turns { _ = child.take_turn(0) }
-  expect child.started_over().waiting == if is_kept { child.waiting } else { only_forget_draft() }
+fn Child.add_blank_lines(edit self, count: Size) {
+  for _ in 0..count { @add(:nothing) }
 }
 
-test "starting over keeps the waiting lines, until there are 1,024" {
-  (lines, is_kept) = each((1023, true), (1024, false))
-  child = child_with(List.filled(lines - 1, "clear") + ["show"])
-  expect child.started_over().waiting == if is_kept { child.waiting } else { only_forget_draft() }
+test "a program's backlog is dropped once it's too fast, but only if it's over 1,000 lines long" {
+  (lines, turns, is_kept) = each((1001, 99, true), (1001, 100, false), (1000, 100, true))
+  var child = child_with([])
+  child.add_blank_lines(lines - 4)
+  _ = child.take_turn(1000 * least_cost)
+  for job in child_with(["rect 0 0 10 10 red", "clear", "show"]).waiting { child.add(job) }
+  for _ in 0..turns { _ = child.take_turn(0) }
+
+  after = if each(true, false) { child.started_over() } else { child.broken_off() }
+  expect after.waiting == if is_kept { child.waiting } else { only_forget_draft() }
+}
+
+test "short programs' lines are kept, until there are over 1,000 in all" {
+  (programs, is_kept) = each((1000, true), (1001, false))
+  var child = child_with([]).started_over()
+  for _ in 0..programs {
+    child.add(:run(:show))
+    child.start_over()
+    child.start_over()  // Names aren't waiting lines.
+  }
+
+  expect child.waiting.size == 1 + if is_kept { programs } else { 0 }
+}
+
+test "a longer program with a full queue is dropped before it's too fast" {
+  child = child_with(List.filled(max_waiting - 1, "clear") + ["show"])
+  expect not child.has_room() and child.started_over().waiting == only_forget_draft()
+}
+
+test "a short program has room behind any backlog, and a longer one has to wait" {
+  var child = child_with(List.filled(998, "clear") + ["show"]).started_over()
+  child.add_blank_lines(999)
+  expect child.is_short() and child.has_room()
+  child.add(:nothing)
+  expect not child.is_short() and not child.has_room()
+}
+
+test "a line that's too long counts once, however many pieces it comes in" {
+  var child = child_with(["clear"])
+  for _ in 0..5000 { child.add(:rest_of_line) }
+  child.add(:run(:show))
+  expect child.waiting.size == max_waiting + 1
+  expect child.started_over().waiting == child_with(["clear", "show"]).waiting
 }
 
 test "each program that's replaced keeps its own last frame, and nothing that came after it" {

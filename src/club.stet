@@ -39,8 +39,8 @@ pub type Club { wall: Wall, members: List<Member> }
   claim @members.size == @wall.children.size
   claim every who, child in @wall.children { @members[who].turns_behind <= child.turns_behind }
 
-  // A program is never too fast while its lines wait behind an earlier program's. One that is too
-  // fast loses its backlog when it breaks off.
+  // A program is never too fast while its lines wait behind an earlier program's. A long one that's
+  // too fast loses its backlog when it breaks off.
   claim every who, child in @wall.children {
     if @is_too_fast(Seat { who, program: @members[who].program }) {
       child.is_too_fast() and child.left_over == 0
@@ -148,6 +148,8 @@ pub fn Club.is_seated(self, seat: Seat) -> Bool { @members[seat.who].program == 
 
 pub fn Club.has_room(self, seat: Seat) -> Bool { @wall.children[seat.who].has_room() }
 
+pub fn Club.is_full(self, seat: Seat) -> Bool { @wall.children[seat.who].is_full() }
+
 pub fn Club.is_too_fast(self, seat: Seat) -> Bool { @members[seat.who].is_too_fast() }
 
 pub fn Club.is_caught_up(self, seat: Seat) -> Bool { @wall.children[seat.who].waiting.is_empty() }
@@ -169,13 +171,18 @@ pub fn Club.submit(edit self, seat: Seat, entry: Entry) {
 
   if not @is_seated(seat) { return }
   if edit @members[seat.who].coach is some(coach) { coach.see_line(entry) }
-  @wall.add(seat.who, if entry is :command(command) { :run(command) } else { :nothing })
+  @wall.add(seat.who, match entry {
+    :command(command) => :run(command)
+    :blank | :mistake(_) => :nothing
+    :rest_of_line => :rest_of_line
+  })
 }
 
 spec fn job_for(entry: Entry) -> Job {
   match entry {
     :command(command) => :run(command)
-    :blank | :mistake(_) | :rest_of_line => :nothing
+    :blank | :mistake(_) => :nothing
+    :rest_of_line => :rest_of_line
   }
 }
 

@@ -37,7 +37,7 @@ test "a runaway loop's backlog is dropped when it's replaced or breaks off" {
   var club = new_club()
   runaway = club.seat("Mere")
   club.send(runaway, ["dot 0 0 red", "show"])
-  for _ in 0..child.turns_to_catch_up { club.send(runaway, ["dot 1 0 red", "dot 2 0 red"]) }
+  for _ in 0..500 { club.send(runaway, ["dot 1 0 red", "dot 2 0 red"]) }
   club.send(runaway, ["show"])
   expect club.after(child.turns_to_catch_up) == "r..." and club.is_too_fast(runaway)
 

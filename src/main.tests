@@ -515,7 +515,7 @@ test "when a connection breaks, the frames that were read are drawn, and the dra
 
 test "when a runaway's connection breaks, its backlog is dropped" {
   with_worker(() => {
-    program = connect_and_send("name Mere\n{slow_frame(each(200, 400))}")
+    program = connect_and_send("name Mere\n{slow_frame(each(333, 400))}")
     wait(2500ms)
     net.reset(program)
     wait(10s)
@@ -523,13 +523,25 @@ test "when a runaway's connection breaks, its backlog is dropped" {
   })
 }
 
+test "a loop that's stopped within 1,000 lines is told off, but its frames still play" {
+  with_worker(() => {
+    program =
+      connect_and_send("name Mere\n{slow_frame(200)}dot 0 0 blue\nshow\n{"clear\n".repeat(396)}")
+    wait(2500ms)
+    expect heard_so_far(program).starts_with("Whoa")
+    net.reset(program)
+    wait(15s)
+    expect Panels.lights() == "b..... ...... ...... ......"
+  })
+}
+
 test "a runaway that has sent its last line and gone is dropped at its next notice" {
   with_worker(() => {
-    program = connect_and_send("name Mere\n" + "clear\nshow\n".repeat(300) + slow_frame(1))
+    program = connect_and_send("name Mere\n" + "clear\nshow\n".repeat(500) + slow_frame(1))
     Net.shutdown(program)
     wait(2500ms)
     net.reset(program)
-    wait(15s)
+    wait(25s)
     expect Panels.lights() == dark
   })
 }

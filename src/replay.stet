@@ -17,7 +17,7 @@ pub spec fn replayed(jobs: [Job], x: Int, y: Int) -> Light {
     }
     :run(:show) => Light { ..before, finished: before.draft }
     :forget_draft => Light { ..before, draft: before.finished }
-    :nothing => before
+    :nothing | :rest_of_line => before
   }
 }
 

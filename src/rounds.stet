@@ -10,6 +10,7 @@ pub shared port Shared = Club {
   break_off,
   is_seated,
   has_room,
+  is_full,
   is_too_fast,
   is_caught_up,
   submit,

@@ -65,7 +65,11 @@ fn Session.run(edit self, edit connection: Connection) fails listener.EndReason 
 fn Session.read_to_end(edit self, edit connection: Connection) fails listener.EndReason {
   seat = @seat
   var is_in_long_line = false
-  while @wait_until(() => Shared.has_room(seat)) {
+  while @wait_until(() => if is_in_long_line {
+    not Shared.is_full(seat)
+  } else {
+    Shared.has_room(seat)
+  }) {
     connection.mark_idle()
     line = connection.read_line_or(
       max_line_bytes,

@@ -63,11 +63,11 @@ def a_stopped_runaway_stops_drawing():
 def a_runaway_that_is_stopped_after_its_last_line_is_dropped():
     # The simulated network doesn't report a reset after a half close, so this is tried here.
     with wall(["Sam"], panels=1, side=5) as [panel]:
-        program = join("Sam", "dot 0 0 green\n" * 700 + "show\n")  # 4.5 s of turns
+        program = join("Sam", "dot 0 0 green\n" * 999 + "show\n")  # 6.5 s of turns
         program.shutdown(socket.SHUT_WR)
         assert program.recv(4, socket.MSG_PEEK) == b"Whoa"
         program.close()  # With the notice unread, this resets the connection.
-        time.sleep(4)
+        time.sleep(6)
         assert panel.at(0, 0) == BLACK
 
 
