@@ -691,3 +691,10 @@ test "a short program that's replaced keeps its lines, and so does the next" {
     expect becomes_true(1s, () => top_row() == "gg" and has_square())
   })
 }
+
+test "a loop that opens a connection for each dot gets all of them" {
+  with_club_wall(() => {
+    for x in 0..32 { send_and_exit("name Mere\ndot {x} 0 red\nshow\n") }
+    expect becomes_true(1s, () => top_row() == "r".repeat(32))
+  })
+}

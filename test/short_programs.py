@@ -22,6 +22,14 @@ def a_short_program_that_exits_gets_its_last_frame(frames, blank_lines, seconds)
         eventually(f"the dot after {frames} frames", lambda: shows(panel, GREEN), seconds)
 
 
+def a_connection_for_each_dot_loses_none():
+    with club_wall() as [panel, _]:
+        for y in range(32):
+            for x in range(32):
+                join("Mere", f"dot {x} {y} red\nshow\n").close()
+            eventually(f"row {y}", lambda: all(panel.at(x, y) == RED for x in range(32)), 1)
+
+
 def a_new_program_skips_to_the_last_frame(pause):
     with club_wall() as [panel, _]:
         join("Mere", FRAME * 300 + "dot 1 0 green\nshow\ndot 2 0 green\n").close()
@@ -32,5 +40,6 @@ def a_new_program_skips_to_the_last_frame(pause):
 
 a_short_program_that_exits_gets_its_last_frame(frames=60, blank_lines=0, seconds=5)
 a_short_program_that_exits_gets_its_last_frame(frames=80, blank_lines=757, seconds=6)
+a_connection_for_each_dot_loses_none()
 a_new_program_skips_to_the_last_frame(pause=0.5)
 a_new_program_skips_to_the_last_frame(pause=3)
