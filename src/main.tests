@@ -698,3 +698,41 @@ test "a loop that opens a connection for each dot gets all of them" {
     expect becomes_true(1s, () => top_row() == "r".repeat(32))
   })
 }
+
+type Ending = exits | half_closes | stays
+
+type Program {
+  blank_lines: u8,
+  frame: Strokes,
+  unfinished: Strokes,
+  ending: Ending,
+  pauses_after_name: Bool,
+  pauses_at_end: Bool,
+}
+
+fn typed(strokes: [Stroke]) -> Text { strokes.map(stroke => "{stroke.typed()}\n").join("") }
+
+test "a child's programs end as if each had been drawn in full before the next" (
+  programs: [Program; 4],
+) {
+  with_worker(() => {
+    var finished = List<Stroke>(), open = List<net.Conn>()
+    for program in programs {
+      connection = connect_and_send("name Mere\n")
+      if program.pauses_after_name { wait(30ms) }
+
+      // Four of these come to less than 1,000 lines.
+      lines = "\n".repeat(program.blank_lines % 200)
+        + typed(program.frame + [:show] + program.unfinished.filter(stroke => stroke != :show))
+      expect Net.write(connection, lines) is :sent
+      finished += program.frame + [:show]
+      if program.ending is :half_closes { Net.shutdown(connection) }
+      if program.ending is :exits { Net.close(connection) } else { open.push(connection) }
+      if program.pauses_at_end { wait(30ms) }
+    }
+
+    _ = send("last", "name Mere\nshow\n")
+    wait(3s)
+    expect Panels.lights() == model.expected([finished])
+  })
+}
