@@ -112,10 +112,12 @@ pub fn Child.break_off(edit self) {
   }
 }
 
-// Gets ready for another program. The last one goes straight to the last frame that it finished.
-pub fn Child.start_over(edit self) {
+// Moves on to another program, which may have sent some lines already. The last one goes straight
+// to the last frame that it finished.
+pub fn Child.start_over(edit self, first_lines: [Job] = []) {
+  require first_lines.size <= max_short_lines
   claim identical(@layer, old @layer) and @done == old @done
-  claim @left_over == @waiting.size
+  claim @waiting.items()[@left_over..] == first_lines
 
   // The new program doesn't start out as too fast, which could cost it its own lines.
   claim @turns_behind <= old @turns_behind and not @is_too_fast()
@@ -125,12 +127,13 @@ pub fn Child.start_over(edit self) {
 
   @break_off()
   jobs = @waiting.map(job => job)
-  kept = jobs[..@left_over] + as_one_frame(jobs[@left_over..])
+  var kept = jobs[..@left_over] + as_one_frame(jobs[@left_over..])
 
   // The draft may already have part of a frame that will now never be finished.
-  @waiting = Deque.of(if kept.is_empty() { [:forget_draft] } else { kept })
-  @left_over = @waiting.size
-  @lines_sent = 1
+  if kept.is_empty() { kept.push(:forget_draft) }
+  @left_over = kept.size
+  @waiting = Deque.of(kept + first_lines)
+  @lines_sent = 1 + first_lines.size
   if @is_too_fast() { @turns_behind = 0 }
 }
 
@@ -223,8 +226,8 @@ pub fn Child.broken_off(take self) -> Child {
   self
 }
 
-pub fn Child.started_over(take self) -> Child {
-  @start_over()
+pub fn Child.started_over(take self, first_lines: [Job] = []) -> Child {
+  @start_over(first_lines)
   self
 }
 

@@ -1,38 +1,42 @@
-// The children by name, and which of their programs is drawing.
+// The children by name, and the order of their programs.
 import unicode
 import ./area { Area }
-import ./child { Child, Job, turns_to_catch_up }
+import ./child { Child, Job, max_short_lines, turns_to_catch_up }
 import ./coach { Coach }
 import ./color { Color }
 import ./command { Entry }
 import ./grid { Grid }
 import ./wall { Wall, stacked }
 
-// One program's right to draw on a child's layer. It lasts until they start another.
+// One program's right to draw on a child's layer. It lasts until the program leaves.
 pub data Seat { who: Size, program: Size }
 
+type Program { coach: Coach, held: List<Job> = [], has_left: Bool = false }
+
+// A program that's been replaced takes a moment to hand in its unread lines and leave. So only the
+// first of `programs` queues lines, and the others' are held until those ahead of them have left.
 type Member {
   name_key: Text,
-  program: Size = 0,
-  coach: Coach? = none,
-  turns_behind: Size = 0,  // those of the child's that are down to this program's own lines
+  programs: Deque<Program> = Deque(),  // in the order that they joined
+  first_number: Size = 0,
+  turns_behind: Size = 0,  // those of the child's that are down to the first program's own lines
+}
+
+// Returns none if the program has left.
+fn Member.place_of(self, number: Size) -> Size? {
+  place = try Size.of(number - @first_number)
+  if (try @programs.get(place)).has_left { none } else { place }
 }
 
 fn Member.is_too_fast(self) -> Bool { @turns_behind >= turns_to_catch_up }
 
-fn Member.unseat(edit self) {
-  @program += 1
-  @coach = none
-  @turns_behind = 0
-}
-
 fn Member.see_round(edit self, child: Child) {
-  claim @name_key == old @name_key and @program == old @program
+  claim @name_key == old @name_key and @first_number == old @first_number
   claim @turns_behind == if child.is_behind_on_own_lines() { old @turns_behind + 1 } else { 0 }
 
   @turns_behind = if child.is_behind_on_own_lines() { @turns_behind + 1 } else { 0 }
   is_too_fast = @is_too_fast()
-  if edit @coach is some(coach) { coach.see_round(is_too_fast) }
+  if edit @programs.first() is some(program) { program.coach.see_round(is_too_fast) }
 }
 
 pub type Club { wall: Wall, members: List<Member> }
@@ -42,7 +46,7 @@ pub type Club { wall: Wall, members: List<Member> }
   // A program is never too fast while its lines wait behind an earlier program's. A long one that's
   // too fast loses its backlog when it breaks off.
   claim every who, child in @wall.children {
-    if @is_too_fast(Seat { who, program: @members[who].program }) {
+    if @is_too_fast(Seat { who, program: @members[who].first_number }) {
       child.is_too_fast() and child.left_over == 0
     }
   }
@@ -68,12 +72,13 @@ pub type Club { wall: Wall, members: List<Member> }
     }
   }
 
-  // A program that has found room for a line still has it once the line is read, unless it has lost
-  // its seat. Queuing a line without room would end the worker.
+  // A program that has found room for a line still has it once the line is read, unless it has
+  // left. Queuing a line without room would end the worker.
   claim every method except [submit] {
-    every who in 0..@members.size {
-      @members[who].program != old @members[who].program
-        or @wall.children[who].waiting.size <= old @wall.children[who].waiting.size
+    every seat: Seat {
+      if seat.who < @members.size and (old self).has_room(seat) and @place_of(seat) is not none {
+        @has_room(seat)
+      }
     }
   }
 
@@ -111,107 +116,112 @@ pub fn Club.join(edit self, name: Str) -> Seat? {
   claim (result is none) == (old @members).all(member => member.name_key != name_key(name))
   claim if result is none { identical(self, old self) }
 
-  // The named child starts over, with a seat that no earlier program had, and nobody else notices.
+  // The named child gets a seat that no earlier program had, and nobody else notices.
   claim if result is some(seat) {
     seat.who < @members.size
       and @members[seat.who].name_key == name_key(name)
-      and @is_seated(seat)
-      and seat.program > old @members[seat.who].program
-      and identical(@wall.children[seat.who], (old @wall.children[seat.who]).started_over())
+      and not @is_replaced(seat)
       and touches_only(seat.who, old self, self)
   }
 
   key = name_key(name)
   who = try @members.find_where(member => member.name_key == key)
-  @members[who].unseat()
-  @wall.start_over(who)
-  @members[who].coach = Coach.new(@wall.area)
-  Seat { who, program: @members[who].program }
-}
-
-// For a program whose connection broke.
-pub fn Club.break_off(edit self, seat: Seat) {
-  claim touches_only(seat.who, old self, self)
-  claim if old @is_seated(seat) {
-    not @is_seated(seat)
-      and identical(@wall.children[seat.who], (old @wall.children[seat.who]).broken_off())
-  } else {
-    identical(self, old self)
+  edit member = @members[who]
+  if member.programs.is_empty() {
+    member.turns_behind = 0
+    @wall.start_over(who, [])
   }
 
-  if not @is_seated(seat) { return }
-  @members[seat.who].unseat()
-  @wall.break_off(seat.who)
+  member.programs.push_back(Program { coach: Coach.new(@wall.area) })
+  Seat { who, program: member.first_number + member.programs.size - 1 }
 }
 
-pub fn Club.is_seated(self, seat: Seat) -> Bool { @members[seat.who].program == seat.program }
+// For a program that will send no more, however it ended.
+pub fn Club.leave(edit self, seat: Seat) {
+  claim touches_only(seat.who, old self, self)
 
-pub fn Club.has_room(self, seat: Seat) -> Bool { @wall.children[seat.who].has_room() }
+  edit member = @members[seat.who]
+  place = member.place_of(seat.program) else return
+  member.programs[place].has_left = true
+  while member.programs.first()?.has_left == true {
+    member.programs.pop_front()
+    member.first_number += 1
+    member.turns_behind = 0
+    if edit member.programs.first() is some(next) {
+      @wall.start_over(seat.who, replace(edit next.held, []))
+    } else {
+      @wall.break_off(seat.who)
+    }
+  }
+}
+
+fn Club.place_of(self, seat: Seat) -> Size? { @members[seat.who].place_of(seat.program) }
+
+fn Club.program(self, seat: Seat) -> read Program? {
+  @members[seat.who].programs.get(try @place_of(seat))
+}
+
+// Whether the child has started another program since this one.
+pub fn Club.is_replaced(self, seat: Seat) -> Bool {
+  member = @members[seat.who]
+  seat.program + 1 < member.first_number + member.programs.size
+}
+
+pub fn Club.has_room(self, seat: Seat) -> Bool {
+  if @place_of(seat) == 0 { return @wall.children[seat.who].has_room() }
+  @program(seat) is some(program) and program.held.size < max_short_lines
+}
 
 pub fn Club.is_full(self, seat: Seat) -> Bool { @wall.children[seat.who].is_full() }
 
-pub fn Club.is_too_fast(self, seat: Seat) -> Bool { @members[seat.who].is_too_fast() }
-
-pub fn Club.is_caught_up(self, seat: Seat) -> Bool { @wall.children[seat.who].waiting.is_empty() }
-
-// Queues one line. A program has to wait for room before it reads the line.
-pub fn Club.submit(edit self, seat: Seat, entry: Entry) {
-  // A program that's been replaced can't slip a line into the new one's frame.
-  claim if not old @is_seated(seat) { identical(self, old self) }
-  claim touches_only(seat.who, old self, self)
-
-  // The line goes at the end of that child's queue. A mistake takes its place there, and no more.
-  claim if old @is_seated(seat) {
-    @is_seated(seat)
-      and identical(
-        @wall.children[seat.who],
-        (old @wall.children[seat.who]).with_job(job_for(entry)),
-      )
-  }
-
-  if not @is_seated(seat) { return }
-  if edit @members[seat.who].coach is some(coach) { coach.see_line(entry) }
-  @wall.add(seat.who, match entry {
-    :command(command) => :run(command)
-    :blank | :mistake(_) => :nothing
-    :rest_of_line => :rest_of_line
-  })
+pub fn Club.is_too_fast(self, seat: Seat) -> Bool {
+  @place_of(seat) == 0 and @members[seat.who].is_too_fast()
 }
 
-spec fn job_for(entry: Entry) -> Job {
-  match entry {
+pub fn Club.is_caught_up(self, seat: Seat) -> Bool {
+  @place_of(seat) == 0 and @wall.children[seat.who].waiting.is_empty()
+}
+
+// Queues or holds one line. A program has to wait for room before it reads the line.
+pub fn Club.submit(edit self, seat: Seat, entry: Entry) {
+  claim touches_only(seat.who, old self, self)
+
+  place = @place_of(seat) else return
+  job: Job = match entry {
     :command(command) => :run(command)
     :blank | :mistake(_) => :nothing
     :rest_of_line => :rest_of_line
   }
+
+  edit program = @members[seat.who].programs[place]
+  program.coach.see_line(entry)
+  if place == 0 { @wall.add(seat.who, job) } else if job.is_line() { program.held.push(job) }
 }
 
 // For a program that has sent its last line.
 pub fn Club.finish(edit self, seat: Seat) {
   claim identical(@wall, old @wall) and touches_only(seat.who, old self, self)
 
-  if @is_seated(seat) and edit @members[seat.who].coach is some(coach) { coach.see_end() }
+  place = @place_of(seat) else return
+  @members[seat.who].programs[place].coach.see_end()
 }
 
-// Whether the program has notices to take, or has lost its seat.
+// Whether the program has notices to take, or has been replaced.
 pub fn Club.has_news(self, seat: Seat) -> Bool {
-  not @is_seated(seat) or @members[seat.who].coach?.has_notices() == true
+  @is_replaced(seat) or @program(seat)?.coach.has_notices() == true
 }
 
 pub fn Club.take_notices(edit self, seat: Seat) -> Text {
   claim identical(@wall, old @wall) and touches_only(seat.who, old self, self)
 
-  if @is_seated(seat) and edit @members[seat.who].coach is some(coach) {
-    coach.take_notices()
-  } else {
-    ""
-  }
+  place = @place_of(seat) else return ""
+  @members[seat.who].programs[place].coach.take_notices()
 }
 
 pub fn Club.play_round(edit self) {
   // Each child keeps their seat, and gets exactly as far as they would with the wall to themselves.
   claim every who in 0..@members.size {
-    @members[who].program == old @members[who].program
+    @members[who].first_number == old @members[who].first_number
       and identical(@wall.children[who], (old @wall.children[who]).after_turn(@wall.turn_pixels))
   }
 

@@ -6,7 +6,14 @@ fn new_club() -> Club {
   Club.new(["Mere", "Tāne"], width: 4, height: 1, turn_pixels: 8)
 }
 
-fn Club.seat(edit self, name: Str) -> Seat { @join(name) else panic("they're in the club") }
+fn Club.enter(edit self, name: Str) -> Seat { @join(name) else panic("they're in the club") }
+
+// Joins, and has the child's last program leave at once.
+fn Club.seat(edit self, name: Str) -> Seat {
+  seat = @enter(name)
+  if seat.program > 0 { @leave(Seat { ..seat, program: seat.program - 1 }) }
+  seat
+}
 
 fn Club.send(edit self, seat: Seat, lines: [Str]) {
   for line in lines { @submit(seat, Entry.of(line)) }
@@ -30,7 +37,7 @@ test "a new program keeps the last one's finished frame, and none of its unfinis
   second = club.seat("Mere")
   club.send(first, ["dot 2 0 red"])
   club.send(second, ["dot 3 0 blue", "show"])
-  expect not club.is_seated(first) and club.after(10) == "r..b"
+  expect club.is_replaced(first) and club.after(10) == "r..b"
 }
 
 test "a runaway loop's backlog is dropped when it's replaced or breaks off" {
@@ -41,7 +48,7 @@ test "a runaway loop's backlog is dropped when it's replaced or breaks off" {
   club.send(runaway, ["show"])
   expect club.after(child.turns_to_catch_up) == "r..." and club.is_too_fast(runaway)
 
-  if each(true, false) { club.break_off(runaway) }
+  if each(true, false) { club.leave(runaway) }
   club.send(club.seat("Mere"), ["dot 3 0 blue", "show"])
   expect club.after(4) == "r..b"
 }
@@ -56,21 +63,23 @@ test "a loop that keeps joining can't overfill its queue or delay anyone" {
 test "a program that has been replaced can't break off the new one" {
   var club = new_club()
   (first, second) = (club.seat("Mere"), club.seat("Mere"))
-  club.break_off(first)
-  expect club.is_seated(second)
+  club.leave(first)
+  club.send(second, ["dot 0 0 red", "show"])
+  expect not club.is_replaced(second) and club.after(3) == "r..."
 }
 
-type Action = join | break_off | finish | stroke(Stroke) | mistake | flood
+type Action = join | overlap | leave | finish | stroke(Stroke) | mistake | flood
 type Step = mere(Action) | tane(Action) | rounds(u8)
 
 fn Club.act(edit self, name: Str, edit seat: Seat, action: Action) {
   match action {
     :join => seat = @seat(name)
-    :break_off => @break_off(seat)
+    :overlap => seat = @enter(name)
+    :leave => @leave(seat)
     :finish => @finish(seat)
     :stroke(stroke) => if @has_room(seat) { @send(seat, [stroke.typed()]) }
     :mistake => if @has_room(seat) { @send(seat, ["oops"]) }
-    :flood => while @is_seated(seat) and @has_room(seat) { @submit(seat, :blank) }
+    :flood => while @has_room(seat) { @submit(seat, :blank) }
   }
 }
 
@@ -186,8 +195,58 @@ test "a short program's last frame goes on its layer, however and whenever it en
     )
     finished += program.last_frame + [:show]
     _ = club.after(program.rounds)
-    if program.breaks { club.break_off(seat) }
+    if program.breaks { club.leave(seat) }
   }
 
   expect club.after(1200) == model.expected([finished])
+}
+
+type Event = join | draw(u8, Frame) | show(u8) | leave(u8) | rounds(Pause)
+type Events = List<Event> where it.size <= 100
+
+test "programs that overlap count in the order that they joined, whoever sends or leaves first" (
+  events: Events,
+) {
+  var club = model_club(turn_pixels: 8)
+  var seats: List<Seat> = [club.enter("Mere")], sent: List<List<Stroke>> = [[]]
+  for event in events {
+    (which, strokes): (u8, List<Stroke>) = match event {
+      :draw(which, strokes) => (which, strokes)
+      :show(which) => (which, [:show])
+      :leave(which) => {
+        club.leave(seats[which % seats.size])
+        continue
+      }
+      :join => {
+        seats.push(club.enter("Mere"))
+        sent.push([])
+        continue
+      }
+      :rounds(count) => {
+        _ = club.after(count)
+        continue
+      }
+    }
+
+    at = which % seats.size
+    if club.has_room(seats[at]) { sent[at] += strokes }
+    club.draw(seats[at], strokes)
+  }
+
+  for seat in reverse seats { club.leave(seat) }
+  finished =
+    sent.flat_map(own => copy own[..(own.find_last_where(stroke => stroke is :show) else -1) + 1])
+  expect club.after(2500) == model.expected([finished])
+}
+
+test "a runaway that's replaced before its turn to queue lines is dropped like any other" {
+  var club = new_club()
+  first = club.enter("Mere")
+  runaway = club.enter("Mere")
+  while club.has_room(runaway) { club.send(runaway, ["dot 0 0 red", "show"]) }
+  club.send(club.enter("Mere"), ["dot 3 0 blue", "show"])
+  club.leave(runaway)
+  expect club.after(10) == "...."
+  club.leave(first)
+  expect club.after(3) == "...b"
 }

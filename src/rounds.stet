@@ -5,10 +5,13 @@ import ./club { Club }
 pub const round_time = 20ms
 pub const round_played = tasks.Notify.new()
 
+// Woken after each round, and whenever a program joins, since it may have replaced another.
+pub const club_changed = tasks.Notify.new()
+
 pub shared port Shared = Club {
   join,
-  break_off,
-  is_seated,
+  leave,
+  is_replaced,
   has_room,
   is_full,
   is_too_fast,
@@ -28,5 +31,6 @@ pub fn play() {
   while tasks.sleep(round_time) is :woke {
     Shared.play_round()
     round_played.wake_all()
+    club_changed.wake_all()
   }
 }

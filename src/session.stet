@@ -1,10 +1,12 @@
 // Talks to one child's program: learns its name, and then reads lines as fast as they can be drawn.
 import net
+import sockets
 import tasks
 import server/listener { Connection }
+import ./child { max_short_lines }
 import ./club { Seat }
 import ./command { Entry }
-import ./rounds { Shared, round_played }
+import ./rounds { Shared, club_changed }
 
 const max_line_bytes = 1024
 
@@ -26,12 +28,16 @@ pub const options: listener.Options = listener.Options {
   memory_per_connection: 128 << 10,
 }
 
-type Session {
+// The child's next program can't draw until this one has left, so it has to leave even in a panic.
+unique type Session {
   seat: Seat,
   socket: net.ConnId,
+  is_in_long_line: Bool = false,
   is_deaf: Bool = false,
   unsent: List<u8> = [],  // the rest of a notice that the network had no room for
-}
+} cleanup Shared.leave(seat)
+
+type Progress = read_some | interrupted | ended
 
 pub fn serve(edit connection: Connection) {
   connection.mark_idle()
@@ -42,78 +48,104 @@ pub fn serve(edit connection: Connection) {
   seat = Shared.join(name) else return connection.send(unknown_name)
 
   var session = Session { seat, socket: connection.socket }
-  session.run(edit connection) catch reason {
-    Shared.break_off(seat)
-    fail reason
-  }
-
-  if not Shared.is_seated(seat) {
-    session.say("Another program has started drawing with your name, so this one can stop now.\n")
+  club_changed.wake_all()
+  session.run(edit connection)
+  if Shared.is_replaced(seat) {
+    session.say(
+      Shared.take_notices(seat)
+        + "Another program has started drawing with your name, so this one can stop now.\n"
+    )
   }
 }
 
 fn Session.run(edit self, edit connection: Connection) fails listener.EndReason {
-  @read_to_end(edit connection)
-  Shared.finish(@seat)
+  seat = @seat
+  loop {
+    is_in_long_line = @is_in_long_line
+    if not @wait_until(() => can_read(seat, is_in_long_line)) {
+      return @read_what_has_arrived(edit connection)
+    }
+
+    if @read_line(edit connection, unless: () => Shared.has_news(seat)) is :ended { break }
+  }
 
   // Staying open until it's all drawn lets a program wait for that.
-  seat = @seat
   _ = @wait_until(() => Shared.is_caught_up(seat))
 }
 
-// Returns when the program has sent everything, or has lost its seat.
-fn Session.read_to_end(edit self, edit connection: Connection) fails listener.EndReason {
-  seat = @seat
-  var is_in_long_line = false
-  while @wait_until(() => if is_in_long_line {
-    not Shared.is_full(seat)
-  } else {
-    Shared.has_room(seat)
-  }) {
-    connection.mark_idle()
-    line = connection.read_line_or(
-      max_line_bytes,
-      round_played,
-      () => Shared.has_news(seat),
-    ) catch reason {
-      match reason {
-        // A loop that forgets its newlines sends one endless line. Skipping that a piece at a time
-        // makes it take turns, and lets its notice out.
-        :too_long => {
-          Shared.submit(seat, if is_in_long_line { :rest_of_line } else { :mistake(:too_long) })
-          is_in_long_line = true
-          connection.skip(max_line_bytes)
-          continue
-        }
-        :closed => {
-          last = connection.buffered()  // It had no newline.
-          if last.is_empty() or is_in_long_line { return }
-          Shared.submit(
-            seat,
-            if last.size > max_line_bytes { :mistake(:too_long) } else { Entry.of(last) },
-          )
-          return
-        }
-        else => fail reason
-      }
-    }
+// A program with one endless line stays short, and has to take turns all the same.
+fn can_read(seat: Seat, is_in_long_line: Bool) -> Bool {
+  Shared.has_room(seat) and not (is_in_long_line and Shared.is_full(seat))
+}
 
-    bytes = line else continue
-    Shared.submit(seat, if is_in_long_line { :rest_of_line } else { Entry.of(bytes) })
-    is_in_long_line = false
+// For a program that's been replaced or has gone. It never waits for more to be sent.
+fn Session.read_what_has_arrived(edit self, edit connection: Connection) fails listener.EndReason {
+  // An endless line could keep coming as fast as it's skipped. This many reads are enough for a
+  // short program's lines, and for all the pieces of long ones that can have arrived by now.
+  most_bytes = connection.buffered_size() + receive_buffer_size(@socket)
+  socket = @socket
+  for _ in 0..=max_short_lines + most_bytes / max_line_bytes {
+    if not Shared.has_room(@seat) { return }
+    if @read_line(edit connection, unless: () => Net.peek(socket) is :quiet) is not :read_some {
+      return
+    }
   }
 }
 
-// Passes on notices meanwhile. Returns false if the program loses its seat first.
+fn receive_buffer_size(socket: net.ConnId) -> Int {
+  if Sockets.get_option(socket, :receive_buffer) is :ok(:number(size)) { size } else { 0 }
+}
+
+// Submits the next line, or piece of a line, unless the test is true before it has all come.
+fn Session.read_line(
+  edit self,
+  edit connection: Connection,
+  unless: concurrent nonblocking fn() -> Bool,
+) -> Progress fails listener.EndReason {
+  connection.mark_idle()
+  line = connection.read_line_or(max_line_bytes, club_changed, unless) catch reason {
+    match reason {
+      // A loop that forgets its newlines sends one endless line. Skipping that a piece at a time
+      // makes it take turns, and lets its notice out.
+      :too_long => {
+        Shared.submit(@seat, if @is_in_long_line { :rest_of_line } else { :mistake(:too_long) })
+        @is_in_long_line = true
+        connection.skip(max_line_bytes)
+        return :read_some
+      }
+      :closed => {
+        last = connection.buffered()  // It had no newline.
+        if not last.is_empty() and not @is_in_long_line {
+          Shared.submit(
+            @seat,
+            if last.size > max_line_bytes { :mistake(:too_long) } else { Entry.of(last) },
+          )
+        }
+
+        Shared.finish(@seat)
+        return :ended
+      }
+      else => fail reason
+    }
+  }
+
+  bytes = line else return :interrupted
+  Shared.submit(@seat, if @is_in_long_line { :rest_of_line } else { Entry.of(bytes) })
+  @is_in_long_line = false
+  :read_some
+}
+
+// Passes on notices meanwhile. Returns false if the program is replaced first, or is too fast and
+// has gone.
 fn Session.wait_until(edit self, is_ready: fn() -> Bool) -> Bool fails listener.EndReason {
-  while Shared.is_seated(@seat) {
+  while not Shared.is_replaced(@seat) {
     if Shared.has_news(@seat) { @say(Shared.take_notices(@seat)) }
 
     // When a runaway loop is stopped, the network still holds a great many of its lines.
-    if Shared.is_too_fast(@seat) and (@is_deaf or Net.peek(@socket) is :broken) { fail :aborted }
+    if Shared.is_too_fast(@seat) and (@is_deaf or Net.peek(@socket) is :broken) { return false }
     if listener.is_draining() { fail :draining }
     if is_ready() { return true }
-    if round_played.wait() is not :woke { fail :draining }
+    if club_changed.wait() is not :woke { fail :draining }
   }
 
   false

@@ -34,11 +34,11 @@ pub fn Wall.break_off(edit self, who: Size) {
   @children[who].break_off()
 }
 
-pub fn Wall.start_over(edit self, who: Size) {
+pub fn Wall.start_over(edit self, who: Size, first_lines: [Job]) {
   require who < @children.size
   claim only_changed(who, old @children, @children)
 
-  @children[who].start_over()
+  @children[who].start_over(first_lines)
 }
 
 spec fn only_changed(who: Int, before: [Child], after: [Child]) -> Bool {
