@@ -88,11 +88,20 @@ pub fn Child.is_too_fast(self) -> Bool { @turns_behind >= turns_to_catch_up }
 // Whether the last turn wasn't enough, although every earlier program's jobs were done.
 pub fn Child.is_behind_on_own_lines(self) -> Bool { @turns_behind > 0 and @left_over == 0 }
 
+pub fn Child.lines_waiting(self) -> Size { @waiting.count(job => job.is_line()) }
+
 // A runaway's backlog would keep going long after the child had stopped it, and so would that of an
 // endless loop of short programs.
 fn Child.has_run_away(self) -> Bool {
-  @waiting.count(job => job.is_line()) > max_short_lines
+  @lines_waiting() > max_short_lines
     or (not @is_short() and (@is_too_fast() or @waiting.size >= max_short_lines))
+}
+
+pub fn Child.drop_backlog(edit self) {
+  @waiting = Deque.of([:forget_draft])
+  @left_over = 1
+  @saved_pixels = 0
+  @turns_behind = 0
 }
 
 // For a program that has gone. What it sent is still drawn, unless the child has run away.
@@ -104,12 +113,7 @@ pub fn Child.break_off(edit self) {
     identical(self, old self)
   }
 
-  if @has_run_away() {
-    @waiting = Deque.of([:forget_draft])
-    @left_over = 1
-    @saved_pixels = 0
-    @turns_behind = 0
-  }
+  if @has_run_away() { @drop_backlog() }
 }
 
 // Moves on to another program, which may have sent some lines already. The last one goes straight
@@ -126,13 +130,14 @@ pub fn Child.start_over(edit self, first_lines: [Job] = []) {
   claim @saved_pixels <= old @saved_pixels
 
   @break_off()
-  jobs = @waiting.map(job => job)
-  var kept = jobs[..@left_over] + as_one_frame(jobs[@left_over..])
+  own = List.filled_by(@waiting.size - @left_over, at => @waiting[@left_over + at])
+  while @waiting.size > @left_over { @waiting.pop_back() }
+  for job in as_one_frame(own) { @waiting.push_back(job) }
 
   // The draft may already have part of a frame that will now never be finished.
-  if kept.is_empty() { kept.push(:forget_draft) }
-  @left_over = kept.size
-  @waiting = Deque.of(kept + first_lines)
+  if @waiting.is_empty() { @waiting.push_back(:forget_draft) }
+  @left_over = @waiting.size
+  for job in first_lines { @waiting.push_back(job) }
   @lines_sent = 1 + first_lines.size
   if @is_too_fast() { @turns_behind = 0 }
 }

@@ -11,7 +11,12 @@ import ./wall { Wall, stacked }
 // One program's right to draw on a child's layer. It lasts until the program leaves.
 pub data Seat { who: Size, program: Size }
 
-type Program { coach: Coach, held: List<Job> = [], has_left: Bool = false }
+type Program {
+  coach: Coach,
+  unread_lines: Size,  // At least this many have arrived, and have yet to be submitted.
+  held: List<Job> = [],
+  has_left: Bool = false,
+}
 
 // A program that's been replaced takes a moment to hand in its unread lines and leave. So only the
 // first of `programs` queues lines, and the others' are held until those ahead of them have left.
@@ -26,6 +31,10 @@ type Member {
 fn Member.place_of(self, number: Size) -> Size? {
   place = try Size.of(number - @first_number)
   if (try @programs.get(place)).has_left { none } else { place }
+}
+
+fn Member.lines_not_queued(self) -> Int {
+  @programs.map(program => program.unread_lines + program.held.size).sum()
 }
 
 fn Member.is_too_fast(self) -> Bool { @turns_behind >= turns_to_catch_up }
@@ -112,7 +121,7 @@ pub fn Club.new(names: [Text], width: Size, height: Size, turn_pixels: Size) -> 
 }
 
 // Returns none if the club has nobody by that name.
-pub fn Club.join(edit self, name: Str) -> Seat? {
+pub fn Club.join(edit self, name: Str, unread_lines: Size = 0) -> Seat? {
   claim (result is none) == (old @members).all(member => member.name_key != name_key(name))
   claim if result is none { identical(self, old self) }
 
@@ -127,12 +136,21 @@ pub fn Club.join(edit self, name: Str) -> Seat? {
   key = name_key(name)
   who = try @members.find_where(member => member.name_key == key)
   edit member = @members[who]
+
+  // A loop can start programs faster than their lines could be read, which would keep everyone else
+  // from connecting. So lines that are going to be dropped are dropped unread.
+  if member.lines_not_queued() + @wall.children[who].lines_waiting() > max_short_lines {
+    member.first_number += member.programs.size
+    member.programs.clear()
+    @wall.drop_backlog(who)
+  }
+
   if member.programs.is_empty() {
     member.turns_behind = 0
     @wall.start_over(who, [])
   }
 
-  member.programs.push_back(Program { coach: Coach.new(@wall.area) })
+  member.programs.push_back(Program { coach: Coach.new(@wall.area), unread_lines })
   Seat { who, program: member.first_number + member.programs.size - 1 }
 }
 
@@ -195,6 +213,7 @@ pub fn Club.submit(edit self, seat: Seat, entry: Entry) {
 
   edit program = @members[seat.who].programs[place]
   program.coach.see_line(entry)
+  if job.is_line() and program.unread_lines > 0 { program.unread_lines -= 1 }
   if place == 0 { @wall.add(seat.who, job) } else if job.is_line() { program.held.push(job) }
 }
 

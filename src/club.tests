@@ -250,3 +250,18 @@ test "a runaway that's replaced before its turn to queue lines is dropped like a
   club.leave(first)
   expect club.after(3) == "...b"
 }
+
+test "lines that haven't been read yet count once towards the 1,000 that may wait" {
+  (unread, is_kept) = each((998, true), (999, false))
+  var club = new_club()
+  first = club.enter("Mere")
+  club.send(first, ["dot 0 0 red", "show"])
+  second = club.join("Mere", unread_lines: unread) else panic("she's in the club")
+  club.send(second, ["dot 1 0 red", "show"])
+  if each(true, false) { club.leave(first) }
+
+  club.send(club.enter("Mere"), ["dot 3 0 blue", "show"])
+  expect club.has_room(second) == is_kept
+  for seat in [first, second] { club.leave(seat) }
+  expect club.after(10) == if is_kept { "rr.b" } else { "...b" }
+}

@@ -736,3 +736,43 @@ test "a child's programs end as if each had been drawn in full before the next" 
     expect Panels.lights() == model.expected([finished])
   })
 }
+
+test "an endless loop of short programs doesn't take another child's turn" {
+  with_club_wall(() => {
+    _ = tasks.all(
+      () => {
+        for _ in 0..2500 {
+          send_and_exit("name Sam\nrect 0 0 64 32 red\nshow\n")
+          _ = tasks.sleep(2ms)
+        }
+      },
+      () => {
+        mere = connect_and_send("name Mere\n")
+        for x in 0..20 {
+          expect Net.write(mere, "dot {x} 0 green\nshow\n") is :sent
+          _ = tasks.sleep(200ms)
+          expect top_row().starts_with("g".repeat(x + 1))
+        }
+
+        expect heard_so_far(mere) == ""
+      },
+    )
+
+    wait(1s)
+    _sam = connect_and_send("name Sam\nrect 0 0 64 32 blue\nshow\n")
+    wait(21s)  // He has at most 1,000 lines waiting, and each takes a turn.
+    expect top_row() == "g".repeat(20) + "b".repeat(44)
+  })
+}
+
+test "a runaway loop is replaced at once" {
+  with_club_wall(() => {
+    _loop = connect_and_send("name Mere\n" + "rect 0 0 64 32 red\nshow\nclear\nshow\n".repeat(1500))
+    wait(each(100ms, 3s))
+    _second = connect_and_send("name Mere\nclear\ndot 0 0 green\nshow\n")
+    for pause in [200ms, 1s, 5s] {
+      wait(pause)
+      expect top_row() == "g" and Panels.lights().replace(".", "").trim() == "g"
+    }
+  })
+}

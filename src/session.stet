@@ -45,7 +45,8 @@ pub fn serve(edit connection: Connection) {
   first_line = connection.read_line(max_line_bytes)
   connection.read_timeout = none
   name = command.parse_name(first_line) else return connection.send(ask_for_name)
-  seat = Shared.join(name) else return connection.send(unknown_name)
+  unread_lines = connection.buffered().count(byte => byte == '\n')
+  seat = Shared.join(name, unread_lines) else return connection.send(unknown_name)
 
   var session = Session { seat, socket: connection.socket }
   club_changed.wake_all()

@@ -27,6 +27,13 @@ pub fn Wall.add(edit self, who: Size, job: Job) {
   @children[who].add(job)
 }
 
+pub fn Wall.drop_backlog(edit self, who: Size) {
+  require who < @children.size
+  claim only_changed(who, old @children, @children)
+
+  @children[who].drop_backlog()
+}
+
 pub fn Wall.break_off(edit self, who: Size) {
   require who < @children.size
   claim only_changed(who, old @children, @children)

@@ -1,6 +1,6 @@
 #!/usr/bin/env python3
 """Tries short programs on real sockets, which close and reset as the simulated ones don't."""
-import time
+import socket, struct, threading, time
 from rig import BLACK, BLUE, GREEN, RED, eventually, join, wall
 
 FRAME = "clear\nrect 3 3 3 3 red\nshow\n"
@@ -8,6 +8,11 @@ FRAME = "clear\nrect 3 3 3 3 red\nshow\n"
 
 def club_wall():
     return wall(["Sam", "Mere"], panels=2, side=32)
+
+
+def reset(program):
+    program.setsockopt(socket.SOL_SOCKET, socket.SO_LINGER, struct.pack("ii", 1, 0))
+    program.close()
 
 
 def shows(panel, *top_row):
@@ -38,8 +43,25 @@ def a_new_program_skips_to_the_last_frame(pause):
             eventually("the second program's dot", lambda: shows(panel, BLUE, GREEN, BLACK), 1)
 
 
+def a_flood_of_programs_leaves_a_child_their_turn(frames):
+    def flood():
+        while time.monotonic() < end:
+            reset(join("Sam", lines))
+
+    with club_wall() as [panel, _]:
+        lines, end = "line 0 1 63 31 red\nshow\n" * frames, time.monotonic() + 3
+        sam = threading.Thread(target=flood)
+        sam.start()
+        time.sleep(2)
+        with join("Mere", "dot 0 0 green\nshow\n"):
+            eventually("a dot gets past a flood", lambda: panel.at(0, 0) == GREEN, seconds=2)
+        sam.join()
+
+
 a_short_program_that_exits_gets_its_last_frame(frames=60, blank_lines=0, seconds=5)
 a_short_program_that_exits_gets_its_last_frame(frames=80, blank_lines=757, seconds=6)
 a_connection_for_each_dot_loses_none()
 a_new_program_skips_to_the_last_frame(pause=0.5)
 a_new_program_skips_to_the_last_frame(pause=3)
+a_flood_of_programs_leaves_a_child_their_turn(frames=1)
+a_flood_of_programs_leaves_a_child_their_turn(frames=499)
