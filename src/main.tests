@@ -737,6 +737,26 @@ test "a child's programs end as if each had been drawn in full before the next" 
   })
 }
 
+test "a program that's replaced is still told of its mistakes, and half a line doesn't count" {
+  with_worker(() => {
+    first = connect_and_send("name Mere\ndot 0 0 red\nshow\n\n\noops\ndot 1 0 red\nshow")
+    _second = connect_and_send("name Mere\ndot 2 0 blue\nshow\n")
+    [mistake, goodbye] = heard_so_far(first).lines()[..] else panic("expected two notices")
+    expect mistake.starts_with("Oops, I skipped line 6.") and goodbye.starts_with("Another program")
+    wait(1s)
+    expect Panels.lights() == "r.b... ...... ...... ......"
+  })
+}
+
+test "a short program's lines count even behind a line that fills its queue" {
+  with_worker(() => {
+    program = connect_and_send("name Mere\n")
+    expect Net.write(program, "x".repeat(1_080_000) + "\ndot 0 0 red\nshow\n") is :sent
+    _ = send("second", "name Mere\ndot 1 0 blue\nshow\n")
+    expect Panels.lights() == "rb.... ...... ...... ......"
+  })
+}
+
 test "an endless loop of short programs doesn't take another child's turn" {
   with_club_wall(() => {
     _ = tasks.all(

@@ -1,7 +1,7 @@
 #!/usr/bin/env python3
 """Tries short programs on real sockets, which close and reset as the simulated ones don't."""
 import socket, struct, threading, time
-from rig import BLACK, BLUE, GREEN, RED, eventually, join, wall
+from rig import BLACK, BLUE, GREEN, RED, eventually, join, run_away, wall
 
 FRAME = "clear\nrect 3 3 3 3 red\nshow\n"
 
@@ -35,6 +35,26 @@ def a_connection_for_each_dot_loses_none():
             eventually(f"row {y}", lambda: all(panel.at(x, y) == RED for x in range(32)), 1)
 
 
+def whole_lines_count_however_a_program_ends():
+    paddings = ["", "oops\n" * 996, "x" * 50_000 + "\n"]
+    with club_wall() as [panel, _]:
+        for y, padding in enumerate(paddings):
+            for x, end in enumerate([reset, socket.socket.close, lambda _: None]):
+                program = join("Mere", f"{padding}dot {x} {y} red\nshow\ndot 9 9 red\n")
+                end(program)
+                join("Mere", "show\n").close()
+                eventually(f"the dot at {x} {y}", lambda: panel.at(x, y) == RED, 2)
+        assert panel.at(9, 9) == BLACK
+
+
+def a_new_program_does_not_wait_for_an_endless_line():
+    with club_wall() as [panel, _]:
+        with run_away("Mere", "show" * 10_000):
+            time.sleep(0.5)
+            join("Mere", "dot 0 0 green\nshow\n").close()
+            eventually("the dot after an endless line", lambda: panel.at(0, 0) == GREEN, 1)
+
+
 def a_new_program_skips_to_the_last_frame(pause):
     with club_wall() as [panel, _]:
         join("Mere", FRAME * 300 + "dot 1 0 green\nshow\ndot 2 0 green\n").close()
@@ -61,6 +81,8 @@ def a_flood_of_programs_leaves_a_child_their_turn(frames):
 a_short_program_that_exits_gets_its_last_frame(frames=60, blank_lines=0, seconds=5)
 a_short_program_that_exits_gets_its_last_frame(frames=80, blank_lines=757, seconds=6)
 a_connection_for_each_dot_loses_none()
+whole_lines_count_however_a_program_ends()
+a_new_program_does_not_wait_for_an_endless_line()
 a_new_program_skips_to_the_last_frame(pause=0.5)
 a_new_program_skips_to_the_last_frame(pause=3)
 a_flood_of_programs_leaves_a_child_their_turn(frames=1)
