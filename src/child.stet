@@ -5,7 +5,7 @@
 import ./area { Area }
 import ./command { Command }
 import ./layer { Layer }
-import ./replay { overwrites, replayed }
+import ./replay { are_settled, lines_in, overwrites, replayed }
 
 // A program is short while it has sent at most this many lines, and then none of them is dropped,
 // unless the child has more than this many waiting in all.
@@ -31,22 +31,39 @@ pub type Job =
 
 pub fn Job.is_line(self) -> Bool { self is :run(_) | :nothing }
 
+type LineCount = Int where it >= 1
+
 pub type Child {
   pub readonly layer: Layer,
   pub readonly waiting: Deque<Job> = Deque(),
-  pub readonly left_over: Size = 0,   // how many of those, at the front, are earlier programs'
-  pub readonly lines_sent: Size = 1,  // by the latest program, counting its name
+  pub readonly left_over: Size = 0,        // how many of those, at the front, are earlier programs'
+  pub readonly lines_sent: LineCount = 1,  // by the latest program, counting its name
   pub readonly saved_pixels: Size = 0,
   pub readonly turns_behind: Size = 0,                       // turns in a row that weren't enough
   pub readonly done: ProofOnly<List<Job>> = proof_only([]),  // every job that has had its turn
 }
-  claim @left_over <= @waiting.size <= max_waiting + max_short_lines
+  claim @left_over <= @waiting.size <= max_waiting + min(@lines_sent - 1, max_short_lines)
+
+  // Earlier programs leave nothing unfinished for the latest one's frame to pick up.
+  claim are_settled(@waiting.items()[..@left_over])
+  claim every job in @waiting.items()[@left_over..] { job is not :forget_draft }
+
+  // None of a program's lines has its turn before an earlier program's.
+  claim if @left_over > 0 and @waiting[@left_over - 1] is :run(:show) {
+    lines_in(@waiting.items()[@left_over..]) == @lines_sent - 1
+  }
 
   // The finished frame is what those jobs give when they're all drawn, so skipping never shows.
   claim follows(@layer, @done, @waiting.items())
 
   // Sitting out earns nothing, so nobody can store up turns for one long burst.
   claim if @waiting.is_empty() { @saved_pixels == 0 }
+
+// Whether the latest program's lines have to be drawn, however it ends.
+pub spec fn Child.is_owed_its_lines(self) -> Bool {
+  lines_in(@waiting.items()) <= 1000
+    and (@lines_sent <= 1000 or (@turns_behind < turns_to_catch_up and @waiting.size < 1000))
+}
 
 // A skipped shape leaves the draft wrong, but only at lights that a waiting job will put right.
 spec fn follows(layer: Layer, done: [Job], waiting: [Job]) -> Bool {
@@ -71,6 +88,7 @@ pub fn Child.has_room(self) -> Bool { @is_short() or not @is_full() }
 
 pub fn Child.add(edit self, job: Job) {
   require @has_room()
+  proved require job is not :forget_draft
   claim identical(self, Child { ..old self, waiting: @waiting, lines_sent: @lines_sent })
   claim @lines_sent == old @lines_sent + if job.is_line() { 1 } else { 0 }
   claim if job.is_line() or not old @is_full() {
@@ -88,7 +106,11 @@ pub fn Child.is_too_fast(self) -> Bool { @turns_behind >= turns_to_catch_up }
 // Whether the last turn wasn't enough, although every earlier program's jobs were done.
 pub fn Child.is_behind_on_own_lines(self) -> Bool { @turns_behind > 0 and @left_over == 0 }
 
-pub fn Child.lines_waiting(self) -> Size { @waiting.count(job => job.is_line()) }
+pub fn Child.lines_waiting(self) -> Size {
+  claim result == lines_in(@waiting.items())
+
+  @waiting.count(job => job.is_line())
+}
 
 // A runaway's backlog would keep going long after the child had stopped it, and so would that of an
 // endless loop of short programs.
@@ -107,10 +129,15 @@ pub fn Child.drop_backlog(edit self) {
 // For a program that has gone. What it sent is still drawn, unless the child has run away.
 pub fn Child.break_off(edit self) {
   claim identical(@layer, old @layer) and @done == old @done
-  claim if old @has_run_away() {
-    @waiting.items() == [:forget_draft]
-  } else {
+  claim if (old self).is_owed_its_lines() {
     identical(self, old self)
+  } else {
+    @waiting.items() == [:forget_draft]
+  }
+
+  // A longer program never costs an earlier one its lines, unless over 1,000 are waiting.
+  claim if lines_in(old @waiting.items()) <= 1000 {
+    @waiting.items().starts_with((old @waiting.items())[..old @left_over])
   }
 
   if @has_run_away() { @drop_backlog() }
@@ -120,8 +147,29 @@ pub fn Child.break_off(edit self) {
 // to the last frame that it finished.
 pub fn Child.start_over(edit self, first_lines: [Job] = []) {
   require first_lines.size <= max_short_lines
+  proved require every job in first_lines { job.is_line() }
   claim identical(@layer, old @layer) and @done == old @done
-  claim @waiting.items()[@left_over..] == first_lines
+  claim @waiting.items()[@left_over..] == first_lines and @lines_sent == 1 + first_lines.size
+
+  // What's kept gives the same picture as all of the frames would have, and drops the rest.
+  claim if (old self).is_owed_its_lines() {
+    every x: Int, y: Int {
+      replayed(@done + @waiting.items()[..@left_over], x, y)
+        == replayed(@done + old @waiting.items() + [:forget_draft], x, y)
+    }
+  } else {
+    @waiting.items()[..@left_over] == [:forget_draft]
+  }
+
+  // Earlier programs keep their last frames, and this one shows no frame but its last.
+  claim if lines_in(old @waiting.items()) <= 1000 {
+    @waiting.items().starts_with((old @waiting.items())[..old @left_over])
+  }
+
+  claim every at in old @left_over..@left_over - 1 { @waiting[at] is not :run(:show) }
+
+  // However many programs a child starts, the work that they leave doesn't pile up.
+  claim lines_in(@waiting.items()[..@left_over]) <= min(lines_in(old @waiting.items()), 1000)
 
   // The new program doesn't start out as too fast, which could cost it its own lines.
   claim @turns_behind <= old @turns_behind and not @is_too_fast()
@@ -130,20 +178,74 @@ pub fn Child.start_over(edit self, first_lines: [Job] = []) {
   claim @saved_pixels <= old @saved_pixels
 
   @break_off()
-  own = List.filled_by(@waiting.size - @left_over, at => @waiting[@left_over + at])
-  while @waiting.size > @left_over { @waiting.pop_back() }
-  for job in as_one_frame(own) { @waiting.push_back(job) }
+  @skip_to_last_frame()
+  spec settled = self
+  for at, job in first_lines {
+    invariant identical(self, Child { ..settled, waiting: @waiting, lines_sent: @lines_sent })
+    invariant @waiting.items() == settled.waiting.items() + first_lines[..at]
+    invariant @lines_sent == 1 + at
+
+    @add(job)
+  }
+
+  prove @waiting.items()[..@left_over] == settled.waiting.items()
+  if @is_too_fast() { @turns_behind = 0 }
+}
+
+fn Child.skip_to_last_frame(edit self) {
+  proved require lines_in(@waiting.items()) <= max_short_lines
+  claim identical(self, Child {
+    ..old self,
+    waiting: @waiting,
+    left_over: @waiting.size,
+    lines_sent: 1,
+  })
+
+  claim every x: Int, y: Int {
+    replayed(@done + @waiting.items(), x, y)
+      == replayed(@done + old @waiting.items() + [:forget_draft], x, y)
+  }
+
+  claim @waiting.items().starts_with((old @waiting.items())[..old @left_over])
+  claim every at in old @left_over..@left_over - 1 { @waiting[at] is not :run(:show) }
+  claim lines_in(@waiting.items()) <= lines_in(old @waiting.items())
+  claim if old @waiting.items() == [:forget_draft] { @waiting.items() == [:forget_draft] }
+
+  own = split_off(edit @waiting, @left_over)
+  spec earlier = @waiting.items()
+  frame = as_one_frame(own)
+  for at, job in frame {
+    invariant @waiting.items() == earlier + frame[..at]
+
+    @waiting.push_back(job)
+  }
 
   // The draft may already have part of a frame that will now never be finished.
   if @waiting.is_empty() { @waiting.push_back(:forget_draft) }
   @left_over = @waiting.size
-  for job in first_lines { @waiting.push_back(job) }
-  @lines_sent = 1 + first_lines.size
-  if @is_too_fast() { @turns_behind = 0 }
+  @lines_sent = 1
+  prove @waiting.items() == replay.kept(earlier, own)
+  proof replay.one_frame_is_as_good(@done, earlier, own)
+}
+
+fn split_off(edit jobs: Deque<Job>, first: Size) -> List<Job> {
+  require first <= jobs.size
+  claim jobs.size == first and jobs.items() + result == old jobs.items()
+
+  rest = List.filled_by(jobs.size - first, at => jobs[first + at])
+  while jobs.size > first {
+    invariant jobs.size >= first and (old jobs.items()).starts_with(jobs.items())
+
+    jobs.pop_back()
+  }
+
+  rest
 }
 
 // The shapes of all of one program's finished frames, with a single `show` after them.
 fn as_one_frame(jobs: [Job]) -> List<Job> {
+  claim result == replay.one_frame(jobs)
+
   last_show = jobs.find_last_where(job => job is :run(:show)) else return []
   jobs[..last_show].filter(job => job is :run(:draw(_, _))) + [:run(:show)]
 }
@@ -183,6 +285,8 @@ pub fn Child.take_turn(edit self, allowance: Size) -> Turn {
       old @turns_behind + 1
     }
 
+  claim @lines_sent == old @lines_sent
+
   // What can be seen changes only if the result says so.
   claim result.has_new_frame or @layer.finished == old @layer.finished
   claim @layer.area() == old @layer.area()
@@ -194,6 +298,8 @@ pub fn Child.take_turn(edit self, allowance: Size) -> Turn {
     invariant follows(@layer, @done, @waiting.items())
     invariant @done + @waiting.items() == old @done + old @waiting.items()
     invariant can_cost(old @waiting.size - @waiting.size, spent, @layer)
+    invariant @waiting.items() == (old @waiting.items())[old @waiting.size - @waiting.size..]
+    invariant @left_over == max(old @left_over - (old @waiting.size - @waiting.size), 0)
 
     job: Job = if is_next_hidden(@waiting, @layer.area()) { :nothing } else { next }
     cost = max(pixels_touched(job, @layer), least_cost)
@@ -222,6 +328,8 @@ pub fn Child.take_turn(edit self, allowance: Size) -> Turn {
 
 // A claim can't call a method that edits, so these do that to a copy.
 pub fn Child.with_job(take self, job: Job) -> Child {
+  proved require job is not :forget_draft
+
   @add(job)
   self
 }
@@ -232,6 +340,8 @@ pub fn Child.broken_off(take self) -> Child {
 }
 
 pub fn Child.started_over(take self, first_lines: [Job] = []) -> Child {
+  proved require every job in first_lines { job.is_line() }
+
   @start_over(first_lines)
   self
 }

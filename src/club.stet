@@ -6,6 +6,7 @@ import ./coach { Coach }
 import ./color { Color }
 import ./command { Entry }
 import ./grid { Grid }
+import ./replay { lines_in, replayed }
 import ./wall { Wall, stacked }
 
 // One program's right to draw on a child's layer. It lasts until the program leaves.
@@ -17,6 +18,7 @@ type Program {
   held: List<Job> = [],
   has_left: Bool = false,
 }
+  claim @held.size <= max_short_lines and every job in @held { job.is_line() }
 
 // A program that's been replaced takes a moment to hand in its unread lines and leave. So only the
 // first of `programs` queues lines, and the others' are held until those ahead of them have left.
@@ -34,13 +36,135 @@ fn Member.place_of(self, number: Size) -> Size? {
 }
 
 fn Member.lines_not_queued(self) -> Int {
+  claim result == @programs.items().sum(program => program.unread_lines + program.held.size)
+
   @programs.map(program => program.unread_lines + program.held.size).sum()
+}
+
+// The lines that are held, in the order that their programs joined.
+spec fn held_jobs(programs: [Program]) -> [Job] {
+  if programs.size <= 1 { return [] }
+  [:forget_draft] + programs[1].held + held_jobs(programs[1..])
+}
+
+proof fn only_held_lines_matter(a: [Program], b: [Program]) {
+  require a.size == b.size and every place in 0..a.size { a[place].held == b[place].held }
+  claim held_jobs(a) == held_jobs(b)
+
+  if a.size > 1 { only_held_lines_matter(a[1..], b[1..]) }
+}
+
+// All of a child's jobs, whether they're done, queued or held.
+spec fn all_jobs(member: Member, child: Child) -> [Job] {
+  child.done + child.waiting.items() + held_jobs(member.programs.items())
+}
+
+// Whether a child's programs are short, and have at most 1,000 lines queued or held in all.
+spec fn is_within_limits(member: Member, child: Child) -> Bool {
+  child.lines_sent <= 1000
+    and (every program in member.programs.items() { program.held.size < 1000 })
+    and lines_in(child.waiting.items()) + lines_in(held_jobs(member.programs.items())) <= 1000
+}
+
+// Whether both end with the same finished frame and the same draft.
+spec fn draw_the_same(a: [Job], b: [Job]) -> Bool {
+  every x: Int, y: Int { replayed(a, x, y) == replayed(b, x, y) }
+}
+
+// The first program has left, so the next one's lines can be queued.
+fn Member.move_up(edit self, edit wall: Wall, who: Size) {
+  proved require who < wall.children.size and @programs.first()?.has_left == true
+  spec before = old wall.children[who]
+  claim changes_only(who, old wall, wall) and @name_key == old @name_key
+  claim @first_number == old @first_number + 1
+    and has_moved_up(old self, before, self, wall.children[who])
+
+  @programs.pop_front()
+  @first_number += 1
+  @turns_behind = 0
+  edit next = @programs.first() else return wall.break_off(who)
+  spec later = held_jobs((old @programs.items())[1..])
+  spec lines = next.held
+  wall.start_over(who, replace(edit next.held, []))
+  prove held_jobs(@programs.items()) == later by { unfold held_jobs(@programs.items()) 1 }
+  prove every x: Int, y: Int {
+    if is_within_limits(old self, before) {
+      replayed(all_jobs(self, wall.children[who]), x, y)
+        == replayed(all_jobs(old self, before), x, y)
+    }
+  } by {
+    replay.same_past_same_future(
+      before.done + wall.children[who].waiting.items()[..wall.children[who].left_over],
+      before.done + before.waiting.items() + [:forget_draft],
+      lines + later,
+      x,
+      y,
+    )
+  }
+}
+
+fn Member.move_past_those_gone(edit self, edit wall: Wall, who: Size) {
+  proved require who < wall.children.size
+  spec start = old self
+  spec before = old wall.children[who]
+  claim changes_only(who, old wall, wall) and @name_key == old @name_key
+  claim has_moved_up(start, before, self, wall.children[who])
+  claim @programs.first()?.has_left != true
+
+  while @programs.first()?.has_left == true {
+    invariant changes_only(who, old wall, wall) and @name_key == old @name_key
+    invariant has_moved_up(start, before, self, wall.children[who])
+
+    @move_up(edit wall, who)
+  }
+}
+
+// Whether programs that had left have gone from the front, and the rest have lost nothing by it.
+spec fn has_moved_up(
+  before: Member,
+  child_before: Child,
+  after: Member,
+  child_after: Child,
+) -> Bool {
+  moved = after.first_number - before.first_number
+  if moved == 0 {
+    return identical(after, before) and identical(child_after, child_before)
+  }
+
+  moved > 0
+    and after.programs.size == before.programs.size - moved
+    and after.turns_behind == 0
+    and (every place in 0..moved { before.programs[place].has_left })
+    and (every place in 1..after.programs.size {
+      identical(after.programs[place], before.programs[place + moved])
+    })
+    and (after.programs.is_empty()
+      or (identical(after.programs[0], Program { ..before.programs[moved], held: [] })
+        and child_after.lines_sent == 1 + before.programs[moved].held.size))
+    and (not is_within_limits(before, child_before)
+      or (is_within_limits(after, child_after)
+        and draw_the_same(all_jobs(after, child_after), all_jobs(before, child_before))))
+}
+
+// Whether just this child's queue has changed.
+spec fn changes_only(who: Int, before: Wall, after: Wall) -> Bool {
+  (after.area, after.turn_pixels, after.version)
+      == (before.area, before.turn_pixels, before.version)
+    and after.children.size == before.children.size
+    and has_same_frames(before, after)
+    and every other in 0..after.children.size {
+      other == who or identical(after.children[other], before.children[other])
+    }
 }
 
 fn Member.is_too_fast(self) -> Bool { @turns_behind >= turns_to_catch_up }
 
 fn Member.see_round(edit self, child: Child) {
   claim @name_key == old @name_key and @first_number == old @first_number
+  claim @programs.size == old @programs.size and every place in 0..@programs.size {
+    identical(@programs[place], Program { ..old @programs[place], coach: @programs[place].coach })
+  }
+
   claim @turns_behind == if child.is_behind_on_own_lines() { old @turns_behind + 1 } else { 0 }
 
   @turns_behind = if child.is_behind_on_own_lines() { @turns_behind + 1 } else { 0 }
@@ -52,12 +176,15 @@ pub type Club { wall: Wall, members: List<Member> }
   claim @members.size == @wall.children.size
   claim every who, child in @wall.children { @members[who].turns_behind <= child.turns_behind }
 
+  // Lines are only ever held for a program that has yet to leave.
+  claim every member in @members {
+    if member.programs.first() is some(first) { not first.has_left and first.held.is_empty() }
+  }
+
   // A program is never too fast while its lines wait behind an earlier program's. A long one that's
   // too fast loses its backlog when it breaks off.
   claim every who, child in @wall.children {
-    if @is_too_fast(Seat { who, program: @members[who].first_number }) {
-      child.is_too_fast() and child.left_over == 0
-    }
+    if @members[who].is_too_fast() { child.is_too_fast() and child.left_over == 0 }
   }
 
   // Nothing that a program does changes the size of a turn, or who has which layer.
@@ -84,12 +211,25 @@ pub type Club { wall: Wall, members: List<Member> }
   // A program that has found room for a line still has it once the line is read, unless it has
   // left. Queuing a line without room would end the worker.
   claim every method except [submit] {
-    every seat: Seat {
-      if seat.who < @members.size and (old self).has_room(seat) and @place_of(seat) is not none {
-        @has_room(seat)
-      }
+    every who in 0..@members.size {
+      keeps_room(old @members[who], old @wall.children[who], @members[who], @wall.children[who])
     }
   }
+
+spec fn has_room_at(place: Int, member: Member, child: Child) -> Bool {
+  if place == 0 {
+    child.has_room()
+  } else {
+    member.programs.get(place) is some(program) and program.held.size < max_short_lines
+  }
+}
+
+spec fn keeps_room(before: Member, child_before: Child, after: Member, child_after: Child) -> Bool {
+  moved = after.first_number - before.first_number
+  moved >= 0 and every place in moved..before.programs.size {
+    if has_room_at(place, before, child_before) { has_room_at(place - moved, after, child_after) }
+  }
+}
 
 spec fn has_same_frames(before: Wall, after: Wall) -> Bool {
   after.children.size == before.children.size and every who in 0..after.children.size {
@@ -129,8 +269,23 @@ pub fn Club.join(edit self, name: Str, unread_lines: Size = 0) -> Seat? {
   claim if result is some(seat) {
     seat.who < @members.size
       and @members[seat.who].name_key == name_key(name)
+      and seat.program == old (@members[seat.who].first_number + @members[seat.who].programs.size)
       and not @is_replaced(seat)
+      and @has_room(seat)
       and touches_only(seat.who, old self, self)
+      and has_joined(
+        old @members[seat.who],
+        old @wall.children[seat.who],
+        @members[seat.who],
+        @wall.children[seat.who],
+      )
+  }
+
+  // If they have all left, the child starts over at once.
+  claim if result is some(seat)
+      and old @members[seat.who].programs.is_empty()
+      and lines_in(old @wall.children[seat.who].waiting.items()) <= 1000 {
+    identical(@wall.children[seat.who], (old @wall.children[seat.who]).started_over())
   }
 
   key = name_key(name)
@@ -154,23 +309,38 @@ pub fn Club.join(edit self, name: Str, unread_lines: Size = 0) -> Seat? {
   Seat { who, program: member.first_number + member.programs.size - 1 }
 }
 
+// Whether a new program is behind the earlier ones, which stay unless over 1,000 lines are waiting.
+spec fn has_joined(before: Member, child_before: Child, after: Member, child_after: Child) -> Bool {
+  earlier = before.programs.items()
+  not_queued = earlier.sum(program => program.unread_lines + program.held.size)
+  if not_queued + lines_in(child_before.waiting.items()) > 1000 {
+    after.programs.size == 1 and child_after.waiting.items() == [:forget_draft]
+  } else {
+    after.programs.size == earlier.size + 1
+      and identical(after.programs.items()[..earlier.size], earlier)
+      and after.programs[earlier.size].held.is_empty()
+      and (earlier.is_empty() or identical(child_after, child_before))
+  }
+}
+
 // For a program that will send no more, however it ended.
 pub fn Club.leave(edit self, seat: Seat) {
-  claim touches_only(seat.who, old self, self)
+  claim touches_only(seat.who, old self, self) and @place_of(seat) is none
+  claim if old @place_of(seat) is none { identical(self, old self) }
+
+  // Within the limits, the layer is still headed for the very same picture.
+  claim if is_within_limits(old @members[seat.who], old @wall.children[seat.who]) {
+    draw_the_same(
+      all_jobs(@members[seat.who], @wall.children[seat.who]),
+      all_jobs(old @members[seat.who], old @wall.children[seat.who]),
+    )
+  }
 
   edit member = @members[seat.who]
   place = member.place_of(seat.program) else return
   member.programs[place].has_left = true
-  while member.programs.first()?.has_left == true {
-    member.programs.pop_front()
-    member.first_number += 1
-    member.turns_behind = 0
-    if edit member.programs.first() is some(next) {
-      @wall.start_over(seat.who, replace(edit next.held, []))
-    } else {
-      @wall.break_off(seat.who)
-    }
-  }
+  proof only_held_lines_matter(member.programs.items(), (old @members[seat.who]).programs.items())
+  member.move_past_those_gone(edit @wall, seat.who)
 }
 
 fn Club.place_of(self, seat: Seat) -> Size? { @members[seat.who].place_of(seat.program) }
@@ -186,6 +356,10 @@ pub fn Club.is_replaced(self, seat: Seat) -> Bool {
 }
 
 pub fn Club.has_room(self, seat: Seat) -> Bool {
+  claim result
+    == (@place_of(seat) is some(place)
+      and has_room_at(place, @members[seat.who], @wall.children[seat.who]))
+
   if @place_of(seat) == 0 { return @wall.children[seat.who].has_room() }
   @program(seat) is some(program) and program.held.size < max_short_lines
 }
@@ -202,7 +376,31 @@ pub fn Club.is_caught_up(self, seat: Seat) -> Bool {
 
 // Queues or holds one line. A program has to wait for room before it reads the line.
 pub fn Club.submit(edit self, seat: Seat, entry: Entry) {
+  require @place_of(seat) is none or @has_room(seat)
   claim touches_only(seat.who, old self, self)
+
+  // A program that has left can't slip a line into the next one's frame.
+  claim if old @place_of(seat) is none { identical(self, old self) }
+
+  // The line goes after that program's others. A mistake takes its place there, and no more.
+  spec before = old @wall.children[seat.who]
+  claim if old @place_of(seat) is some(place) {
+    @place_of(seat) == place
+      and identical(
+        @wall.children[seat.who],
+        if place == 0 { before.with_job(job_for(entry)) } else { before },
+      )
+      and @members[seat.who].programs.size == old @members[seat.who].programs.size
+      and every at, program in (old @members[seat.who]).programs.items() {
+        @members[seat.who].programs[at].held
+          == program.held
+            + if at == place and at > 0 and entry is not :rest_of_line {
+              [job_for(entry)]
+            } else {
+              []
+            }
+      }
+  }
 
   place = @place_of(seat) else return
   job: Job = match entry {
@@ -215,6 +413,14 @@ pub fn Club.submit(edit self, seat: Seat, entry: Entry) {
   program.coach.see_line(entry)
   if job.is_line() and program.unread_lines > 0 { program.unread_lines -= 1 }
   if place == 0 { @wall.add(seat.who, job) } else if job.is_line() { program.held.push(job) }
+}
+
+spec fn job_for(entry: Entry) -> Job {
+  match entry {
+    :command(command) => :run(command)
+    :blank | :mistake(_) => :nothing
+    :rest_of_line => :rest_of_line
+  }
 }
 
 // For a program that has sent its last line.

@@ -59,3 +59,100 @@ pub proof fn first_job_decides(jobs: [Job]) {
       == (replaces(jobs[0], x, y) or (jobs[0] is not :run(:show) and overwrites(jobs[1..], x, y)))
   }
 }
+
+pub spec fn lines_in(jobs: [Job]) -> Int { jobs.count(job => job is :run(_) | :nothing) }
+
+// Whether the jobs are whole frames, perhaps after one that drops the draft.
+pub spec fn are_settled(jobs: [Job]) -> Bool {
+  every at in 0..jobs.size {
+    (at == 0 and jobs[at] is :forget_draft)
+      or jobs[at] is :run(:show)
+      or (at < jobs.size - 1 and jobs[at] is :run(_))
+  }
+}
+
+spec fn shapes_in(jobs: [Job]) -> [Job] { jobs.filter(job => job is :run(:draw(_, _))) }
+
+pub spec fn one_frame(jobs: [Job]) -> [Job] {
+  last_show = jobs.find_last_where(job => job is :run(:show)) else return []
+  shapes_in(jobs[..last_show]) + [:run(:show)]
+}
+
+// What's left waiting when a program is replaced, behind the jobs that earlier programs left.
+pub spec fn kept(earlier: [Job], own: [Job]) -> [Job] {
+  jobs = earlier + one_frame(own)
+  if jobs.is_empty() { [:forget_draft] } else { jobs }
+}
+
+pub proof fn one_frame_is_as_good(done: [Job], earlier: [Job], own: [Job]) {
+  require are_settled(earlier) and every job in own { job is not :forget_draft }
+
+  spec jobs = kept(earlier, own)
+  claim are_settled(jobs) and jobs.size - 1 <= lines_in(jobs) <= lines_in(earlier + own) by {
+    settled_jobs_are_lines(jobs)
+  }
+
+  claim every x: Int, y: Int {
+    replayed(done + jobs, x, y) == replayed(done + earlier + own + [:forget_draft], x, y)
+  } by {
+    same_light(done, earlier, own, x, y)
+  }
+
+  claim every x: Int, y: Int {
+    if overwrites(earlier + own, x, y) { overwrites(jobs, x, y) }
+  } by {
+    still_overwritten(earlier, own, x, y)
+  }
+}
+
+proof fn settled_jobs_are_lines(jobs: [Job]) {
+  claim if are_settled(jobs) { jobs.size - 1 <= lines_in(jobs) }
+
+  if jobs.size > 0 and are_settled(jobs) { prove lines_in(jobs[1..]) == jobs.size - 1 }
+}
+
+proof fn same_light(done: [Job], earlier: [Job], own: [Job], x: Int, y: Int) {
+  require are_settled(earlier) and every job in own { job is not :forget_draft }
+  claim replayed(done + kept(earlier, own), x, y)
+    == replayed(done + earlier + own + [:forget_draft], x, y)
+
+  if own.find_last_where(job => job is :run(:show)) is some(last_show) {
+    only_shapes_change_the_draft(done + earlier, own[..last_show], x, y)
+    frames_are_never_mixed(done + earlier + own[..last_show], own[last_show + 1..], x, y)
+    prove done + earlier + own[..last_show] + [:run(:show)] + own[last_show + 1..]
+      == done + earlier + own
+  } else {
+    only_show_changes_the_frame(done + earlier, own, x, y)
+  }
+}
+
+proof fn only_shapes_change_the_draft(before: [Job], jobs: [Job], x: Int, y: Int) {
+  require every job in jobs { job is not :forget_draft }
+  claim replayed(before + shapes_in(jobs), x, y).draft == replayed(before + jobs, x, y).draft
+
+  if jobs.size > 0 {
+    only_shapes_change_the_draft(before, jobs[..jobs.size - 1], x, y)
+  }
+}
+
+proof fn only_show_changes_the_frame(before: [Job], jobs: [Job], x: Int, y: Int) {
+  require every job in jobs { job is not :run(:show) }
+  claim replayed(before + jobs, x, y).finished == replayed(before, x, y).finished
+
+  if jobs.size > 0 {
+    only_show_changes_the_frame(before, jobs[..jobs.size - 1], x, y)
+  }
+}
+
+proof fn still_overwritten(earlier: [Job], own: [Job], x: Int, y: Int) {
+  require are_settled(earlier) and every job in own { job is not :forget_draft }
+  claim if overwrites(earlier + own, x, y) { overwrites(kept(earlier, own), x, y) }
+}
+
+pub proof fn same_past_same_future(a: [Job], b: [Job], later: [Job], x: Int, y: Int) {
+  claim if replayed(a, x, y) == replayed(b, x, y) {
+    replayed(a + later, x, y) == replayed(b + later, x, y)
+  }
+
+  if later.size > 0 { same_past_same_future(a, b, later[..later.size - 1], x, y) }
+}

@@ -22,6 +22,7 @@ pub fn Wall.new(width: Size, height: Size, children: Size, turn_pixels: Size) ->
 
 pub fn Wall.add(edit self, who: Size, job: Job) {
   require who < @children.size and @children[who].has_room()
+  proved require job is not :forget_draft
   claim only_changed(who, old @children, @children)
 
   @children[who].add(job)
@@ -43,6 +44,7 @@ pub fn Wall.break_off(edit self, who: Size) {
 
 pub fn Wall.start_over(edit self, who: Size, first_lines: [Job]) {
   require who < @children.size
+  proved require every job in first_lines { job.is_line() }
   claim only_changed(who, old @children, @children)
 
   @children[who].start_over(first_lines)
@@ -61,12 +63,23 @@ pub fn Wall.play_round(edit self) {
     identical(@children[who], (old @children[who]).after_turn(@turn_pixels))
   }
 
+  claim every who, child in @children {
+    child.left_over <= old @children[who].left_over
+      and (child.turns_behind == 0 or child.turns_behind == old @children[who].turns_behind + 1)
+      and child.lines_sent == old @children[who].lines_sent
+      and child.waiting.size <= old @children[who].waiting.size
+  }
+
   claim @version != old @version or every who in 0..@children.size {
     @children[who].layer.finished == old @children[who].layer.finished
   }
 
   var has_new_frame = false
   for edit child in @children {
+    invariant has_new_frame or every who in 0..@children.size {
+      @children[who].layer.finished == old @children[who].layer.finished
+    }
+
     if child.take_turn(@turn_pixels).has_new_frame { has_new_frame = true }
   }
 
