@@ -214,11 +214,7 @@ fn Child.skip_to_last_frame(edit self) {
   own = split_off(edit @waiting, @left_over)
   spec earlier = @waiting.items()
   frame = as_one_frame(own)
-  for at, job in frame {
-    invariant @waiting.items() == earlier + frame[..at]
-
-    @waiting.push_back(job)
-  }
+  for job in frame { @waiting.push_back(job) }
 
   // The draft may already have part of a frame that will now never be finished.
   if @waiting.is_empty() { @waiting.push_back(:forget_draft) }

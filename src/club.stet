@@ -111,12 +111,7 @@ fn Member.move_past_those_gone(edit self, edit wall: Wall, who: Size) {
   claim has_moved_up(start, before, self, wall.children[who])
   claim @programs.first()?.has_left != true
 
-  while @programs.first()?.has_left == true {
-    invariant changes_only(who, old wall, wall) and @name_key == old @name_key
-    invariant has_moved_up(start, before, self, wall.children[who])
-
-    @move_up(edit wall, who)
-  }
+  while @programs.first()?.has_left == true { @move_up(edit wall, who) }
 }
 
 // Whether programs that had left have gone from the front, and the rest have lost nothing by it.

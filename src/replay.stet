@@ -107,8 +107,6 @@ pub proof fn one_frame_is_as_good(done: [Job], earlier: [Job], own: [Job]) {
 
 proof fn settled_jobs_are_lines(jobs: [Job]) {
   claim if are_settled(jobs) { jobs.size - 1 <= lines_in(jobs) }
-
-  if jobs.size > 0 and are_settled(jobs) { prove lines_in(jobs[1..]) == jobs.size - 1 }
 }
 
 proof fn same_light(done: [Job], earlier: [Job], own: [Job], x: Int, y: Int) {
@@ -119,8 +117,6 @@ proof fn same_light(done: [Job], earlier: [Job], own: [Job], x: Int, y: Int) {
   if own.find_last_where(job => job is :run(:show)) is some(last_show) {
     only_shapes_change_the_draft(done + earlier, own[..last_show], x, y)
     frames_are_never_mixed(done + earlier + own[..last_show], own[last_show + 1..], x, y)
-    prove done + earlier + own[..last_show] + [:run(:show)] + own[last_show + 1..]
-      == done + earlier + own
   } else {
     only_show_changes_the_frame(done + earlier, own, x, y)
   }
