@@ -1,4 +1,6 @@
 // The children by name, and the order of their programs.
+part member
+
 import unicode
 import ./area { Area }
 import ./child { Child, Job, max_short_lines, turns_to_catch_up }
@@ -11,161 +13,6 @@ import ./wall { Wall, stacked }
 
 // One program's right to draw on a child's layer. It lasts until the program leaves.
 pub data Seat { who: Size, program: Size }
-
-type Program {
-  coach: Coach,
-  unread_lines: Size,  // At least this many have arrived, and have yet to be submitted.
-  held: List<Job> = [],
-  has_left: Bool = false,
-}
-  claim @held.size <= max_short_lines and every job in @held { job.is_line() }
-
-// A program that's been replaced takes a moment to hand in its unread lines and leave. So only the
-// first of `programs` queues lines, and the others' are held until those ahead of them have left.
-type Member {
-  name_key: Text,
-  programs: Deque<Program> = Deque(),  // in the order that they joined
-  first_number: Size = 0,
-  turns_behind: Size = 0,  // those of the child's that are down to the first program's own lines
-}
-
-// Returns none if the program has left.
-fn Member.place_of(self, number: Size) -> Size? {
-  place = try Size.of(number - @first_number)
-  if (try @programs.get(place)).has_left { none } else { place }
-}
-
-fn Member.lines_not_queued(self) -> Int {
-  claim result == @programs.items().sum(program => program.unread_lines + program.held.size)
-
-  @programs.map(program => program.unread_lines + program.held.size).sum()
-}
-
-// The lines that are held, in the order that their programs joined.
-spec fn held_jobs(programs: [Program]) -> [Job] {
-  if programs.size <= 1 { return [] }
-  [:forget_draft] + programs[1].held + held_jobs(programs[1..])
-}
-
-proof fn only_held_lines_matter(a: [Program], b: [Program]) {
-  require a.size == b.size and every place in 0..a.size { a[place].held == b[place].held }
-  claim held_jobs(a) == held_jobs(b)
-
-  if a.size > 1 { only_held_lines_matter(a[1..], b[1..]) }
-}
-
-// All of a child's jobs, whether they're done, queued or held.
-spec fn all_jobs(member: Member, child: Child) -> [Job] {
-  child.done + child.waiting.items() + held_jobs(member.programs.items())
-}
-
-// Whether a child's programs are short, and have at most 1,000 lines queued or held in all.
-spec fn is_within_limits(member: Member, child: Child) -> Bool {
-  child.lines_sent <= 1000
-    and (every program in member.programs.items() { program.held.size < 1000 })
-    and lines_in(child.waiting.items()) + lines_in(held_jobs(member.programs.items())) <= 1000
-}
-
-// Whether both end with the same finished frame and the same draft.
-spec fn draw_the_same(a: [Job], b: [Job]) -> Bool {
-  every x: Int, y: Int { replayed(a, x, y) == replayed(b, x, y) }
-}
-
-// The first program has left, so the next one's lines can be queued.
-fn Member.move_up(edit self, edit wall: Wall, who: Size) {
-  proved require who < wall.children.size and @programs.first()?.has_left == true
-  spec before = old wall.children[who]
-  claim changes_only(who, old wall, wall) and @name_key == old @name_key
-  claim @first_number == old @first_number + 1
-    and has_moved_up(old self, before, self, wall.children[who])
-
-  @programs.pop_front()
-  @first_number += 1
-  @turns_behind = 0
-  edit next = @programs.first() else return wall.break_off(who)
-  spec later = held_jobs((old @programs.items())[1..])
-  spec lines = next.held
-  wall.start_over(who, replace(edit next.held, []))
-  prove held_jobs(@programs.items()) == later by { unfold held_jobs(@programs.items()) 1 }
-  prove every x: Int, y: Int {
-    if is_within_limits(old self, before) {
-      replayed(all_jobs(self, wall.children[who]), x, y)
-        == replayed(all_jobs(old self, before), x, y)
-    }
-  } by {
-    replay.same_past_same_future(
-      before.done + wall.children[who].waiting.items()[..wall.children[who].left_over],
-      before.done + before.waiting.items() + [:forget_draft],
-      lines + later,
-      x,
-      y,
-    )
-  }
-}
-
-fn Member.move_past_those_gone(edit self, edit wall: Wall, who: Size) {
-  proved require who < wall.children.size
-  spec start = old self
-  spec before = old wall.children[who]
-  claim changes_only(who, old wall, wall) and @name_key == old @name_key
-  claim has_moved_up(start, before, self, wall.children[who])
-  claim @programs.first()?.has_left != true
-
-  while @programs.first()?.has_left == true { @move_up(edit wall, who) }
-}
-
-// Whether programs that had left have gone from the front, and the rest have lost nothing by it.
-spec fn has_moved_up(
-  before: Member,
-  child_before: Child,
-  after: Member,
-  child_after: Child,
-) -> Bool {
-  moved = after.first_number - before.first_number
-  if moved == 0 {
-    return identical(after, before) and identical(child_after, child_before)
-  }
-
-  moved > 0
-    and after.programs.size == before.programs.size - moved
-    and after.turns_behind == 0
-    and (every place in 0..moved { before.programs[place].has_left })
-    and (every place in 1..after.programs.size {
-      identical(after.programs[place], before.programs[place + moved])
-    })
-    and (after.programs.is_empty()
-      or (identical(after.programs[0], Program { ..before.programs[moved], held: [] })
-        and child_after.lines_sent == 1 + before.programs[moved].held.size))
-    and (not is_within_limits(before, child_before)
-      or (is_within_limits(after, child_after)
-        and draw_the_same(all_jobs(after, child_after), all_jobs(before, child_before))))
-}
-
-// Whether just this child's queue has changed.
-spec fn changes_only(who: Int, before: Wall, after: Wall) -> Bool {
-  (after.area, after.turn_pixels, after.version)
-      == (before.area, before.turn_pixels, before.version)
-    and after.children.size == before.children.size
-    and has_same_frames(before, after)
-    and every other in 0..after.children.size {
-      other == who or identical(after.children[other], before.children[other])
-    }
-}
-
-fn Member.is_too_fast(self) -> Bool { @turns_behind >= turns_to_catch_up }
-
-fn Member.see_round(edit self, child: Child) {
-  claim @name_key == old @name_key and @first_number == old @first_number
-  claim @programs.size == old @programs.size and every place in 0..@programs.size {
-    identical(@programs[place], Program { ..old @programs[place], coach: @programs[place].coach })
-  }
-
-  claim @turns_behind == if child.is_behind_on_own_lines() { old @turns_behind + 1 } else { 0 }
-
-  @turns_behind = if child.is_behind_on_own_lines() { @turns_behind + 1 } else { 0 }
-  is_too_fast = @is_too_fast()
-  if edit @programs.first() is some(program) { program.coach.see_round(is_too_fast) }
-}
 
 pub type Club { wall: Wall, members: List<Member> }
   claim @members.size == @wall.children.size
@@ -322,6 +169,11 @@ spec fn has_joined(before: Member, child_before: Child, after: Member, child_aft
 pub fn Club.leave(edit self, seat: Seat) {
   claim touches_only(seat.who, old self, self) and @place_of(seat) is none
   claim if old @place_of(seat) is none { identical(self, old self) }
+
+  // If nothing has replaced it, its frames go on playing, unless it ran away.
+  claim if old @place_of(seat) == 0 and old @members[seat.who].programs.size == 1 {
+    identical(@wall.children[seat.who], (old @wall.children[seat.who]).broken_off())
+  }
 
   // Within the limits, the layer is still headed for the very same picture.
   claim if is_within_limits(old @members[seat.who], old @wall.children[seat.who]) {

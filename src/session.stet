@@ -93,6 +93,7 @@ fn Session.read_what_has_arrived(edit self, edit connection: Connection) fails l
   }
 }
 
+// A system that doesn't say leaves just the reads for a short program's lines.
 fn receive_buffer_size(socket: net.ConnId) -> Int {
   if Sockets.get_option(socket, :receive_buffer) is :ok(:number(size)) { size } else { 0 }
 }
