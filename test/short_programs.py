@@ -35,6 +35,17 @@ def a_connection_for_each_dot_loses_none():
             eventually(f"row {y}", lambda: all(panel.at(x, y) == RED for x in range(32)), 1)
 
 
+def programs_that_run_one_after_another_stay_in_order():
+    # One that was let in ahead of its turn could be replaced before it had sent its dot.
+    with club_wall() as [panel, _]:
+        for y in range(8):
+            for x in range(32):
+                with join("Mere") as program:
+                    program.sendall(f"rect {x} {y} 2 1 red\ndot {x} {y} green\n".encode())
+                    program.sendall(b"show\n")
+            eventually(f"row {y}", lambda: all(panel.at(x, y) == GREEN for x in range(32)), 1)
+
+
 def whole_lines_count_however_a_program_ends():
     paddings = ["", "oops\n" * 996, "x" * 50_000 + "\n"]
     with club_wall() as [panel, _]:
@@ -81,6 +92,7 @@ def a_flood_of_programs_leaves_a_child_their_turn(frames):
 a_short_program_that_exits_gets_its_last_frame(frames=60, blank_lines=0, seconds=5)
 a_short_program_that_exits_gets_its_last_frame(frames=80, blank_lines=757, seconds=6)
 a_connection_for_each_dot_loses_none()
+programs_that_run_one_after_another_stay_in_order()
 whole_lines_count_however_a_program_ends()
 a_new_program_does_not_wait_for_an_endless_line()
 a_new_program_skips_to_the_last_frame(pause=0.5)
