@@ -24,6 +24,7 @@ const unknown_name =
 pub const options: listener.Options = listener.Options {
   idle_timeout: forever,  // A child may think for as long as they like.
   shutdown_timeout: 1s,
+  queues_new_callers: false,  // Its queue lets a later program overtake an earlier one.
   files_per_connection: 0,
   memory_per_connection: 128 << 10,
 }
@@ -40,6 +41,7 @@ unique type Session {
 type Progress = read_some | interrupted | ended
 
 pub fn serve(edit connection: Connection) {
+  let_earlier_programs_go_first()
   connection.mark_idle()
   connection.read_timeout = first_line_timeout
   first_line = connection.read_line(max_line_bytes)
@@ -57,6 +59,14 @@ pub fn serve(edit connection: Connection) {
         + "Another program has started drawing with your name, so this one can stop now.\n"
     )
   }
+}
+
+// The child's last program may have sent its name since the network was last checked. If this one's
+// were read first, that one would replace it. The first sleep has the network checked, and the
+// second lets the tasks run that were woken by it.
+fn let_earlier_programs_go_first() {
+  _ = tasks.sleep(100us)
+  _ = tasks.sleep(0s)
 }
 
 fn Session.run(edit self, edit connection: Connection) fails listener.EndReason {
