@@ -1,25 +1,7 @@
 # Notes
 
 ## Open questions
-SPEC.md is a brief, so these were decided without the owner.
-
-- **What do the real panels speak?** The brief doesn't say, so the worker has a small UDP protocol
-  of its own. It takes for granted that a panel can draw out of sight and then show the result.
-- **Who is a child?** One of the names that the leader lists at the start, so that a loop can't get
-  more turns by making up names. There are no passwords, and a late arrival needs a spare name.
-- **Whose layer is on top?** The order of that list, which never changes. So a child who is high in
-  it can cover the others' pictures, though not take their turns.
-- **Should pictures outlast the worker?** They don't. A worker that starts again has a dark wall.
-- **Should a long drawing be finished after its program has gone?** It isn't, since it looks just
-  like a loop that was stopped with Ctrl-C. A program that sends 60 frames at once, each with a
-  `clear`, and exits without listening, never gets its last frame shown. Drawing it all would let a
-  stopped loop run on for minutes.
-- **Should a child's new program wait for their last one?** It doesn't, so what the last one sent
-  can be lost without a notice. A loop that opens a connection for each dot lost 7 to 10 of 32.
-  Waiting would save them, but would slow a child who is trying to replace a runaway. Lines that
-  were already read do go first, which can hold the new program up for 20 seconds.
-- **Should a panel's time be shared out too?** Only drawing is. A loop that draws noise makes every
-  update long, so at 0.1 s a packet, another child's dot takes 1.4 s and not 0.1 s.
+None.
 
 ## Rules that must always hold
 1. Once we stop drawing, every panel shows exactly our layers combined, even if messages were lost
@@ -30,9 +12,16 @@ SPEC.md is a brief, so these were decided without the owner.
 4. Someone else's endless loop never takes my turn.
 5. Skipping hidden work never changes the picture.
 6. A mistake costs me only that line, and I'm told about it kindly.
+7. If my program is short, the last frame that it finished goes on my layer, however it ends, unless
+   I have over 1,000 lines waiting.
+8. Nothing that my old program left unfinished is ever seen.
+9. Nobody's programs, however many they start, take my turn.
 
 ## Other rules
-- A child has one program at a time. A new one takes over, and the old one is told and hung up on.
+- A child has one program at a time. A new one takes over, and the old one is told and hung up on,
+  once the lines that have reached the wall have been read. Half a line doesn't count.
+- Each program that's replaced gets its own last frame shown, so hundreds of short ones that each
+  fill the wall can hold up that child's next one for 20 seconds.
 - A program that ends partway through its first line, or stops there for ten seconds, is told what
   to send and hung up on. Anywhere else, it may pause for as long as it likes.
 - A finished frame stays when its program ends. An unfinished one is dropped.
@@ -41,7 +30,8 @@ SPEC.md is a brief, so these were decided without the owner.
   100 of those turns have gone on its own lines, and not on what an earlier program left.
 - When a program of over 1,000 lines is replaced or its connection breaks, its waiting lines are
   dropped if the child is too fast or 1,000 are waiting. Otherwise they're still drawn.
-- A name isn't one of a child's waiting lines. A line that's too long counts once, whatever its size.
+- A child's waiting lines leave out names, and a replaced program's blank lines, mistakes, earlier
+  `show`s and unfinished frame. A line that's too long counts once, whatever its size.
 - A program that's too fast and exits without listening counts as broken, at its next notice. That
   is how Ctrl-C stops a long loop's backlog within seconds.
 - Black is a colour, and hides what's beneath. A light that nobody has drawn on is dark.

@@ -20,6 +20,10 @@ At the club, use `--listen 0.0.0.0:7000` and the real panels' addresses, in read
 are the children who may draw, from the back layer to the front. There are no passwords, so keep it
 on the club's own network. `run --help` lists the options for the wall's shape and speed.
 
+Turns share out the drawing, but not a panel's time. A noisy picture, with many lights changing to
+different colours, takes many packets, and slows everyone's updates on that panel. The pictures
+don't outlast the worker, so the wall starts dark each time.
+
 ## Drawing
 A program connects by TCP and sends lines of text. examples/wall.py does that for Python.
 
@@ -41,16 +45,32 @@ The wall answers only when it has a notice for you:
     Oops, I skipped line 3. I need a whole number like 7, but I got "1.5".
     Whoa, you're drawing faster than the wall can keep up! Try a short sleep in your loop.
 
-To be sure that all of your drawing arrives, close only your sending side, and read until the wall
-hangs up, as examples/wall.py does. A program that just exits can lose the end of its drawing, if
-that takes the wall over two seconds, or if your next program starts before it has all been read.
+### The 1,000-line rule
+If your program sends 1,000 lines or fewer, it's *short*. Count every line: your name, blank lines
+and mistakes too. A short program can just send its picture and stop, and the wall will draw
+everything up to its last `show`. That's so even if you were told that you're too fast, or you press
+Ctrl-C, or you start another program. Whatever comes after the last `show` is thrown away.
+
+When you start a new program, your old one skips to the last picture that it finished, and the new
+one draws on top of that.
+
+There are three limits.
+- **A longer program** can lose the lines that haven't been drawn yet, when it stops or you start
+  another. That's how you get rid of a loop that has run away.
+- **If you have more than 1,000 lines waiting,** from all of your programs together, then starting
+  or stopping a program can throw them all away. So let the wall catch up between big drawings.
+- **A line has to reach the wall.** Your computer may throw away lines that it hasn't sent yet, if
+  your program stops without reading its notices.
+
+To be sure that all of a drawing arrives, however long it is, close only your sending side, and read
+until the wall hangs up, as examples/wall.py does.
 
 ## Turns
 Every 20 ms each child gets a turn of the same number of pixels, by default as many as the wall has.
 A shape costs the lights that it touches, though a slanted line that leaves the wall may also pay
 for some that it misses. `show` costs the rectangle around what changed, and every line of text
-costs at least 8. A child saves up over several turns for something bigger than one. A program that
-gets 1,024 lines ahead has to wait.
+costs at least 8. A child saves up over several turns for something bigger than one. A longer program
+has to wait while its child has 1,024 lines queued.
 
 Hidden work is skipped: shapes that a rectangle or `clear` soon covers in the same frame, whatever
 is off the wall or behind another layer, and frames that a slow panel has no time for. A program
@@ -91,13 +111,22 @@ These are proved for all inputs, of the calls that return.
 - A child is never charged more than their turns have been worth, and loses none of a turn while
   they have work waiting. A turn ends only at a line that what's left can't pay for. If no more
   lines come, the queue is empty once the turns have been worth a whole wall (or 8) for each line.
-- When a child starts over, their waiting lines are kept unless they're too fast or their queue is
-  full, and the old program's draft is dropped after them. That's only the lines that were queued,
-  and not those that the worker had yet to read.
+
+**Short programs** (child.stet, replay.stet, club.stet, member.stet). These start from the lines that
+have been read. That every line which reaches the wall is read is only tested.
+- A short program's lines are kept when it breaks off or is replaced, however fast it was, unless
+  the child has over 1,000 waiting. A longer one never costs an earlier one its lines, with the same
+  exception.
+- A program that has only broken off keeps all of its frames, if it keeps any. One that's replaced
+  shows none but its last, and that's the picture that drawing them all would have given. Nothing
+  that it left unfinished gets into the next program's frame.
+- A child's programs count in the order that they joined, and their lines never interleave. Lines
+  are held back only while an earlier program has yet to leave, and it can't add any after that.
+- Earlier programs never leave more than 1,000 lines in the queue.
 
 **Each other** (club.stet, which is what the worker calls)
-- Joining, sending a line, finishing or breaking off changes nothing of another child's: not their
-  layer, queue, savings, seat or notices. A program that's been replaced can't queue a line.
+- Joining, sending a line, finishing or leaving changes nothing of another child's: not their layer,
+  queue, savings, seat or notices.
 - A program is never counted as too fast while its lines wait behind an earlier program's.
 - In a round, each child gets exactly as far as they would alone. That's counted in pixels, and not
   in the computer's time.
@@ -119,12 +148,15 @@ at random. They're about the real link, but delivery.stet stands in for the loop
 - That loop, in painter.stet: asking for a new picture, resending at the panel's pace, hearing its
   answers, and checking an idle panel.
 - Reading a program's lines and working out what they say, and noticing that it has gone.
+- Reading all that has arrived from a program that has gone or been replaced, and having it leave
+  without waiting for more. Counting its unread lines, and the order in which names are read.
+- That a flood of programs doesn't keep another child from connecting.
 - What each line costs, how much hidden work is skipped, and how compact the brushes are.
 - That a runaway program is counted as too fast.
 - The notices, the command line, the pretend wall, and all timing.
 
 The tests compare the worker with a simple model, run it in simulations, and run it on real sockets
-in test/club_night.py, with a separately written panel and 30 endless loops at once.
+in test/, with a separately written panel, 30 endless loops at once, and floods of short programs.
 
 **Checked at run time:** each `require`, and indexes and arithmetic that aren't proved safe. If one
 fails during a round, or while a line is queued or a panel painted, the worker stops.
