@@ -4,8 +4,8 @@
 None.
 
 ## Rules that must always hold
-1. Once we stop drawing, every panel shows exactly our layers combined, even if messages were lost
-   or a panel was switched off and on.
+1. Once we stop drawing, every panel shows exactly the layers that the leader has left in sight, in
+   the leader's order, even if messages were lost or a panel was switched off and on.
 2. Nobody sees my frame until I've finished it, and then they see all of it, with nothing from the
    next one.
 3. When I erase, whatever is beneath shows through. I can't change anyone else's layer.
@@ -13,11 +13,20 @@ None.
 5. Skipping hidden work never changes the picture.
 6. A mistake costs me only that line, and I'm told about it kindly.
 7. If my program is short, the last frame that it finished goes on my layer, however it ends, unless
-   I have over 1,000 lines waiting.
+   I have over 1,000 lines waiting or the leader wipes me.
 8. Nothing that my old program left unfinished is ever seen.
 9. Nobody's programs, however many they start, take my turn.
+10. Nothing that the leader does changes my layer, loses my lines or takes my turn, except wiping me.
+11. Nothing that was wiped comes back.
+12. No child's program can give a leader's command.
 
 ## Other rules
+- With `--controls`, each line of the worker's input is a leader's command. It takes effect and gets
+  one answer, or is refused and changes nothing. The wall carries on when the input ends.
+- A child who is out of sight keeps their turns. Their program is told when they're hidden and
+  unhidden, and when it starts while they're hidden. Hiding the child in the spotlight ends it.
+- A wipe empties a child's frames, drops all of their waiting lines, and hangs up on their programs.
+  They keep their place, and stay hidden or in the spotlight.
 - A child has one program at a time. A new one takes over, and the old one is told and hung up on,
   once the lines that have reached the wall have been read. Half a line doesn't count.
 - Each program that's replaced gets its own last frame shown, so hundreds of short ones that each
