@@ -1,5 +1,5 @@
 // The children by name, and the order of their programs.
-part member
+part member, leader
 
 import unicode
 import ./area { Area }
@@ -8,6 +8,7 @@ import ./coach { Coach }
 import ./color { Color }
 import ./command { Entry }
 import ./grid { Grid }
+import ./instruction { Instruction, Refusal }
 import ./replay { lines_in, replayed }
 import ./wall { Wall, stacked }
 
@@ -98,7 +99,7 @@ pub fn Club.new(names: [Text], width: Size, height: Size, turn_pixels: Size) -> 
 
   Club {
     wall: Wall.new(width, height, names.size, turn_pixels),
-    members: names.map(name => Member { name_key: name_key(name) }),
+    members: names.map(name => Member.new(name)),
   }
 }
 

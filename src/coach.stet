@@ -102,7 +102,7 @@ fn explain(mistake: Mistake) -> Text {
   }
 }
 
-fn quoted(word: Str) -> Text {
+pub fn quoted(word: Str) -> Text {
   more = if word.size > max_quoted_bytes { "..." } else { "" }
   "\"{printf.replace_control_chars(word.first_bytes(max_quoted_bytes))}{more}\""
 }

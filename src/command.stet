@@ -2,6 +2,8 @@
 import ./color { Ink }
 import ./shape { Coordinate, Length, Point, Shape, max_coordinate }
 
+pub const max_line_bytes = 1024
+
 pub type Command = draw(Shape, Ink) | show
 
 pub table Verb | example: Str {
@@ -70,7 +72,7 @@ fn point(x: Str, y: Str) -> Point fails Mistake { Point { x: number(x), y: numbe
 
 fn length(word: Str) -> Length fails Mistake { Length.of(number(word)) else fail :too_small(word) }
 
-fn number(word: Str) -> Coordinate fails Mistake {
+pub fn number(word: Str) -> Coordinate fails Mistake {
   digits = word.strip_prefix("-") else word
   if digits.is_empty() or not digits.bytes.all(byte => byte.is_digit()) {
     fail :not_whole_number(word)

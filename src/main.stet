@@ -6,6 +6,7 @@ import settings
 import tasks
 import server/listener
 import ./club { Club }
+import ./controls
 import ./layout { Count, Layout, Side }
 import ./painter
 import ./pretend
@@ -31,6 +32,7 @@ data Worker {
   panels: List<settings.Peer>,      // one for each panel, in reading order
   turn: TurnPixels?,                // pixels in each child's turn, if not the whole wall
   ack_timeout: AckTimeout = 250ms,  // the least time to wait for a panel before sending again
+  controls: Bool,                   // take the leader's commands on standard input
 } where are_distinct(panels), "each --panel needs an address of its own"
 
 data PretendPanels {
@@ -83,7 +85,13 @@ fn run_worker(children: [Text], worker: Worker, layout: Layout) -> u8 {
       connection => session.serve(edit connection),
       session.say_goodbye,
       background: () => {
-        _ = tasks.all(rounds.play, () => paint_panels(worker, layout))
+        _ = tasks.all(
+          rounds.play,
+          () => paint_panels(worker, layout),
+          () => {
+            if worker.controls { controls.serve() }
+          },
+        )
       },
     )
 

@@ -2,8 +2,8 @@
 import net
 import tasks
 import server/scenarios {
-  becomes_true, checkpoint, close, kill, run_command, send_sigterm, start, start_command, wait,
-  write_bytes,
+  HostProcess, becomes_true, checkpoint, close, kill, run_command, send_sigterm, start,
+  start_command, wait, write_bytes,
 }
 import ./model { Stroke }
 import ./packet { Packet, Reply, Stamp }
@@ -795,4 +795,77 @@ test "a runaway loop is replaced at once" {
       expect top_row() == "g" and Panels.lights().replace(".", "").trim() == "g"
     }
   })
+}
+
+// The club's wall for Sam, Mere and Tāne. The scene gets the worker, to type at.
+fn with_leader(scene: fn(HostProcess), option: Str = "--controls") {
+  Panels.enlarge()
+  scenarios.run(main, autostart: false, beside: run_panels, () => {
+    worker = start_command(
+      "run {option} --listen 127.0.0.1:8090 --panel 127.0.0.1:9001 --panel 127.0.0.1:9002 "
+        + "Sam Mere Tāne"
+    )
+
+    wait(100ms)
+    scene(worker)
+    worker.signal(:term)
+    expect worker.wait_for_exit(1s) == 0
+  })
+}
+
+// Returns what the worker prints within 100 ms.
+fn type_in(worker: HostProcess, bytes: [u8]) -> Text {
+  earlier = worker.stdout().size
+  worker.type_bytes(bytes)
+  wait(100ms)
+  worker.stdout()[earlier..]
+}
+
+fn ask(worker: HostProcess, line: Str) -> Text { type_in(worker, "{line}\n").trim_suffix("\n") }
+
+fn is_refusal(answer: Str) -> Bool { answer.starts_with("sorry: ") and answer.lines().size == 1 }
+
+test "the leader can ask whose finished frame is on top, and black is a colour" {
+  with_leader(worker => {
+    _ = send("sam", "name sam\nrect 0 0 4 4 red\nshow\n")
+    _ = send("tane", "name TĀNE\ndot 1 0 black\nshow\nrect 0 0 64 32 blue\n")
+    expect ask(worker, "who 0 0\nwho 1 0\r\nwho 63 31") == "ok: Sam\nok: Tāne\nok: nobody"
+  })
+}
+
+test "each wrong command gets one refusal, a blank line gets nothing, and a child can't lead" {
+  with_leader(worker => {
+    for line in ["dance", "hide", "hide Tane", "add MERE", "list all", "who 64 0", "who 1.5 0"] {
+      expect is_refusal(ask(worker, line))
+    }
+
+    expect is_refusal(ask(worker, "who 0 -1")) and is_refusal(ask(worker, "x".repeat(5000)))
+    expect is_refusal(type_in(worker, [255, '\n'])) and type_in(worker, "\n \r\n") == ""
+    expect send("sam", "name Sam\nhide Mere\n").starts_with("Oops, I skipped line 2.")
+    expect ask(worker, "list") == "ok: Sam, Mere, Tāne"
+  })
+}
+
+test "a leader's line can have 1,024 bytes, and no part of a longer one is obeyed" {
+  with_leader(worker => {
+    ending = each("\n", "\r\n")
+    expect type_in(worker, "li") == ""
+    expect type_in(worker, "st".pad_end(1022) + ending) == "ok: Sam, Mere, Tāne\n"
+    for line in ["list".pad_start(1025), "list".pad_end(1024) + "\rx", "list".pad_start(70_000)] {
+      expect is_refusal(type_in(worker, line + ending))
+    }
+  })
+}
+
+test "the last command needs no newline, and the wall carries on after it" {
+  with_leader(worker => {
+    expect type_in(worker, "list") == ""
+    worker.close_input()
+    _ = send("sam", "name Sam\ndot 0 0 red\nshow\n")
+    expect worker.stdout().ends_with("\nok: Sam, Mere, Tāne\n") and top_row() == "r"
+  })
+}
+
+test "without --controls, the input gets no answer" {
+  with_leader(option: "", worker => { expect ask(worker, "list") == "" })
 }

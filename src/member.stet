@@ -12,10 +12,15 @@ type Program {
 // A program that's been replaced takes a moment to hand in its unread lines and leave. So only the
 // first of `programs` queues lines, and the others' are held until those ahead of them have left.
 type Member {
+  name: Text,  // as it was first spelt
   name_key: Text,
   programs: Deque<Program> = Deque(),  // in the order that they joined
   first_number: Size = 0,
   turns_behind: Size = 0,  // those of the child's that are down to the first program's own lines
+}
+
+fn Member.new(name: Str) -> Member {
+  Member { name: name.words().list().join(" "), name_key: name_key(name) }
 }
 
 // Returns none if the program has left.

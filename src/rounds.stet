@@ -23,6 +23,7 @@ pub shared port Shared = Club {
   play_round,
   version,
   picture,
+  obey,
 }
 
 // Plays rounds until it's canceled. Sleeping after each one, however long it took, leaves time for

@@ -5,10 +5,8 @@ import tasks
 import server/listener { Connection }
 import ./child { max_short_lines }
 import ./club { Seat }
-import ./command { Entry }
+import ./command { Entry, max_line_bytes }
 import ./rounds { Shared, club_changed }
-
-const max_line_bytes = 1024
 
 // How long a program may stop partway through its first line.
 const first_line_timeout = 10s

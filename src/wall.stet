@@ -115,6 +115,13 @@ fn Wall.color_at(self, x: Int, y: Int) -> Color {
   black
 }
 
+// The child whose color this light has.
+pub fn Wall.on_top(self, x: Int, y: Int) -> Size? {
+  require @area.has(x, y)
+
+  @children.find_last_where(child => child.layer.finished.at(x, y) is not none)
+}
+
 // The combined layers: each finished frame is laid over those before it, on a dark wall.
 pub spec fn stacked(children: [Child], x: Int, y: Int) -> Color {
   front = children.last() else return black

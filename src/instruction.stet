@@ -1,0 +1,49 @@
+// The lines that the leader types, and the reasons for refusing one.
+import ./area { Area }
+import ./coach { quoted }
+import ./command { max_line_bytes }
+
+pub type Instruction = list | who(x: Int, y: Int)
+
+pub table Verb | example: Str {
+  list         | "list"
+  who          | "who 3 4"
+}
+
+pub type Refusal =
+  | not_text
+  | too_long
+  | unknown_command(Text)
+  | wrong_parts(Verb)
+  | bad_number(Text)
+  | off_the_wall(Area)
+
+// Returns none for a blank line.
+pub fn parse(line: [u8]) -> Instruction? fails Refusal {
+  if line.size > max_line_bytes { fail :too_long }
+  words = (line.utf8() else fail :not_text).words().list()
+  first = try words.first()
+  verb = Verb.from_name(first.lower_ascii()) else fail :unknown_command(first)
+  match (verb, words[1..]) {
+    (:list, []) => :list
+    (:who, [x, y]) => :who(number(x), number(y))
+    else => fail :wrong_parts(verb)
+  }
+}
+
+fn number(word: Str) -> Int fails Refusal {
+  command.number(word) catch _ { fail :bad_number(word) }
+}
+
+pub fn explain(refusal: Refusal) -> Text {
+  match refusal {
+    :not_text => "I couldn't read that line's letters. Please type it as UTF-8 text."
+    :too_long => "That line is very long. Please put each command on a line of its own."
+    :unknown_command(word) =>
+      "I don't know {quoted(word)}. Try one of these: {Verb.all.map(verb => verb.name).join(", ")}."
+    :wrong_parts(verb) => "It should look like this: {verb.example}"
+    :bad_number(word) => "I need a whole number that's on the wall, but I got {quoted(word)}."
+    :off_the_wall(wall) => "That light is off the edge of the wall. "
+      + "Try x from 0 to {wall.right - 1} and y from 0 to {wall.bottom - 1}."
+  }
+}
