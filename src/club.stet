@@ -41,8 +41,12 @@ pub type Club { wall: Wall, members: List<Member> }
   // Frames are only finished in a round, and then the painters can tell from the version.
   claim every method except [play_round] { has_same_frames(old @wall, @wall) }
   claim every method {
-    @wall.version != old @wall.version or has_same_frames(old @wall, @wall)
+    @wall.version != old @wall.version
+      or (has_same_frames(old @wall, @wall) and @wall.stage == old @wall.stage)
   }
+
+  // Nothing that a program does rearranges the layers.
+  claim every method except [obey] { @wall.stage == old @wall.stage }
 
   // Only a round can change more than one child.
   claim every method except [play_round] {
@@ -103,6 +107,11 @@ pub fn Club.new(names: [Text], width: Size, height: Size, turn_pixels: Size) -> 
   }
 }
 
+fn Club.find(self, name: Str) -> Size? {
+  key = name_key(name)
+  @members.find_where(member => member.name_key == key)
+}
+
 // Returns none if the club has nobody by that name.
 pub fn Club.join(edit self, name: Str, unread_lines: Size = 0) -> Seat? {
   claim (result is none) == (old @members).all(member => member.name_key != name_key(name))
@@ -131,8 +140,7 @@ pub fn Club.join(edit self, name: Str, unread_lines: Size = 0) -> Seat? {
     identical(@wall.children[seat.who], (old @wall.children[seat.who]).started_over())
   }
 
-  key = name_key(name)
-  who = try @members.find_where(member => member.name_key == key)
+  who = try @find(name)
   edit member = @members[who]
 
   // A loop can start programs faster than their lines could be read, which would keep everyone else
@@ -307,7 +315,7 @@ pub fn Club.version(self) -> u64 { @wall.version }
 pub fn Club.picture(self, part: Area) -> Grid<Color> {
   claim result.width == part.width() and result.rows.size == part.height()
   claim every y in 0..part.height(), x in 0..part.width() {
-    result.at(x, y) == stacked(@wall.children, part.left + x, part.top + y)
+    result.at(x, y) == stacked(@wall.children_in_sight(), part.left + x, part.top + y)
   }
 
   @wall.picture(part)

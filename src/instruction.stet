@@ -3,11 +3,13 @@ import ./area { Area }
 import ./coach { quoted }
 import ./command { max_line_bytes }
 
-pub type Instruction = list | who(x: Int, y: Int)
+pub type Instruction = list | who(x: Int, y: Int) | front(name: Text) | back(name: Text)
 
 pub table Verb | example: Str {
   list         | "list"
   who          | "who 3 4"
+  front        | "front Mere"
+  back         | "back Mere"
 }
 
 pub type Refusal =
@@ -17,6 +19,7 @@ pub type Refusal =
   | wrong_parts(Verb)
   | bad_number(Text)
   | off_the_wall(Area)
+  | unknown_name(Text)
 
 // Returns none for a blank line.
 pub fn parse(line: [u8]) -> Instruction? fails Refusal {
@@ -24,9 +27,12 @@ pub fn parse(line: [u8]) -> Instruction? fails Refusal {
   words = (line.utf8() else fail :not_text).words().list()
   first = try words.first()
   verb = Verb.from_name(first.lower_ascii()) else fail :unknown_command(first)
+  name = words[1..].join(" ")
   match (verb, words[1..]) {
     (:list, []) => :list
     (:who, [x, y]) => :who(number(x), number(y))
+    (:front, [_, ..]) => :front(name)
+    (:back, [_, ..]) => :back(name)
     else => fail :wrong_parts(verb)
   }
 }
@@ -45,5 +51,6 @@ pub fn explain(refusal: Refusal) -> Text {
     :bad_number(word) => "I need a whole number that's on the wall, but I got {quoted(word)}."
     :off_the_wall(wall) => "That light is off the edge of the wall. "
       + "Try x from 0 to {wall.right - 1} and y from 0 to {wall.bottom - 1}."
+    :unknown_name(name) => "I don't know anyone called {quoted(name)}. To see the names, type: list"
   }
 }

@@ -7,10 +7,16 @@ pub fn Club.obey(edit self, instruction: Instruction) -> Text? fails Refusal {
   claim if fails or instruction is :list | :who(_, _) { identical(self, old self) }
 
   match instruction {
-    :list => return @members.map(member => member.name).join(", ")
+    :list => return @wall.stage.order.map(who => @members[who].name).join(", ")
     :who(x, y) => return @name_on_top(x, y)
+    :front(name) => @wall.arrange(:front(@named(name)))
+    :back(name) => @wall.arrange(:back(@named(name)))
   }
+
+  none
 }
+
+fn Club.named(self, name: Str) -> Size fails Refusal { @find(name) else fail :unknown_name(name) }
 
 fn Club.name_on_top(self, x: Int, y: Int) -> Text fails Refusal {
   if not @wall.area.has(x, y) { fail :off_the_wall(@wall.area) }

@@ -869,3 +869,17 @@ test "the last command needs no newline, and the wall carries on after it" {
 test "without --controls, the input gets no answer" {
   with_leader(option: "", worker => { expect ask(worker, "list") == "" })
 }
+
+test "the leader can move a layer after its child has gone home" {
+  with_leader(worker => {
+    send_and_exit("name Sam\nrect 0 0 4 4 red\nshow\n")
+    send_and_exit("name Mere\nrect 0 0 64 32 black\nshow\n")
+    wait(100ms)
+    expect ask(worker, "who 0 0") == "ok: Mere"
+    expect ask(worker, "back mere") == "ok" and top_row() == "rrrr"
+    expect ask(worker, "who 0 0\nwho 40 5\nlist") == "ok: Sam\nok: Mere\nok: Mere, Sam, Tāne"
+    expect ask(worker, "FRONT Mere") == "ok" and top_row() == ""
+    expect ask(worker, "front Mere\nlist") == "ok\nok: Sam, Tāne, Mere"
+    expect is_refusal(ask(worker, "front Tane"))
+  })
+}

@@ -3,21 +3,32 @@ import ./area { Area }
 import ./child { Child, Job }
 import ./color { Color, black }
 import ./grid { Grid }
+import ./stage { Change, Stage }
 
 pub type Wall {
   pub readonly area: Area,
-  pub readonly children: List<Child>,  // The first is at the back, and the last in front.
+  pub readonly children: List<Child>,
+  pub readonly stage: Stage,
   pub readonly turn_pixels: Size,
   pub readonly version: u64 = 0,  // This changes whenever the picture may have.
 }
   claim every child in @children { child.layer.area() == @area }
+  claim @stage.order.size == @children.size
 
 pub fn Wall.new(width: Size, height: Size, children: Size, turn_pixels: Size) -> Wall {
   Wall {
     area: Area.of_size(width, height),
     children: List.filled(children, Child.new(width, height)),
+    stage: Stage.new(children),
     turn_pixels,
   }
+}
+
+pub fn Wall.arrange(edit self, change: Change) {
+  require @stage.has_child_for(change)
+
+  @stage.apply(change)
+  @version +%= 1
 }
 
 pub fn Wall.add(edit self, who: Size, job: Job) {
@@ -92,24 +103,28 @@ pub fn Wall.picture(self, part: Area) -> Grid<Color> {
   require @area.contains(part)
   claim result.width == part.width() and result.rows.size == part.height()
   claim every y in 0..part.height(), x in 0..part.width() {
-    result.at(x, y) == stacked(@children, part.left + x, part.top + y)
+    result.at(x, y) == stacked(@children_in_sight(), part.left + x, part.top + y)
   }
 
+  in_sight = @stage.in_sight()
   var picture = Grid.filled(part.width(), part.height(), black)
   for y in 0..part.height() {
-    for x in 0..part.width() { picture.set(x, y, @color_at(part.left + x, part.top + y)) }
+    for x in 0..part.width() {
+      picture.set(x, y, @color_at(in_sight, part.left + x, part.top + y))
+    }
   }
 
   picture
 }
 
 // Looks from the front, and never reaches the layers behind the first that has a color here.
-fn Wall.color_at(self, x: Int, y: Int) -> Color {
+fn Wall.color_at(self, in_sight: [Size], x: Int, y: Int) -> Color {
   require @area.has(x, y)
-  claim result == stacked(@children, x, y)
+  proved require every who in in_sight { who < @children.size }
+  claim result == stacked(in_sight.map(who => @children[who]), x, y)
 
-  for child in reverse @children {
-    if child.layer.finished.at(x, y) is some(color) { return color }
+  for who in reverse in_sight {
+    if @children[who].layer.finished.at(x, y) is some(color) { return color }
   }
 
   black
@@ -119,8 +134,10 @@ fn Wall.color_at(self, x: Int, y: Int) -> Color {
 pub fn Wall.on_top(self, x: Int, y: Int) -> Size? {
   require @area.has(x, y)
 
-  @children.find_last_where(child => child.layer.finished.at(x, y) is not none)
+  @stage.in_sight().last_where(who => @children[who].layer.finished.at(x, y) is not none)
 }
+
+pub spec fn Wall.children_in_sight(self) -> [Child] { @stage.in_sight().map(who => @children[who]) }
 
 // The combined layers: each finished frame is laid over those before it, on a dark wall.
 pub spec fn stacked(children: [Child], x: Int, y: Int) -> Color {
