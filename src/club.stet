@@ -30,23 +30,25 @@ pub type Club { wall: Wall, members: List<Member> }
     if @members[who].is_too_fast() { child.is_too_fast() and child.left_over == 0 }
   }
 
-  // Nothing that a program does changes the size of a turn, or who has which layer.
+  // Nothing changes the size of a turn, or who has which layer.
   claim every method {
     @wall.turn_pixels == old @wall.turn_pixels
       and @wall.area == old @wall.area
-      and @members.size == old @members.size
-      and every who in 0..@members.size { @members[who].name_key == old @members[who].name_key }
+      and @members.size >= old @members.size
+      and every who in 0..old @members.size { @members[who].name_key == old @members[who].name_key }
   }
 
   // Frames are only finished in a round, and then the painters can tell from the version.
-  claim every method except [play_round] { has_same_frames(old @wall, @wall) }
+  claim every method except [play_round, obey, add] { has_same_frames(old @wall, @wall) }
   claim every method {
     @wall.version != old @wall.version
       or (has_same_frames(old @wall, @wall) and @wall.stage == old @wall.stage)
   }
 
-  // Nothing that a program does rearranges the layers.
-  claim every method except [obey] { @wall.stage == old @wall.stage }
+  // Nothing that a program does adds a child or rearranges the layers.
+  claim every method except [obey, add] {
+    @members.size == old @members.size and @wall.stage == old @wall.stage
+  }
 
   // Only a round can change more than one child.
   claim every method except [play_round] {
@@ -58,7 +60,7 @@ pub type Club { wall: Wall, members: List<Member> }
   // A program that has found room for a line still has it once the line is read, unless it has
   // left. Queuing a line without room would end the worker.
   claim every method except [submit] {
-    every who in 0..@members.size {
+    every who in 0..old @members.size {
       keeps_room(old @members[who], old @wall.children[who], @members[who], @wall.children[who])
     }
   }

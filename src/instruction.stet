@@ -1,13 +1,20 @@
 // The lines that the leader types, and the reasons for refusing one.
 import ./area { Area }
+import ./club
 import ./coach { quoted }
 import ./command { max_line_bytes }
 
-pub type Instruction = list | who(x: Int, y: Int) | front(name: Text) | back(name: Text)
+pub type Instruction =
+  | list
+  | who(x: Int, y: Int)
+  | add(name: Text)
+  | front(name: Text)
+  | back(name: Text)
 
 pub table Verb | example: Str {
   list         | "list"
   who          | "who 3 4"
+  add          | "add Te Aroha"
   front        | "front Mere"
   back         | "back Mere"
 }
@@ -20,6 +27,7 @@ pub type Refusal =
   | bad_number(Text)
   | off_the_wall(Area)
   | unknown_name(Text)
+  | name_taken(Text)
 
 // Returns none for a blank line.
 pub fn parse(line: [u8]) -> Instruction? fails Refusal {
@@ -31,6 +39,7 @@ pub fn parse(line: [u8]) -> Instruction? fails Refusal {
   match (verb, words[1..]) {
     (:list, []) => :list
     (:who, [x, y]) => :who(number(x), number(y))
+    (:add, _) if not club.name_key(name).is_empty() => :add(name)
     (:front, [_, ..]) => :front(name)
     (:back, [_, ..]) => :back(name)
     else => fail :wrong_parts(verb)
@@ -52,5 +61,6 @@ pub fn explain(refusal: Refusal) -> Text {
     :off_the_wall(wall) => "That light is off the edge of the wall. "
       + "Try x from 0 to {wall.right - 1} and y from 0 to {wall.bottom - 1}."
     :unknown_name(name) => "I don't know anyone called {quoted(name)}. To see the names, type: list"
+    :name_taken(name) => "There's already someone called {quoted(name)}. Try adding an initial."
   }
 }

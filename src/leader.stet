@@ -9,11 +9,18 @@ pub fn Club.obey(edit self, instruction: Instruction) -> Text? fails Refusal {
   match instruction {
     :list => return @wall.stage.order.map(who => @members[who].name).join(", ")
     :who(x, y) => return @name_on_top(x, y)
+    :add(name) => @add(name)
     :front(name) => @wall.arrange(:front(@named(name)))
     :back(name) => @wall.arrange(:back(@named(name)))
   }
 
   none
+}
+
+fn Club.add(edit self, name: Str) fails Refusal {
+  if @find(name) is some(who) { fail :name_taken(@members[who].name) }
+  @members.push(Member.new(name))
+  @wall.add_child()
 }
 
 fn Club.named(self, name: Str) -> Size fails Refusal { @find(name) else fail :unknown_name(name) }

@@ -859,15 +859,19 @@ test "a leader's line can have 1,024 bytes, and no part of a longer one is obeye
 
 test "the last command needs no newline, and the wall carries on after it" {
   with_leader(worker => {
-    expect type_in(worker, "list") == ""
+    expect type_in(worker, "add Ana") == ""
     worker.close_input()
-    _ = send("sam", "name Sam\ndot 0 0 red\nshow\n")
-    expect worker.stdout().ends_with("\nok: Sam, Mere, Tāne\n") and top_row() == "r"
+    wait(100ms)
+    _ = send("ana", "name Ana\ndot 0 0 red\nshow\n")
+    expect worker.stdout().ends_with("\nok\n") and top_row() == "r"
   })
 }
 
 test "without --controls, the input gets no answer" {
-  with_leader(option: "", worker => { expect ask(worker, "list") == "" })
+  with_leader(option: "", worker => {
+    expect ask(worker, "add Ana") == ""
+    expect send("ana", "name Ana\n").contains("isn't on the club's list")
+  })
 }
 
 test "the leader can move a layer after its child has gone home" {
@@ -881,5 +885,18 @@ test "the leader can move a layer after its child has gone home" {
     expect ask(worker, "FRONT Mere") == "ok" and top_row() == ""
     expect ask(worker, "front Mere\nlist") == "ok\nok: Sam, Tāne, Mere"
     expect is_refusal(ask(worker, "front Tane"))
+  })
+}
+
+test "a latecomer is added at the front, and a move keeps an unfinished frame" {
+  with_leader(worker => {
+    _ = send("tane", "name Tāne\nrect 0 0 2 1 blue\nshow\ndot 2 0 blue\n")
+    expect send("early", "name Te Aroha\n").contains("isn't on the club's list")
+    expect ask(worker, "add Te Aroha") == "ok"
+    expect send("aroha", "name Te Aroha\ndot 0 0 green\nshow\n") == "" and top_row() == "gb"
+    expect ask(worker, "back te aroha") == "ok"
+    expect send("tane", "show\n") == "" and top_row() == "bbb"
+    expect is_refusal(ask(worker, "add TE  AROHA"))
+    expect ask(worker, "list") == "ok: Te Aroha, Sam, Mere, Tāne"
   })
 }

@@ -15,6 +15,12 @@ pub fn Stage.new(children: Size) -> Stage {
   Stage { order: List.filled_by(children, who => who) }
 }
 
+pub fn Stage.add_child(edit self) {
+  claim @order == old @order + [old @order.size]
+
+  @order.push(@order.size)
+}
+
 pub fn Stage.has_child_for(self, change: Change) -> Bool {
   match change {
     :front(who) | :back(who) => who < @order.size

@@ -13,6 +13,7 @@ pub type Wall {
   pub readonly version: u64 = 0,  // This changes whenever the picture may have.
 }
   claim every child in @children { child.layer.area() == @area }
+  claim @area.left == 0 and @area.top == 0
   claim @stage.order.size == @children.size
 
 pub fn Wall.new(width: Size, height: Size, children: Size, turn_pixels: Size) -> Wall {
@@ -22,6 +23,12 @@ pub fn Wall.new(width: Size, height: Size, children: Size, turn_pixels: Size) ->
     stage: Stage.new(children),
     turn_pixels,
   }
+}
+
+pub fn Wall.add_child(edit self) {
+  @children.push(Child.new(@area.right, @area.bottom))
+  @stage.add_child()
+  @version +%= 1
 }
 
 pub fn Wall.arrange(edit self, change: Change) {
