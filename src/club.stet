@@ -294,6 +294,9 @@ pub fn Club.has_news(self, seat: Seat) -> Bool {
   @is_replaced(seat) or @program(seat)?.coach.has_notices() == true
 }
 
+// How often the child has been hidden or put back.
+pub fn Club.switches(self, seat: Seat) -> Size { @wall.stage.switches[seat.who] }
+
 pub fn Club.take_notices(edit self, seat: Seat) -> Text {
   claim identical(@wall, old @wall) and touches_only(seat.who, old self, self)
 

@@ -10,6 +10,10 @@ pub type Instruction =
   | add(name: Text)
   | front(name: Text)
   | back(name: Text)
+  | hide(name: Text)
+  | unhide(name: Text)
+  | spotlight(name: Text)
+  | together
 
 pub table Verb | example: Str {
   list         | "list"
@@ -17,6 +21,10 @@ pub table Verb | example: Str {
   add          | "add Te Aroha"
   front        | "front Mere"
   back         | "back Mere"
+  hide         | "hide Mere"
+  unhide       | "unhide Mere"
+  spotlight    | "spotlight Mere"
+  together     | "together"
 }
 
 pub type Refusal =
@@ -28,6 +36,7 @@ pub type Refusal =
   | off_the_wall(Area)
   | unknown_name(Text)
   | name_taken(Text)
+  | hidden(Text)
 
 // Returns none for a blank line.
 pub fn parse(line: [u8]) -> Instruction? fails Refusal {
@@ -42,6 +51,10 @@ pub fn parse(line: [u8]) -> Instruction? fails Refusal {
     (:add, _) if not club.name_key(name).is_empty() => :add(name)
     (:front, [_, ..]) => :front(name)
     (:back, [_, ..]) => :back(name)
+    (:hide, [_, ..]) => :hide(name)
+    (:unhide, [_, ..]) => :unhide(name)
+    (:spotlight, [_, ..]) => :spotlight(name)
+    (:together, []) => :together
     else => fail :wrong_parts(verb)
   }
 }
@@ -62,5 +75,6 @@ pub fn explain(refusal: Refusal) -> Text {
       + "Try x from 0 to {wall.right - 1} and y from 0 to {wall.bottom - 1}."
     :unknown_name(name) => "I don't know anyone called {quoted(name)}. To see the names, type: list"
     :name_taken(name) => "There's already someone called {quoted(name)}. Try adding an initial."
+    :hidden(name) => "{quoted(name)} is hidden. Please unhide them before they go in the spotlight."
   }
 }

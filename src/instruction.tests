@@ -17,6 +17,7 @@ test "a refusal says what was wrong" {
   expect parse(each("who", "who 1", "who 1 2 3")) fails :wrong_parts(:who)
   expect parse("front ") fails :wrong_parts(:front)
   expect parse(each("add", "add \u{a0}")) fails :wrong_parts(:add)
+  expect parse("together Mere") fails :wrong_parts(:together)
   expect parse("who 1.5 0") fails :bad_number("1.5")
   expect parse("who 0 +1") fails :bad_number("+1")
   expect parse("who 0 99999999999999999999") fails :bad_number("99999999999999999999")

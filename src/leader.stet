@@ -7,11 +7,19 @@ pub fn Club.obey(edit self, instruction: Instruction) -> Text? fails Refusal {
   claim if fails or instruction is :list | :who(_, _) { identical(self, old self) }
 
   match instruction {
-    :list => return @wall.stage.order.map(who => @members[who].name).join(", ")
+    :list => return @wall.stage.order.map(who => @as_listed(who)).join(", ")
     :who(x, y) => return @name_on_top(x, y)
     :add(name) => @add(name)
     :front(name) => @wall.arrange(:front(@named(name)))
     :back(name) => @wall.arrange(:back(@named(name)))
+    :hide(name) => @wall.arrange(:hide(@named(name)))
+    :unhide(name) => @wall.arrange(:unhide(@named(name)))
+    :spotlight(name) => {
+      who = @named(name)
+      if @wall.stage.is_hidden(who) { fail :hidden(@members[who].name) }
+      @wall.arrange(:spotlight(who))
+    }
+    :together => @wall.arrange(:together)
   }
 
   none
@@ -24,6 +32,12 @@ fn Club.add(edit self, name: Str) fails Refusal {
 }
 
 fn Club.named(self, name: Str) -> Size fails Refusal { @find(name) else fail :unknown_name(name) }
+
+fn Club.as_listed(self, who: Size) -> Text {
+  name = @members[who].name
+  if @wall.stage.is_hidden(who) { return "{name} (hidden)" }
+  if @wall.stage.spotlight == who { "{name} (spotlight)" } else { name }
+}
 
 fn Club.name_on_top(self, x: Int, y: Int) -> Text fails Refusal {
   if not @wall.area.has(x, y) { fail :off_the_wall(@wall.area) }

@@ -900,3 +900,57 @@ test "a latecomer is added at the front, and a move keeps an unfinished frame" {
     expect ask(worker, "list") == "ok: Te Aroha, Sam, Mere, Tāne"
   })
 }
+
+const told_hidden = "Your leader has hidden your layer for now. You can keep drawing.\n"
+const told_put_back = "Your leader has put your layer back.\n"
+
+// The lights of the whole wall that aren't dark.
+fn lit() -> Text { Panels.lights().replace(".", "").replace(" ", "") }
+
+test "a hidden child is told once and keeps drawing, out of sight even after a panel's restart" {
+  with_leader(worker => {
+    send_and_exit("name Sam\ndot 0 0 red\nshow\n")
+    mere = connect_and_send("name Mere\ndot 0 0 blue\nshow\n")
+    wait(100ms)
+    expect ask(worker, "hide Mere") == "ok" and ask(worker, "hide Mere") == "ok"
+    expect top_row() == "r" and heard_so_far(mere) == told_hidden
+    expect ask(worker, "list") == "ok: Sam, Mere (hidden), Tāne"
+
+    expect Net.write(mere, "dot 1 0 green\nshow\n") is :sent
+    wait(100ms)
+    expect top_row() == "r" and ask(worker, "who 1 0") == "ok: nobody"
+    Panels.switch(0, true)
+    Panels.enlarge()
+    expect lit() == "" and becomes_true(2s, () => top_row() == "r" and lit() == "r")
+
+    expect ask(worker, "unhide Mere\nunhide Mere") == "ok\nok"
+    expect heard_so_far(mere) == told_put_back and top_row() == "bg"
+  })
+}
+
+test "each program that starts while hidden is told, and those notices aren't mistakes" {
+  with_leader(worker => {
+    _ = ask(worker, "hide Mere\nunhide Mere\nhide Mere")
+    expect send("first", "name Mere\n") == told_hidden
+    expect send("second", "name Mere\n") == told_hidden
+    _ = type_in(worker, "unhide Mere\nhide Mere\n".repeat(5) + "unhide Mere\n")
+    expect send("second", "") == (told_put_back + told_hidden).repeat(5) + told_put_back
+    expect send("second", "oops\n").starts_with("Oops, I skipped line 2.")
+    expect send("third", "name Mere\n") == ""
+  })
+}
+
+test "a spotlight shows one layer, until it's ended or that child is hidden" {
+  with_leader(worker => {
+    _ = send("sam", "name Sam\nrect 0 0 3 1 red\nshow\n")
+    _ = send("mere", "name Mere\ndot 1 0 green\nshow\n")
+    _ = send("tane", "name Tāne\ndot 2 0 blue\nshow\n")
+    expect ask(worker, "hide Tāne\nspotlight Mere") == "ok\nok" and top_row() == ".g"
+    expect is_refusal(ask(worker, "spotlight Tāne"))
+    expect ask(worker, "list\nwho 0 0") == "ok: Sam, Mere (spotlight), Tāne (hidden)\nok: nobody"
+    expect ask(worker, "together") == "ok" and top_row() == "rgr"
+    expect send("sam", "") == "" and send("mere", "") == ""
+    expect ask(worker, "spotlight Mere\nhide Mere") == "ok\nok" and top_row() == "rrr"
+    expect ask(worker, "list") == "ok: Sam, Mere (hidden), Tāne (hidden)"
+  })
+}

@@ -19,6 +19,7 @@ pub shared port Shared = Club {
   submit,
   finish,
   has_news,
+  switches,
   take_notices,
   play_round,
   version,

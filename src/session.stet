@@ -7,6 +7,7 @@ import ./child { max_short_lines }
 import ./club { Seat }
 import ./command { Entry, max_line_bytes }
 import ./rounds { Shared, club_changed }
+import ./stage { is_hidden_after }
 
 // How long a program may stop partway through its first line.
 const first_line_timeout = 10s
@@ -18,6 +19,9 @@ const ask_for_whole_line = ask_for_name + "Each line has to end with \\n.\n"
 
 const unknown_name =
   "Sorry, that name isn't on the club's list. Check its spelling, or ask your leader.\n"
+
+const layer_hidden = "Your leader has hidden your layer for now. You can keep drawing.\n"
+const layer_put_back = "Your leader has put your layer back.\n"
 
 pub const options: listener.Options = listener.Options {
   idle_timeout: forever,  // A child may think for as long as they like.
@@ -31,6 +35,7 @@ pub const options: listener.Options = listener.Options {
 unique type Session {
   seat: Seat,
   socket: net.ConnId,
+  switches_told: Size,  // of the times that the child has been hidden or put back
   is_in_long_line: Bool = false,
   is_deaf: Bool = false,
   unsent: List<u8> = [],  // the rest of a notice that the network had no room for
@@ -48,12 +53,16 @@ pub fn serve(edit connection: Connection) {
   unread_lines = connection.buffered().count(byte => byte == '\n')
   seat = Shared.join(name, unread_lines) else return connection.send(unknown_name)
 
-  var session = Session { seat, socket: connection.socket }
+  // A program that starts while its child is hidden has to be told so.
+  switches = Shared.switches(seat)
+  switches_told = if is_hidden_after(switches) { switches - 1 } else { switches }
+  var session = Session { seat, socket: connection.socket, switches_told }
   club_changed.wake_all()
   session.run(edit connection)
   if Shared.is_replaced(seat) {
     session.say(
-      Shared.take_notices(seat)
+      session.take_leader_notices()
+        + Shared.take_notices(seat)
         + "Another program has started drawing with your name, so this one can stop now.\n"
     )
   }
@@ -75,7 +84,12 @@ fn Session.run(edit self, edit connection: Connection) fails listener.EndReason 
       return @read_what_has_arrived(edit connection)
     }
 
-    if @read_line(edit connection, unless: () => Shared.has_news(seat)) is :ended { break }
+    told = @switches_told
+    progress = @read_line(
+      edit connection,
+      unless: () => Shared.has_news(seat) or Shared.switches(seat) > told,
+    )
+    if progress is :ended { break }
   }
 
   // Staying open until it's all drawn lets a program wait for that.
@@ -149,7 +163,9 @@ fn Session.read_line(
 // has gone.
 fn Session.wait_until(edit self, is_ready: fn() -> Bool) -> Bool fails listener.EndReason {
   while not Shared.is_replaced(@seat) {
-    if Shared.has_news(@seat) { @say(Shared.take_notices(@seat)) }
+    if Shared.has_news(@seat) or Shared.switches(@seat) > @switches_told {
+      @say(@take_leader_notices() + Shared.take_notices(@seat))
+    }
 
     // When a runaway loop is stopped, the network still holds a great many of its lines.
     if Shared.is_too_fast(@seat) and (@is_deaf or Net.peek(@socket) is :broken) { return false }
@@ -159,6 +175,16 @@ fn Session.wait_until(edit self, is_ready: fn() -> Bool) -> Bool fails listener.
   }
 
   false
+}
+
+fn Session.take_leader_notices(edit self) -> Text {
+  var notices = ""
+  while @switches_told < Shared.switches(@seat) {
+    @switches_told += 1
+    notices.add(if is_hidden_after(@switches_told) { layer_hidden } else { layer_put_back })
+  }
+
+  notices
 }
 
 // A simple program sends its picture and exits without listening, and its lines still count. So

@@ -32,7 +32,7 @@ pub fn Wall.add_child(edit self) {
 }
 
 pub fn Wall.arrange(edit self, change: Change) {
-  require @stage.has_child_for(change)
+  require @stage.allows(change)
 
   @stage.apply(change)
   @version +%= 1
