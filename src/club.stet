@@ -39,7 +39,7 @@ pub type Club { wall: Wall, members: List<Member> }
   }
 
   // Frames are only finished in a round, and then the painters can tell from the version.
-  claim every method except [play_round, obey, add] { has_same_frames(old @wall, @wall) }
+  claim every method except [play_round, obey, add, wipe] { has_same_frames(old @wall, @wall) }
   claim every method {
     @wall.version != old @wall.version
       or (has_same_frames(old @wall, @wall) and @wall.stage == old @wall.stage)
@@ -148,8 +148,7 @@ pub fn Club.join(edit self, name: Str, unread_lines: Size = 0) -> Seat? {
   // A loop can start programs faster than their lines could be read, which would keep everyone else
   // from connecting. So lines that are going to be dropped are dropped unread.
   if member.lines_not_queued() + @wall.children[who].lines_waiting() > max_short_lines {
-    member.first_number += member.programs.size
-    member.programs.clear()
+    member.drop_programs()
     @wall.drop_backlog(who)
   }
 
@@ -212,6 +211,10 @@ pub fn Club.is_replaced(self, seat: Seat) -> Bool {
   member = @members[seat.who]
   seat.program + 1 < member.first_number + member.programs.size
 }
+
+pub fn Club.is_wiped(self, seat: Seat) -> Bool { seat.program < @members[seat.who].first_unwiped }
+
+pub fn Club.has_to_stop(self, seat: Seat) -> Bool { @is_replaced(seat) or @is_wiped(seat) }
 
 pub fn Club.has_room(self, seat: Seat) -> Bool {
   claim result
@@ -289,9 +292,9 @@ pub fn Club.finish(edit self, seat: Seat) {
   @members[seat.who].programs[place].coach.see_end()
 }
 
-// Whether the program has notices to take, or has been replaced.
+// Whether the program has notices to take, or has to stop.
 pub fn Club.has_news(self, seat: Seat) -> Bool {
-  @is_replaced(seat) or @program(seat)?.coach.has_notices() == true
+  @has_to_stop(seat) or @program(seat)?.coach.has_notices() == true
 }
 
 // How often the child has been hidden or put back.

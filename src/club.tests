@@ -1,4 +1,5 @@
 import ./child
+import ./instruction
 import ./model { Stroke }
 import ./sketch { sketch }
 
@@ -264,4 +265,26 @@ test "lines that haven't been read yet count once towards the 1,000 that may wai
   expect club.has_room(second) == is_kept
   for seat in [first, second] { club.leave(seat) }
   expect club.after(10) == if is_kept { "rr.b" } else { "...b" }
+}
+
+fn Club.lead(edit self, line: Str) -> Text? {
+  @obey(instruction.parse(line) else panic("it isn't blank"))
+}
+
+test "a wipe drops the lines of every program that has joined, and none can cost the next its own" {
+  var club = new_club()
+  seats = List.filled_by(3, _ => club.enter("Mere"))
+  for seat in seats { club.send(seat, ["dot 0 0 red", "show", "dot 1 0 red"]) }
+  _ = club.after(each(0, 1, 3))
+  _ = club.lead("wipe Mere")
+
+  next = club.enter("Mere")
+  for seat in seats {
+    expect club.is_wiped(seat) and not club.has_room(seat)
+    club.send(seat, ["dot 2 0 red", "show"])
+    club.leave(seat)
+  }
+
+  club.send(next, ["dot 3 0 blue", "show"])
+  expect club.after(3) == "...b" and club.after(20) == "...b" and not club.has_news(next)
 }

@@ -14,6 +14,7 @@ pub type Instruction =
   | unhide(name: Text)
   | spotlight(name: Text)
   | together
+  | wipe(name: Text)
 
 pub table Verb | example: Str {
   list         | "list"
@@ -25,6 +26,7 @@ pub table Verb | example: Str {
   unhide       | "unhide Mere"
   spotlight    | "spotlight Mere"
   together     | "together"
+  wipe         | "wipe Mere"
 }
 
 pub type Refusal =
@@ -55,6 +57,7 @@ pub fn parse(line: [u8]) -> Instruction? fails Refusal {
     (:unhide, [_, ..]) => :unhide(name)
     (:spotlight, [_, ..]) => :spotlight(name)
     (:together, []) => :together
+    (:wipe, [_, ..]) => :wipe(name)
     else => fail :wrong_parts(verb)
   }
 }

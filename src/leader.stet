@@ -20,6 +20,7 @@ pub fn Club.obey(edit self, instruction: Instruction) -> Text? fails Refusal {
       @wall.arrange(:spotlight(who))
     }
     :together => @wall.arrange(:together)
+    :wipe(name) => @wipe(@named(name))
   }
 
   none
@@ -29,6 +30,16 @@ fn Club.add(edit self, name: Str) fails Refusal {
   if @find(name) is some(who) { fail :name_taken(@members[who].name) }
   @members.push(Member.new(name))
   @wall.add_child()
+}
+
+fn Club.wipe(edit self, who: Size) {
+  require who < @members.size
+
+  edit member = @members[who]
+  member.drop_programs()
+  member.first_unwiped = member.first_number
+  member.turns_behind = 0
+  @wall.wipe(who)
 }
 
 fn Club.named(self, name: Str) -> Size fails Refusal { @find(name) else fail :unknown_name(name) }

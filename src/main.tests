@@ -2,8 +2,8 @@
 import net
 import tasks
 import server/scenarios {
-  HostProcess, becomes_true, checkpoint, close, kill, run_command, send_sigterm, start,
-  start_command, wait, write_bytes,
+  HostProcess, becomes_true, checkpoint, close, consistently, kill, run_command, send_sigterm,
+  start, start_command, wait, write_bytes,
 }
 import ./model { Stroke }
 import ./packet { Packet, Reply, Stamp }
@@ -952,5 +952,54 @@ test "a spotlight shows one layer, until it's ended or that child is hidden" {
     expect send("sam", "") == "" and send("mere", "") == ""
     expect ask(worker, "spotlight Mere\nhide Mere") == "ok\nok" and top_row() == "rrr"
     expect ask(worker, "list") == "ok: Sam, Mere (hidden), Tāne (hidden)"
+  })
+}
+
+const told_wiped = "Your leader has wiped your layer. Start your program again to draw.\n"
+
+fn is_hung_up_on(program: net.Conn) -> Bool {
+  var more = List<u8>()
+  tasks.limit_waits(100ms, () => Net.read(program, edit more, 1)) is :closed
+}
+
+test "a wipe drops a short program's waiting lines, and the next one starts afresh" {
+  with_leader(worker => {
+    send_and_exit("name Sam\ndot 3 3 blue\nshow\n")
+    ending = each(Ending.all)
+    first = connect_and_send("name Mere\n{square_frames(300)}dot 0 0 green\nshow\n")
+    if ending is :half_closes { Net.shutdown(first) }
+    if ending is :exits { Net.close(first) }
+    wait(500ms)
+    expect ask(worker, "wipe Mere") == "ok" and lit() == "b"
+    if ending is not :exits {
+      expect heard_so_far(first) == told_wiped and is_hung_up_on(first)
+    }
+
+    second = connect_and_send("name Mere\ndot 1 0 green\nshow\n")
+    wait(100ms)
+    expect consistently(15s, () => top_row() == ".g" and lit() == "gb")
+    expect heard_so_far(second) == ""
+  })
+}
+
+test "a wipe hangs up on a runaway, and drops the lines that haven't been read" {
+  with_leader(worker => {
+    tane = connect_and_send("name Tāne\n" + "rect 0 0 64 32 red\nshow\n".repeat(2000))
+    wait(3s)
+    expect ask(worker, "wipe Tāne") == "ok"
+    expect heard_so_far(tane).ends_with(told_wiped) and is_hung_up_on(tane)
+    expect consistently(5s, () => lit() == "")
+    expect send("again", "name Tāne\ndot 0 0 green\nshow\n") == "" and lit() == "g"
+  })
+}
+
+test "a wiped child loses their unfinished frame, and keeps their place, hidden or in the spotlight" {
+  with_leader(worker => {
+    _ = send("first", "name Sam\ndot 0 0 red\n")
+    expect ask(worker, "spotlight Sam\nwipe Sam") == "ok\nok"
+    _ = send("second", "name Sam\ndot 1 0 red\nshow\n")
+    expect top_row() == ".r" and ask(worker, "list") == "ok: Sam (spotlight), Mere, Tāne"
+    expect ask(worker, "hide Sam\nwipe Sam\nlist") == "ok\nok\nok: Sam (hidden), Mere, Tāne"
+    expect send("second", "") == told_hidden + told_wiped
   })
 }

@@ -16,6 +16,8 @@ type Member {
   name_key: Text,
   programs: Deque<Program> = Deque(),  // in the order that they joined
   first_number: Size = 0,
+  // Programs with lower numbers joined before the leader last wiped the child.
+  first_unwiped: Size = 0,
   turns_behind: Size = 0,  // those of the child's that are down to the first program's own lines
 }
 
@@ -33,6 +35,12 @@ fn Member.lines_not_queued(self) -> Int {
   claim result == @programs.items().sum(program => program.unread_lines + program.held.size)
 
   @programs.map(program => program.unread_lines + program.held.size).sum()
+}
+
+// Their seats are never given out again, so nothing more that they send counts.
+fn Member.drop_programs(edit self) {
+  @first_number += @programs.size
+  @programs.clear()
 }
 
 fn Member.is_too_fast(self) -> Bool { @turns_behind >= turns_to_catch_up }

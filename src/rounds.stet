@@ -11,7 +11,8 @@ pub const club_changed = tasks.Notify.new()
 pub shared port Shared = Club {
   join,
   leave,
-  is_replaced,
+  is_wiped,
+  has_to_stop,
   has_room,
   is_full,
   is_too_fast,

@@ -20,8 +20,11 @@ const ask_for_whole_line = ask_for_name + "Each line has to end with \\n.\n"
 const unknown_name =
   "Sorry, that name isn't on the club's list. Check its spelling, or ask your leader.\n"
 
+const replaced = "Another program has started drawing with your name, so this one can stop now.\n"
+
 const layer_hidden = "Your leader has hidden your layer for now. You can keep drawing.\n"
 const layer_put_back = "Your leader has put your layer back.\n"
+const layer_wiped = "Your leader has wiped your layer. Start your program again to draw.\n"
 
 pub const options: listener.Options = listener.Options {
   idle_timeout: forever,  // A child may think for as long as they like.
@@ -59,12 +62,9 @@ pub fn serve(edit connection: Connection) {
   var session = Session { seat, socket: connection.socket, switches_told }
   club_changed.wake_all()
   session.run(edit connection)
-  if Shared.is_replaced(seat) {
-    session.say(
-      session.take_leader_notices()
-        + Shared.take_notices(seat)
-        + "Another program has started drawing with your name, so this one can stop now.\n"
-    )
+  if Shared.has_to_stop(seat) {
+    why = if Shared.is_wiped(seat) { layer_wiped } else { replaced }
+    session.say(session.take_leader_notices() + Shared.take_notices(seat) + why)
   }
 }
 
@@ -159,10 +159,10 @@ fn Session.read_line(
   :read_some
 }
 
-// Passes on notices meanwhile. Returns false if the program is replaced first, or is too fast and
+// Passes on notices meanwhile. Returns false if the program has to stop first, or is too fast and
 // has gone.
 fn Session.wait_until(edit self, is_ready: fn() -> Bool) -> Bool fails listener.EndReason {
-  while not Shared.is_replaced(@seat) {
+  while not Shared.has_to_stop(@seat) {
     if Shared.has_news(@seat) or Shared.switches(@seat) > @switches_told {
       @say(@take_leader_notices() + Shared.take_notices(@seat))
     }

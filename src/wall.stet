@@ -31,6 +31,14 @@ pub fn Wall.add_child(edit self) {
   @version +%= 1
 }
 
+pub fn Wall.wipe(edit self, who: Size) {
+  require who < @children.size
+  claim only_changed(who, old @children, @children)
+
+  @children[who] = Child.new(@area.right, @area.bottom)
+  @version +%= 1
+}
+
 pub fn Wall.arrange(edit self, change: Change) {
   require @stage.allows(change)
 
