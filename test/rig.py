@@ -55,15 +55,21 @@ class Panel:
 
 @contextlib.contextmanager
 def wall(names, panels, side, delay=0, loss=0):
+    with worker_and_wall(names, panels, side, delay, loss) as (_, panels):
+        yield panels
+
+
+@contextlib.contextmanager
+def worker_and_wall(arguments, panels, side, delay=0, loss=0):
     panels = [Panel(side, delay, loss) for _ in range(panels)]
-    command = [os.environ["PROGRAM"], "run", "--listen", f"127.0.0.1:{PORT}", *names]
+    command = [os.environ["PROGRAM"], "run", "--listen", f"127.0.0.1:{PORT}", *arguments]
     command += ["--panel-width", str(side), "--panel-height", str(side), "--ack-timeout", "50ms"]
     for panel in panels:
         command += ["--panel", "%s:%d" % panel.socket.getsockname()]
-    worker = subprocess.Popen(command, stdout=subprocess.PIPE)
+    worker = subprocess.Popen(command, stdin=subprocess.PIPE, stdout=subprocess.PIPE)
     try:
         assert b"listening" in worker.stdout.readline()
-        yield panels
+        yield worker, panels
         worker.terminate()
         assert worker.wait(20) == 0
     finally:
