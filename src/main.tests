@@ -1003,3 +1003,36 @@ test "a wiped child loses their unfinished frame, and keeps their place, hidden 
     expect send("second", "") == told_hidden + told_wiped
   })
 }
+
+test "the leader's news waits for a program that's just sending its picture" {
+  with_leader(worker => {
+    _ = ask(worker, "hide Mere")
+    program = connect_and_send("name Mere\n")
+    wait(50ms)
+    expect Net.peek(program) is :quiet
+    expect Net.write(program, "dot 0 0 red\nshow\n") is :sent
+    expect last_words(program) == told_hidden
+  })
+}
+
+test "a program is told that it's hidden, however far behind it is and whether or not it has ended" {
+  with_leader(worker => {
+    program = connect_and_send("name Mere\n{square_frames(each(300, 2000))}")
+    if each(true, false) { Net.shutdown(program) }
+    wait(each(100ms, 3s))
+    _ = ask(worker, "hide Mere")
+    wait(2s)
+    expect heard_so_far(program).count(told_hidden) == 1
+  })
+}
+
+test "a hidden runaway's backlog is still dropped when it's stopped" {
+  with_leader(worker => {
+    program = connect_and_send("name Mere\n{square_frames(500)}dot 0 0 green\nshow\n")
+    wait(3s)
+    _ = ask(worker, "hide Mere")
+    net.reset(program)
+    wait(30s)
+    expect ask(worker, "unhide Mere") == "ok" and top_row() == ""
+  })
+}

@@ -6,8 +6,8 @@ import server/listener { Connection }
 import ./child { max_short_lines }
 import ./club { Seat }
 import ./command { Entry, max_line_bytes }
+import ./leader_news { LeaderNews }
 import ./rounds { Shared, club_changed }
-import ./stage { is_hidden_after }
 
 // How long a program may stop partway through its first line.
 const first_line_timeout = 10s
@@ -22,8 +22,6 @@ const unknown_name =
 
 const replaced = "Another program has started drawing with your name, so this one can stop now.\n"
 
-const layer_hidden = "Your leader has hidden your layer for now. You can keep drawing.\n"
-const layer_put_back = "Your leader has put your layer back.\n"
 const layer_wiped = "Your leader has wiped your layer. Start your program again to draw.\n"
 
 pub const options: listener.Options = listener.Options {
@@ -38,7 +36,8 @@ pub const options: listener.Options = listener.Options {
 unique type Session {
   seat: Seat,
   socket: net.ConnId,
-  switches_told: Size,  // of the times that the child has been hidden or put back
+  leader_news: LeaderNews,
+  was_leader_last: Bool = false,  // whether the last notice was only the leader's news
   is_in_long_line: Bool = false,
   is_deaf: Bool = false,
   unsent: List<u8> = [],  // the rest of a notice that the network had no room for
@@ -56,15 +55,13 @@ pub fn serve(edit connection: Connection) {
   unread_lines = connection.buffered().count(byte => byte == '\n')
   seat = Shared.join(name, unread_lines) else return connection.send(unknown_name)
 
-  // A program that starts while its child is hidden has to be told so.
-  switches = Shared.switches(seat)
-  switches_told = if is_hidden_after(switches) { switches - 1 } else { switches }
-  var session = Session { seat, socket: connection.socket, switches_told }
+  socket = connection.socket
+  var session = Session { seat, socket, leader_news: LeaderNews.new(seat, socket) }
   club_changed.wake_all()
   session.run(edit connection)
   if Shared.has_to_stop(seat) {
     why = if Shared.is_wiped(seat) { layer_wiped } else { replaced }
-    session.say(session.take_leader_notices() + Shared.take_notices(seat) + why)
+    session.say(session.take_notices() + why)
   }
 }
 
@@ -84,13 +81,13 @@ fn Session.run(edit self, edit connection: Connection) fails listener.EndReason 
       return @read_what_has_arrived(edit connection)
     }
 
-    told = @switches_told
-    progress = @read_line(
-      edit connection,
-      unless: () => Shared.has_news(seat) or Shared.switches(seat) > told,
-    )
+    leader_news = @leader_news
+    progress =
+      @read_line(edit connection, unless: () => Shared.has_news(seat) or leader_news.is_due())
     if progress is :ended { break }
   }
+
+  @leader_news.see_end()
 
   // Staying open until it's all drawn lets a program wait for that.
   _ = @wait_until(() => Shared.is_caught_up(seat))
@@ -137,7 +134,9 @@ fn Session.read_line(
         connection.skip(max_line_bytes)
         return :read_some
       }
-      :closed => {
+      :closed | :aborted => {
+        // The leader's news turns an ordinary exit into a reset, if the program doesn't read it.
+        if reason is :aborted and not @leader_news.was_told { fail reason }
         last = connection.buffered()  // It had no newline.
         if not last.is_empty() and not @is_in_long_line {
           Shared.submit(
@@ -163,12 +162,13 @@ fn Session.read_line(
 // has gone.
 fn Session.wait_until(edit self, is_ready: fn() -> Bool) -> Bool fails listener.EndReason {
   while not Shared.has_to_stop(@seat) {
-    if Shared.has_news(@seat) or Shared.switches(@seat) > @switches_told {
-      @say(@take_leader_notices() + Shared.take_notices(@seat))
+    if Shared.has_news(@seat) or @leader_news.is_due() {
+      @was_leader_last = not Shared.has_news(@seat)
+      @say(@take_notices())
     }
 
     // When a runaway loop is stopped, the network still holds a great many of its lines.
-    if Shared.is_too_fast(@seat) and (@is_deaf or Net.peek(@socket) is :broken) { return false }
+    if Shared.is_too_fast(@seat) and @has_gone() { return false }
     if listener.is_draining() { fail :draining }
     if is_ready() { return true }
     if club_changed.wait() is not :woke { fail :draining }
@@ -177,14 +177,13 @@ fn Session.wait_until(edit self, is_ready: fn() -> Bool) -> Bool fails listener.
   false
 }
 
-fn Session.take_leader_notices(edit self) -> Text {
-  var notices = ""
-  while @switches_told < Shared.switches(@seat) {
-    @switches_told += 1
-    notices.add(if is_hidden_after(@switches_told) { layer_hidden } else { layer_put_back })
-  }
+// A connection that the leader's news may have broken gets the same time as if it hadn't been sent.
+fn Session.has_gone(self) -> Bool {
+  not @was_leader_last and (@is_deaf or Net.peek(@socket) is :broken)
+}
 
-  notices
+fn Session.take_notices(edit self) -> Text {
+  @leader_news.take_notices() + Shared.take_notices(@seat)
 }
 
 // A simple program sends its picture and exits without listening, and its lines still count. So

@@ -36,6 +36,26 @@ def a_wiped_runaway_is_hung_up_on():
             assert is_dark(panels)
 
 
+def a_hidden_program_need_not_listen(dots, pause, ending):
+    # The simulated network doesn't reset a connection that's closed with a notice unread.
+    with club_wall() as (worker, [panel, _]):
+        assert ask(worker, "hide Mere") == "ok"
+        with join("Mere") as mere:
+            time.sleep(pause)
+            mere.sendall(("dot 1 1 red\n" * dots + "dot 0 0 green\nshow" + ending).encode())
+        time.sleep(0.1)
+        assert ask(worker, "unhide Mere") == "ok"
+        eventually(f"{dots} dots that were hidden", lambda: panel.at(0, 0) == GREEN, seconds=5)
+
+
+def hiding_does_not_drop_the_backlog_of_a_program_that_has_gone():
+    with worker_and_wall(["--controls", "Sam"], panels=1, side=6) as (worker, [panel]):
+        with join("Sam", "dot 0 0 green\n" * 1200 + "show\n") as sam:  # 5.3 s of turns
+            assert sam.recv(200).startswith(b"Whoa")
+        assert ask(worker, "hide Sam") == "ok" and ask(worker, "unhide Sam") == "ok"
+        eventually("the last frame of a long program", lambda: panel.at(0, 0) == GREEN, seconds=15)
+
+
 def a_flood_of_commands_leaves_a_child_their_turn():
     def read_answers():
         answers.extend(worker.stdout.readline() for _ in range(200_000))
@@ -85,6 +105,10 @@ def a_huge_line_is_refused_and_a_silent_input_does_not_delay_stopping():
 
 
 a_wiped_runaway_is_hung_up_on()
+a_hidden_program_need_not_listen(dots=3, pause=0.3, ending="")
+a_hidden_program_need_not_listen(dots=2040, pause=0.3, ending="\n")
+a_hidden_program_need_not_listen(dots=15_000, pause=0, ending="\n")
+hiding_does_not_drop_the_backlog_of_a_program_that_has_gone()
 a_flood_of_commands_leaves_a_child_their_turn()
 unread_answers_hold_up_nothing_else()
 commands_work_when_nobody_hears_the_answers()
