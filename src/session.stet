@@ -12,6 +12,9 @@ import ./rounds { Shared, club_changed }
 // How long a program may stop partway through its first line.
 const first_line_timeout = 10s
 
+// How long a wiped program has to read its last notice, before it's reset if it's still sending.
+const time_to_hear = 500ms
+
 const ask_for_name =
   "Kia ora! Please start with a line that says who you are, like this: name Mere\n"
 
@@ -59,10 +62,18 @@ pub fn serve(edit connection: Connection) {
   var session = Session { seat, socket, leader_news: LeaderNews.new(seat, socket) }
   club_changed.wake_all()
   session.run(edit connection)
-  if Shared.has_to_stop(seat) {
-    why = if Shared.is_wiped(seat) { layer_wiped } else { replaced }
-    session.say(session.take_notices() + why)
+  if Shared.is_wiped(seat) {
+    session.say(session.take_notices() + layer_wiped)
+    hang_up(socket)
+  } else if Shared.has_to_stop(seat) {
+    session.say(session.take_notices() + replaced)
   }
+}
+
+// The listener would let a loop that doesn't listen go on sending for eight seconds.
+fn hang_up(socket: net.ConnId) fails listener.EndReason {
+  Net.shutdown(socket)
+  if tasks.sleep(time_to_hear) is :woke and Net.peek(socket) is :has_input { fail :aborted }
 }
 
 // The child's last program may have sent its name since the network was last checked. If this one's

@@ -36,6 +36,17 @@ def a_wiped_runaway_is_hung_up_on():
             assert is_dark(panels)
 
 
+def a_wiped_loop_that_never_listens_is_stopped():
+    with club_wall() as (worker, [panel, _]), join("Tāne", "dot 0 0 red\nshow\n") as tane:
+        eventually("the loop has begun", lambda: panel.at(0, 0) == RED, seconds=1)
+        assert ask(worker, "wipe Tāne") == "ok"
+        start = time.monotonic()
+        with contextlib.suppress(ConnectionError):
+            while True:
+                tane.sendall(b"dot 0 0 red\nshow\n")
+        assert time.monotonic() - start < 3 and panel.at(0, 0) == BLACK
+
+
 def a_hidden_program_need_not_listen(dots, pause, ending):
     # The simulated network doesn't reset a connection that's closed with a notice unread.
     with club_wall() as (worker, [panel, _]):
@@ -105,6 +116,7 @@ def a_huge_line_is_refused_and_a_silent_input_does_not_delay_stopping():
 
 
 a_wiped_runaway_is_hung_up_on()
+a_wiped_loop_that_never_listens_is_stopped()
 a_hidden_program_need_not_listen(dots=3, pause=0.3, ending="")
 a_hidden_program_need_not_listen(dots=2040, pause=0.3, ending="\n")
 a_hidden_program_need_not_listen(dots=15_000, pause=0, ending="\n")
