@@ -1,5 +1,6 @@
 import ./child
 import ./instruction
+import ./leader_model { Line, ModelClub, Name }
 import ./model { Stroke }
 import ./sketch { sketch }
 
@@ -287,4 +288,68 @@ test "a wipe drops the lines of every program that has joined, and none can cost
 
   club.send(next, ["dot 3 0 blue", "show"])
   expect club.after(3) == "...b" and club.after(20) == "...b" and not club.has_news(next)
+}
+
+fn Club.answer(edit self, line: Line) -> Text {
+  answer = @lead(line.typed()) catch _ { return "sorry" }
+  if answer is some(text) { "ok: {text}" } else { "ok" }
+}
+
+type Happening = leads(Line) | draws(Name, Frame) | shows(Name, Frame) | rounds(Pause)
+type Happenings = List<Happening> where it.size <= 100
+
+test "whatever the leader does, the answers and the picture are the model's" (
+  happenings: Happenings,
+) {
+  var club = Club.new(["Sam", "Mere", "Tāne"], model.width, model.height, turn_pixels: 8)
+  var expected = ModelClub {}, seats = Name.all.map(name => club.join(name.spelt))
+  for happening in happenings + [:leads(:list)] {
+    (name, strokes): (Name, List<Stroke>) = match happening {
+      :draws(name, strokes) => (name, strokes)
+      :shows(name, strokes) => (name, strokes + [:show])
+      :rounds(count) => {
+        _ = club.after(count)
+        continue
+      }
+      :leads(line) => {
+        // The model has no turns. Other commands find lines still waiting.
+        if line is :list | :who(_, _) {
+          while club.wall.children.any(child => not child.waiting.is_empty()) { club.play_round() }
+          expect club.after(0) == expected.picture()
+        }
+
+        expect club.answer(line) == expected.obey(line)
+        continue
+      }
+    }
+
+    edit seat = seats[Int(name)]
+    if seat is not some(last) or club.is_wiped(last) { seat = club.join(name.spelt) }
+    expect (seat is not none) == expected.order.has(name)
+    club.draw(seat else continue, strokes)
+    expected.strokes[Int(name)] += strokes
+  }
+}
+
+type LedStep = leads(Line) | tane(Action) | rounds(u8)
+
+test "a child's frames and turns are the same whatever the leader does, short of wiping them" (
+  steps: List<LedStep>,
+) {
+  var led = new_club(), alone = new_club()
+  var tane = led.seat("Tāne"), tane_alone = alone.seat("Tāne")
+  for step in steps {
+    match step {
+      :leads(line) => if line != :wipe(:tane) { _ = led.answer(line) }
+      :tane(action) => {
+        led.act("Tāne", edit tane, action)
+        alone.act("Tāne", edit tane_alone, action)
+      }
+      :rounds(count) => _ = (led.after(count), alone.after(count))
+    }
+
+    (with_leader, without) = (led.wall.children[1], alone.wall.children[1])
+    expect with_leader.layer == without.layer and with_leader.waiting == without.waiting
+    expect led.take_notices(tane) == alone.take_notices(tane_alone)
+  }
 }

@@ -5,6 +5,7 @@ import server/scenarios {
   HostProcess, becomes_true, checkpoint, close, consistently, kill, run_command, send_sigterm,
   start, start_command, wait, write_bytes,
 }
+import ./leader_model { Line, ModelClub, Name }
 import ./model { Stroke }
 import ./packet { Packet, Reply, Stamp }
 import ./panel { Panel }
@@ -1034,5 +1035,64 @@ test "a hidden runaway's backlog is still dropped when it's stopped" {
     net.reset(program)
     wait(30s)
     expect ask(worker, "unhide Mere") == "ok" and top_row() == ""
+  })
+}
+
+type Lines = List<Line> where it.size <= 20
+
+test "children who draw while the leader types end with the model's picture" (
+  strokes: [Strokes; 3],
+  lines: Lines,
+  lost: u8,
+) {
+  scenarios.run(main, autostart: false, beside: run_panels, () => {
+    settings = arguments.replace("Mere Tāne Sam", "--controls Sam Mere Tāne")
+    worker = start_command(settings.words().list().join(" "))
+    wait(100ms)
+    Panels.lose_replies(0, lost % 3)
+
+    // Each child has joined, so a wipe takes all of their drawing whenever it comes.
+    var expected = ModelClub {}
+    for who, own in strokes { expected.strokes[who] = own + [:show] }
+    programs = expected.order.map(name => connect_and_send("name {name.spelt}\n"))
+    wait(10ms)
+    simulate(only: [], () => tasks.each_index(4, who => {
+      texts = if who == 3 {
+        lines.map(line => line.typed())
+      } else {
+        expected.strokes[who].map(stroke => stroke.typed())
+      }
+
+      for text in texts {
+        if who == 3 {
+          worker.type_text("{text}\n")
+        } else {
+          _ = Net.write(programs[who], "{text}\n")
+        }
+
+        _ = tasks.sleep(10ms)
+      }
+    }))
+
+    for line in lines { _ = expected.obey(line) }
+    wait(3s)
+    expect Panels.lights() == expected.picture()
+    expect worker.stdout().lines().size == 1 + lines.size
+    worker.signal(:kill)
+  })
+}
+
+test "10,000 commands at once each get an answer, and don't delay a child's dots" {
+  with_leader(worker => {
+    mere = connect_and_send("name Mere\n")
+    worker.type_text("front Sam\nback Sam\n".repeat(5000))
+    for x in 0..10 {
+      expect Net.write(mere, "dot {x} 0 green\nshow\n") is :sent
+      wait(200ms)
+      expect top_row() == "g".repeat(x + 1)
+    }
+
+    wait(20s)  // Each write to the simulated output takes 2 ms.
+    expect worker.stdout().cut('\n').1 == "ok\n".repeat(10_000)
   })
 }

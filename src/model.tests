@@ -65,10 +65,14 @@ pub fn expected(strokes_by_child: [List<Stroke>]) -> Text {
 fn letter_at(strokes_by_child: [List<Stroke>], x: Int, y: Int) -> Text {
   var letter = "."
   for strokes in strokes_by_child {
-    finished = strokes[..strokes.find_last_where(stroke => stroke is :show) else 0]
-    paint = finished.filter_map(stroke => stroke.paint_at(x, y)).last() else :erase
+    paint = finished_paint(strokes, x, y)
     if paint != :erase { letter = paint.letter }
   }
 
   letter
+}
+
+pub fn finished_paint(strokes: [Stroke], x: Int, y: Int) -> Paint {
+  finished = strokes[..strokes.find_last_where(stroke => stroke is :show) else 0]
+  finished.filter_map(stroke => stroke.paint_at(x, y)).last() else :erase
 }
