@@ -10,6 +10,7 @@ import ./command { Entry }
 import ./grid { Grid }
 import ./instruction { Instruction, Refusal }
 import ./replay { lines_in, replayed }
+import ./stage { Change, is_changed_by }
 import ./wall { Wall, stacked }
 
 // One program's right to draw on a child's layer. It lasts until the program leaves.
@@ -30,6 +31,14 @@ pub type Club { wall: Wall, members: List<Member> }
     if @members[who].is_too_fast() { child.is_too_fast() and child.left_over == 0 }
   }
 
+  // A program that was wiped never has a place again, so nothing more that it sends is drawn.
+  claim every member in @members { member.first_unwiped <= member.first_number }
+  claim every method {
+    every who in 0..old @members.size {
+      @members[who].first_unwiped >= old @members[who].first_unwiped
+    }
+  }
+
   // Nothing changes the size of a turn, or who has which layer.
   claim every method {
     @wall.turn_pixels == old @wall.turn_pixels
@@ -38,8 +47,10 @@ pub type Club { wall: Wall, members: List<Member> }
       and every who in 0..old @members.size { @members[who].name_key == old @members[who].name_key }
   }
 
-  // Frames are only finished in a round, and then the painters can tell from the version.
+  // Frames are only finished in a round, and only the leader adds or wipes one.
   claim every method except [play_round, obey, add, wipe] { has_same_frames(old @wall, @wall) }
+
+  // The painters can tell from the version that the picture may have changed.
   claim every method {
     @wall.version != old @wall.version
       or (has_same_frames(old @wall, @wall) and @wall.stage == old @wall.stage)
@@ -125,6 +136,7 @@ pub fn Club.join(edit self, name: Str, unread_lines: Size = 0) -> Seat? {
       and @members[seat.who].name_key == name_key(name)
       and seat.program == old (@members[seat.who].first_number + @members[seat.who].programs.size)
       and not @is_replaced(seat)
+      and not @is_wiped(seat)
       and @has_room(seat)
       and touches_only(seat.who, old self, self)
       and has_joined(
@@ -212,7 +224,11 @@ pub fn Club.is_replaced(self, seat: Seat) -> Bool {
   seat.program + 1 < member.first_number + member.programs.size
 }
 
-pub fn Club.is_wiped(self, seat: Seat) -> Bool { seat.program < @members[seat.who].first_unwiped }
+pub fn Club.is_wiped(self, seat: Seat) -> Bool {
+  claim if result { @place_of(seat) is none }
+
+  seat.program < @members[seat.who].first_unwiped
+}
 
 pub fn Club.has_to_stop(self, seat: Seat) -> Bool { @is_replaced(seat) or @is_wiped(seat) }
 

@@ -5,6 +5,27 @@ part of club
 pub fn Club.obey(edit self, instruction: Instruction) -> Text? fails Refusal {
   // A refusal changes nothing, and nor does a question.
   claim if fails or instruction is :list | :who(_, _) { identical(self, old self) }
+  claim succeeds == can_obey(old self, instruction)
+
+  // Nobody's layer, lines, savings, seat or notices change, unless they're the one who is wiped.
+  claim every who in 0..old @members.size {
+    if instruction is :wipe(name) and (old self).find(name) == who {
+      is_wiped_clean(who, old self, self)
+    } else {
+      is_untouched(who, old self, self)
+    }
+  }
+
+  // The layers are rearranged as the leader asked, and in no other way.
+  claim if succeeds {
+    if change_for(old self, instruction) is some(change) {
+      is_changed_by(change, old @wall.stage, @wall.stage)
+    } else if instruction is :add(name) {
+      has_added(name, old self, self)
+    } else {
+      @wall.stage == old @wall.stage
+    }
+  }
 
   match instruction {
     :list => return @wall.stage.order.map(who => @as_listed(who)).join(", ")
@@ -24,6 +45,57 @@ pub fn Club.obey(edit self, instruction: Instruction) -> Text? fails Refusal {
   }
 
   none
+}
+
+spec fn can_obey(club: Club, instruction: Instruction) -> Bool {
+  match instruction {
+    :list | :together => true
+    :who(x, y) => club.wall.area.has(x, y)
+    :add(name) => club.find(name) is none
+    :spotlight(name) => club.find(name) is some(who) and not club.wall.stage.is_hidden(who)
+    :front(name) | :back(name) | :hide(name) | :unhide(name) | :wipe(name) =>
+      club.find(name) is not none
+  }
+}
+
+spec fn change_for(club: Club, instruction: Instruction) -> Change? {
+  match instruction {
+    :front(name) => :front(try club.find(name))
+    :back(name) => :back(try club.find(name))
+    :hide(name) => :hide(try club.find(name))
+    :unhide(name) => :unhide(try club.find(name))
+    :spotlight(name) => :spotlight(try club.find(name))
+    :together => :together
+    :list | :who(_, _) | :add(_) | :wipe(_) => none
+  }
+}
+
+// Whether there's one more child, who is at the front, isn't hidden and has drawn nothing.
+spec fn has_added(name: Str, before: Club, after: Club) -> Bool {
+  who = before.members.size
+  after.members.size == who + 1
+    and after.members[who].name_key == name_key(name)
+    and is_fresh(after.members[who], after.wall.children[who])
+    and after.wall.stage.order == before.wall.stage.order + [who]
+    and after.wall.stage.switches == before.wall.stage.switches + [0]
+    and after.wall.stage.spotlight == before.wall.stage.spotlight
+}
+
+// Whether nothing of the child's is left, and every program that they've started is cut off.
+spec fn is_wiped_clean(who: Int, before: Club, after: Club) -> Bool {
+  before.members.get(who) is some(earlier)
+    and after.members.get(who) is some(member)
+    and is_fresh(member, after.wall.children[who])
+    and member.first_unwiped == earlier.first_number + earlier.programs.size
+    and member.first_number == member.first_unwiped
+}
+
+// A layer is always what the jobs in `done` give, so with none it's empty, and so is its draft.
+spec fn is_fresh(member: Member, child: Child) -> Bool {
+  member.programs.is_empty()
+    and child.done.is_empty()
+    and child.waiting.is_empty()
+    and child.turns_behind == 0
 }
 
 fn Club.add(edit self, name: Str) fails Refusal {

@@ -49,6 +49,9 @@ unique type Session {
 type Progress = read_some | interrupted | ended
 
 pub fn serve(edit connection: Connection) {
+  // No child's program can give a leader's command.
+  claim never uses Shared.obey
+
   let_earlier_programs_go_first()
   connection.mark_idle()
   connection.read_timeout = first_line_timeout

@@ -49,8 +49,8 @@ pub fn Stage.apply(edit self, change: Change) {
   claim @order.size == old @order.size and is_changed_by(change, old self, self)
 
   match change {
-    :front(who) => @order = @order.filter(other => other != who) + [who]
-    :back(who) => @order = [who] + @order.filter(other => other != who)
+    :front(who) => @order = all_but(who, @order) + [who]
+    :back(who) => @order = [who] + all_but(who, @order)
     :hide(who) => {
       if @spotlight == who { @spotlight = none }
       if not @is_hidden(who) { @switches[who] += 1 }
@@ -59,6 +59,16 @@ pub fn Stage.apply(edit self, change: Change) {
     :spotlight(who) => @spotlight = who
     :together => @spotlight = none
   }
+}
+
+fn all_but(who: Size, order: [Size]) -> List<Size> {
+  claim result == order.filter(other => other != who)
+  claim result.size == order.size - order.count_of(who)
+  claim every other: Size {
+    result.count_of(other) == if other == who { 0 } else { order.count_of(other) }
+  }
+
+  order.filter(other => other != who)
 }
 
 // Whether the change has been made, and no other.
@@ -92,6 +102,12 @@ pub fn Stage.in_sight(self) -> List<Size> {
   claim every who in result { who < @order.size }
   claim every who in 0..@order.size {
     result.has(who) == (not @is_hidden(who) and (@spotlight is none or @spotlight == who))
+  }
+
+  claim if @spotlight is some(who) {
+    result == [who]
+  } else {
+    result == @order.filter(who => not @is_hidden(who))
   }
 
   if @spotlight is some(who) { [who] } else { @order.filter(who => not @is_hidden(who)) }

@@ -138,7 +138,10 @@ fn Wall.color_at(self, in_sight: [Size], x: Int, y: Int) -> Color {
   proved require every who in in_sight { who < @children.size }
   claim result == stacked(in_sight.map(who => @children[who]), x, y)
 
-  for who in reverse in_sight {
+  spec layers = in_sight.map(who => @children[who])
+  for at, who in reverse in_sight {
+    invariant stacked(layers, x, y) == stacked(layers[..at], x, y)
+
     if @children[who].layer.finished.at(x, y) is some(color) { return color }
   }
 
@@ -148,8 +151,23 @@ fn Wall.color_at(self, in_sight: [Size], x: Int, y: Int) -> Color {
 // The child whose color this light has.
 pub fn Wall.on_top(self, x: Int, y: Int) -> Size? {
   require @area.has(x, y)
+  claim (result is none)
+    == @stage.in_sight().all(who => @children[who].layer.finished.at(x, y) is none)
 
-  @stage.in_sight().last_where(who => @children[who].layer.finished.at(x, y) is not none)
+  // That child is in sight and has the light's color, and nobody in front of them has one there.
+  claim if result is some(top) {
+    @children[top].layer.finished.at(x, y) == stacked(@children_in_sight(), x, y)
+      and any at, who in @stage.in_sight() {
+        who == top and every other in @stage.in_sight()[at + 1..] {
+          @children[other].layer.finished.at(x, y) is none
+        }
+      }
+  }
+
+  in_sight = @stage.in_sight()
+  at = try in_sight.find_last_where(who => @children[who].layer.finished.at(x, y) is not none)
+  proof the_top_color_is_seen(@children_in_sight(), at, x, y)
+  in_sight[at]
 }
 
 pub spec fn Wall.children_in_sight(self) -> [Child] { @stage.in_sight().map(who => @children[who]) }
@@ -169,5 +187,16 @@ pub proof fn erasing_reveals_what_is_beneath(children: [Child], who: Size, x: Si
 
   if who < children.size - 1 {
     erasing_reveals_what_is_beneath(children[..children.size - 1], who, x, y)
+  }
+}
+
+proof fn the_top_color_is_seen(children: [Child], top: Size, x: Int, y: Int) {
+  require every child in children { child.layer.area().has(x, y) }
+  require top < children.size and children[top].layer.finished.at(x, y) is not none
+  require every at in top + 1..children.size { children[at].layer.finished.at(x, y) is none }
+  claim children[top].layer.finished.at(x, y) == stacked(children, x, y)
+
+  if top < children.size - 1 {
+    the_top_color_is_seen(children[..children.size - 1], top, x, y)
   }
 }
