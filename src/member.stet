@@ -74,7 +74,7 @@ fn Member.move_up(edit self, edit wall: Wall, who: Size) {
   spec later = held_jobs((old @programs.items())[1..])
   spec lines = next.held
   wall.start_over(who, replace(edit next.held, []))
-  prove held_jobs(@programs.items()) == later by { unfold held_jobs(@programs.items()) 1 }
+  prove held_jobs(@programs.items()) == later
   prove every x: Int, y: Int {
     if is_within_limits(old self, before) {
       replayed(all_jobs(self, wall.children[who]), x, y)
