@@ -1,7 +1,11 @@
 # Notes
 
 ## Open questions
-None.
+- Should a hidden child's program be told, even if that could lose its lines (rule 10)? A program
+  that exits with a notice unread has its own computer throw away what it hasn't sent yet. The worker
+  holds the notice back while lines are arriving, and keeps all that reach it. But a program that
+  pauses, is told, and then sends a burst and exits without listening can still lose the end of it.
+  Only never telling it would prevent that, so for now it's told. examples/wall.py isn't affected.
 
 ## Rules that must always hold
 1. Once we stop drawing, every panel shows exactly the layers that the leader has left in sight, in
@@ -25,8 +29,16 @@ None.
   one answer, or is refused and changes nothing. The wall carries on when the input ends.
 - A child who is out of sight keeps their turns. Their program is told when they're hidden and
   unhidden, and when it starts while they're hidden. Hiding the child in the spotlight ends it.
+- That notice waits while the program has lines that the wall hasn't taken, until it's too fast or
+  gets another notice. One that starts while hidden isn't told for 0.1 s, unless it ends sooner.
+  After that notice, a broken connection counts as an ordinary exit, since it may be the cause.
 - A wipe empties a child's frames, drops all of their waiting lines, and hangs up on their programs.
-  They keep their place, and stay hidden or in the spotlight.
+  They keep their place, and stay hidden or in the spotlight. A wiped program that's still sending
+  half a second later has its connection reset.
+- An update counts as begun once it's first sent, so a panel that was out of reach but stayed on may
+  briefly show a picture that has since been hidden or wiped.
+- Commands wait while their answers go unread, but still work if the output is closed. A line that's
+  cut short by SIGTERM or a failed read isn't obeyed. A name is listed with single spaces.
 - A child has one program at a time. A new one takes over, and the old one is told and hung up on,
   once the lines that have reached the wall have been read. Half a line doesn't count.
 - Each program that's replaced gets its own last frame shown, so hundreds of short ones that each
@@ -41,8 +53,8 @@ None.
   dropped if the child is too fast or 1,000 are waiting. Otherwise they're still drawn.
 - A child's waiting lines leave out names, and a replaced program's blank lines, mistakes, earlier
   `show`s and unfinished frame. A line that's too long counts once, whatever its size.
-- A program that's too fast and exits without listening counts as broken, at its next notice. That
-  is how Ctrl-C stops a long loop's backlog within seconds.
+- A program that's too fast and exits without listening counts as broken, at its next notice that
+  isn't the leader's. That is how Ctrl-C stops a long loop's backlog within seconds.
 - Black is a colour, and hides what's beneath. A light that nobody has drawn on is dark.
 - Each panel changes by itself, so neighbours may briefly show different finished frames.
 - Every five seconds, a program is told of at most five mistakes, then how many more there were, and

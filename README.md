@@ -24,6 +24,48 @@ Turns share out the drawing, but not a panel's time. A noisy picture, with many 
 different colours, takes many packets, and slows everyone's updates on that panel. The pictures
 don't outlast the worker, so the wall starts dark each time.
 
+## Leading the wall
+Add `--controls` to `run`, and type commands in the worker's terminal, one to a line. Without that
+option, its input is never read. If the input ends, the wall carries on.
+
+| Command | What it does |
+|-|-|
+| `list` | Gives the children from back to front, marked `(hidden)` or `(spotlight)`. |
+| `who X Y` | Gives the child whose colour is on top at that light, or `nobody`. Black is a colour. |
+| `add NAME` | Adds a child at the front, with an empty layer and an equal turn. |
+| `front NAME`, `back NAME` | Moves that layer. The others keep their order. |
+| `hide NAME`, `unhide NAME` | Leaves that layer out of the picture, or puts it back in its place. |
+| `spotlight NAME` | Shows that layer alone, in place of any earlier spotlight. |
+| `together` | Ends the spotlight. Hidden layers stay hidden. |
+| `wipe NAME` | Throws away all of that child's drawing, for good. |
+
+NAME is the rest of the line, in any capitals, but with its macrons. Each command gets one line in
+answer. `ok` means that it's done, or was so already, and `sorry` that nothing has changed. Here a
+leader finds out whose picture is at 10 5, takes it down, and lets a latecomer in.
+
+    who 10 5
+    ok: Tāne
+    hide Tane
+    sorry: I don't know anyone called "Tane". To see the names, type: list
+    hide tāne
+    ok
+    add Te Aroha
+    ok
+    list
+    ok: Mere, Tāne (hidden), Te Aroha
+
+**Hiding can be undone.** A child who is hidden, or outside the spotlight, keeps their turns and can
+go on drawing. Their program is told when they're hidden and when they're put back, and so is one
+that starts while they're hidden. A hidden child can't have the spotlight, and hiding the child who
+has it ends it.
+
+**Wiping can't be.** It empties the child's layer, drops all of their waiting lines, and tells their
+program and hangs up on it. They keep their place, stay hidden or in the spotlight, and can start
+again at once. If they keep sending the same picture, hide them instead.
+
+A panel finishes an update that's on its way, so one that's slow or out of reach may show one more
+old picture before it catches up.
+
 ## Drawing
 A program connects by TCP and sends lines of text. examples/wall.py does that for Python.
 
@@ -60,7 +102,7 @@ There are three limits.
 - **If you have more than 1,000 lines waiting,** from all of your programs together, then starting
   or stopping a program can throw them all away. So let the wall catch up between big drawings.
 - **A line has to reach the wall.** Your computer may throw away lines that it hasn't sent yet, if
-  your program stops without reading its notices.
+  your program stops without reading its notices. That includes being told that you're hidden.
 
 To be sure that all of a drawing arrives, however long it is, close only your sending side, and read
 until the wall hangs up, as examples/wall.py does.
@@ -101,8 +143,9 @@ These are proved for all inputs, of the calls that return.
 - A shape is counted as off the wall just when none of its lights is on it.
 - Drawing, or dropping a draft, never changes the finished frame, and `show` makes it exactly the
   draft.
-- The picture that's worked out for a panel is the finished frames stacked in order. Where a child
-  has erased, it's what it would be without them. Each light of the wall is on just one panel.
+- The picture that's worked out for a panel is the finished frames that are in sight, stacked in the
+  leader's order. Where a child has erased, it's what it would be without them. Each light of the
+  wall is on just one panel.
 
 **A child's lines** (child.stet, replay.stet)
 - Queued lines take their turns in order, and the finished frame is always what those that have had
@@ -115,8 +158,8 @@ These are proved for all inputs, of the calls that return.
 **Short programs** (child.stet, replay.stet, club.stet, member.stet). These start from the lines that
 have been read. That every line which reaches the wall is read is only tested.
 - A short program's lines are kept when it breaks off or is replaced, however fast it was, unless
-  the child has over 1,000 waiting. A longer one never costs an earlier one its lines, with the same
-  exception.
+  the child has over 1,000 waiting or is wiped. A longer one never costs an earlier one its lines,
+  unless over 1,000 are waiting.
 - A program that has only broken off keeps all of its frames, if it keeps any. One that's replaced
   shows none but its last, and that's the picture that drawing them all would have given. Nothing
   that it left unfinished gets into the next program's frame.
@@ -130,6 +173,23 @@ have been read. That every line which reaches the wall is read is only tested.
 - A program is never counted as too fast while its lines wait behind an earlier program's.
 - In a round, each child gets exactly as far as they would alone. That's counted in pixels, and not
   in the computer's time.
+
+**The leader** (leader.stet, stage.stet, club.stet, wall.stet). These start from a command that has
+been read and understood, and from the children's lines that have been read.
+- No command changes a child's layer, queue, savings or seat, or the size of a turn, except a wipe
+  of that child. So a child who is out of sight gets just as far in each round.
+- Each command rearranges the layers as the table above says, and in no other way. Every child has
+  just one place, and one who is added starts at the front with nothing drawn.
+- The layers in sight are the one in the spotlight, or else all that aren't hidden. A hidden child
+  is never in the spotlight. The child who is found for `who` is the front one of those with a
+  colour at that light.
+- A command is refused just when its name is unknown or taken, its light is off the wall, or its
+  spotlight is on a hidden child. A refusal changes nothing, and nor do `list` and `who`.
+- A wipe leaves both of the child's frames empty, nothing waiting and the child not behind. No line
+  from a program that had joined by then is ever queued again.
+- Any change to the frames or their arrangement changes the number that the painters watch.
+- The code that talks to a child's program can't give a leader's command, and nothing that a program
+  does adds a child or rearranges the layers.
 
 **Panels** (delivery.stet, on top of link.stet, plan.stet, packet.stet and panel.stet)
 - The worker's packets only ever change a panel's lights to the whole of a picture that it chose for
@@ -150,13 +210,19 @@ at random. They're about the real link, but delivery.stet stands in for the loop
 - Reading a program's lines and working out what they say, and noticing that it has gone.
 - Reading all that has arrived from a program that has gone or been replaced, and having it leave
   without waiting for more. Counting its unread lines, and the order in which names are read.
+- Reading the leader's lines and working out what they say, and the words of each answer. That
+  waiting for a command, or a flood of them, doesn't delay drawing or stopping.
+- Telling a program that it's hidden, put back or wiped, and hanging up on it. That those notices
+  don't cost it the lines that have reached the wall.
 - That a flood of programs doesn't keep another child from connecting.
 - What each line costs, how much hidden work is skipped, and how compact the brushes are.
 - That a runaway program is counted as too fast.
 - The notices, the command line, the pretend wall, and all timing.
 
 The tests compare the worker with a simple model, run it in simulations, and run it on real sockets
-in test/, with a separately written panel, 30 endless loops at once, and floods of short programs.
+in test/, with a separately written panel, 30 endless loops at once, and floods of short programs
+and of the leader's commands.
 
 **Checked at run time:** each `require`, and indexes and arithmetic that aren't proved safe. If one
-fails during a round, or while a line is queued or a panel painted, the worker stops.
+fails during a round, or while a line is queued, a command obeyed or a panel painted, the worker
+stops.
