@@ -1,11 +1,7 @@
 # Notes
 
 ## Open questions
-- Should a hidden child's program be told, even if that could lose its lines (rule 10)? A program
-  that exits with a notice unread has its own computer throw away what it hasn't sent yet. The worker
-  holds the notice back while lines are arriving, and keeps all that reach it. But a program that
-  pauses, is told, and then sends a burst and exits without listening can still lose the end of it.
-  Only never telling it would prevent that, so for now it's told. examples/wall.py isn't affected.
+None.
 
 ## Rules that must always hold
 1. Once we stop drawing, every panel shows exactly the layers that the leader has left in sight, in
@@ -23,6 +19,8 @@
 10. Nothing that the leader does changes my layer, loses my lines or takes my turn, except wiping me.
 11. Nothing that was wiped comes back.
 12. No child's program can give a leader's command.
+13. A slide moves every light of my drawing by the same amount, and changes no colour.
+14. Programs that never slide draw just as they would if there were no `slide`.
 
 ## Other rules
 - With `--controls`, each line of the worker's input is a leader's command. It takes effect and gets
@@ -32,6 +30,7 @@
 - That notice waits while the program has lines that the wall hasn't taken, until it's too fast or
   gets another notice. One that starts while hidden isn't told for 0.1 s, unless it ends sooner.
   After that notice, a broken connection counts as an ordinary exit, since it may be the cause.
+  The program is told even though its own computer may then drop lines that it hasn't sent yet.
 - A wipe empties a child's frames, drops all of their waiting lines, and hangs up on their programs.
   They keep their place, and stay hidden or in the spotlight. A wiped program that's still sending
   half a second later has its connection reset.
@@ -45,6 +44,10 @@
   fill the wall can hold up that child's next one for 20 seconds.
 - A program that ends partway through its first line, or stops there for ten seconds, is told what
   to send and hung up on. Anywhere else, it may pause for as long as it likes.
+- `slide DX DY` moves the child's unfinished frame, erased lights and all. What goes over the edge is
+  gone, and a light that nothing slides onto is erased. No distance within the limits is a mistake.
+- Every slide costs as much as `clear`, even `slide 0 0`. A replaced program's slides are still paid
+  for, so 500 of them can hold up that child's next program for 10 seconds.
 - A finished frame stays when its program ends. An unfinished one is dropped.
 - A child is too fast once they haven't caught up for 100 turns, or about two seconds. A turn that
   began with a full queue doesn't count as catching up. A program is too fast, and is told so, once
@@ -61,6 +64,7 @@
   once that it's too fast. A shape that's wholly off the wall counts as a mistake.
 - A program needn't read its notices. While its connection is full of them, new ones are dropped.
 - A child who hasn't sent `show` five seconds after drawing is reminded, and again if they end so.
+  Every slide counts as drawing.
 - Names, commands and colours can be in any capitals. Colours don't need their macrons, but names do.
 - A number is whole and within a million of zero, a line is at most 1,024 bytes, and a panel is at
   most 255 lights each way.
