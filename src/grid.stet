@@ -1,5 +1,6 @@
 // A value for each light of a wall or a panel.
 import ./area { Area }
+import ./shape { Coordinate }
 
 pub type Grid<T> { pub readonly width: Size, pub readonly rows: List<List<T>> }
   claim every row in @rows { row.size == @width }
@@ -47,4 +48,21 @@ pub fn Grid.copy_from<T: Plain + Equal>(edit self, source: Grid<T>, area: Area) 
   for y in area.top..area.bottom {
     for x in area.left..area.right { @rows[y][x] = source.at(x, y) }
   }
+}
+
+// Moves every value right and down. Those that leave the grid are lost, and `blank` fills the gap.
+pub fn Grid.slide<T: Plain + Equal>(edit self, right: Coordinate, down: Coordinate, blank: T) {
+  claim @area() == old @area()
+  claim every y in 0..@rows.size, x in 0..@width {
+    @at(x, y)
+      == if @area().has(x - right, y - down) { (old self).at(x - right, y - down) } else { blank }
+  }
+
+  var moved = Grid.filled(@width, @rows.size, blank)
+  kept = @area().clip(right, down, @width + right, @rows.size + down)
+  for y in kept.top..kept.bottom {
+    for x in kept.left..kept.right { moved.rows[y][x] = @at(x - right, y - down) }
+  }
+
+  self = moved
 }

@@ -3,7 +3,7 @@
 import ./area { Area, nowhere }
 import ./color { Ink }
 import ./grid { Grid }
-import ./shape { Shape }
+import ./shape { Coordinate, Shape }
 
 pub type Layer {
   pub readonly finished: Grid<Ink>,
@@ -45,6 +45,24 @@ pub fn Layer.draw(edit self, shape: Shape, ink: Ink) {
     @changed = @changed.joined(piece)
     @draft.fill(piece, ink)
   }
+}
+
+pub fn Layer.slide(edit self, right: Coordinate, down: Coordinate) {
+  // Nobody can see it yet.
+  claim @finished == old @finished
+
+  // Every light moves by the same amount and keeps its ink, unless it goes over the edge.
+  claim every y in 0..@draft.rows.size, x in 0..@draft.width {
+    if @area().has(x + right, y + down) { @draft.at(x + right, y + down) == (old @draft).at(x, y) }
+  }
+
+  // A light that nothing slides onto is erased.
+  claim every y in 0..@draft.rows.size, x in 0..@draft.width {
+    @area().has(x - right, y - down) or @draft.at(x, y) is none
+  }
+
+  @changed = @area()
+  @draft.slide(right, down, blank: none)
 }
 
 // Finishes the frame. The next one starts as a copy of it.
