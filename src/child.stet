@@ -68,8 +68,9 @@ pub spec fn Child.is_owed_its_lines(self) -> Bool {
 // A skipped shape leaves the draft wrong, but only at lights that a waiting job will put right.
 spec fn follows(layer: Layer, done: [Job], waiting: [Job]) -> Bool {
   every y in 0..layer.finished.rows.size, x in 0..layer.finished.width {
-    layer.finished.at(x, y) == replayed(done, x, y).finished
-      and (layer.drafted(x, y) == replayed(done, x, y).draft or overwrites(waiting, x, y))
+    layer.finished.at(x, y) == replayed(done, layer.area(), x, y).finished
+      and (layer.drafted(x, y) == replayed(done, layer.area(), x, y).draft
+        or overwrites(waiting, x, y))
   }
 }
 
@@ -154,8 +155,8 @@ pub fn Child.start_over(edit self, first_lines: [Job] = []) {
   // What's kept gives the same picture as all of the frames would have, and drops the rest.
   claim if (old self).is_owed_its_lines() {
     every x: Int, y: Int {
-      replayed(@done + @waiting.items()[..@left_over], x, y)
-        == replayed(@done + old @waiting.items() + [:forget_draft], x, y)
+      replayed(@done + @waiting.items()[..@left_over], @layer.area(), x, y)
+        == replayed(@done + old @waiting.items() + [:forget_draft], @layer.area(), x, y)
     }
   } else {
     @waiting.items()[..@left_over] == [:forget_draft]
@@ -202,8 +203,8 @@ fn Child.skip_to_last_frame(edit self) {
   })
 
   claim every x: Int, y: Int {
-    replayed(@done + @waiting.items(), x, y)
-      == replayed(@done + old @waiting.items() + [:forget_draft], x, y)
+    replayed(@done + @waiting.items(), @layer.area(), x, y)
+      == replayed(@done + old @waiting.items() + [:forget_draft], @layer.area(), x, y)
   }
 
   claim @waiting.items().starts_with((old @waiting.items())[..old @left_over])
@@ -221,7 +222,7 @@ fn Child.skip_to_last_frame(edit self) {
   @left_over = @waiting.size
   @lines_sent = 1
   prove @waiting.items() == replay.kept(earlier, own)
-  proof replay.one_frame_is_as_good(@done, earlier, own)
+  proof replay.one_frame_is_as_good(@done, earlier, own, @layer.area())
 }
 
 fn split_off(edit jobs: Deque<Job>, first: Size) -> List<Job> {
@@ -238,12 +239,12 @@ fn split_off(edit jobs: Deque<Job>, first: Size) -> List<Job> {
   rest
 }
 
-// The shapes of all of one program's finished frames, with a single `show` after them.
+// The shapes and slides of all of one program's finished frames, with a single `show` after them.
 fn as_one_frame(jobs: [Job]) -> List<Job> {
   claim result == replay.one_frame(jobs)
 
   last_show = jobs.find_last_where(job => job is :run(:show)) else return []
-  jobs[..last_show].filter(job => job is :run(:draw(_, _))) + [:run(:show)]
+  jobs[..last_show].filter(job => job is :run(:draw(_, _) | :slide(_, _))) + [:run(:show)]
 }
 
 spec fn dearest_job(layer: Layer) -> Int {
@@ -304,6 +305,7 @@ pub fn Child.take_turn(edit self, allowance: Size) -> Turn {
     proof replay.first_job_decides(@waiting.items())
     match job {
       :run(:draw(shape, ink)) => @layer.draw(shape, ink)
+      :run(:slide(right, down)) => @layer.slide(right, down)
       :run(:show) => {
         @layer.show()
         has_new_frame = true
@@ -373,6 +375,7 @@ fn pixels_touched(job: Job, layer: Layer) -> Size {
 
   match job {
     :run(:draw(shape, _)) => shape.pixels(layer.area())
+    :run(:slide(_, _)) => layer.area().pixels()
     :run(:show) | :forget_draft => layer.changed.pixels()
     :nothing | :rest_of_line => 0
   }
@@ -380,13 +383,13 @@ fn pixels_touched(job: Job, layer: Layer) -> Size {
 
 // Whether the next job is a shape that will be painted over or erased before anyone can see it.
 fn is_next_hidden(waiting: Deque<Job>, wall: Area) -> Bool {
-  // A shape is skipped only if a rectangle covers all of it, with no `show` between the two.
+  // A shape is skipped only if a rectangle covers all of it, with no `show` or slide between them.
   claim if result {
     waiting[0] is :run(:draw(shape, _)) and any later in 1..waiting.size {
       waiting[later] is :run(:draw(cover, _))
         and cover is :rectangle(_, _, _)
         and cover.bounds(wall).contains(shape.bounds(wall))
-        and every between in 1..later { waiting[between] is not :run(:show) }
+        and every between in 1..later { waiting[between] is not :run(:show | :slide(_, _)) }
     }
   }
 
@@ -408,7 +411,7 @@ fn is_next_hidden(waiting: Deque<Job>, wall: Area) -> Bool {
           and cover.bounds(wall).contains(bounds) {
         return true
       }
-      :run(:show) | :forget_draft => return false
+      :run(:show | :slide(_, _)) | :forget_draft => return false
       :nothing | :rest_of_line => {}
     }
   }

@@ -136,3 +136,22 @@ test "showing or dropping a draft costs the rectangle around what changed" {
   child.add(each(:run(:show), :forget_draft))
   expect child.take_turn(1000).pixels == 2 * least_cost + 5 * 4
 }
+
+test "a slide costs the whole wall, and so does showing it or dropping it" {
+  var child = child_with([each("slide 1 0", "slide 0 0", "slide 0 -99")])
+  child.add(each(:run(:show), :forget_draft))
+  expect child.take_turn(1000).pixels == 200
+}
+
+test "a shape isn't skipped if it slides out from under the rectangle that comes next" {
+  var child = child_with(["rect 0 0 5 5 red", "slide 5 0", "rect 0 0 5 5 erase", "show"])
+  _ = child.take_turn(1000)
+  expect child.layer.finished
+    == child_with(["rect 5 0 5 5 red", "show"]).after_turn(1000).layer.finished
+}
+
+test "a replaced program keeps the slides of its finished frames, in their places" {
+  child = child_with(["slide 1 0", "show", "dot 0 0 red", "slide 0 1", "show", "slide 2 2"])
+  expect child.started_over().waiting
+    == child_with(["slide 1 0", "dot 0 0 red", "slide 0 1", "show"]).waiting
+}

@@ -202,6 +202,7 @@ pub fn Club.leave(edit self, seat: Seat) {
     draw_the_same(
       all_jobs(@members[seat.who], @wall.children[seat.who]),
       all_jobs(old @members[seat.who], old @wall.children[seat.who]),
+      @wall.area,
     )
   }
 

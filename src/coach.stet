@@ -33,11 +33,17 @@ pub fn Coach.see_line(edit self, entry: Entry) {
       == any y in @wall.top..@wall.bottom, x in @wall.left..@wall.right { shape.touches(x, y) }
   }
 
+  // A slide is never a mistake, and always waits for a `show`.
+  claim if entry is :command(:slide(_, _)) {
+    @problems == old @problems and @notices == old @notices and @unshown_since is not none
+  }
+
   if entry is not :rest_of_line { @line_number += 1 }
   match entry {
     :blank | :rest_of_line => {}
     :mistake(mistake) => @point_out("Oops, I skipped line {@line_number}. {explain(mistake)}")
     :command(:show) => @unshown_since = none
+    :command(:slide(_, _)) => @unshown_since = @unshown_since else @round
     :command(:draw(shape, _)) => {
       @unshown_since = @unshown_since else @round
       if shape.misses(@wall) {

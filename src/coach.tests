@@ -15,6 +15,9 @@ fn notice_for(line: Str) -> Text { after(["", line]).notices }
 test notice_for {
   "dot 7 3 red"        => ""
   "rect -5 -5 6 6 red" => ""
+  "slide 0 0"          => ""
+  "slide 1000000 0"    => ""
+  "slide 1"            => "Oops, I skipped line 3. It should look like this: slide 1 0\n"
   "dot 1 red"          => "Oops, I skipped line 3. It should look like this: dot 3 4 red\n"
   "dot 1.5 1 red"      => "Oops, I skipped line 3. I need a whole number like 7, but I got \"1.5\".\n"
   "dot 8 0 red"        => "Line 3 is off the edge of the wall. Try x from 0 to 7 and y from 0 to 3.\n"
@@ -43,10 +46,18 @@ test "a child who is too fast is told at once, and then once in each period" {
 }
 
 test "a child who forgets to show is reminded once, and again at the end" {
-  var forgot = after(["show", "dot 1 1 red"]), remembered = after(["dot 1 1 red", "show"])
+  drawing = each("dot 1 1 red", "slide 1 0", "slide 0 0", "slide 0 -99")
+  var forgot = after(["show", drawing]), remembered = after([drawing, "show"])
   expect forgot.during(3 * period).size == 1 and remembered.during(3 * period).is_empty()
 
   forgot.see_end()
   remembered.see_end()
   expect forgot.has_notices() and not remembered.has_notices()
+}
+
+test "a loop that slides without showing doesn't put off its reminder" {
+  var coach = after(["slide 1 0"])
+  expect coach.during(period - 1).is_empty()
+  coach.see_line(Entry.of("slide 1 0"))
+  expect coach.during(1).size == 1
 }

@@ -4,7 +4,7 @@ import ./shape { Coordinate, Length, Point, Shape, max_coordinate }
 
 pub const max_line_bytes = 1024
 
-pub type Command = draw(Shape, Ink) | show
+pub type Command = draw(Shape, Ink) | slide(right: Coordinate, down: Coordinate) | show
 
 pub table Verb | example: Str {
   dot          | "dot 3 4 red"
@@ -12,6 +12,7 @@ pub table Verb | example: Str {
   rect         | "rect 2 2 6 4 green"
   clear        | "clear"
   show         | "show"
+  slide        | "slide 1 0"
 }
 
 pub type Mistake =
@@ -64,6 +65,7 @@ pub fn parse(line: [u8]) -> Command? fails Mistake {
       :draw(:rectangle(point(x, y), length(width), length(height)), ink(paint))
     (:clear, []) => clear
     (:show, []) => :show
+    (:slide, [right, down]) => :slide(number(right), number(down))
     else => fail :wrong_parts(verb)
   }
 }

@@ -11,6 +11,7 @@ test "each command is read, whatever its capitals and spaces" {
   expect parse("dot -1000000 1000000 #ff0000")
     == :draw(:rectangle(at(-1_000_000, 1_000_000), 1, 1), red)
   expect parse("clear") == clear and parse("show") == :show
+  expect parse(" SLIDE -1000000\t2 ") == :slide(-1_000_000, 2)
   expect parse(" ") is none
 }
 
@@ -28,6 +29,9 @@ test "a mistake says which word was wrong" {
   expect parse("dot 1 1000001 red") fails :too_far("1000001")
   expect parse("dot 1 99999999999999999999 red") fails :too_far("99999999999999999999")
   expect parse("rect 1 1 0 5 red") fails :too_small("0")
+  expect parse(each("slide", "slide 1", "slide 1 0 red")) fails :wrong_parts(:slide)
+  expect parse("slide 1.5 0") fails :not_whole_number("1.5")
+  expect parse("slide 0 -1000001") fails :too_far("-1000001")
   expect parse("dot 1 1 bleu") fails :unknown_color("bleu")
 }
 

@@ -798,13 +798,12 @@ test "a runaway loop is replaced at once" {
   })
 }
 
-// The club's wall for Sam, Mere and Tāne. The scene gets the worker, to type at.
-fn with_leader(scene: fn(HostProcess), option: Str = "--controls") {
+// The club's wall, with a leader. The scene gets the worker, to type at.
+fn with_leader(scene: fn(HostProcess), option: Str = "--controls", names: Str = "Sam Mere Tāne") {
   Panels.enlarge()
   scenarios.run(main, autostart: false, beside: run_panels, () => {
     worker = start_command(
-      "run {option} --listen 127.0.0.1:8090 --panel 127.0.0.1:9001 --panel 127.0.0.1:9002 "
-        + "Sam Mere Tāne"
+      "run {option} --listen 127.0.0.1:8090 --panel 127.0.0.1:9001 --panel 127.0.0.1:9002 " + names
     )
 
     wait(100ms)
@@ -1094,5 +1093,80 @@ test "10,000 commands at once each get an answer, and don't delay a child's dots
 
     wait(20s)  // Each write to the simulated output takes 2 ms.
     expect worker.stdout().cut('\n').1 == "ok\n".repeat(10_000)
+  })
+}
+
+// Each light of the club's wall that isn't dark, in reading order, as in "0 0 r, 32 5 b".
+fn lit_places() -> Text {
+  rows = Panels.lights().words().map(row => copy row)
+  var places = List<Text>()
+  for y in 0..32 {
+    for x, letter in "{rows[y]}{rows[32 + y]}".bytes {
+      if letter != '.' { places.push("{x} {y} {Char(letter)}") }
+    }
+  }
+
+  places.join(", ")
+}
+
+// Sends lines that get no notice, and returns what's lit a second later.
+fn lit_after(connection: Str, lines: Str) -> Text {
+  expect send(connection, lines) == ""
+  wait(800ms)
+  lit_places()
+}
+
+test "a slide moves the whole drawing, either way" {
+  with_leader(names: "Sam Mere", _ => {
+    dots = "name Sam\ndot 0 0 red\ndot 1 0 green\ndot 2 0 blue\n"
+    expect lit_after("sam", dots + "slide 1 0\nshow\n") == "1 0 r, 2 0 g, 3 0 b"
+    expect lit_after("sam", "SLIDE -1 2\nshow\n") == "0 2 r, 1 2 g, 2 2 b"
+  })
+}
+
+test "a slide is seen at the next show, crosses panels, and doesn't move later shapes" {
+  with_leader(names: "Sam Mere", _ => {
+    expect lit_after("sam", "name Sam\nrect 30 5 2 1 red\nshow\nslide 1 0\n") == "30 5 r, 31 5 r"
+    expect lit_after("sam", "dot 0 0 blue\nshow\n") == "0 0 b, 31 5 r, 32 5 r"
+  })
+}
+
+test "a slide moves only my layer, reveals what's beneath, and keeps black as a colour" {
+  with_leader(names: "Sam Mere", worker => {
+    expect send("sam", "name Sam\nrect 0 0 4 1 red\nshow\n") == ""
+    expect send("mere", "name Mere\ndot 0 0 black\ndot 1 0 green\nshow\n") == ""
+    expect lit_after("mere", "slide 2 0\nshow\n") == "0 0 r, 1 0 r, 3 0 g"
+    expect ask(worker, "who 0 0\nwho 2 0") == "ok: Sam\nok: Mere" and send("sam", "") == ""
+  })
+}
+
+test "what's over the edge of the wall never slides back" {
+  with_leader(names: "Sam Mere", _ => {
+    expect lit_after("sam", "name Sam\nrect 62 0 4 1 red\nslide -2 0\nshow\n") == "60 0 r, 61 0 r"
+    expect lit_after("sam", "slide 3 0\nslide -3 0\nshow\n") == "60 0 r"
+    expect lit_after("sam", "slide 0 0\nshow\n") == "60 0 r"
+    expect lit_after("sam", "slide 0 -1000000\nshow\n") == ""
+  })
+}
+
+test "a slide with a mistake is skipped, and an unknown command's notice lists slide" {
+  with_leader(names: "Sam Mere", _ => {
+    mistakes = "slide 1\nslide 1 0 red\nslide 1.5 0\nslide 1000001 0\nscroll 1 0\n"
+    said = send("sam", "name Sam\ndot 5 5 red\n{mistakes}show\n")
+    notices = said.lines()
+    expect notices.size == 5 and notices[4].ends_with("dot, line, rect, clear, show, slide.")
+    for at, notice in notices { expect notice.starts_with("Oops, I skipped line {at + 3}.") }
+    expect lit_after("sam", "") == "5 5 r"
+  })
+}
+
+test "a slide that's never shown is dropped, and a new program can slide the last one's picture" {
+  with_leader(names: "Sam Mere", _ => {
+    expect last_words(connect_and_send("name Sam\ndot 5 5 red\nshow\n")) == ""
+    said = last_words(connect_and_send("name Sam\nslide 1 0\n"))
+    expect said == "Your last drawing didn't go on the wall. Next time, finish with: show\n"
+    wait(1s)
+    expect lit_places() == "5 5 r"
+    expect lit_after("third", "name Sam\nslide 0 1\nshow\n") == "5 6 r"
   })
 }

@@ -77,14 +77,15 @@ fn Member.move_up(edit self, edit wall: Wall, who: Size) {
   prove held_jobs(@programs.items()) == later
   prove every x: Int, y: Int {
     if is_within_limits(old self, before) {
-      replayed(all_jobs(self, wall.children[who]), x, y)
-        == replayed(all_jobs(old self, before), x, y)
+      replayed(all_jobs(self, wall.children[who]), wall.area, x, y)
+        == replayed(all_jobs(old self, before), wall.area, x, y)
     }
   } by {
     replay.same_past_same_future(
       before.done + wall.children[who].waiting.items()[..wall.children[who].left_over],
       before.done + before.waiting.items() + [:forget_draft],
       lines + later,
+      wall.area,
       x,
       y,
     )
@@ -130,8 +131,8 @@ spec fn is_within_limits(member: Member, child: Child) -> Bool {
 }
 
 // Whether both end with the same finished frame and the same draft.
-spec fn draw_the_same(a: [Job], b: [Job]) -> Bool {
-  every x: Int, y: Int { replayed(a, x, y) == replayed(b, x, y) }
+spec fn draw_the_same(a: [Job], b: [Job], wall: Area) -> Bool {
+  every x: Int, y: Int { replayed(a, wall, x, y) == replayed(b, wall, x, y) }
 }
 
 // Whether programs that had left have gone from the front, and the rest have lost nothing by it.
@@ -158,7 +159,11 @@ spec fn has_moved_up(
         and child_after.lines_sent == 1 + before.programs[moved].held.size))
     and (not is_within_limits(before, child_before)
       or (is_within_limits(after, child_after)
-        and draw_the_same(all_jobs(after, child_after), all_jobs(before, child_before))))
+        and draw_the_same(
+          all_jobs(after, child_after),
+          all_jobs(before, child_before),
+          child_before.layer.area(),
+        )))
 }
 
 // Whether just this child's queue has changed.

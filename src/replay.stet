@@ -1,19 +1,25 @@
 // What a child's jobs mean, one light at a time, with no turns and no skipping. Only claims use
 // this.
+import ./area { Area }
 import ./child { Job }
 import ./color { Ink }
 
 pub spec data Light { finished: Ink, draft: Ink }
 
 // One light of a blank layer, after every one of the jobs has been done in order.
-pub spec fn replayed(jobs: [Job], x: Int, y: Int) -> Light {
+pub spec fn replayed(jobs: [Job], wall: Area, x: Int, y: Int) -> Light {
   last = jobs.last() else return Light { finished: none, draft: none }
-  before = replayed(jobs[..jobs.size - 1], x, y)
+  before = replayed(jobs[..jobs.size - 1], wall, x, y)
   match last {
     :run(:draw(shape, ink)) => if shape.touches(x, y) {
       Light { ..before, draft: ink }
     } else {
       before
+    }
+    :run(:slide(right, down)) => if wall.has(x - right, y - down) {
+      Light { ..before, draft: replayed(jobs[..jobs.size - 1], wall, x - right, y - down).draft }
+    } else {
+      Light { ..before, draft: none }
     }
     :run(:show) => Light { ..before, finished: before.draft }
     :forget_draft => Light { ..before, draft: before.finished }
@@ -22,29 +28,35 @@ pub spec fn replayed(jobs: [Job], x: Int, y: Int) -> Light {
 }
 
 // A mistake costs only its own line: the layer is what it would have been without it.
-pub proof fn a_mistake_changes_nothing(before: [Job], after: [Job], x: Int, y: Int) {
-  claim replayed(before + [:nothing] + after, x, y) == replayed(before + after, x, y)
+pub proof fn a_mistake_changes_nothing(before: [Job], after: [Job], wall: Area, x: Int, y: Int) {
+  claim replayed(before + [:nothing] + after, wall, x, y) == replayed(before + after, wall, x, y)
 
   if after.size > 0 {
-    a_mistake_changes_nothing(before, after[..after.size - 1], x, y)
+    a_mistake_changes_nothing(before, after[..after.size - 1], wall, x, y)
   }
 }
 
 // Nothing that comes after a `show` is seen until the next one.
-pub proof fn frames_are_never_mixed(finished: [Job], unfinished: [Job], x: Int, y: Int) {
+pub proof fn frames_are_never_mixed(
+  finished: [Job],
+  unfinished: [Job],
+  wall: Area,
+  x: Int,
+  y: Int,
+) {
   require every job in unfinished { job is not :run(:show) }
-  claim replayed(finished + [:run(:show)] + unfinished, x, y).finished
-    == replayed(finished, x, y).draft
+  claim replayed(finished + [:run(:show)] + unfinished, wall, x, y).finished
+    == replayed(finished, wall, x, y).draft
 
   if unfinished.size > 0 {
-    frames_are_never_mixed(finished, unfinished[..unfinished.size - 1], x, y)
+    frames_are_never_mixed(finished, unfinished[..unfinished.size - 1], wall, x, y)
   }
 }
 
-// Whether the jobs replace this light of the draft before they show it.
+// Whether the jobs replace this light of the draft before they show it or slide it.
 pub spec fn overwrites(jobs: [Job], x: Int, y: Int) -> Bool {
   any at in 0..jobs.size {
-    replaces(jobs[at], x, y) and every earlier in 0..at { jobs[earlier] is not :run(:show) }
+    replaces(jobs[at], x, y) and every earlier in 0..at { not reads_draft(jobs[earlier]) }
   }
 }
 
@@ -52,11 +64,13 @@ spec fn replaces(job: Job, x: Int, y: Int) -> Bool {
   job is :forget_draft or (job is :run(:draw(shape, _)) and shape.touches(x, y))
 }
 
+spec fn reads_draft(job: Job) -> Bool { job is :run(:show | :slide(_, _)) }
+
 pub proof fn first_job_decides(jobs: [Job]) {
   require jobs.size > 0
   claim every x: Int, y: Int {
     overwrites(jobs, x, y)
-      == (replaces(jobs[0], x, y) or (jobs[0] is not :run(:show) and overwrites(jobs[1..], x, y)))
+      == (replaces(jobs[0], x, y) or (not reads_draft(jobs[0]) and overwrites(jobs[1..], x, y)))
   }
 }
 
@@ -71,11 +85,13 @@ pub spec fn are_settled(jobs: [Job]) -> Bool {
   }
 }
 
-spec fn shapes_in(jobs: [Job]) -> [Job] { jobs.filter(job => job is :run(:draw(_, _))) }
+spec fn drawing_in(jobs: [Job]) -> [Job] {
+  jobs.filter(job => job is :run(:draw(_, _) | :slide(_, _)))
+}
 
 pub spec fn one_frame(jobs: [Job]) -> [Job] {
   last_show = jobs.find_last_where(job => job is :run(:show)) else return []
-  shapes_in(jobs[..last_show]) + [:run(:show)]
+  drawing_in(jobs[..last_show]) + [:run(:show)]
 }
 
 // What's left waiting when a program is replaced, behind the jobs that earlier programs left.
@@ -84,7 +100,7 @@ pub spec fn kept(earlier: [Job], own: [Job]) -> [Job] {
   if jobs.is_empty() { [:forget_draft] } else { jobs }
 }
 
-pub proof fn one_frame_is_as_good(done: [Job], earlier: [Job], own: [Job]) {
+pub proof fn one_frame_is_as_good(done: [Job], earlier: [Job], own: [Job], wall: Area) {
   require are_settled(earlier) and every job in own { job is not :forget_draft }
 
   spec jobs = kept(earlier, own)
@@ -93,9 +109,10 @@ pub proof fn one_frame_is_as_good(done: [Job], earlier: [Job], own: [Job]) {
   }
 
   claim every x: Int, y: Int {
-    replayed(done + jobs, x, y) == replayed(done + earlier + own + [:forget_draft], x, y)
+    replayed(done + jobs, wall, x, y)
+      == replayed(done + earlier + own + [:forget_draft], wall, x, y)
   } by {
-    same_light(done, earlier, own, x, y)
+    same_light(done, earlier, own, wall, x, y)
   }
 
   claim every x: Int, y: Int {
@@ -109,34 +126,35 @@ proof fn settled_jobs_are_lines(jobs: [Job]) {
   claim if are_settled(jobs) { jobs.size - 1 <= lines_in(jobs) }
 }
 
-proof fn same_light(done: [Job], earlier: [Job], own: [Job], x: Int, y: Int) {
+proof fn same_light(done: [Job], earlier: [Job], own: [Job], wall: Area, x: Int, y: Int) {
   require are_settled(earlier) and every job in own { job is not :forget_draft }
-  claim replayed(done + kept(earlier, own), x, y)
-    == replayed(done + earlier + own + [:forget_draft], x, y)
+  claim replayed(done + kept(earlier, own), wall, x, y)
+    == replayed(done + earlier + own + [:forget_draft], wall, x, y)
 
   if own.find_last_where(job => job is :run(:show)) is some(last_show) {
-    only_shapes_change_the_draft(done + earlier, own[..last_show], x, y)
-    frames_are_never_mixed(done + earlier + own[..last_show], own[last_show + 1..], x, y)
+    only_drawing_changes_the_draft(done + earlier, own[..last_show], wall, x, y)
+    frames_are_never_mixed(done + earlier + own[..last_show], own[last_show + 1..], wall, x, y)
   } else {
-    only_show_changes_the_frame(done + earlier, own, x, y)
+    only_show_changes_the_frame(done + earlier, own, wall, x, y)
   }
 }
 
-proof fn only_shapes_change_the_draft(before: [Job], jobs: [Job], x: Int, y: Int) {
+proof fn only_drawing_changes_the_draft(before: [Job], jobs: [Job], wall: Area, x: Int, y: Int) {
   require every job in jobs { job is not :forget_draft }
-  claim replayed(before + shapes_in(jobs), x, y).draft == replayed(before + jobs, x, y).draft
+  claim replayed(before + drawing_in(jobs), wall, x, y).draft
+    == replayed(before + jobs, wall, x, y).draft
 
   if jobs.size > 0 {
-    only_shapes_change_the_draft(before, jobs[..jobs.size - 1], x, y)
+    only_drawing_changes_the_draft(before, jobs[..jobs.size - 1], wall, x, y)
   }
 }
 
-proof fn only_show_changes_the_frame(before: [Job], jobs: [Job], x: Int, y: Int) {
+proof fn only_show_changes_the_frame(before: [Job], jobs: [Job], wall: Area, x: Int, y: Int) {
   require every job in jobs { job is not :run(:show) }
-  claim replayed(before + jobs, x, y).finished == replayed(before, x, y).finished
+  claim replayed(before + jobs, wall, x, y).finished == replayed(before, wall, x, y).finished
 
   if jobs.size > 0 {
-    only_show_changes_the_frame(before, jobs[..jobs.size - 1], x, y)
+    only_show_changes_the_frame(before, jobs[..jobs.size - 1], wall, x, y)
   }
 }
 
@@ -145,10 +163,12 @@ proof fn still_overwritten(earlier: [Job], own: [Job], x: Int, y: Int) {
   claim if overwrites(earlier + own, x, y) { overwrites(kept(earlier, own), x, y) }
 }
 
-pub proof fn same_past_same_future(a: [Job], b: [Job], later: [Job], x: Int, y: Int) {
-  claim if replayed(a, x, y) == replayed(b, x, y) {
-    replayed(a + later, x, y) == replayed(b + later, x, y)
+pub proof fn same_past_same_future(a: [Job], b: [Job], later: [Job], wall: Area, x: Int, y: Int) {
+  claim if replayed(a, wall, x, y) == replayed(b, wall, x, y) {
+    replayed(a + later, wall, x, y) == replayed(b + later, wall, x, y)
   }
 
-  if later.size > 0 { same_past_same_future(a, b, later[..later.size - 1], x, y) }
+  if later.size > 0 {
+    same_past_same_future(a, b, later[..later.size - 1], wall, x, y)
+  }
 }
