@@ -5,7 +5,7 @@
 import ./area { Area }
 import ./command { Command }
 import ./layer { Layer }
-import ./replay { are_settled, lines_in, overwrites, replayed }
+import ./replay { are_settled, lines_in, overwrites, replayed, starts_afresh }
 
 // A program is short while it has sent at most this many lines, and then none of them is dropped,
 // unless the child has more than this many waiting in all.
@@ -65,12 +65,13 @@ pub spec fn Child.is_owed_its_lines(self) -> Bool {
     and (@lines_sent <= 1000 or (@turns_behind < turns_to_catch_up and @waiting.size < 1000))
 }
 
-// A skipped shape leaves the draft wrong, but only at lights that a waiting job will put right.
+// Skipped drawing leaves the draft wrong, but only at lights that a waiting job will put right.
 spec fn follows(layer: Layer, done: [Job], waiting: [Job]) -> Bool {
   every y in 0..layer.finished.rows.size, x in 0..layer.finished.width {
     layer.finished.at(x, y) == replayed(done, layer.area(), x, y).finished
       and (layer.drafted(x, y) == replayed(done, layer.area(), x, y).draft
-        or overwrites(waiting, x, y))
+        or overwrites(waiting, x, y)
+        or starts_afresh(waiting, layer.area()))
   }
 }
 
@@ -302,7 +303,7 @@ pub fn Child.take_turn(edit self, allowance: Size) -> Turn {
     cost = max(pixels_touched(job, @layer), least_cost)
     if cost > budget - spent { break }
     spent += cost
-    proof replay.first_job_decides(@waiting.items())
+    proof replay.first_job_decides(@waiting.items(), @layer.area())
     match job {
       :run(:draw(shape, ink)) => @layer.draw(shape, ink)
       :run(:slide(right, down)) => @layer.slide(right, down)
@@ -381,37 +382,45 @@ fn pixels_touched(job: Job, layer: Layer) -> Size {
   }
 }
 
-// Whether the next job is a shape that will be painted over or erased before anyone can see it.
+// Whether the next job is drawing that will be painted over or erased before anyone can see it.
 fn is_next_hidden(waiting: Deque<Job>, wall: Area) -> Bool {
-  // A shape is skipped only if a rectangle covers all of it, with no `show` or slide between them.
+  // Drawing is skipped only if a rectangle covers all of it, with no `show` between the two. Where
+  // there's a slide, that has to cover the whole wall.
   claim if result {
-    waiting[0] is :run(:draw(shape, _)) and any later in 1..waiting.size {
+    waiting[0] is :run(:draw(_, _) | :slide(_, _)) and any later in 1..waiting.size {
       waiting[later] is :run(:draw(cover, _))
         and cover is :rectangle(_, _, _)
-        and cover.bounds(wall).contains(shape.bounds(wall))
-        and every between in 1..later { waiting[between] is not :run(:show | :slide(_, _)) }
+        and (every between in 1..later { waiting[between] is not :run(:show) })
+        and (cover.bounds(wall).contains(wall)
+          or (waiting[0] is :run(:draw(shape, _))
+            and cover.bounds(wall).contains(shape.bounds(wall))
+            and every between in 1..later { waiting[between] is not :run(:slide(_, _)) }))
     }
   }
 
   // So each of its lights is drawn again before anyone sees it.
-  claim if result {
+  claim if result and not starts_afresh(waiting.items()[1..], wall) {
     waiting[0] is :run(:draw(shape, _))
       and every y in wall.top..wall.bottom, x in wall.left..wall.right {
         if shape.touches(x, y) { overwrites(waiting.items()[1..], x, y) }
       }
   }
 
-  some(:run(:draw(shape, _))) = waiting.first() else return false
-  if shape.pixels(wall) <= least_cost { return false }  // Skipping it would save nothing.
+  // Skipping a small shape would save nothing.
+  var to_cover = match waiting.first() {
+    some(:run(:draw(shape, _))) if shape.pixels(wall) > least_cost => shape.bounds(wall)
+    some(:run(:slide(_, _))) => wall
+    else => return false
+  }
 
-  bounds = shape.bounds(wall)
   for later in 1..min(waiting.size, 1 + look_ahead) {
     match waiting[later] {
       :run(:draw(cover, _)) => if cover is :rectangle(_, _, _)
-          and cover.bounds(wall).contains(bounds) {
+          and cover.bounds(wall).contains(to_cover) {
         return true
       }
-      :run(:show | :slide(_, _)) | :forget_draft => return false
+      :run(:slide(_, _)) => to_cover = wall
+      :run(:show) | :forget_draft => return false
       :nothing | :rest_of_line => {}
     }
   }

@@ -155,3 +155,23 @@ test "a replaced program keeps the slides of its finished frames, in their place
   expect child.started_over().waiting
     == child_with(["slide 1 0", "dot 0 0 red", "slide 0 1", "show"]).waiting
 }
+
+test "a slide, and a shape before one, are skipped if the whole wall is covered in the same frame" {
+  var child = child_with(["rect 0 0 5 5 red", "slide 5 0", each("clear", "rect 0 0 10 10 red")])
+  expect child.take_turn(1000).pixels == 2 * least_cost + 100
+}
+
+test "a slide is drawn if any of the wall will be seen" {
+  var shown = child_with(["slide 1 0", "show", "clear"])
+  var partly_covered = child_with(["slide 1 0", "rect 0 0 10 9 blue"])
+  expect shown.take_turn(1000).pixels == 300 and partly_covered.take_turn(1000).pixels == 190
+}
+
+test "a skipped slide doesn't spoil the picture if its program is replaced before the cover" {
+  var child = child_with(["dot 0 0 red", "show", "slide 1 0", "dot 5 5 red", "clear"])
+  _ = child.take_turn(4 * least_cost)
+  expect child.waiting.size == 1
+  child.start_over([:run(:slide(0, 1)), :run(:show)])
+  expect child.after_turn(1000).layer.finished
+    == child_with(["dot 0 1 red", "show"]).after_turn(1000).layer.finished
+}

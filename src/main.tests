@@ -1170,3 +1170,12 @@ test "a slide that's never shown is dropped, and a new program can slide the las
     expect lit_after("third", "name Sam\nslide 0 1\nshow\n") == "5 6 r"
   })
 }
+
+test "a new program doesn't wait for old frames that each clear, draw and slide" {
+  with_club_wall(() => {
+    frames = List.filled_by(200, at => "clear\nrect 0 0 2 1 red\nslide {at % 50} 0\nshow\n")
+    send_and_exit("name Mere\n{frames.join("")}slide 1 0\n")
+    wait(500ms)
+    expect lit_after("second", "name Mere\ndot 0 0 blue\nshow\n") == "0 0 b, 49 0 r, 50 0 r"
+  })
+}

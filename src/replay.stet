@@ -66,8 +66,26 @@ spec fn replaces(job: Job, x: Int, y: Int) -> Bool {
 
 spec fn reads_draft(job: Job) -> Bool { job is :run(:show | :slide(_, _)) }
 
-pub proof fn first_job_decides(jobs: [Job]) {
+// Whether the jobs replace the whole draft before they show it, so that no slide on the way
+// matters.
+pub spec fn starts_afresh(jobs: [Job], wall: Area) -> Bool {
+  any at in 0..jobs.size {
+    replaces_all(jobs[at], wall) and every earlier in 0..at { jobs[earlier] is not :run(:show) }
+  }
+}
+
+spec fn replaces_all(job: Job, wall: Area) -> Bool {
+  job is :forget_draft
+    or (job is :run(:draw(shape, _))
+      and shape is :rectangle(_, _, _)
+      and shape.bounds(wall).contains(wall))
+}
+
+pub proof fn first_job_decides(jobs: [Job], wall: Area) {
   require jobs.size > 0
+  claim starts_afresh(jobs, wall)
+    == (replaces_all(jobs[0], wall)
+      or (jobs[0] is not :run(:show) and starts_afresh(jobs[1..], wall)))
   claim every x: Int, y: Int {
     overwrites(jobs, x, y)
       == (replaces(jobs[0], x, y) or (not reads_draft(jobs[0]) and overwrites(jobs[1..], x, y)))
@@ -120,6 +138,8 @@ pub proof fn one_frame_is_as_good(done: [Job], earlier: [Job], own: [Job], wall:
   } by {
     still_overwritten(earlier, own, x, y)
   }
+
+  claim if starts_afresh(earlier + own, wall) { starts_afresh(jobs, wall) }
 }
 
 proof fn settled_jobs_are_lines(jobs: [Job]) {
