@@ -175,6 +175,35 @@ test "a replaced program's shapes are hidden work if a later frame soon covers t
   expect club.is_caught_up(second)
 }
 
+// Random strokes are seldom big enough to be skipped, or slid so little that they stay in sight.
+const sliding_strokes: List<Stroke> = [
+  :rect(0, 0, 3, 3, :red),
+  :rect(0, 0, 4, 3, :erase),
+  :rect(0, 0, 6, 4, :blue),
+  :dot(2, 2, :green),
+  :slide(2, 1),
+  :slide(-1, 0),
+  :show,
+]
+
+test "every mix of five shapes, slides and shows gives the model's picture, however it's replaced" {
+  count = sliding_strokes.size
+  for mix in 0..count.pow(5) {
+    strokes = List.filled_by(5, at => sliding_strokes[(mix / count.pow(at)) % count])
+    finished = strokes[..(strokes.find_last_where(stroke => stroke is :show) else -1) + 1]
+    var club = model_club(turn_pixels: 24)
+    first = club.seat("Mere")
+    club.draw(first, strokes)
+    _ = club.after(mix % 4)
+
+    var replaced = copy club
+    replaced.draw(replaced.seat("Mere"), [:slide(1, 0), :show])
+    expect replaced.after(8) == model.expected([finished + [:slide(1, 0), :show]])
+    club.draw(first, [:show])
+    expect club.after(8) == model.expected([strokes + [:show]])
+  }
+}
+
 // Three of these come to less than 1,000 lines.
 type ShortProgram {
   blank_lines: Few,

@@ -7,6 +7,8 @@ pub type Who = Int where 0 <= it <= 2
 type X = Int where -2 <= it <= width + 1
 type Y = Int where -2 <= it <= height + 1
 type Extent = Int where 1 <= it <= 9
+type Right = Int where -width <= it <= width
+type Down = Int where -height <= it <= height
 
 pub table Paint | letter: Str {
   red           | "r"
@@ -20,6 +22,7 @@ pub type Stroke =
   | dot(X, Y, Paint)
   | line(X, Y, X, Y, Paint)
   | rect(X, Y, Extent, Extent, Paint)
+  | slide(Right, Down)
   | clear
   | show
 
@@ -28,6 +31,7 @@ pub fn Stroke.typed(self) -> Text {
     :dot(x, y, paint) => "dot {x} {y} {paint}"
     :line(x1, y1, x2, y2, paint) => "line {x1} {y1} {x2} {y2} {paint}"
     :rect(x, y, across, down, paint) => "rect {x} {y} {across} {down} {paint}"
+    :slide(right, down) => "slide {right} {down}"
     :clear => "clear"
     :show => "show"
   }
@@ -72,7 +76,18 @@ fn letter_at(strokes_by_child: [List<Stroke>], x: Int, y: Int) -> Text {
   letter
 }
 
+// Follows the light back through each slide, to the last stroke that painted it.
 pub fn finished_paint(strokes: [Stroke], x: Int, y: Int) -> Paint {
   finished = strokes[..strokes.find_last_where(stroke => stroke is :show) else 0]
-  finished.filter_map(stroke => stroke.paint_at(x, y)).last() else :erase
+  var column = x, row = y
+  for stroke in reverse finished {
+    if stroke.paint_at(column, row) is some(paint) { return paint }
+    if stroke is :slide(right, down) {
+      column -= right
+      row -= down
+      if not (0 <= column < width and 0 <= row < height) { break }
+    }
+  }
+
+  :erase
 }
