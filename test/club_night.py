@@ -79,9 +79,25 @@ def the_largest_panels_take_a_frame_of_noise():
         eventually("130,050 dots", lambda: [panel.lights for panel in panels] == lights)
 
 
+def the_largest_panels_slide_beside_runaways_that_slide():
+    names = [f"loop{number}" for number in range(30)]
+    with wall([*names, "Mere"], panels=2, side=255) as panels:
+        programs = [run_away(name, "slide 1 0\nslide -1 1\nshow\n") for name in names]
+        assert programs[0].recv(100).startswith(b"Whoa")
+        lines, lights = noise(510, 255)
+        with join("Mere", "dot 0 0 green\nslide 509 254\nshow\n") as mere:
+            eventually("a slide gets past 30 runaways", lambda: panels[1].at(254, 254) == GREEN, 5)
+            for program in programs:
+                program.shutdown(socket.SHUT_RDWR)
+            mere.sendall(f"{lines}slide 255 1\nshow\n".encode())
+            moved = [BLACK * 255**2, BLACK * 255 + lights[0][: -3 * 255]]
+            eventually("130,050 dots slide", lambda: [panel.lights for panel in panels] == moved)
+
+
 slow_lossy_panels_show_only_whole_frames()
 thirty_runaways_leave_a_child_their_turn()
 a_program_need_not_listen()
 a_stopped_runaway_stops_drawing()
 a_runaway_that_is_stopped_after_its_last_line_is_dropped()
 the_largest_panels_take_a_frame_of_noise()
+the_largest_panels_slide_beside_runaways_that_slide()
