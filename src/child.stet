@@ -414,9 +414,19 @@ fn is_next_hidden(waiting: Deque<Job>, wall: Area) -> Bool {
   }
 
   for later in 1..min(waiting.size, 1 + look_ahead) {
+    invariant every between in 1..later { waiting[between] is not :run(:show) }
+    invariant to_cover == wall
+      or (waiting[0] is :run(:draw(shape, _))
+        and to_cover == shape.bounds(wall)
+        and every between in 1..later { waiting[between] is not :run(:slide(_, _)) })
+
     match waiting[later] {
       :run(:draw(cover, _)) => if cover is :rectangle(_, _, _)
           and cover.bounds(wall).contains(to_cover) {
+        spec rest = waiting.items()[1..]
+        prove rest[later - 1] == waiting[later]
+        prove every between in 0..later - 1 { rest[between] == waiting[between + 1] }
+        prove if to_cover == wall { starts_afresh(rest, wall) }
         return true
       }
       :run(:slide(_, _)) => to_cover = wall

@@ -9,7 +9,7 @@ import ./color { Color }
 import ./command { Entry }
 import ./grid { Grid }
 import ./instruction { Instruction, Refusal }
-import ./replay { lines_in, replayed }
+import ./replay { draw_the_same, lines_in, replayed }
 import ./stage { Change, is_changed_by }
 import ./wall { Wall, stacked }
 

@@ -130,11 +130,6 @@ spec fn is_within_limits(member: Member, child: Child) -> Bool {
     and lines_in(child.waiting.items()) + lines_in(held_jobs(member.programs.items())) <= 1000
 }
 
-// Whether both end with the same finished frame and the same draft.
-spec fn draw_the_same(a: [Job], b: [Job], wall: Area) -> Bool {
-  every x: Int, y: Int { replayed(a, wall, x, y) == replayed(b, wall, x, y) }
-}
-
 // Whether programs that had left have gone from the front, and the rest have lost nothing by it.
 spec fn has_moved_up(
   before: Member,

@@ -16,7 +16,7 @@ pub spec fn replayed(jobs: [Job], wall: Area, x: Int, y: Int) -> Light {
     } else {
       before
     }
-    :run(:slide(right, down)) => if wall.has(x - right, y - down) {
+    :run(:slide(right, down)) => if is_on(wall, x - right, y - down) {
       Light { ..before, draft: replayed(jobs[..jobs.size - 1], wall, x - right, y - down).draft }
     } else {
       Light { ..before, draft: none }
@@ -27,12 +27,20 @@ pub spec fn replayed(jobs: [Job], wall: Area, x: Int, y: Int) -> Light {
   }
 }
 
+// `Area.has` can't be given a number of over 64 bits.
+spec fn is_on(wall: Area, x: Int, y: Int) -> Bool {
+  wall.left <= x < wall.right and wall.top <= y < wall.bottom
+}
+
 // A mistake costs only its own line: the layer is what it would have been without it.
 pub proof fn a_mistake_changes_nothing(before: [Job], after: [Job], wall: Area, x: Int, y: Int) {
   claim replayed(before + [:nothing] + after, wall, x, y) == replayed(before + after, wall, x, y)
 
   if after.size > 0 {
     a_mistake_changes_nothing(before, after[..after.size - 1], wall, x, y)
+    if after[after.size - 1] is :run(:slide(right, down)) {
+      a_mistake_changes_nothing(before, after[..after.size - 1], wall, x - right, y - down)
+    }
   }
 }
 
@@ -166,6 +174,9 @@ proof fn only_drawing_changes_the_draft(before: [Job], jobs: [Job], wall: Area, 
 
   if jobs.size > 0 {
     only_drawing_changes_the_draft(before, jobs[..jobs.size - 1], wall, x, y)
+    if jobs[jobs.size - 1] is :run(:slide(right, down)) {
+      only_drawing_changes_the_draft(before, jobs[..jobs.size - 1], wall, x - right, y - down)
+    }
   }
 }
 
@@ -183,12 +194,21 @@ proof fn still_overwritten(earlier: [Job], own: [Job], x: Int, y: Int) {
   claim if overwrites(earlier + own, x, y) { overwrites(kept(earlier, own), x, y) }
 }
 
+// Whether both end with the same finished frame and the same draft.
+pub spec fn draw_the_same(a: [Job], b: [Job], wall: Area) -> Bool {
+  every x: Int, y: Int { replayed(a, wall, x, y) == replayed(b, wall, x, y) }
+}
+
 pub proof fn same_past_same_future(a: [Job], b: [Job], later: [Job], wall: Area, x: Int, y: Int) {
-  claim if replayed(a, wall, x, y) == replayed(b, wall, x, y) {
+  require Int.min_value() <= min(x, y) and max(x, y) <= Int.max_value()
+  claim if draw_the_same(a, b, wall) {
     replayed(a + later, wall, x, y) == replayed(b + later, wall, x, y)
   }
 
   if later.size > 0 {
     same_past_same_future(a, b, later[..later.size - 1], wall, x, y)
+    if later[later.size - 1] is :run(:slide(right, down)) and is_on(wall, x - right, y - down) {
+      same_past_same_future(a, b, later[..later.size - 1], wall, x - right, y - down)
+    }
   }
 }
