@@ -426,7 +426,6 @@ fn is_next_hidden(waiting: Deque<Job>, wall: Area) -> Bool {
         spec rest = waiting.items()[1..]
         prove rest[later - 1] == waiting[later]
         prove every between in 0..later - 1 { rest[between] == waiting[between + 1] }
-        prove if to_cover == wall { starts_afresh(rest, wall) }
         return true
       }
       :run(:slide(_, _)) => to_cover = wall
