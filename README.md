@@ -76,11 +76,19 @@ A program connects by TCP and sends lines of text. examples/wall.py does that fo
 | `line X1 Y1 X2 Y2 COLOUR` | A line, with both of its ends. |
 | `rect X Y WIDTH HEIGHT COLOUR` | A filled rectangle. |
 | `clear` | Erases your whole layer. |
+| `slide DX DY` | Moves all that you've drawn so far DX lights right and DY lights down. |
 | `show` | Finishes your frame and puts it on the wall. The next frame starts as a copy of it. |
 
 A colour is red, orange, yellow, green, blue, purple, pink, brown, grey, white or black, the same in
 te reo Māori (whero, kōwhai, kākāriki and so on), or a code such as `#ff8000`. The colour `erase`
 lets the layers beneath show through. Shapes may hang off the wall.
+
+To move your picture, slide it. `slide 1 0` goes one light to the right, and negative numbers go left
+and up. Like any drawing, it's seen at the next `show`, and shapes that come after it go where their
+own numbers say. A light that nothing slides onto is erased. Whatever is over the edge of the wall
+is gone, and sliding back doesn't return it. examples/waka.py draws a waka once, and sails it across:
+
+    python3 examples/waka.py Tāne
 
 The wall answers only when it has a notice for you:
 
@@ -110,14 +118,16 @@ until the wall hangs up, as examples/wall.py does.
 ## Turns
 Every 20 ms each child gets a turn of the same number of pixels, by default as many as the wall has.
 A shape costs the lights that it touches, though a slanted line that leaves the wall may also pay
-for some that it misses. `show` costs the rectangle around what changed, and every line of text
-costs at least 8. A child saves up over several turns for something bigger than one. A longer program
-has to wait while its child has 1,024 lines queued.
+for some that it misses. `show` costs the rectangle around what changed. A slide costs the whole
+wall, as `clear` does, and so does the `show` after it. Every line of text costs at least 8. A child
+saves up over several turns for something bigger than one. A longer program has to wait while its
+child has 1,024 lines queued.
 
 Hidden work is skipped: shapes that a rectangle or `clear` soon covers in the same frame, whatever
 is off the wall or behind another layer, and frames that a slow panel has no time for. A program
 that's been replaced goes straight to the last frame that it finished, so a shape of its own that's
 soon covered is skipped even with a `show` in between. The rest is paid for in that child's turns.
+A slide, or a shape that it moves, is skipped only if the whole wall is soon covered.
 
 ## What a panel has to do
 A panel has a hidden picture, and an 8-byte *stamp* that is all zeros at power-on. The worker sends
@@ -141,8 +151,11 @@ These are proved for all inputs, of the calls that return.
   light at each step, has both of its ends, and is the same from either. `clear` reaches every
   light, on a wall of up to a million each way.
 - A shape is counted as off the wall just when none of its lights is on it.
-- Drawing, or dropping a draft, never changes the finished frame, and `show` makes it exactly the
-  draft.
+- A slide moves every light of the draft by the same amount, and changes no colour. A light that
+  nothing slides onto is erased, so nothing comes in from over the edge. A slide that has been read
+  and understood is never counted as a mistake.
+- Drawing, sliding or dropping a draft never changes the finished frame, and `show` makes it exactly
+  the draft.
 - The picture that's worked out for a panel is the finished frames that are in sight, stacked in the
   leader's order. Where a child has erased, it's what it would be without them. Each light of the
   wall is on just one panel.
