@@ -283,7 +283,7 @@ pub fn Child.take_turn(edit self, allowance: Size) -> Turn {
       old @turns_behind + 1
     }
 
-  claim @lines_sent == old @lines_sent
+  claim @lines_sent == old @lines_sent and @left_over <= old @left_over
 
   // What can be seen changes only if the result says so.
   claim result.has_new_frame or @layer.finished == old @layer.finished
