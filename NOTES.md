@@ -47,7 +47,7 @@ None.
 - `slide DX DY` moves the child's unfinished frame, erased lights and all. What goes over the edge is
   gone, and a light that nothing slides onto is erased. No distance within the limits is a mistake.
 - Every slide costs as much as `clear`, even `slide 0 0`. A replaced program's slides are still paid
-  for, so 500 of them can hold up that child's next program for 10 seconds.
+  for unless the whole wall is soon covered, so 500 can hold up that child's next one for 10 seconds.
 - A finished frame stays when its program ends. An unfinished one is dropped.
 - A child is too fast once they haven't caught up for 100 turns, or about two seconds. A turn that
   began with a full queue doesn't count as catching up. A program is too fast, and is told so, once
