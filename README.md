@@ -144,85 +144,93 @@ drawn or not, unless a brush doesn't fit on it. An idle panel gets an empty pack
 which is how a restart is noticed.
 
 ## What's proved and what's tested
-These are proved for all inputs, of the calls that return.
+The rules below are proved for every input, as long as the code doesn't panic or hang. They start
+from lines and commands that have been read and understood. A child's *draft* is their unfinished
+frame, and their *queue* is their lines that are waiting for a turn.
 
 **Drawing** (shape.stet, layer.stet, wall.stet, coach.stet)
-- A shape puts its ink, or erases, on just its own lights of the draft. A line has the nearest
-  light at each step, has both of its ends, and is the same from either. `clear` reaches every
+- A shape colours or erases its own lights in the draft, and no others. A line has the nearest
+  light at each step, has both of its ends, and is the same drawn from either. `clear` reaches every
   light, on a wall of up to a million each way.
-- A shape is counted as off the wall just when none of its lights is on it.
+- A shape counts as off the wall just when none of its lights is on it.
 - A slide moves every light of the draft by the same amount, and changes no colour. A light that
-  nothing slides onto is erased, so nothing comes in from over the edge. A slide that has been read
-  and understood is never counted as a mistake.
-- Drawing, sliding or dropping a draft never changes the finished frame, and `show` makes it exactly
-  the draft.
+  nothing slides onto is erased, so nothing comes in from over the edge. A slide of up to a million
+  lights each way is never a mistake.
+- Drawing, sliding or dropping a draft never changes the finished frame. `show` makes the finished
+  frame exactly the draft.
 - The picture that's worked out for a panel is the finished frames that are in sight, stacked in the
   leader's order. Where a child has erased, it's what it would be without them. Each light of the
   wall is on just one panel.
 
 **A child's lines** (child.stet, replay.stet)
-- Queued lines take their turns in order, and the finished frame is always what those that have had
-  theirs give when every one is drawn. So skipping hidden work never changes the picture, nothing
-  after a `show` is seen before the next, and a mistake changes no light.
-- A child is never charged more than their turns have been worth, and loses none of a turn while
-  they have work waiting. A turn ends only at a line that what's left can't pay for. If no more
-  lines come, the queue is empty once the turns have been worth a whole wall (or 8) for each line.
+- Queued lines are drawn in order, and skipping hidden work never changes the finished frame.
+- Nothing after a `show` is seen before the next one, and a mistake changes no light.
+- A child never spends more pixels than their turns have given them, and loses none while they have
+  lines waiting. A turn stops early only at a line that they can't yet pay for.
+- If no more lines come, the queue empties. That takes at most a whole wall's worth of pixels for
+  each line, or 8 on a tiny wall.
 
-**Short programs** (child.stet, replay.stet, club.stet, member.stet). These start from the lines that
-have been read. That every line which reaches the wall is read is only tested.
-- A short program's lines are kept when it breaks off or is replaced, however fast it was, unless
-  the child has over 1,000 waiting or is wiped. A longer one never costs an earlier one its lines,
-  unless over 1,000 are waiting.
-- A program that has only broken off keeps all of its frames, if it keeps any. One that's replaced
-  shows none but its last, and that's the picture that drawing them all would have given. Nothing
-  that it left unfinished gets into the next program's frame.
-- A child's programs count in the order that they joined, and their lines never interleave. Lines
-  are held back only while an earlier program has yet to leave, and it can't add any after that.
+**Short programs** (child.stet, replay.stet, club.stet, member.stet)
+- A short program's lines are kept when it stops or is replaced, however fast it was, unless the
+  child has over 1,000 waiting or is wiped. That's proved when the child's other programs are short
+  too. That its lines are kept when it takes over from a longer one is only tested.
+- Stopping or replacing a longer program never drops an earlier one's queued lines, unless over
+  1,000 are waiting.
+- If a program's lines are kept and nothing replaces it, all of its frames play. If it's replaced,
+  only its last one does, and that's the picture that drawing them all would have given.
+- Nothing that a program left unfinished gets into the next program's frame.
+- A child's programs are drawn in the order that they joined, and their lines never mix. A new
+  program's lines are held only until the earlier ones have left, and those can't add any later.
 - Earlier programs never leave more than 1,000 lines in the queue.
+- A program never counts as too fast while its lines wait behind an earlier program's.
 
-**Each other** (club.stet, which is what the worker calls)
-- Joining, sending a line, finishing or leaving changes nothing of another child's: not their layer,
-  queue, savings, seat or notices.
-- A program is never counted as too fast while its lines wait behind an earlier program's.
-- In a round, each child gets exactly as far as they would alone. That's counted in pixels, and not
-  in the computer's time.
+**Other children** (club.stet)
+- When a program joins, sends a line or leaves, nothing of another child's changes: not their layer,
+  queue, saved pixels, programs or notices.
+- In each round of turns, every child gets exactly as far as they would alone. That's counted in
+  pixels, and not in the computer's time.
 
-**The leader** (leader.stet, stage.stet, club.stet, wall.stet). These start from a command that has
-been read and understood, and from the children's lines that have been read.
-- No command changes a child's layer, queue, savings or seat, or the size of a turn, except a wipe
-  of that child. So a child who is out of sight gets just as far in each round.
-- Each command rearranges the layers as the table above says, and in no other way. Every child has
-  just one place, and one who is added starts at the front with nothing drawn.
+**The leader** (leader.stet, stage.stet, club.stet, wall.stet)
+- No command changes a child's layer, queue, saved pixels or programs, except a wipe of that child.
+  None changes the size of a turn. So a child who is out of sight draws just as fast.
+- `front`, `back`, `spotlight` and `together` do what the table above says, and nothing else. `hide`
+  and `unhide` move no layer, and hide or put back nobody else. That they hide the named child and
+  put them back, every time, is only tested.
+- Every child has just one place, and one who is added starts at the front with nothing drawn.
 - The layers in sight are the one in the spotlight, or else all that aren't hidden. A hidden child
-  is never in the spotlight. The child who is found for `who` is the front one of those with a
-  colour at that light.
+  is never in the spotlight.
+- `who` finds the front layer, of those in sight, that has a colour at that light. That it answers
+  with that child's name is only tested, as is the answer to `list`.
 - A command is refused just when its name is unknown or taken, its light is off the wall, or its
   spotlight is on a hidden child. A refusal changes nothing, and nor do `list` and `who`.
-- A wipe leaves both of the child's frames empty, nothing waiting and the child not behind. No line
-  from a program that had joined by then is ever queued again.
-- Any change to the frames or their arrangement changes the number that the painters watch.
+- A wipe empties the child's finished frame, draft and queue, and they no longer count as too fast.
+  No line from a program that had joined by then is ever queued again.
+- Any change to a finished frame, or to how the layers are arranged, marks the picture as changed.
 - The code that talks to a child's program can't give a leader's command, and nothing that a program
   does adds a child or rearranges the layers.
 
-**Panels** (delivery.stet, on top of link.stet, plan.stet, packet.stet and panel.stet)
-- The worker's packets only ever change a panel's lights to the whole of a picture that it chose for
-  that panel, however packets and answers are lost, repeated or late, and whenever the panel or the
-  worker restarts. A late packet can bring an earlier picture back to a panel that has restarted.
-- After any of that, once packets get through and their answers are heard, the panel shows the
-  latest picture. That takes the packets already queued, and then at most two updates or checks.
+**Panels** (delivery.stet, link.stet, plan.stet, packet.stet, panel.stet)
+- The worker's packets only ever put a whole picture on a panel's lights, and it's one that the
+  worker chose for that panel. That's so however packets and answers are lost, repeated or late, and
+  whenever the panel or the worker restarts. It needn't be the latest picture: a late packet can
+  bring back an earlier one, even a wiped one, on a panel that has restarted.
+- Once packets and answers get through again, the panel shows the latest picture. That takes the
+  packets that were already waiting, and then at most two more updates or idle checks.
 - A packet has the bytes that are given above, and at most 512. Packets and answers read back as
   they were written.
 
-Those proofs take for granted that a panel does what panel.stet does, that packets aren't damaged
-on the way, and that two runs of the worker never use the same stamp. Each starts from one of 2^62
-at random. They're about the real link, but delivery.stet stands in for the loop that drives it.
+The proofs about panels assume that a panel behaves as panel.stet does, that packets aren't damaged
+on the way, and that two runs of the worker never use the same stamp. Each run picks its first stamp
+at random, from 2^62.
 
 **Only tested**
-- That loop, in painter.stet: asking for a new picture, resending at the panel's pace, hearing its
-  answers, and checking an idle panel.
+- The loop that keeps a panel painted, in painter.stet: asking for a new picture, resending at the
+  panel's pace, hearing its answers, and checking an idle panel. The proofs use delivery.stet in its
+  place.
 - Reading a program's lines and working out what they say, and noticing that it has gone.
-- Reading all that has arrived from a program that has gone or been replaced, and having it leave
-  without waiting for more. Counting its unread lines, and the order in which names are read.
+- Reading every line that has reached the wall from a program that has gone or been replaced, and
+  not waiting for more. Counting its unread lines, and the order in which names are read.
+- Which spellings count as the same name, for a program and for the leader.
 - Reading the leader's lines and working out what they say, and the words of each answer. That
   waiting for a command, or a flood of them, doesn't delay drawing or stopping.
 - Telling a program that it's hidden, put back or wiped, and hanging up on it. That those notices
