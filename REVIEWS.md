@@ -60,3 +60,84 @@ README.md or NOTES.md allows each of these, but they could hurt.
   worker with 1,024 file descriptors. Another child still connected and drew at once.
 - Ctrl-C on a sliding loop (it stopped in 5 s), killing and restarting a busy worker, junk sent to a
   pretend panel, and examples/maunga.py and examples/waka.py.
+
+## 2027-01-09, second review, at 8c1530d
+Two more bugs, and four gaps for the owner to decide. The code hasn't changed since the review above,
+so its findings stand. Everything was seen with the built worker on real sockets, on two 32 by 32
+panels unless another wall is given.
+
+### Bug 1: short programs that follow each other quickly lose their pictures, within the limit
+Run the wall for Sam, and then this, which uses one connection for each row:
+
+```python
+import socket
+for y in range(12):
+    row = "".join(f"dot {x} {y} red\nshow\n" for x in range(64))
+    with socket.create_connection(("127.0.0.1", 7000)) as s:
+        s.sendall(f"name Sam\n{row}".encode())
+```
+
+**Right answer:** 12 red rows. Each program is short and has no mistake, so rule 7 in NOTES.md keeps
+its last frame unless Sam has over 1,000 lines waiting. NOTES.md says that waiting lines leave out
+"a replaced program's blank lines, mistakes, earlier `show`s and unfinished frame". So each replaced
+row counts 65, and at most 11 × 65 + 128 = 843 are waiting, even if nothing has been drawn yet.
+
+**What it did:** 8 to 11 of the rows never appeared, in 16 runs of 20. Most often only rows 8 to 11
+were lit. The leader's log was empty. If the worker was paused while the script ran, rows 0 to 7 were
+lost in all 20. All 12 rows appeared in 20 runs of 20 with a sleep of 1 ms between rows, and also
+with one `show` for each row, which is the same 65 lines.
+
+It can happen with just 24 lines waiting. Three programs ran back to back: a dot, `show` and 990 blank
+lines; then a dot and `show`, ten times; then a dot and `show`. The first two pictures were lost in 29
+runs of 30. All three listened until the wall hung up, and none was told of any loss.
+
+### Bug 2 (small): a child who has sent `show` is told to send it
+```python
+import socket
+s = socket.create_connection(("127.0.0.1", 7000))
+rects = "".join(f"rect {i % 32} {i % 15} 32 16 red\n" for i in range(2500))
+s.sendall(f"name Sam\n{rects}show\n".encode())
+s.shutdown(socket.SHUT_WR)
+print(s.makefile().read())
+```
+
+**Right answer:** only the notices about being too fast. NOTES.md gives the reminder to "a child who
+hasn't sent `show` five seconds after drawing", and this one sent it within a millisecond.
+
+**What it did:** it also said "Nobody can see your new drawing yet. When it's ready, send: show",
+which sends the child looking for a mistake that isn't there. The picture appeared after 13 s.
+100,000 random dots and a `show` got the same reminder.
+
+### Known gaps, for the owner to decide
+1. **A picture that's sent over many connections is mostly thrown away, with no notice.** With a
+   connection for each of 32 rows (64 dots and one `show`), the top half was lost in 20 runs of 20.
+   With one for each of the 2,048 dots, as a beginner's `dot()` helper might do, only 44 to 545
+   appeared. README.md allows this, since over 1,000 lines were waiting, but the whole picture is
+   under half a second's drawing. Should it be kept, or the leader's log say that it was dropped?
+2. **A panel can stay dark for 15 s after it's back.** One stalled for 20 s, answered its backlog, and
+   was then switched off for 2 s, as a leader might do to a frozen panel. It was repainted 15 s after
+   it came on, or 9 s after a stall of 5 s. After a plain outage of 40 s it took 0.3 s. A panel whose
+   answers all arrive twice is hit too: with 30% of packets lost a dot took up to 14 s, and with 50%
+   over a minute, with no word in the log that it was quiet. With 50% lost and no repeats, the worst
+   was 5.5 s. NOTES.md lets the wait grow to 64 times `--ack-timeout`. Is that too long?
+3. **One child's noisy loop slows everyone on that panel,** as README.md says. With panels that take
+   50 ms over a packet, Mere's dot took 0.06 s alone and 0.5 s beside Sam's loop of random dots. On
+   64 by 64 panels it took 3 s, and `hide Sam` took 1.5 s to show. Is that "hogging the wall"?
+4. **A name with a space trips up the examples.** `python3 examples/maunga.py Te Aroha` ends in a
+   Python traceback, "not enough values to unpack". README.md adds Te Aroha without quotes in the
+   leader's example, and never says that she needs them here.
+
+### Also tried, with nothing found
+- The order of 300 programs from one child, with the worker idle, paused, or busy with 30 loops. 256
+  programs in a row whose `show` has no newline.
+- Another child's speed beside loops of fills, diagonals, long lines, odd Unicode and new programs,
+  on five walls up to 2,040 by 255. The worst was diagonals on the largest, which made 1.0 s of
+  drawing take 1.6 s.
+- An idle child with an unfinished frame, while 3,000 connections flooded a worker with 256 file
+  descriptors. She kept her connection and her frame.
+- Walls of several rows, panels of 7 by 5 and 1 by 255, 256 panels, IPv6, a host name, a host that
+  doesn't exist, and late answers. A pretend wall of 2 by 2 panels of odd height, and a port in use.
+- `--controls` with its input, output or log closed, and on a terminal that's stopped by Ctrl-S.
+- The examples with a wrong name, and when they're wiped, replaced, interrupted or the wall stops.
+- 24,000 programs among the leader's commands, and a dead panel retried for 20 s with
+  `--ack-timeout 1ms`. No file descriptors leaked, and memory stayed under 4 MB.
