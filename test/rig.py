@@ -99,3 +99,14 @@ def eventually(what, condition, seconds=40):
         assert time.monotonic() - start < seconds, f"never happened: {what}"
         time.sleep(0.01)
     print(f"{what}: {time.monotonic() - start:.2f} s")
+
+
+def lit(panels):
+    """The colour of each light that isn't dark, for panels that are side by side."""
+    return {
+        (at * panel.side + x, y): panel.at(x, y)
+        for at, panel in enumerate(panels)
+        for y in range(panel.side)
+        for x in range(panel.side)
+        if panel.at(x, y) != BLACK
+    }
