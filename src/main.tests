@@ -738,6 +738,40 @@ test "a child's programs end as if each had been drawn in full before the next" 
   })
 }
 
+// A real computer resets the connection if the program leaves anything unread.
+fn exit_without_reading(program: net.Conn) {
+  if Net.peek(program) is :quiet { Net.close(program) } else { net.reset(program) }
+}
+
+type Stop = exits | half_closes | crashes
+type Seconds = Int where 0 <= it <= 7
+
+test "a short program keeps its last frame, whatever it was told and however it stops" (
+  frame: Strokes,
+  has_typo: Bool,
+  has_newline: Bool,
+  pause: Seconds,
+  stop: Stop,
+  is_replaced: Bool,
+) {
+  with_worker(() => {
+    strokes = frame + [:dot(0, 0, :red)]
+    (typo, newline) =
+      (if has_typo { "dot 1 1 rde\n" } else { "" }, if has_newline { "\n" } else { "" })
+    program = connect_and_send("name Mere\n{typo}{typed(strokes)}show{newline}")
+    wait(10ms + 1s * pause)
+    match stop {
+      :exits => exit_without_reading(program)
+      :half_closes => Net.shutdown(program)
+      :crashes => net.reset(program)
+    }
+
+    if is_replaced { send_and_exit("name Mere\n") }
+    wait(2s)
+    expect Panels.lights() == model.expected([strokes + [:show]])
+  })
+}
+
 test "a program that's replaced is still told of its mistakes, and half a line doesn't count" {
   with_worker(() => {
     first = connect_and_send("name Mere\ndot 0 0 red\nshow\n\n\noops\ndot 1 0 red\nshow")
