@@ -39,7 +39,9 @@ None.
 - Commands wait while their answers go unread, but still work if the output is closed. A line that's
   cut short by SIGTERM or a failed read isn't obeyed. A name is listed with single spaces.
 - A child has one program at a time. A new one takes over, and the old one is told and hung up on,
-  once the lines that have reached the wall have been read. Half a line doesn't count.
+  once the lines that have reached the wall have been read.
+- A last line with no newline counts once its program has ended, whatever notices it left unread.
+  Half a line from a program that's replaced while it's still connected doesn't count.
 - Each program that's replaced gets its own last frame shown, so hundreds of short ones that each
   fill the wall can hold up that child's next one for 20 seconds.
 - A program that ends partway through its first line, or stops there for ten seconds, is told what

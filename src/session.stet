@@ -149,8 +149,6 @@ fn Session.read_line(
         return :read_some
       }
       :closed | :aborted => {
-        // The leader's news turns an ordinary exit into a reset, if the program doesn't read it.
-        if reason is :aborted and not @leader_news.was_told { fail reason }
         last = connection.buffered()  // It had no newline.
         if not last.is_empty() and not @is_in_long_line {
           Shared.submit(
@@ -159,6 +157,8 @@ fn Session.read_line(
           )
         }
 
+        // The leader's news turns an ordinary exit into a reset, if the program doesn't read it.
+        if reason is :aborted and not @leader_news.was_told { fail reason }
         Shared.finish(@seat)
         return :ended
       }
