@@ -1,7 +1,7 @@
 #!/usr/bin/env python3
 """Tries programs that exit without reading their notices, which resets a real connection."""
-import time
-from rig import GREEN, RED, eventually, join, lit, wall
+import fcntl, socket, termios, time
+from rig import GREEN, RED, eventually, join, lit, run_away, wall
 
 
 def club_wall():
@@ -27,7 +27,39 @@ def half_a_line_counts_only_if_its_program_has_ended():
             eventually("the next program", lambda: lit(panels) == {**row, (1, 1): GREEN}, 2)
 
 
+def has_sent_everything(program):
+    return fcntl.ioctl(program, termios.TIOCOUTQ, bytes(4)) == bytes(4)
+
+
+def a_mistake_costs_a_longer_program_only_that_line(dots):
+    picture = {(at % 64, at // 64): RED for at in range(dots)}
+    lines = "".join(f"dot {x} {y} red\n" for x, y in picture)
+    for seconds in [0, 0.01, 0.03, 0.05, 0.1]:
+        with club_wall() as panels:
+            with join("Sam", f"dot 64 0 red\n{lines}show\n") as sam:
+                while not has_sent_everything(sam):
+                    time.sleep(0.001)
+                time.sleep(seconds)
+            eventually(f"{dots} dots, {seconds} s", lambda: lit(panels) == picture, 2)
+
+
+def a_loop_with_a_mistake_stops_when_it_is_killed(seconds):
+    with club_wall() as panels:
+        shows = []
+        panels[0].on_show = lambda _: shows.append(time.monotonic())
+        with run_away("Sam", "dot 64 0 red\nrect 0 0 64 32 red\nshow\nclear\nshow\n") as sam:
+            time.sleep(seconds)
+            sam.shutdown(socket.SHUT_WR)  # Closing alone wouldn't interrupt its thread.
+        killed = time.monotonic()
+        eventually("the wall is still", lambda: time.monotonic() - shows[-1] > 1, seconds=8)
+        assert shows[-1] - killed < 6
+
+
 a_last_line_needs_no_newline("dot 1 1 rde\n", seconds=1)
 a_last_line_needs_no_newline("dot 64 0 red\n", seconds=1)
 a_last_line_needs_no_newline("", seconds=6)
 half_a_line_counts_only_if_its_program_has_ended()
+for dots in [2040, 1010, 1500, 2048]:
+    a_mistake_costs_a_longer_program_only_that_line(dots)
+a_loop_with_a_mistake_stops_when_it_is_killed(seconds=1)
+a_loop_with_a_mistake_stops_when_it_is_killed(seconds=3)
