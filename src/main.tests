@@ -772,6 +772,32 @@ test "a short program keeps its last frame, whatever it was told and however it 
   })
 }
 
+type Hundreds = Int where 0 <= it <= 25
+
+// Mere sends the same as Sam at the same time, with a blank line in place of his mistake.
+test "a program that exits keeps whatever it would have kept without its mistake" (
+  length: Hundreds,
+  pause: Tenths,
+) {
+  (mistake, turn) = (each("dot 0 0 rde", "dot 6 0 red"), each(64, 128))
+  place = each(0, 50 * length, 100 * length, 100 * length + 2)
+  listens_at_first = each(false, true)
+  settings = "{arguments} --turn {turn}"
+  scenarios.run(main, settings: settings.words().list(), beside: run_panels, () => {
+    programs = [("Sam", 0, mistake), ("Mere", 1, "")].map(((name, x, line)) => {
+      var lines: List<Text> = List.filled(100 * length + 1, "dot {x} 0 red") + ["show"]
+      lines.insert(place, line)
+      connect_and_send("name {name}\n{lines.join("\n")}\n")
+    })
+
+    wait(10ms + 100ms * pause)
+    if listens_at_first { _ = tasks.map(programs, program => heard_so_far(program)) }
+    for program in programs { exit_without_reading(program) }
+    wait(7s)
+    expect Panels.lights().starts_with("r") or Panels.lights() == dark
+  })
+}
+
 test "a program that's replaced is still told of its mistakes, and half a line doesn't count" {
   with_worker(() => {
     first = connect_and_send("name Mere\ndot 0 0 red\nshow\n\n\noops\ndot 1 0 red\nshow")
