@@ -11,7 +11,8 @@ None.
 3. When I erase, whatever is beneath shows through. I can't change anyone else's layer.
 4. Someone else's endless loop never takes my turn.
 5. Skipping hidden work never changes the picture.
-6. A mistake costs me only that line, and I'm told about it kindly.
+6. A mistake costs me only that line, of those that reached the wall, even if I never read my
+   notices. I'm told about it kindly.
 7. If my program is short, the last frame that it finished goes on my layer, however it ends, unless
    I have over 1,000 lines waiting or the leader wipes me.
 8. Nothing that my old program left unfinished is ever seen.
@@ -29,7 +30,6 @@ None.
   unhidden, and when it starts while they're hidden. Hiding the child in the spotlight ends it.
 - That notice waits while the program has lines that the wall hasn't taken, until it's too fast or
   gets another notice. One that starts while hidden isn't told for 0.1 s, unless it ends sooner.
-  After that notice, a broken connection counts as an ordinary exit, since it may be the cause.
   The program is told even though its own computer may then drop lines that it hasn't sent yet.
 - A wipe empties a child's frames, drops all of their waiting lines, and hangs up on their programs.
   They keep their place, and stay hidden or in the spotlight. A wiped program that's still sending
@@ -58,8 +58,11 @@ None.
   dropped if the child is too fast or 1,000 are waiting. Otherwise they're still drawn.
 - A child's waiting lines leave out names, and a replaced program's blank lines, mistakes, earlier
   `show`s and unfinished frame. A line that's too long counts once, whatever its size.
-- A program that's too fast and exits without listening counts as broken, at its next notice that
-  isn't the leader's. That is how Ctrl-C stops a long loop's backlog within seconds.
+- A program that's too fast and exits without listening counts as broken, at its next notice. That
+  is how Ctrl-C stops a long loop's backlog within seconds.
+- Once a program has been told of a mistake, or that it's hidden or put back, a broken connection
+  counts as an ordinary exit, since that notice may be the cause. It then counts as broken only when
+  its latest notice is that it's too fast, so such a loop can take five seconds longer to stop.
 - Black is a colour, and hides what's beneath. A light that nobody has drawn on is dark.
 - Each panel changes by itself, so neighbours may briefly show different finished frames.
 - Every five seconds, a program is told of at most five mistakes, then how many more there were, and

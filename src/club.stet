@@ -314,6 +314,10 @@ pub fn Club.has_news(self, seat: Seat) -> Bool {
   @has_to_stop(seat) or @program(seat)?.coach.has_notices() == true
 }
 
+pub fn Club.has_made_mistake(self, seat: Seat) -> Bool {
+  @program(seat)?.coach.has_seen_mistake == true
+}
+
 // How often the child has been hidden or put back.
 pub fn Club.switches(self, seat: Seat) -> Size { @wall.stage.switches[seat.who] }
 

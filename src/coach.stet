@@ -10,12 +10,16 @@ pub const period = 250
 const problems_per_period = 5
 const max_quoted_bytes = 30
 
+pub const too_fast =
+  "Whoa, you're drawing faster than the wall can keep up! Try a short sleep in your loop."
+
 pub type Coach {
   wall: Area,
   notices: Text = "",
   line_number: Size = 1,  // The first line was the child's name.
   round: Size = 0,
   problems: Size = 0,  // in this period
+  pub readonly has_seen_mistake: Bool = false,
   next_speed_notice: Size = 0,
   unshown_since: Size? = none,  // the round of the first drawing since the last `show`
 }
@@ -61,7 +65,7 @@ pub fn Coach.see_round(edit self, is_too_fast: Bool) {
   if @round % period == 0 { @sum_up_problems() }
   if is_too_fast and @round >= @next_speed_notice {
     @next_speed_notice = @round + period
-    @tell("Whoa, you're drawing faster than the wall can keep up! Try a short sleep in your loop.")
+    @tell(too_fast)
   }
 
   if @unshown_since is some(since) and @round - since == period {
@@ -78,6 +82,7 @@ pub fn Coach.see_end(edit self) {
 }
 
 fn Coach.point_out(edit self, problem: Str) {
+  @has_seen_mistake = true
   @problems += 1
   if @problems <= problems_per_period { @tell(problem) }
 }

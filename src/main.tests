@@ -743,6 +743,12 @@ fn exit_without_reading(program: net.Conn) {
   if Net.peek(program) is :quiet { Net.close(program) } else { net.reset(program) }
 }
 
+// It also resets a closed connection when a notice comes, which the simulated network doesn't.
+fn reset_at_next_notice(program: net.Conn) {
+  var heard = List<u8>()
+  if tasks.limit_waits(7s, () => Net.read(program, edit heard, 1)) is :ok(_) { net.reset(program) }
+}
+
 type Stop = exits | half_closes | crashes
 type Seconds = Int where 0 <= it <= 7
 
@@ -778,11 +784,12 @@ type Hundreds = Int where 0 <= it <= 25
 test "a program that exits keeps whatever it would have kept without its mistake" (
   length: Hundreds,
   pause: Tenths,
+  is_typo: Bool,
+  listens_at_first: Bool,
 ) {
-  (mistake, turn) = (each("dot 0 0 rde", "dot 6 0 red"), each(64, 128))
+  mistake = if is_typo { "dot 0 0 rde" } else { "dot 6 0 red" }
   place = each(0, 50 * length, 100 * length, 100 * length + 2)
-  listens_at_first = each(false, true)
-  settings = "{arguments} --turn {turn}"
+  settings = "{arguments} --turn {each(64, 128)}"
   scenarios.run(main, settings: settings.words().list(), beside: run_panels, () => {
     programs = [("Sam", 0, mistake), ("Mere", 1, "")].map(((name, x, line)) => {
       var lines: List<Text> = List.filled(100 * length + 1, "dot {x} 0 red") + ["show"]
@@ -792,9 +799,28 @@ test "a program that exits keeps whatever it would have kept without its mistake
 
     wait(10ms + 100ms * pause)
     if listens_at_first { _ = tasks.map(programs, program => heard_so_far(program)) }
-    for program in programs { exit_without_reading(program) }
+    _ = tasks.map(programs, program => reset_at_next_notice(program))
     wait(7s)
     expect Panels.lights().starts_with("r") or Panels.lights() == dark
+  })
+}
+
+type Rounds = Int where 0 <= it < 250
+
+// Notices of each kind come every 250 rounds, so the pause decides which kind it hears last.
+test "a loop of mistakes stops within six seconds of being killed, whenever it began" (
+  lifetime: Seconds,
+  pause: Rounds,
+) {
+  with_worker(() => {
+    program = connect_and_send("name Mere\n")
+    wait(20ms * each(pause, 147, 150))
+    expect Net.write(program, "oops\nrect 0 0 6 4 red\nshow\nclear\nshow\n".repeat(1500)) is :sent
+    wait(10ms + 1s * lifetime)
+    exit_without_reading(program)
+    wait(6s)
+    lights = Panels.lights()
+    expect consistently(1s, () => Panels.lights() == lights)
   })
 }
 

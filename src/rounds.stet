@@ -20,6 +20,7 @@ pub shared port Shared = Club {
   submit,
   finish,
   has_news,
+  has_made_mistake,
   switches,
   take_notices,
   play_round,

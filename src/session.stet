@@ -5,6 +5,7 @@ import tasks
 import server/listener { Connection }
 import ./child { max_short_lines }
 import ./club { Seat }
+import ./coach
 import ./command { Entry, max_line_bytes }
 import ./leader_news { LeaderNews }
 import ./rounds { Shared, club_changed }
@@ -14,6 +15,9 @@ const first_line_timeout = 10s
 
 // How long a wiped program has to read its last notice, before it's reset if it's still sending.
 const time_to_hear = 500ms
+
+// How long the reset may take to come back, when a notice is sent to a program that has exited.
+const time_to_reset = 100ms
 
 const ask_for_name =
   "Kia ora! Please start with a line that says who you are, like this: name Mere\n"
@@ -40,7 +44,7 @@ unique type Session {
   seat: Seat,
   socket: net.ConnId,
   leader_news: LeaderNews,
-  was_leader_last: Bool = false,  // whether the last notice was only the leader's news
+  excused_until: MonotonicTime? = none,  // none until it's next told that it's too fast
   is_in_long_line: Bool = false,
   is_deaf: Bool = false,
   unsent: List<u8> = [],  // the rest of a notice that the network had no room for
@@ -157,8 +161,7 @@ fn Session.read_line(
           )
         }
 
-        // The leader's news turns an ordinary exit into a reset, if the program doesn't read it.
-        if reason is :aborted and not @leader_news.was_told { fail reason }
+        if reason is :aborted and not @has_excuse() { fail reason }
         Shared.finish(@seat)
         return :ended
       }
@@ -176,10 +179,7 @@ fn Session.read_line(
 // has gone.
 fn Session.wait_until(edit self, is_ready: fn() -> Bool) -> Bool fails listener.EndReason {
   while not Shared.has_to_stop(@seat) {
-    if Shared.has_news(@seat) or @leader_news.is_due() {
-      @was_leader_last = not Shared.has_news(@seat)
-      @say(@take_notices())
-    }
+    if Shared.has_news(@seat) or @leader_news.is_due() { @pass_on_notices() }
 
     // When a runaway loop is stopped, the network still holds a great many of its lines.
     if Shared.is_too_fast(@seat) and @has_gone() { return false }
@@ -191,9 +191,26 @@ fn Session.wait_until(edit self, is_ready: fn() -> Bool) -> Bool fails listener.
   false
 }
 
-// A connection that the leader's news may have broken gets the same time as if it hadn't been sent.
+// An unread notice turns an ordinary exit into a reset. Neither a mistake nor the leader may cost a
+// child their picture, so after a notice about either, a reset says no more than an exit does.
+fn Session.has_excuse(self) -> Bool { @leader_news.was_told or Shared.has_made_mistake(@seat) }
+
+fn Session.is_broken(self) -> Bool { @is_deaf or Net.peek(@socket) is :broken }
+
 fn Session.has_gone(self) -> Bool {
-  not @was_leader_last and (@is_deaf or Net.peek(@socket) is :broken)
+  @is_broken() and (not @has_excuse() or (@excused_until is some(end) and Clock.monotonic() >= end))
+}
+
+// An excuse lasts until being told that it's too fast would have broken the connection anyway.
+fn Session.pass_on_notices(edit self) {
+  notices = @take_notices()
+  if notices.contains(coach.too_fast) {
+    @excused_until = Clock.monotonic() + time_to_reset
+  } else if not @is_broken() {
+    @excused_until = none
+  }
+
+  @say(notices)
 }
 
 fn Session.take_notices(edit self) -> Text {

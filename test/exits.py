@@ -43,6 +43,19 @@ def a_mistake_costs_a_longer_program_only_that_line(dots):
             eventually(f"{dots} dots, {seconds} s", lambda: lit(panels) == picture, 2)
 
 
+def a_mistake_costs_nothing_to_a_program_that_is_almost_too_fast():
+    # At 16 lines a turn, these end just before and just after they're told that they're too fast.
+    lengths = range(1560, 1680, 8)
+    names = [f"{kind}{dots}" for dots in lengths for kind in ["blank", "typo"]]
+    with wall([*names, "--turn", "128"], panels=1, side=32) as [panel]:
+        for x, dots in enumerate(lengths):
+            for y, (kind, line) in enumerate([("blank", ""), ("typo", "oops")]):
+                join(f"{kind}{dots}", f"{line}\n" + f"dot {x} {y} red\n" * dots + "show\n").close()
+        eventually("the shortest is drawn", lambda: panel.at(0, 0) == panel.at(0, 1) == RED, 10)
+        time.sleep(1)
+        assert all(panel.at(x, 1) == RED for x in range(32) if panel.at(x, 0) == RED)
+
+
 def a_loop_with_a_mistake_stops_when_it_is_killed(seconds):
     with club_wall() as panels:
         shows = []
@@ -61,5 +74,6 @@ a_last_line_needs_no_newline("", seconds=6)
 half_a_line_counts_only_if_its_program_has_ended()
 for dots in [2040, 1010, 1500, 2048]:
     a_mistake_costs_a_longer_program_only_that_line(dots)
+a_mistake_costs_nothing_to_a_program_that_is_almost_too_fast()
 a_loop_with_a_mistake_stops_when_it_is_killed(seconds=1)
 a_loop_with_a_mistake_stops_when_it_is_killed(seconds=3)
