@@ -974,6 +974,23 @@ test "the leader can move a layer after its child has gone home" {
   })
 }
 
+test "a name with an arrow key in it is refused, and a tab is a space" {
+  with_leader(names: "Sam Mere", worker => {
+    answer = ask(worker, "add Aroah\u{1b}[D\u{1b}[Dha")
+    expect is_refusal(answer) and answer.contains("arrow key") and not answer.contains("\u{1b}")
+    expect ask(worker, "list") == "ok: Sam, Mere"
+    expect ask(worker, "add Te\tAroha\nlist") == "ok\nok: Sam, Mere, Te Aroha"
+  })
+}
+
+test "a wall won't start with an arrow key in a name" {
+  scenarios.run(main, autostart: false, () => {
+    result = run_command("run --listen 127.0.0.1:8090 --panel a:1 Sam Aroah\u{1b}[Dha")
+    expect result.exit_code == 2 and result.stderr.contains("control character")
+    expect not result.stderr.contains("\u{1b}")
+  })
+}
+
 test "a latecomer is added at the front, and a move keeps an unfinished frame" {
   with_leader(worker => {
     _ = send("tane", "name Tāne\nrect 0 0 2 1 blue\nshow\ndot 2 0 blue\n")
