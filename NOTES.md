@@ -34,6 +34,8 @@ None.
 - A wipe empties a child's frames, drops all of their waiting lines, and hangs up on their programs.
   They keep their place, and stay hidden or in the spotlight. A wiped program that's still sending
   half a second later has its connection reset.
+- A name can't have a control character, except a tab, line feed, form feed or carriage return, which
+  count as spaces. No answer to the leader has a control character before its newline.
 - An update counts as begun once it's first sent, so a panel that was out of reach but stayed on may
   briefly show a picture that has since been hidden or wiped.
 - Commands wait while their answers go unread, but still work if the output is closed. A line that's

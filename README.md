@@ -39,9 +39,10 @@ option, its input is never read. If the input ends, the wall carries on.
 | `together` | Ends the spotlight. Hidden layers stay hidden. |
 | `wipe NAME` | Throws away all of that child's drawing, for good. |
 
-NAME is the rest of the line, in any capitals, but with its macrons. Each command gets one line in
-answer. `ok` means that it's done, or was so already, and `sorry` that nothing has changed. Here a
-leader finds out whose picture is at 10 5, takes it down, and lets a latecomer in.
+NAME is the rest of the line, in any capitals, but with its macrons. A name that has a control
+character, such as an arrow key sends, is refused here and on the command line. Each command gets one
+line in answer. `ok` means that it's done, or was so already, and `sorry` that nothing has changed.
+Here a leader finds out whose picture is at 10 5, takes it down, and lets a latecomer in.
 
     who 10 5
     ok: Tāne

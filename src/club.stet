@@ -107,10 +107,17 @@ spec fn touches_only(who: Int, before: Club, after: Club) -> Bool {
   every other in 0..before.members.size { other == who or is_untouched(other, before, after) }
 }
 
+// A name is printed in the leader's terminal, and its child has to be able to type it.
+pub type ChildName = Text where is_plain(it), "a name can't have a control character in it"
+
+fn is_plain(name: Str) -> Bool {
+  name.words().all(word => word.chars.all(char => unicode.category(char) is not :control))
+}
+
 // Names are the same if they differ only in capitals or spacing.
 pub fn name_key(name: Str) -> Text { unicode.name_key(name.words().list().join(" ")) }
 
-pub fn Club.new(names: [Text], width: Size, height: Size, turn_pixels: Size) -> Club {
+pub fn Club.new(names: [ChildName], width: Size, height: Size, turn_pixels: Size) -> Club {
   claim result.wall.turn_pixels == turn_pixels and result.members.size == names.size
   claim every who, name in names { result.members[who].name_key == name_key(name) }
 

@@ -1,13 +1,13 @@
 // The lines that the leader types, and the reasons for refusing one.
 import ./area { Area }
-import ./club
+import ./club { ChildName }
 import ./coach { quoted }
 import ./command { max_line_bytes }
 
 pub type Instruction =
   | list
   | who(x: Int, y: Int)
-  | add(name: Text)
+  | add(name: ChildName)
   | front(name: Text)
   | back(name: Text)
   | hide(name: Text)
@@ -36,6 +36,7 @@ pub type Refusal =
   | wrong_parts(Verb)
   | bad_number(Text)
   | off_the_wall(Area)
+  | control_in_name
   | unknown_name(Text)
   | name_taken(Text)
   | hidden(Text)
@@ -50,7 +51,8 @@ pub fn parse(line: [u8]) -> Instruction? fails Refusal {
   match (verb, words[1..]) {
     (:list, []) => :list
     (:who, [x, y]) => :who(number(x), number(y))
-    (:add, _) if not club.name_key(name).is_empty() => :add(name)
+    (:add, _) if not club.name_key(name).is_empty() =>
+      :add(ChildName.of(name) else fail :control_in_name)
     (:front, [_, ..]) => :front(name)
     (:back, [_, ..]) => :back(name)
     (:hide, [_, ..]) => :hide(name)
@@ -76,6 +78,8 @@ pub fn explain(refusal: Refusal) -> Text {
     :bad_number(word) => "I need a whole number that's on the wall, but I got {quoted(word)}."
     :off_the_wall(wall) => "That light is off the edge of the wall. "
       + "Try x from 0 to {wall.right - 1} and y from 0 to {wall.bottom - 1}."
+    :control_in_name => "That name has a control character in it, perhaps from an arrow key. "
+      + "Please type it again, and correct it with Backspace."
     :unknown_name(name) => "I don't know anyone called {quoted(name)}. To see the names, type: list"
     :name_taken(name) => "There's already someone called {quoted(name)}. Try adding an initial."
     :hidden(name) => "{quoted(name)} is hidden. Please unhide them before they go in the spotlight."

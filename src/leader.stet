@@ -98,7 +98,7 @@ spec fn is_fresh(member: Member, child: Child) -> Bool {
     and child.turns_behind == 0
 }
 
-fn Club.add(edit self, name: Str) fails Refusal {
+fn Club.add(edit self, name: ChildName) fails Refusal {
   if @find(name) is some(who) { fail :name_taken(@members[who].name) }
   @members.push(Member.new(name))
   @wall.add_child()

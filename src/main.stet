@@ -5,7 +5,7 @@ import net
 import settings
 import tasks
 import server/listener
-import ./club { Club }
+import ./club { ChildName, Club }
 import ./controls
 import ./layout { Count, Layout, Side }
 import ./painter
@@ -43,7 +43,7 @@ Options is cli.Cli { mode as "COMMAND" }
 Worker is cli.Cli { panels as "--panel HOST:PORT", turn as "--turn PIXELS" }
 PretendPanels is cli.Cli { ports as "--port PORT" }
 
-type Names = List<Text> where are_usable(it), "each child needs a name of their own"
+type Names = List<ChildName> where are_usable(it), "each child needs a name of their own"
 type TurnPixels = Int where 1 <= it <= 1_000_000_000
 type AckTimeout = Duration where it >= 1ms
 
@@ -72,7 +72,7 @@ fn Options.layout(self) -> Layout fails cli.Error {
   layout
 }
 
-fn run_worker(children: [Text], worker: Worker, layout: Layout) -> u8 {
+fn run_worker(children: [ChildName], worker: Worker, layout: Layout) -> u8 {
   (width, height) = (layout.width(), layout.height())
   with Shared = Club.new(children, width, height, worker.turn else width * height) {
     has_listened = listener.serve(

@@ -21,7 +21,7 @@ type Member {
   turns_behind: Size = 0,  // those of the child's that are down to the first program's own lines
 }
 
-fn Member.new(name: Str) -> Member {
+fn Member.new(name: ChildName) -> Member {
   Member { name: name.words().list().join(" "), name_key: name_key(name) }
 }
 
