@@ -1282,3 +1282,37 @@ test "a new program doesn't wait for old frames that each clear, draw and slide"
     expect lit_after("second", "name Mere\ndot 0 0 blue\nshow\n") == "0 0 b, 49 0 r, 50 0 r"
   })
 }
+
+const told_to_show = "Nobody can see your new drawing yet. When it's ready, send: show\n"
+
+const told_to_wait =
+  "I'm still working through your drawing. It goes on the wall when I reach your show.\n"
+
+fn without_speed_notices(said: Str) -> Text {
+  said.lines().filter(line => not line.starts_with("Whoa")).map(line => "{line}\n").join("")
+}
+
+// The wall can't read all of this for over six seconds.
+fn slides_and_dots() -> Text {
+  dots = List.filled_by(2048, at => "dot {at % 64} {at / 64} red\n")
+  "name Sam\n{"slide 0 0\n".repeat(325)}{dots.join("")}"
+}
+
+test "a child whose show hasn't been read yet isn't told to send it" {
+  with_leader(names: "Sam Mere", _ => {
+    sam = connect_and_send(slides_and_dots() + "show\n")
+    Net.shutdown(sam)
+    expect becomes_true(9s, () => lit() == "r".repeat(2048))
+    expect without_speed_notices(heard_so_far(sam)) == told_to_wait
+  })
+}
+
+test "a reminder that was put off comes once the wall has read everything" {
+  with_leader(names: "Sam Mere", _ => {
+    sam = connect_and_send(slides_and_dots())
+    wait(8800ms)
+    expect without_speed_notices(heard_so_far(sam)) == told_to_wait + told_to_show
+    wait(10s)
+    expect heard_so_far(sam) == "" and lit() == ""
+  })
+}
