@@ -1316,3 +1316,24 @@ test "a reminder that was put off comes once the wall has read everything" {
     expect heard_so_far(sam) == "" and lit() == ""
   })
 }
+
+test "a child is told to send show just when they haven't, however far behind the wall is" (
+  earlier_frame: Hundreds,
+  length: Hundreds,
+  has_show: Bool,
+) {
+  with_worker(() => {
+    drawing = "dot 0 0 red\n".repeat(1 + 100 * length) + if has_show { "show\n" } else { "" }
+    program = connect_and_send("name Mere\n{slow_frame(33 * earlier_frame)}{drawing}")
+    has_ended = each(false, true)
+    if has_ended { Net.shutdown(program) }
+    wait(40s)
+    said = without_speed_notices(heard_so_far(program))
+
+    // One that ends within five seconds is only told at its end.
+    reminders = said.count(told_to_show)
+    if has_show { expect reminders == 0 } else if not has_ended { expect reminders == 1 }
+    expect reminders <= 1 and said.count(told_to_wait) <= 2
+    if not has_show { expect said.ends_with("show\n") }
+  })
+}
