@@ -71,7 +71,8 @@ None.
   once that it's too fast. A shape that's wholly off the wall counts as a mistake.
 - A program needn't read its notices. While its connection is full of them, new ones are dropped.
 - A child who hasn't sent `show` five seconds after drawing is reminded, and again if they end so.
-  Every slide counts as drawing.
+  Every slide counts as drawing. A reminder that has to wait for the wall to read their lines still
+  comes if they've ended by then, just before the one for ending so.
 - Names, commands and colours can be in any capitals. Colours don't need their macrons, but names do.
 - A number is whole and within a million of zero, a line is at most 1,024 bytes, and a panel is at
   most 255 lights each way.

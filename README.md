@@ -96,6 +96,17 @@ The wall answers only when it has a notice for you:
     Oops, I skipped line 3. I need a whole number like 7, but I got "1.5".
     Whoa, you're drawing faster than the wall can keep up! Try a short sleep in your loop.
 
+If you draw, and haven't sent `show` five seconds later, you're reminded:
+
+    Nobody can see your new drawing yet. When it's ready, send: show
+
+If the wall is too far behind to read your lines just then, it can't know whether a `show` is among
+them, so it says this instead:
+
+    I'm still working through your drawing. It goes on the wall when I reach your show.
+
+If it then reads all that you've sent, and that drawing still has no `show`, the reminder follows.
+
 ### The 1,000-line rule
 If your program sends 1,000 lines or fewer, it's *short*. Count every line: your name, blank lines
 and mistakes too. A short program can just send its picture and stop, and the wall will draw

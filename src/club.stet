@@ -308,6 +308,16 @@ spec fn job_for(entry: Entry) -> Job {
   }
 }
 
+// Whether the wall is too far behind to have read all that the program has sent.
+pub fn Club.is_behind(self, seat: Seat) -> Bool { @program(seat)?.coach.is_behind == true }
+
+pub fn Club.set_behind(edit self, seat: Seat, is_behind: Bool) {
+  claim identical(@wall, old @wall) and touches_only(seat.who, old self, self)
+
+  place = @place_of(seat) else return
+  @members[seat.who].programs[place].coach.set_behind(is_behind)
+}
+
 // For a program that has sent its last line.
 pub fn Club.finish(edit self, seat: Seat) {
   claim identical(@wall, old @wall) and touches_only(seat.who, old self, self)

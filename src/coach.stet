@@ -13,6 +13,11 @@ const max_quoted_bytes = 30
 pub const too_fast =
   "Whoa, you're drawing faster than the wall can keep up! Try a short sleep in your loop."
 
+const reminder = "Nobody can see your new drawing yet. When it's ready, send: show"
+
+const still_working =
+  "I'm still working through your drawing. It goes on the wall when I reach your show."
+
 pub type Coach {
   wall: Area,
   notices: Text = "",
@@ -22,6 +27,9 @@ pub type Coach {
   pub readonly has_seen_mistake: Bool = false,
   next_speed_notice: Size = 0,
   unshown_since: Size? = none,  // the round of the first drawing since the last `show`
+  // Whether the wall had to stop reading, and hasn't read all that was sent since then.
+  pub readonly is_behind: Bool = false,
+  is_reminder_put_off: Bool = false,
 }
 
 pub fn Coach.new(wall: Area) -> Coach { Coach { wall } }
@@ -46,7 +54,10 @@ pub fn Coach.see_line(edit self, entry: Entry) {
   match entry {
     :blank | :rest_of_line => {}
     :mistake(mistake) => @point_out("Oops, I skipped line {@line_number}. {explain(mistake)}")
-    :command(:show) => @unshown_since = none
+    :command(:show) => {
+      @unshown_since = none
+      @is_reminder_put_off = false
+    }
     :command(:slide(_, _)) => @unshown_since = @unshown_since else @round
     :command(:draw(shape, _)) => {
       @unshown_since = @unshown_since else @round
@@ -69,12 +80,19 @@ pub fn Coach.see_round(edit self, is_too_fast: Bool) {
   }
 
   if @unshown_since is some(since) and @round - since == period {
-    @tell("Nobody can see your new drawing yet. When it's ready, send: show")
+    @is_reminder_put_off = @is_behind
+    @tell(if @is_behind { still_working } else { reminder })
   }
+}
+
+pub fn Coach.set_behind(edit self, is_behind: Bool) {
+  @is_behind = is_behind
+  if not is_behind and replace(edit @is_reminder_put_off, false) { @tell(reminder) }
 }
 
 // For when the program has sent its last line.
 pub fn Coach.see_end(edit self) {
+  @set_behind(false)
   @sum_up_problems()
   if @unshown_since.take() is not none {
     @tell("Your last drawing didn't go on the wall. Next time, finish with: show")

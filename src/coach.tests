@@ -61,3 +61,15 @@ test "a loop that slides without showing doesn't put off its reminder" {
   coach.see_line(Entry.of("slide 1 0"))
   expect coach.during(1).size == 1
 }
+
+test "a reminder that falls due while the wall is behind waits, and a show cancels it" {
+  var coach = after(["dot 1 1 red"])
+  coach.set_behind(true)
+  expect coach.during(3 * period) == [still_working]
+
+  has_show = each(true, false)
+  coach.see_line(Entry.of(if has_show { "show" } else { "" }))
+  coach.see_line(Entry.of("dot 1 1 red"))
+  for is_behind in [false, true, false] { coach.set_behind(is_behind) }
+  expect coach.during(1) == if has_show { [] } else { [reminder] }
+}

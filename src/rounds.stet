@@ -18,6 +18,8 @@ pub shared port Shared = Club {
   is_too_fast,
   is_caught_up,
   submit,
+  is_behind,
+  set_behind,
   finish,
   has_news,
   has_made_mistake,

@@ -92,17 +92,21 @@ fn let_earlier_programs_go_first() {
 }
 
 fn Session.run(edit self, edit connection: Connection) fails listener.EndReason {
-  seat = @seat
+  (seat, socket) = (@seat, @socket)
   loop {
     is_in_long_line = @is_in_long_line
+    if not can_read(seat, is_in_long_line) { Shared.set_behind(seat, true) }
     if not @wait_until(() => can_read(seat, is_in_long_line)) {
       return @read_what_has_arrived(edit connection)
     }
 
     leader_news = @leader_news
-    progress =
-      @read_line(edit connection, unless: () => Shared.has_news(seat) or leader_news.is_due())
+    progress = @read_line(edit connection, unless: () => {
+      Shared.has_news(seat) or leader_news.is_due() or has_caught_up(seat, socket)
+    })
+
     if progress is :ended { break }
+    if progress is :interrupted and has_caught_up(seat, socket) { Shared.set_behind(seat, false) }
   }
 
   @leader_news.see_end()
@@ -114,6 +118,12 @@ fn Session.run(edit self, edit connection: Connection) fails listener.EndReason 
 // A program with one endless line stays short, and has to take turns all the same.
 fn can_read(seat: Seat, is_in_long_line: Bool) -> Bool {
   Shared.has_room(seat) and not (is_in_long_line and Shared.is_full(seat))
+}
+
+// Whether a wall that was behind, and has no whole line left in its buffer, has now read
+// everything.
+fn has_caught_up(seat: Seat, socket: net.ConnId) -> Bool {
+  Shared.is_behind(seat) and Net.peek(socket) is :quiet
 }
 
 // For a program that's been replaced or has gone. It never waits for more to be sent.
