@@ -1,7 +1,7 @@
 #!/usr/bin/env python3
 """Tries short programs on real sockets, which close and reset as the simulated ones don't."""
-import socket, struct, threading, time
-from rig import BLACK, BLUE, GREEN, RED, eventually, join, run_away, wall
+import signal, socket, struct, threading, time
+from rig import BLACK, BLUE, GREEN, RED, eventually, join, lit, run_away, wall, worker_and_wall
 
 FRAME = "clear\nrect 3 3 3 3 red\nshow\n"
 
@@ -33,6 +33,18 @@ def a_connection_for_each_dot_loses_none():
             for x in range(32):
                 join("Mere", f"dot {x} {y} red\nshow\n").close()
             eventually(f"row {y}", lambda: all(panel.at(x, y) == RED for x in range(32)), 1)
+
+
+def programs_in_quick_succession_lose_nothing(programs, lights):
+    for is_paused in [False, True] * 3:
+        with worker_and_wall(["--controls", "Sam", "Mere"], panels=2, side=32) as (worker, panels):
+            if is_paused:
+                worker.send_signal(signal.SIGSTOP)
+            for lines in programs:
+                join("Sam", lines).close()
+            worker.send_signal(signal.SIGCONT)
+            picture = dict.fromkeys(lights, RED)
+            eventually(f"{len(programs)} programs", lambda: lit(panels) == picture, 2)
 
 
 def programs_that_run_one_after_another_stay_in_order():
@@ -92,6 +104,14 @@ def a_flood_of_programs_leaves_a_child_their_turn(frames):
 a_short_program_that_exits_gets_its_last_frame(frames=60, blank_lines=0, seconds=5)
 a_short_program_that_exits_gets_its_last_frame(frames=80, blank_lines=757, seconds=6)
 a_connection_for_each_dot_loses_none()
+programs_in_quick_succession_lose_nothing(
+    ["".join(f"dot {x} {y} red\nshow\n" for x in range(64)) for y in range(12)],
+    [(x, y) for x in range(64) for y in range(12)],
+)
+programs_in_quick_succession_lose_nothing(
+    ["dot 0 0 red\nshow\n" + "\n" * 990, "dot 1 0 red\nshow\n" * 10, "dot 2 0 red\nshow\n"],
+    [(0, 0), (1, 0), (2, 0)],
+)
 programs_that_run_one_after_another_stay_in_order()
 whole_lines_count_however_a_program_ends()
 a_new_program_does_not_wait_for_an_endless_line()
