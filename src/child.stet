@@ -65,6 +65,11 @@ pub spec fn Child.is_owed_its_lines(self) -> Bool {
     and (@lines_sent <= 1000 or (@turns_behind < turns_to_catch_up and @waiting.size < 1000))
 }
 
+// What NOTES.md counts as waiting, if the latest program is replaced now.
+pub spec fn Child.lines_owed(self) -> Int {
+  lines_in(@waiting.items()[..@left_over]) + replay.one_frame(@waiting.items()[@left_over..]).size
+}
+
 // Skipped drawing leaves the draft wrong, but only at lights that a waiting job will put right.
 spec fn follows(layer: Layer, done: [Job], waiting: [Job]) -> Bool {
   every y in 0..layer.finished.rows.size, x in 0..layer.finished.width {
@@ -164,7 +169,7 @@ pub fn Child.start_over(edit self, first_lines: [Job] = []) {
   }
 
   // Earlier programs keep their last frames, and this one shows no frame but its last.
-  claim if lines_in(old @waiting.items()) <= 1000 {
+  claim if (old self).lines_owed() <= 1000 {
     @waiting.items().starts_with((old @waiting.items())[..old @left_over])
   }
 

@@ -738,6 +738,46 @@ test "a child's programs end as if each had been drawn in full before the next" 
   })
 }
 
+// Lines that NOTES.md doesn't count as waiting, once their program has been replaced.
+table Padding  | line: Str {
+  blank        | ""
+  typo         | "dot 1 1 rde"
+  off_the_wall | "dot 6 0 red"
+  show         | "show"
+  unfinished   | "rect 0 0 6 4 blue"
+}
+
+type PaddedProgram { padding: Padding, is_longest: Bool, has_show: Bool, has_newline: Bool }
+type ProgramCount = Int where 1 <= it <= 24
+
+test "programs that arrive at once all keep their frames, whatever else they send" (
+  kinds: [PaddedProgram; 3],
+  count: ProgramCount,
+) {
+  with_worker(() => {
+    var finished = List<Stroke>()
+    for at in 0..count {
+      program = kinds[at % kinds.size]
+      dot: Stroke = :dot(at % 6, at / 6, :red)
+      padding = List.filled(if program.is_longest { 997 } else { 300 }, program.padding.line)
+      lines = if not program.has_show {
+        [dot.typed()] + padding.filter(line => line != "show")
+      } else if program.padding is :unfinished {
+        [dot.typed(), "show"] + padding
+      } else {
+        padding + [dot.typed(), "SHOW "]
+      }
+
+      send_and_exit("name Mere\n{lines.join("\n")}" + if program.has_newline { "\n" } else { "" })
+      if program.has_show { finished += [dot, :show] }
+    }
+
+    send_and_exit("name Mere\nshow\n")
+    wait(2s)
+    expect Panels.lights() == model.expected([finished])
+  })
+}
+
 // A real computer resets the connection if the program leaves anything unread.
 fn exit_without_reading(program: net.Conn) {
   if Net.peek(program) is :quiet { Net.close(program) } else { net.reset(program) }
