@@ -57,9 +57,13 @@ None.
   began with a full queue doesn't count as catching up. A program is too fast, and is told so, once
   100 of those turns have gone on its own lines, and not on what an earlier program left.
 - When a program of over 1,000 lines is replaced or its connection breaks, its waiting lines are
-  dropped if the child is too fast or 1,000 are waiting. Otherwise they're still drawn.
+  dropped if the child is too fast or has 1,000 queued, of any kind. Otherwise they're still drawn.
 - A child's waiting lines leave out names, and a replaced program's blank lines, mistakes, earlier
   `show`s and unfinished frame. A line that's too long counts once, whatever its size.
+- A program is replaced as soon as a later one's name is read. The limit of 1,000 goes by that count
+  of waiting lines, however quickly the programs arrive.
+- When a child has over 16 programs at once, with over 1,000 lines unread or held among them, the
+  replaced ones are hung up on first and read afterwards. So they may not be told of their mistakes.
 - A program that's too fast and exits without listening counts as broken, at its next notice. That
   is how Ctrl-C stops a long loop's backlog within seconds.
 - Once a program has been told of a mistake, or that it's hidden or put back, a broken connection

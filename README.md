@@ -120,9 +120,13 @@ There are three limits.
 - **A longer program** can lose the lines that haven't been drawn yet, when it stops or you start
   another. That's how you get rid of a loop that has run away.
 - **If you have more than 1,000 lines waiting,** from all of your programs together, then starting
-  or stopping a program can throw them all away. So let the wall catch up between big drawings.
+  or stopping a program can throw them all away. So let the wall catch up between big drawings. Once
+  a program has been replaced, only the drawing in its finished frames counts, and its last `show`.
 - **A line has to reach the wall.** Your computer may throw away lines that it hasn't sent yet, if
   your program stops without reading its notices. That includes being told that you're hidden.
+
+A notice about a mistake never costs you a line that has reached the wall, even if you don't read it.
+Your last line needs no newline, so long as your program then ends.
 
 To be sure that all of a drawing arrives, however long it is, close only your sending side, and read
 until the wall hangs up, as examples/wall.py does.
@@ -184,8 +188,9 @@ frame, and their *queue* is their lines that are waiting for a turn.
 
 **Short programs** (child.stet, replay.stet, club.stet, member.stet)
 - A short program's lines are kept when it stops or is replaced, however fast it was, unless the
-  child has over 1,000 waiting or is wiped. That's proved when the child's other programs are short
-  too. That its lines are kept when it takes over from a longer one is only tested.
+  child has over 1,000 waiting or is wiped. Of a replaced program, that counts only the drawing in its
+  finished frames and one `show`. That's proved when the child's other programs are short too. That
+  its lines are kept when it takes over from a longer one is only tested.
 - Stopping or replacing a longer program never drops an earlier one's queued lines, unless over
   1,000 are waiting.
 - If a program's lines are kept and nothing replaces it, all of its frames play. If it's replaced,
@@ -239,15 +244,20 @@ at random, from 2^62.
 - The loop that keeps a panel painted, in painter.stet: asking for a new picture, resending at the
   panel's pace, hearing its answers, and checking an idle panel. The proofs use delivery.stet in its
   place.
-- Reading a program's lines and working out what they say, and noticing that it has gone.
+- Reading a program's lines and working out what they say, and noticing that it has gone. That its
+  last line counts however it ends, and that a notice about a mistake doesn't cost it its picture.
 - Reading every line that has reached the wall from a program that has gone or been replaced, and
-  not waiting for more. Counting its unread lines, and the order in which names are read.
-- Which spellings count as the same name, for a program and for the leader.
+  not waiting for more. The order in which names are read.
+- Putting a flood's lines aside and reading them later, in flood.stet, and that each program that's
+  put aside has a `show` waiting.
+- Which spellings count as the same name, for a program and for the leader. That a name with a
+  control character is refused, and that no answer to the leader has one.
 - Reading the leader's lines and working out what they say, and the words of each answer. That
   waiting for a command, or a flood of them, doesn't delay drawing or stopping.
 - Telling a program that it's hidden, put back or wiped, and hanging up on it. That those notices
   don't cost it the lines that have reached the wall.
-- That a flood of programs doesn't keep another child from connecting.
+- That a flood of programs doesn't keep another child from connecting, or pile up connections or
+  memory.
 - What each line costs, how much hidden work is skipped, and how compact the brushes are.
 - That a runaway program is counted as too fast.
 - The notices, the command line, the pretend wall, and all timing.

@@ -59,9 +59,9 @@ pub type Child {
   // Sitting out earns nothing, so nobody can store up turns for one long burst.
   claim if @waiting.is_empty() { @saved_pixels == 0 }
 
-// Whether the latest program's lines have to be drawn, however it ends.
-pub spec fn Child.is_owed_its_lines(self) -> Bool {
-  lines_in(@waiting.items()) <= 1000
+// Whether the latest program's lines have to be drawn, if it ends with this many lines waiting.
+pub spec fn Child.is_owed_its_lines(self, lines: Int) -> Bool {
+  lines <= 1000
     and (@lines_sent <= 1000 or (@turns_behind < turns_to_catch_up and @waiting.size < 1000))
 }
 
@@ -113,17 +113,22 @@ pub fn Child.is_too_fast(self) -> Bool { @turns_behind >= turns_to_catch_up }
 // Whether the last turn wasn't enough, although every earlier program's jobs were done.
 pub fn Child.is_behind_on_own_lines(self) -> Bool { @turns_behind > 0 and @left_over == 0 }
 
-pub fn Child.lines_waiting(self) -> Size {
+fn Child.lines_waiting(self) -> Size {
   claim result == lines_in(@waiting.items())
 
   @waiting.count(job => job.is_line())
 }
 
-// A runaway's backlog would keep going long after the child had stopped it, and so would that of an
-// endless loop of short programs.
+pub fn Child.lines_once_replaced(self) -> Size {
+  claim result == @lines_owed()
+
+  jobs = @waiting.map(job => job)
+  jobs[..@left_over].count(job => job.is_line()) + one_frame_size(jobs[@left_over..])
+}
+
+// A runaway's backlog would keep going long after the child had stopped it.
 fn Child.has_run_away(self) -> Bool {
-  @lines_waiting() > max_short_lines
-    or (not @is_short() and (@is_too_fast() or @waiting.size >= max_short_lines))
+  not @is_short() and (@is_too_fast() or @waiting.size >= max_short_lines)
 }
 
 pub fn Child.drop_backlog(edit self) {
@@ -136,7 +141,7 @@ pub fn Child.drop_backlog(edit self) {
 // For a program that has gone. What it sent is still drawn, unless the child has run away.
 pub fn Child.break_off(edit self) {
   claim identical(@layer, old @layer) and @done == old @done
-  claim if (old self).is_owed_its_lines() {
+  claim if (old self).is_owed_its_lines(lines_in(old @waiting.items())) {
     identical(self, old self)
   } else {
     @waiting.items() == [:forget_draft]
@@ -147,7 +152,8 @@ pub fn Child.break_off(edit self) {
     @waiting.items().starts_with((old @waiting.items())[..old @left_over])
   }
 
-  if @has_run_away() { @drop_backlog() }
+  // An endless loop of short programs would pile up a backlog too.
+  if @lines_waiting() > max_short_lines or @has_run_away() { @drop_backlog() }
 }
 
 // Moves on to another program, which may have sent some lines already. The last one goes straight
@@ -159,11 +165,13 @@ pub fn Child.start_over(edit self, first_lines: [Job] = []) {
   claim @waiting.items()[@left_over..] == first_lines and @lines_sent == 1 + first_lines.size
 
   // What's kept gives the same picture as all of the frames would have, and drops the rest.
-  claim if (old self).is_owed_its_lines() {
+  claim if (old self).is_owed_its_lines((old self).lines_owed()) {
     every x: Int, y: Int {
       replayed(@done + @waiting.items()[..@left_over], @layer.area(), x, y)
         == replayed(@done + old @waiting.items() + [:forget_draft], @layer.area(), x, y)
     }
+  } else if (old self).lines_owed() <= 1000 and old @left_over > 0 {
+    @left_over == old @left_over
   } else {
     @waiting.items()[..@left_over] == [:forget_draft]
   }
@@ -176,7 +184,7 @@ pub fn Child.start_over(edit self, first_lines: [Job] = []) {
   claim every at in old @left_over..@left_over - 1 { @waiting[at] is not :run(:show) }
 
   // However many programs a child starts, the work that they leave doesn't pile up.
-  claim lines_in(@waiting.items()[..@left_over]) <= min(lines_in(old @waiting.items()), 1000)
+  claim lines_in(@waiting.items()[..@left_over]) <= min((old self).lines_owed(), 1000)
 
   // The new program doesn't start out as too fast, which could cost it its own lines.
   claim @turns_behind <= old @turns_behind and not @is_too_fast()
@@ -184,7 +192,12 @@ pub fn Child.start_over(edit self, first_lines: [Job] = []) {
   // Starting again and again earns no extra pixels.
   claim @saved_pixels <= old @saved_pixels
 
-  @break_off()
+  if @lines_once_replaced() > max_short_lines {
+    @drop_backlog()
+  } else if @has_run_away() {
+    @drop_own_lines()
+  }
+
   @skip_to_last_frame()
   spec settled = self
   for at, job in first_lines {
@@ -199,8 +212,27 @@ pub fn Child.start_over(edit self, first_lines: [Job] = []) {
   if @is_too_fast() { @turns_behind = 0 }
 }
 
+// Keeps what earlier programs left.
+fn Child.drop_own_lines(edit self) {
+  proved require @lines_owed() <= max_short_lines
+  claim identical(@layer, old @layer) and @done == old @done
+  claim @turns_behind <= old @turns_behind and @saved_pixels <= old @saved_pixels
+  claim @left_over == @waiting.size
+    and @waiting.items()
+      == if old @left_over == 0 {
+        [:forget_draft]
+      } else {
+        (old @waiting.items())[..old @left_over]
+      }
+
+  if @left_over == 0 { return @drop_backlog() }
+  own = split_off(edit @waiting, @left_over)
+  @lines_sent = 1
+  proof replay.later_jobs_are_not_needed(@waiting.items(), own, @layer.area())
+}
+
 fn Child.skip_to_last_frame(edit self) {
-  proved require lines_in(@waiting.items()) <= max_short_lines
+  proved require @lines_owed() <= max_short_lines
   claim identical(self, Child {
     ..old self,
     waiting: @waiting,
@@ -215,8 +247,8 @@ fn Child.skip_to_last_frame(edit self) {
 
   claim @waiting.items().starts_with((old @waiting.items())[..old @left_over])
   claim every at in old @left_over..@left_over - 1 { @waiting[at] is not :run(:show) }
-  claim lines_in(@waiting.items()) <= lines_in(old @waiting.items())
-  claim if old @waiting.items() == [:forget_draft] { @waiting.items() == [:forget_draft] }
+  claim lines_in(@waiting.items()) <= (old self).lines_owed()
+  claim if 0 < old @left_over == old @waiting.size { @waiting.items() == old @waiting.items() }
 
   own = split_off(edit @waiting, @left_over)
   spec earlier = @waiting.items()
@@ -251,6 +283,13 @@ fn as_one_frame(jobs: [Job]) -> List<Job> {
 
   last_show = jobs.find_last_where(job => job is :run(:show)) else return []
   jobs[..last_show].filter(job => job is :run(:draw(_, _) | :slide(_, _))) + [:run(:show)]
+}
+
+pub fn one_frame_size(jobs: [Job]) -> Size {
+  claim result == replay.one_frame(jobs).size
+
+  last_show = jobs.find_last_where(job => job is :run(:show)) else return 0
+  jobs[..last_show].count(job => job is :run(:draw(_, _) | :slide(_, _))) + 1
 }
 
 spec fn dearest_job(layer: Layer) -> Int {

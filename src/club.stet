@@ -3,15 +3,18 @@ part member, leader
 
 import unicode
 import ./area { Area }
-import ./child { Child, Job, max_short_lines, turns_to_catch_up }
+import ./child { Child, Job, max_short_lines, one_frame_size, turns_to_catch_up }
 import ./coach { Coach }
 import ./color { Color }
 import ./command { Entry }
 import ./grid { Grid }
 import ./instruction { Instruction, Refusal }
-import ./replay { draw_the_same, lines_in, replayed }
+import ./replay { draw_the_same, lines_in, one_frame, replayed }
 import ./stage { Change, is_changed_by }
 import ./wall { Wall, stacked }
+
+// Up to this many programs at once are always read by their own sessions, and told of any mistakes.
+const programs_before_flood = 16
 
 // One program's right to draw on a child's layer. It lasts until the program leaves.
 pub data Seat { who: Size, program: Size }
@@ -157,16 +160,16 @@ pub fn Club.join(edit self, name: Str, unread_lines: Size = 0) -> Seat? {
   // If they have all left, the child starts over at once.
   claim if result is some(seat)
       and old @members[seat.who].programs.is_empty()
-      and lines_in(old @wall.children[seat.who].waiting.items()) <= 1000 {
+      and (old @wall.children[seat.who]).lines_owed() <= 1000 {
     identical(@wall.children[seat.who], (old @wall.children[seat.who]).started_over())
   }
 
   who = try @find(name)
   edit member = @members[who]
 
-  // A loop can start programs faster than their lines could be read, which would keep everyone else
-  // from connecting. So lines that are going to be dropped are dropped unread.
-  if member.lines_not_queued() + @wall.children[who].lines_waiting() > max_short_lines {
+  // Every earlier program is now replaced. If they're already over the limit, the rest of their
+  // lines are dropped unread.
+  if @wall.children[who].lines_once_replaced() + member.later_lines() > max_short_lines {
     member.drop_programs()
     @wall.drop_backlog(who)
   }
@@ -176,15 +179,14 @@ pub fn Club.join(edit self, name: Str, unread_lines: Size = 0) -> Seat? {
     @wall.start_over(who, [])
   }
 
-  member.programs.push_back(Program { coach: Coach.new(@wall.area), unread_lines })
+  member.programs.push_back(Program { coach: Coach.new(), unread_lines })
   Seat { who, program: member.first_number + member.programs.size - 1 }
 }
 
 // Whether a new program is behind the earlier ones, which stay unless over 1,000 lines are waiting.
 spec fn has_joined(before: Member, child_before: Child, after: Member, child_after: Child) -> Bool {
   earlier = before.programs.items()
-  not_queued = earlier.sum(program => program.unread_lines + program.held.size)
-  if not_queued + lines_in(child_before.waiting.items()) > 1000 {
+  if child_before.lines_owed() + lines_owed_later(earlier) > 1000 {
     after.programs.size == 1 and child_after.waiting.items() == [:forget_draft]
   } else {
     after.programs.size == earlier.size + 1
@@ -273,14 +275,14 @@ pub fn Club.submit(edit self, seat: Seat, entry: Entry) {
     @place_of(seat) == place
       and identical(
         @wall.children[seat.who],
-        if place == 0 { before.with_job(job_for(entry)) } else { before },
+        if place == 0 { before.with_job(job_for(entry, @wall.area)) } else { before },
       )
       and @members[seat.who].programs.size == old @members[seat.who].programs.size
       and every at, program in (old @members[seat.who]).programs.items() {
         @members[seat.who].programs[at].held
           == program.held
             + if at == place and at > 0 and entry is not :rest_of_line {
-              [job_for(entry)]
+              [job_for(entry, @wall.area)]
             } else {
               []
             }
@@ -288,19 +290,20 @@ pub fn Club.submit(edit self, seat: Seat, entry: Entry) {
   }
 
   place = @place_of(seat) else return
+  edit program = @members[seat.who].programs[place]
+  is_mistake = program.coach.see_line(entry, @wall.area)
   job: Job = match entry {
-    :command(command) => :run(command)
-    :blank | :mistake(_) => :nothing
+    :command(command) if not is_mistake => :run(command)
+    :command(_) | :blank | :mistake(_) => :nothing
     :rest_of_line => :rest_of_line
   }
 
-  edit program = @members[seat.who].programs[place]
-  program.coach.see_line(entry)
   if job.is_line() and program.unread_lines > 0 { program.unread_lines -= 1 }
   if place == 0 { @wall.add(seat.who, job) } else if job.is_line() { program.held.push(job) }
 }
 
-spec fn job_for(entry: Entry) -> Job {
+spec fn job_for(entry: Entry, wall: Area) -> Job {
+  if coach.is_mistake(entry, wall) { return :nothing }
   match entry {
     :command(command) => :run(command)
     :blank | :mistake(_) => :nothing
@@ -324,6 +327,37 @@ pub fn Club.finish(edit self, seat: Seat) {
 
   place = @place_of(seat) else return
   @members[seat.who].programs[place].coach.see_end()
+}
+
+// Whether the child has too many programs at once for each one's session to stay and read its
+// lines.
+pub fn Club.is_in_flood(self, seat: Seat) -> Bool {
+  member = @members[seat.who]
+  member.programs.size > programs_before_flood and member.lines_not_queued() > max_short_lines
+}
+
+// Keeps a program's unread lines, if any. They have a `show`, and it stays in its place meanwhile.
+pub fn Club.hand_over(edit self, seat: Seat, take lines: List<u8>) {
+  claim identical(@wall, old @wall) and touches_only(seat.who, old self, self)
+
+  place = @place_of(seat) else return
+  @members[seat.who].programs[place].handed_over = lines
+}
+
+pub fn Club.is_handed_over(self, seat: Seat) -> Bool {
+  @program(seat)?.handed_over.is_empty() == false
+}
+
+// The programs that were handed over and are now first in line, with their unread lines.
+pub fn Club.handed_over(self) -> List<(Seat, List<u8>)> {
+  var programs = List<(Seat, List<u8>)>()
+  for who, member in @members {
+    if member.programs.first() is some(first) and not first.handed_over.is_empty() {
+      programs.push((Seat { who, program: member.first_number }, first.handed_over))
+    }
+  }
+
+  programs
 }
 
 // Whether the program has notices to take, or has to stop.

@@ -282,19 +282,39 @@ test "a runaway that's replaced before its turn to queue lines is dropped like a
   expect club.after(3) == "...b"
 }
 
-test "lines that haven't been read yet count once towards the 1,000 that may wait" {
-  (unread, is_kept) = each((998, true), (999, false))
+test "only a replaced program's finished drawing and last show count towards the 1,000" {
+  (dots, is_kept) = each((501, true), (502, false))
+  padding: List<Str> = ["", "oops", "dot 4 0 red", "show"].flat_map(line => List.filled(100, line))
   var club = new_club()
   first = club.enter("Mere")
-  club.send(first, ["dot 0 0 red", "show"])
-  second = club.join("Mere", unread_lines: unread) else panic("she's in the club")
-  club.send(second, ["dot 1 0 red", "show"])
+  club.send(first, padding + List.filled(497, "dot 0 0 red") + ["show", "dot 2 0 red"])
+  second = club.join("Mere", unread_lines: 999) else panic("she's in the club")
+  club.send(second, padding + List.filled(dots, "dot 1 0 red") + ["show", "dot 2 0 red"])
   if each(true, false) { club.leave(first) }
 
   club.send(club.enter("Mere"), ["dot 3 0 blue", "show"])
   expect club.has_room(second) == is_kept
   for seat in [first, second] { club.leave(seat) }
-  expect club.after(10) == if is_kept { "rr.b" } else { "...b" }
+  expect club.after(1010) == if is_kept { "rr.b" } else { "...b" }
+}
+
+test "each program that's been handed over counts as one line, until it's been read" {
+  (programs, is_kept) = each((1000, true), (1001, false))
+  var club = new_club()
+  first = club.enter("Mere")
+  for _ in 0..programs { club.hand_over(club.enter("Mere"), copy "show\n".bytes) }
+  _ = club.enter("Mere")
+  club.leave(first)
+  expect club.handed_over().size == if is_kept { 1 } else { 0 }
+}
+
+test "a longer program that's replaced costs an earlier one nothing, if few of its lines count" {
+  var club = new_club()
+  club.send(club.seat("Mere"), ["dot 0 0 red", "show"])
+  runaway = club.seat("Mere")
+  while club.has_room(runaway) { club.send(runaway, ["show"]) }
+  club.send(club.seat("Mere"), ["dot 3 0 blue", "show"])
+  expect club.after(5) == "r..b"
 }
 
 fn Club.lead(edit self, line: Str) -> Text? {

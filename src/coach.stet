@@ -19,7 +19,6 @@ const still_working =
   "I'm still working through your drawing. It goes on the wall when I reach your show."
 
 pub type Coach {
-  wall: Area,
   notices: Text = "",
   line_number: Size = 1,  // The first line was the child's name.
   round: Size = 0,
@@ -32,24 +31,22 @@ pub type Coach {
   is_reminder_put_off: Bool = false,
 }
 
-pub fn Coach.new(wall: Area) -> Coach { Coach { wall } }
+pub fn Coach.new() -> Coach { Coach {} }
 
 pub fn Coach.has_notices(self) -> Bool { not @notices.is_empty() }
 
 pub fn Coach.take_notices(edit self) -> Text { replace(edit @notices, "") }
 
-pub fn Coach.see_line(edit self, entry: Entry) {
-  // A shape counts as a mistake just when it has no light on the wall.
-  claim if entry is :command(:draw(shape, _)) {
-    (@problems == old @problems)
-      == any y in @wall.top..@wall.bottom, x in @wall.left..@wall.right { shape.touches(x, y) }
-  }
+// Returns whether the line is a mistake.
+pub fn Coach.see_line(edit self, entry: Entry, wall: Area) -> Bool {
+  claim result == (@problems != old @problems) and result == is_mistake(entry, wall)
 
   // A slide is never a mistake, and always waits for a `show`.
   claim if entry is :command(:slide(_, _)) {
     @problems == old @problems and @notices == old @notices and @unshown_since is not none
   }
 
+  earlier_problems = @problems
   if entry is not :rest_of_line { @line_number += 1 }
   match entry {
     :blank | :rest_of_line => {}
@@ -61,14 +58,22 @@ pub fn Coach.see_line(edit self, entry: Entry) {
     :command(:slide(_, _)) => @unshown_since = @unshown_since else @round
     :command(:draw(shape, _)) => {
       @unshown_since = @unshown_since else @round
-      if shape.misses(@wall) {
+      if shape.misses(wall) {
         @point_out(
           "Line {@line_number} is off the edge of the wall. "
-            + "Try x from 0 to {@wall.right - 1} and y from 0 to {@wall.bottom - 1}."
+            + "Try x from 0 to {wall.right - 1} and y from 0 to {wall.bottom - 1}."
         )
       }
     }
   }
+
+  @problems > earlier_problems
+}
+
+// A shape counts as a mistake just when it has no light on the wall.
+pub spec fn is_mistake(entry: Entry, wall: Area) -> Bool {
+  :command(:draw(shape, _)) = entry else return entry is :mistake(_)
+  every y in wall.top..wall.bottom, x in wall.left..wall.right { not shape.touches(x, y) }
 }
 
 pub fn Coach.see_round(edit self, is_too_fast: Bool) {

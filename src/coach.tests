@@ -1,6 +1,8 @@
+fn Coach.see(edit self, line: Str) { _ = @see_line(Entry.of(line), Area.of_size(8, 4)) }
+
 fn after(lines: [Str]) -> Coach {
-  var coach = Coach.new(Area.of_size(8, 4))
-  for line in lines { coach.see_line(Entry.of(line)) }
+  var coach = Coach.new()
+  for line in lines { coach.see(line) }
   coach
 }
 
@@ -34,7 +36,7 @@ test "a loop of mistakes is told of a few, and then how many more there were" {
   notices = coach.during(period)
   expect notices.size == 6 and notices[5].starts_with("I couldn't draw 995 more lines")
 
-  coach.see_line(Entry.of("oops"))
+  coach.see("oops")
   expect coach.during(1)[0].starts_with("Oops, I skipped line 1002.")
 }
 
@@ -58,7 +60,7 @@ test "a child who forgets to show is reminded once, and again at the end" {
 test "a loop that slides without showing doesn't put off its reminder" {
   var coach = after(["slide 1 0"])
   expect coach.during(period - 1).is_empty()
-  coach.see_line(Entry.of("slide 1 0"))
+  coach.see("slide 1 0")
   expect coach.during(1).size == 1
 }
 
@@ -68,8 +70,8 @@ test "a reminder that falls due while the wall is behind waits, and a show cance
   expect coach.during(3 * period) == [still_working]
 
   has_show = each(true, false)
-  coach.see_line(Entry.of(if has_show { "show" } else { "" }))
-  coach.see_line(Entry.of("dot 1 1 red"))
+  coach.see(if has_show { "show" } else { "" })
+  coach.see("dot 1 1 red")
   for is_behind in [false, true, false] { coach.set_behind(is_behind) }
   expect coach.during(1) == if has_show { [] } else { [reminder] }
 }

@@ -42,6 +42,7 @@ pub type Entry =
   | rest_of_line  // more of a line that was too long
 
 pub fn Entry.of(line: [u8]) -> Entry {
+  if line.size > max_line_bytes { return :mistake(:too_long) }
   parsed = parse(line) catch mistake { return :mistake(mistake) }
   :command(parsed else return :blank)
 }

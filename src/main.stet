@@ -7,6 +7,7 @@ import tasks
 import server/listener
 import ./club { ChildName, Club }
 import ./controls
+import ./flood
 import ./layout { Count, Layout, Side }
 import ./painter
 import ./pretend
@@ -87,6 +88,7 @@ fn run_worker(children: [ChildName], worker: Worker, layout: Layout) -> u8 {
       background: () => {
         _ = tasks.all(
           rounds.play,
+          flood.read_handed_over,
           () => paint_panels(worker, layout),
           () => {
             if worker.controls { controls.serve() }

@@ -5,6 +5,7 @@ type Program {
   coach: Coach,
   unread_lines: Size,  // At least this many have arrived, and have yet to be submitted.
   held: List<Job> = [],
+  handed_over: List<u8> = [],  // the lines after those, if its session has left them to flood.stet
   has_left: Bool = false,
 }
   claim @held.size <= max_short_lines and every job in @held { job.is_line() }
@@ -32,9 +33,28 @@ fn Member.place_of(self, number: Size) -> Size? {
 }
 
 fn Member.lines_not_queued(self) -> Int {
-  claim result == @programs.items().sum(program => program.unread_lines + program.held.size)
-
   @programs.map(program => program.unread_lines + program.held.size).sum()
+}
+
+// How many lines are sure to be waiting behind the first program's, if all are replaced now.
+fn Member.later_lines(self) -> Int {
+  claim result == lines_owed_later(@programs.items())
+
+  var lines = 0
+  for place in 1..@programs.size {
+    invariant lines == lines_owed_later(@programs.items()[..min(place, @programs.size)])
+
+    program = @programs[place]
+    lines += max(one_frame_size(program.held), min(program.handed_over.size, 1))
+  }
+
+  lines
+}
+
+// Lines that were handed over haven't been read, but one of them is a `show`.
+spec fn lines_owed_later(programs: [Program]) -> Int {
+  if programs.size <= 1 { return 0 }
+  programs[1..].sum(program => max(one_frame(program.held).size, min(program.handed_over.size, 1)))
 }
 
 // Their seats are never given out again, so nothing more that they send counts.
@@ -113,7 +133,7 @@ spec fn held_jobs(programs: [Program]) -> [Job] {
 
 proof fn only_held_lines_matter(a: [Program], b: [Program]) {
   require a.size == b.size and every place in 0..a.size { a[place].held == b[place].held }
-  claim held_jobs(a) == held_jobs(b)
+  claim held_jobs(a) == held_jobs(b) and held_lines(a) == held_lines(b)
 
   if a.size > 1 { only_held_lines_matter(a[1..], b[1..]) }
 }
@@ -123,11 +143,25 @@ spec fn all_jobs(member: Member, child: Child) -> [Job] {
   child.done + child.waiting.items() + held_jobs(member.programs.items())
 }
 
-// Whether a child's programs are short, and have at most 1,000 lines queued or held in all.
+// What NOTES.md counts as waiting, of the lines that are held. Only the last program isn't
+// replaced.
+spec fn held_lines(programs: [Program]) -> Int {
+  if programs.size <= 1 { return 0 }
+  if programs.size == 2 { return programs[1].held.size }
+  one_frame(programs[1].held).size + held_lines(programs[1..])
+}
+
+// Whether a child's programs are short, and have at most 1,000 lines waiting in all.
 spec fn is_within_limits(member: Member, child: Child) -> Bool {
+  queued = if member.programs.size > 1 {
+    child.lines_owed()
+  } else {
+    lines_in(child.waiting.items())
+  }
+
   child.lines_sent <= 1000
     and (every program in member.programs.items() { program.held.size < 1000 })
-    and lines_in(child.waiting.items()) + lines_in(held_jobs(member.programs.items())) <= 1000
+    and queued + held_lines(member.programs.items()) <= 1000
 }
 
 // Whether programs that had left have gone from the front, and the rest have lost nothing by it.

@@ -130,9 +130,8 @@ pub proof fn one_frame_is_as_good(done: [Job], earlier: [Job], own: [Job], wall:
   require are_settled(earlier) and every job in own { job is not :forget_draft }
 
   spec jobs = kept(earlier, own)
-  claim are_settled(jobs) and jobs.size - 1 <= lines_in(jobs) <= lines_in(earlier + own) by {
-    settled_jobs_are_lines(jobs)
-  }
+  claim are_settled(jobs) and jobs.size - 1 <= lines_in(jobs) by { settled_jobs_are_lines(jobs) }
+  claim lines_in(jobs) <= lines_in(earlier) + one_frame(own).size
 
   claim every x: Int, y: Int {
     replayed(done + jobs, wall, x, y)
@@ -148,6 +147,16 @@ pub proof fn one_frame_is_as_good(done: [Job], earlier: [Job], own: [Job], wall:
   }
 
   claim if starts_afresh(earlier + own, wall) { starts_afresh(jobs, wall) }
+}
+
+// Whole frames put the draft right by themselves, if anything that's waiting does.
+pub proof fn later_jobs_are_not_needed(earlier: [Job], own: [Job], wall: Area) {
+  require are_settled(earlier) and earlier.size > 0
+  claim earlier.size - 1 <= lines_in(earlier) by { settled_jobs_are_lines(earlier) }
+  claim if starts_afresh(earlier + own, wall) { starts_afresh(earlier, wall) }
+  claim every x: Int, y: Int {
+    if overwrites(earlier + own, x, y) { overwrites(earlier, x, y) }
+  }
 }
 
 proof fn settled_jobs_are_lines(jobs: [Job]) {

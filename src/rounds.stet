@@ -21,6 +21,10 @@ pub shared port Shared = Club {
   is_behind,
   set_behind,
   finish,
+  is_in_flood,
+  hand_over,
+  is_handed_over,
+  handed_over,
   has_news,
   has_made_mistake,
   switches,

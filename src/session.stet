@@ -7,6 +7,7 @@ import ./child { max_short_lines }
 import ./club { Seat }
 import ./coach
 import ./command { Entry, max_line_bytes }
+import ./flood
 import ./leader_news { LeaderNews }
 import ./rounds { Shared, club_changed }
 
@@ -48,7 +49,12 @@ unique type Session {
   is_in_long_line: Bool = false,
   is_deaf: Bool = false,
   unsent: List<u8> = [],  // the rest of a notice that the network had no room for
-} cleanup Shared.leave(seat)
+} cleanup leave(seat)
+
+// A program that's been handed over leaves once flood.stet has read its lines.
+fn leave(seat: Seat) {
+  if not Shared.is_handed_over(seat) { Shared.leave(seat) }
+}
 
 type Progress = read_some | interrupted | ended
 
@@ -134,10 +140,30 @@ fn Session.read_what_has_arrived(edit self, edit connection: Connection) fails l
   socket = @socket
   for _ in 0..=max_short_lines + most_bytes / max_line_bytes {
     if not Shared.has_room(@seat) { return }
+    if Shared.is_in_flood(@seat) { return @hand_over(connection.buffered(), most_bytes) }
     if @read_line(edit connection, unless: () => Net.peek(socket) is :quiet) is not :read_some {
       return
     }
   }
+}
+
+// Leaves the lines that have arrived for flood.stet to read, so that the connection can be closed.
+fn Session.hand_over(edit self, buffered: [u8], most_bytes: Int) {
+  var arrived = copy buffered
+  while arrived.size <= most_bytes {
+    match Net.read_some(@socket, edit arrived, most_bytes + 1 - arrived.size) {
+      :ok(0) => break
+      :ok(_) => {}
+      :closed | :broken => {
+        // Its last line needs no newline.
+        if not arrived.is_empty() and not arrived.ends_with("\n") { arrived.push('\n') }
+        break
+      }
+    }
+  }
+
+  lines = if @is_in_long_line { arrived.cut('\n').1 else return } else { arrived[..] }
+  Shared.hand_over(@seat, flood.lines_to_keep(lines))
 }
 
 // A system that doesn't say leaves just the reads for a short program's lines.
@@ -164,12 +190,7 @@ fn Session.read_line(
       }
       :closed | :aborted => {
         last = connection.buffered()  // It had no newline.
-        if not last.is_empty() and not @is_in_long_line {
-          Shared.submit(
-            @seat,
-            if last.size > max_line_bytes { :mistake(:too_long) } else { Entry.of(last) },
-          )
-        }
+        if not last.is_empty() and not @is_in_long_line { Shared.submit(@seat, Entry.of(last)) }
 
         if reason is :aborted and not @has_excuse() { fail reason }
         Shared.finish(@seat)

@@ -1,9 +1,10 @@
 #!/usr/bin/env python3
 """Tries short programs on real sockets, which close and reset as the simulated ones don't."""
-import signal, socket, struct, threading, time
+import os, signal, socket, struct, threading, time
 from rig import BLACK, BLUE, GREEN, RED, eventually, join, lit, run_away, wall, worker_and_wall
 
 FRAME = "clear\nrect 3 3 3 3 red\nshow\n"
+PADDINGS = ["\n" * 997, "oops\n" * 997, "dot 64 0 red\n" * 997, "show\n" * 997, "x" * 9000 + "\n"]
 
 
 def club_wall():
@@ -86,19 +87,27 @@ def a_new_program_skips_to_the_last_frame(pause):
             eventually("the second program's dot", lambda: shows(panel, BLUE, GREEN, BLACK), 1)
 
 
-def a_flood_of_programs_leaves_a_child_their_turn(frames):
+def peak_megabytes(worker):
+    with open(f"/proc/{worker.pid}/status") as status:
+        return next(int(line.split()[1]) for line in status if line.startswith("VmHWM")) // 1024
+
+
+def a_flood_of_programs_leaves_a_child_their_turn_and_does_not_pile_up(lines):
     def flood():
         while time.monotonic() < end:
             reset(join("Sam", lines))
 
-    with club_wall() as [panel, _]:
-        lines, end = "line 0 1 63 31 red\nshow\n" * frames, time.monotonic() + 3
+    with worker_and_wall(["Sam", "Mere"], panels=2, side=32) as (worker, [panel, _]):
+        end = time.monotonic() + 3
         sam = threading.Thread(target=flood)
         sam.start()
-        time.sleep(2)
+        for _ in range(20):
+            time.sleep(0.1)
+            assert len(os.listdir(f"/proc/{worker.pid}/fd")) < 200
         with join("Mere", "dot 0 0 green\nshow\n"):
             eventually("a dot gets past a flood", lambda: panel.at(0, 0) == GREEN, seconds=2)
         sam.join()
+        assert peak_megabytes(worker) < 50
 
 
 a_short_program_that_exits_gets_its_last_frame(frames=60, blank_lines=0, seconds=5)
@@ -112,10 +121,21 @@ programs_in_quick_succession_lose_nothing(
     ["dot 0 0 red\nshow\n" + "\n" * 990, "dot 1 0 red\nshow\n" * 10, "dot 2 0 red\nshow\n"],
     [(0, 0), (1, 0), (2, 0)],
 )
+programs_in_quick_succession_lose_nothing(
+    [f"{PADDINGS[at % 5]}dot {at % 64} {at // 64} red\nshow" + "\n" * (at % 2) for at in range(400)]
+    + [""],
+    [(at % 64, at // 64) for at in range(400)],
+)
 programs_that_run_one_after_another_stay_in_order()
 whole_lines_count_however_a_program_ends()
 a_new_program_does_not_wait_for_an_endless_line()
 a_new_program_skips_to_the_last_frame(pause=0.5)
 a_new_program_skips_to_the_last_frame(pause=3)
-a_flood_of_programs_leaves_a_child_their_turn(frames=1)
-a_flood_of_programs_leaves_a_child_their_turn(frames=499)
+for lines in [
+    "line 0 1 63 31 red\nshow\n",
+    "line 0 1 63 31 red\nshow\n" * 499,
+    "dot 1 1 red\n" * 999,
+    "dot 1 1 rde\n" * 998 + "show\n",
+    ("x" * 60 + "\n") * 998 + "show\n",
+]:
+    a_flood_of_programs_leaves_a_child_their_turn_and_does_not_pile_up(lines)
