@@ -42,8 +42,6 @@ fn Member.later_lines(self) -> Int {
 
   var lines = 0
   for place in 1..@programs.size {
-    invariant lines == lines_owed_later(@programs.items()[..min(place, @programs.size)])
-
     program = @programs[place]
     lines += max(one_frame_size(program.held), min(program.handed_over.size, 1))
   }

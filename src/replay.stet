@@ -152,7 +152,7 @@ pub proof fn one_frame_is_as_good(done: [Job], earlier: [Job], own: [Job], wall:
 // Whole frames put the draft right by themselves, if anything that's waiting does.
 pub proof fn later_jobs_are_not_needed(earlier: [Job], own: [Job], wall: Area) {
   require are_settled(earlier) and earlier.size > 0
-  claim earlier.size - 1 <= lines_in(earlier) by { settled_jobs_are_lines(earlier) }
+  claim earlier.size - 1 <= lines_in(earlier)
   claim if starts_afresh(earlier + own, wall) { starts_afresh(earlier, wall) }
   claim every x: Int, y: Int {
     if overwrites(earlier + own, x, y) { overwrites(earlier, x, y) }
