@@ -64,8 +64,8 @@ has it ends it.
 program and hangs up on it. They keep their place, stay hidden or in the spotlight, and can start
 again at once. If they keep sending the same picture, hide them instead.
 
-A panel finishes an update that's on its way, so one that's slow or out of reach may show one more
-old picture before it catches up.
+A panel finishes an update once that has first been sent. So one that's slow or out of reach may
+show one more old picture before it catches up, even a picture that has since been hidden or wiped.
 
 ## Drawing
 A program connects by TCP and sends lines of text. examples/wall.py does that for Python.
@@ -82,7 +82,9 @@ A program connects by TCP and sends lines of text. examples/wall.py does that fo
 
 A colour is red, orange, yellow, green, blue, purple, pink, brown, grey, white or black, the same in
 te reo Māori (whero, kōwhai, kākāriki and so on), or a code such as `#ff8000`. The colour `erase`
-lets the layers beneath show through. Shapes may hang off the wall.
+lets the layers beneath show through, but black hides them like any other colour. A light that nobody
+has drawn on is dark. Shapes may hang off the wall. When your program ends, its finished frame stays
+on the wall, and an unfinished one is dropped.
 
 To move your picture, slide it. `slide 1 0` goes one light to the right, and negative numbers go left
 and up. Like any drawing, it's seen at the next `show`, and shapes that come after it go where their
@@ -134,10 +136,10 @@ until the wall hangs up, as examples/wall.py does.
 ## Turns
 Every 20 ms each child gets a turn of the same number of pixels, by default as many as the wall has.
 A shape costs the lights that it touches, though a slanted line that leaves the wall may also pay
-for some that it misses. `show` costs the rectangle around what changed. A slide costs the whole
-wall, as `clear` does, and so does the `show` after it. Every line of text costs at least 8. A child
-saves up over several turns for something bigger than one. A longer program has to wait while its
-child has 1,024 lines queued.
+for some that it misses. `show` costs the rectangle around what changed. Every slide, even
+`slide 0 0`, costs the whole wall, as `clear` does, and so does the `show` after it. Every line of
+text costs at least 8. A child saves up over several turns for something bigger than one. A longer
+program has to wait while its child has 1,024 lines queued.
 
 Hidden work is skipped: shapes that a rectangle or `clear` soon covers in the same frame, whatever
 is off the wall or behind another layer, and frames that a slow panel has no time for. A program
