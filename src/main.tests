@@ -1,4 +1,5 @@
 // These tests run the real main on a simulated network and clock, beside two fake panels.
+import codec
 import net
 import tasks
 import server/scenarios {
@@ -37,7 +38,9 @@ shared port Panels = FakePanels {
   delay,
   refuse_all,
   move,
-  enlarge,
+  install,
+  count,
+  color_at,
 }
 
 fn FakePanels.receive(edit self, at: Size, sender: net.Peer, bytes: List<u8>) -> List<u8>? {
@@ -80,12 +83,19 @@ fn FakePanels.move(edit self, at: Size) {
   fake.cut_off.push(fake.last_sender else panic("it has been painted"))
 }
 
-fn FakePanels.enlarge(edit self) {
-  for edit fake in @all { fake.panel = Panel.new(32, 32) }
+fn FakePanels.install(edit self, count: Size, width: Size, height: Size) {
+  @all = List.filled(count, FakePanel { panel: Panel.new(width, height) })
+}
+
+fn FakePanels.count(self) -> Size { @all.size }
+
+fn FakePanels.color_at(self, at: Size, x: Size, y: Size) -> Text {
+  light = @all[at].panel.lights.at(x, y)
+  codec.hex([light.red, light.green, light.blue])
 }
 
 fn run_panels() {
-  tasks.each_index(2, at => {
+  tasks.each_index(Panels.count(), at => {
     port = net.Port.of(9001 + at) else panic("it's in range")
     socket = net.listen_udp("127.0.0.1", port) catch e { panic("{e}") }
     loop {
@@ -627,7 +637,7 @@ test "a second worker on the same address fails" {
 // The club's own wall, of 64 by 32, with Sam behind Mere.
 fn with_club_wall(scene: fn()) {
   settings = "run --listen 127.0.0.1:8090 --panel 127.0.0.1:9001 --panel 127.0.0.1:9002 Sam Mere"
-  Panels.enlarge()
+  Panels.install(2, 32, 32)
   scenarios.run(main, settings: settings.words().list(), beside: run_panels, () => {
     wait(100ms)
     scene()
@@ -926,7 +936,7 @@ test "a runaway loop is replaced at once" {
 
 // The club's wall, with a leader. The scene gets the worker, to type at.
 fn with_leader(scene: fn(HostProcess), option: Str = "--controls", names: Str = "Sam Mere Tāne") {
-  Panels.enlarge()
+  Panels.install(2, 32, 32)
   scenarios.run(main, autostart: false, beside: run_panels, () => {
     worker = start_command(
       "run {option} --listen 127.0.0.1:8090 --panel 127.0.0.1:9001 --panel 127.0.0.1:9002 " + names
@@ -1062,8 +1072,7 @@ test "a hidden child is told once and keeps drawing, out of sight even after a p
     expect Net.write(mere, "dot 1 0 green\nshow\n") is :sent
     wait(100ms)
     expect top_row() == "r" and ask(worker, "who 1 0") == "ok: nobody"
-    Panels.switch(0, true)
-    Panels.enlarge()
+    Panels.install(2, 32, 32)
     expect lit() == "" and becomes_true(2s, () => top_row() == "r" and lit() == "r")
 
     expect ask(worker, "unhide Mere\nunhide Mere") == "ok\nok"
@@ -1375,5 +1384,92 @@ test "a child is told to send show just when they haven't, however far behind th
     if has_show { expect reminders == 0 } else if not has_ended { expect reminders == 1 }
     expect reminders <= 1 and said.count(told_to_wait) <= 2
     if not has_show { expect said.ends_with("show\n") }
+  })
+}
+
+const told_too_late = "Your last drawing didn't go on the wall. Next time, finish with: show\n"
+
+test "a long drawing with no show gets each reminder in turn, and the wall stays dark" {
+  with_leader(names: "Sam Mere", _ => {
+    sam = connect_and_send(slides_and_dots())
+    Net.shutdown(sam)
+    expect consistently(10s, () => lit() == "")
+    expect without_speed_notices(last_words(sam)) == told_to_wait + told_to_show + told_too_late
+  })
+}
+
+test "a program is told of five mistakes, then how many more, and then that it forgot to show" {
+  with_leader(names: "Sam Mere", _ => {
+    said = last_words(connect_and_send("name Sam\ndot 64 0 red\n" + "dot 1\n".repeat(6)))
+    expect said == """
+      Line 2 is off the edge of the wall. Try x from 0 to 63 and y from 0 to 31.
+      Oops, I skipped line 3. It should look like this: dot 3 4 red
+      Oops, I skipped line 4. It should look like this: dot 3 4 red
+      Oops, I skipped line 5. It should look like this: dot 3 4 red
+      Oops, I skipped line 6. It should look like this: dot 3 4 red
+      I couldn't draw 2 more lines either. Try fixing the ones above first.
+      Your last drawing didn't go on the wall. Next time, finish with: show
+
+      """
+  })
+}
+
+test "each refusal says what's wrong, and what to try" {
+  with_leader(names: "Sam Mere", worker => {
+    expect ask(worker, "who 64 0")
+      == "sorry: That light is off the edge of the wall. Try x from 0 to 63 and y from 0 to 31."
+    expect ask(worker, "who 1.5 0")
+      == `sorry: I need a whole number that's on the wall, but I got "1.5".`
+    expect ask(worker, "add mere")
+      == `sorry: There's already someone called "Mere". Try adding an initial.`
+    expect ask(worker, "hide sam") == "ok"
+    expect ask(worker, "spotlight SAM")
+      == `sorry: "Sam" is hidden. Please unhide them before they go in the spotlight.`
+    expect ask(worker, "wipe") == "sorry: It should look like this: wipe Mere"
+    expect ask(worker, "dance")
+      == `sorry: I don't know "dance". Try one of these: `
+        + "list, who, add, front, back, hide, unhide, spotlight, together, wipe."
+  })
+}
+
+test "colours have their names in te reo Māori, and black hides what's beneath" {
+  colors = [
+    ("karaka", "ff8000"),
+    ("kowhai", "ffff00"),
+    ("kikorangi", "0000ff"),
+    ("kahurangi", "0000ff"),
+    ("waiporoporo", "8000ff"),
+    ("māwhero", "ff69b4"),
+    ("parauri", "8b4513"),
+    ("kiwikiwi", "808080"),
+    ("gray", "808080"),
+    ("pango", "000000"),
+    ("mangu", "000000"),
+  ]
+
+  with_leader(names: "Sam Mere", _ => {
+    _ = send("sam", "name Sam\nrect 0 0 11 1 white\nshow\n")
+    expect top_row() == "w".repeat(11)
+    dots = List.filled_by(colors.size, x => "dot {x} 0 {colors[x].0}\n")
+    expect send("mere", "name Mere\n{dots.join("")}show\n") == ""
+    for x, (_, code) in colors { expect Panels.color_at(0, x, 0) == code }
+  })
+}
+
+test "a shape is shared out among two rows of panels" {
+  settings = """
+    run --controls --listen 127.0.0.1:8090 --columns 2 --panel-width 7 --panel-height 5 Sam Mere
+    --panel 127.0.0.1:9001 --panel 127.0.0.1:9002 --panel 127.0.0.1:9003 --panel 127.0.0.1:9004
+    """
+
+  Panels.install(4, 7, 5)
+  scenarios.run(main, settings: settings.words().list(), beside: run_panels, () => {
+    said = last_words(connect_and_send("name Sam\nrect 6 4 2 2 red\ndot 14 0 red\nshow\n"))
+    expect said == "Line 3 is off the edge of the wall. Try x from 0 to 13 and y from 0 to 9.\n"
+    wait(100ms)
+    expect lit() == "rrrr"
+    for at, (x, y) in [(6, 4), (0, 4), (6, 0), (0, 0)] {
+      expect Panels.color_at(at, x, y) == "ff0000"
+    }
   })
 }

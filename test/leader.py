@@ -1,23 +1,14 @@
 #!/usr/bin/env python3
 """Tries the leader's controls on real pipes and sockets."""
 import contextlib, threading, time
-from rig import BLACK, GREEN, RED, eventually, join, run_away, worker_and_wall
+from rig import BLACK, BLUE, GREEN, RED, ask, consistently, eventually, join, lit, run_away
+from rig import type_in, worker_and_wall
 
 WIPED = b"Your leader has wiped your layer. Start your program again to draw.\n"
 
 
 def club_wall():
     return worker_and_wall(["--controls", "Sam", "Mere", "Tāne"], panels=2, side=32)
-
-
-def type_in(worker, text):
-    worker.stdin.write(text.encode())
-    worker.stdin.flush()
-
-
-def ask(worker, line):
-    type_in(worker, line + "\n")
-    return worker.stdout.readline().decode().rstrip("\n")
 
 
 def is_dark(panels):
@@ -45,6 +36,23 @@ def a_wiped_loop_that_never_listens_is_stopped():
             while True:
                 tane.sendall(b"dot 0 0 red\nshow\n")
         assert time.monotonic() - start < 3 and panel.at(0, 0) == BLACK
+
+
+def a_wipe_drops_a_flood_that_has_not_been_read():
+    typos = "dot 1 1 rde\n" * 996
+    with worker_and_wall(["--controls", "Sam", "Mere"], panels=2, side=32) as (worker, panels):
+        join("Mere", "dot 0 31 green\nshow\n").close()
+        for at in range(400):
+            join("Sam", f"dot {at % 64} {at // 64} red\n{typos}show\n").close()
+        with join("Sam", "oops\n") as sam, sam.makefile("rb") as notices:
+            assert notices.readline().startswith(b"Oops, I skipped line 2.")
+            assert ask(worker, "wipe Sam") == "ok"
+            assert notices.read() == WIPED
+        meres = {(0, 31): GREEN}
+        eventually("only Mere's dot is lit", lambda: lit(panels) == meres, seconds=1)
+        consistently("only Mere's dot is lit", lambda: lit(panels) == meres, seconds=3)
+        join("Sam", "dot 5 5 blue\nshow\n").close()
+        eventually("Sam starts again", lambda: lit(panels) == {**meres, (5, 5): BLUE}, seconds=1)
 
 
 def a_hidden_program_need_not_listen(dots, pause, ending):
@@ -117,6 +125,7 @@ def a_huge_line_is_refused_and_a_silent_input_does_not_delay_stopping():
 
 a_wiped_runaway_is_hung_up_on()
 a_wiped_loop_that_never_listens_is_stopped()
+a_wipe_drops_a_flood_that_has_not_been_read()
 a_hidden_program_need_not_listen(dots=3, pause=0.3, ending="")
 a_hidden_program_need_not_listen(dots=2040, pause=0.3, ending="\n")
 a_hidden_program_need_not_listen(dots=15_000, pause=0, ending="\n")

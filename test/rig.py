@@ -76,6 +76,16 @@ def worker_and_wall(arguments, panels, side, delay=0, loss=0):
         worker.kill()
 
 
+def type_in(worker, text):
+    worker.stdin.write(text.encode())
+    worker.stdin.flush()
+
+
+def ask(worker, line):
+    type_in(worker, line + "\n")
+    return worker.stdout.readline().decode().rstrip("\n")
+
+
 def join(name, lines=""):
     program = socket.create_connection(("127.0.0.1", PORT), timeout=60)
     program.sendall(f"name {name}\n{lines}".encode())
@@ -99,6 +109,13 @@ def eventually(what, condition, seconds=40):
         assert time.monotonic() - start < seconds, f"never happened: {what}"
         time.sleep(0.01)
     print(f"{what}: {time.monotonic() - start:.2f} s")
+
+
+def consistently(what, condition, seconds):
+    end = time.monotonic() + seconds
+    while time.monotonic() < end:
+        assert condition(), f"didn't last: {what}"
+        time.sleep(0.01)
 
 
 def lit(panels):

@@ -48,6 +48,20 @@ def programs_in_quick_succession_lose_nothing(programs, lights):
             eventually(f"{len(programs)} programs", lambda: lit(panels) == picture, 2)
 
 
+def two_childrens_floods_each_stay_in_order():
+    blank_lines = "\n" * 900
+    with worker_and_wall(["--controls", "Sam", "Mere"], panels=2, side=32) as (worker, panels):
+        worker.send_signal(signal.SIGSTOP)
+        for n in range(40):
+            color = "blue" if n % 2 else "red"
+            join("Sam", f"slide 1 0\ndot 0 0 {color}\nshow\n{blank_lines}").close()
+            join("Mere", f"dot {n} 1 green\nshow\n{blank_lines}").close()
+        worker.send_signal(signal.SIGCONT)
+        picture = {(x, 0): RED if x % 2 else BLUE for x in range(40)}
+        picture |= {(x, 1): GREEN for x in range(40)}
+        eventually("two floods at once", lambda: lit(panels) == picture, 4)
+
+
 def programs_that_run_one_after_another_stay_in_order():
     # One that was let in ahead of its turn could be replaced before it had sent its dot.
     with club_wall() as [panel, _]:
@@ -126,6 +140,7 @@ programs_in_quick_succession_lose_nothing(
     + [""],
     [(at % 64, at // 64) for at in range(400)],
 )
+two_childrens_floods_each_stay_in_order()
 programs_that_run_one_after_another_stay_in_order()
 whole_lines_count_however_a_program_ends()
 a_new_program_does_not_wait_for_an_endless_line()
