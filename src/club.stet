@@ -1,5 +1,5 @@
 // The children by name, and the order of their programs.
-part member, leader
+part member, handover, leader
 
 import unicode
 import ./area { Area }
@@ -12,9 +12,6 @@ import ./instruction { Instruction, Refusal }
 import ./replay { draw_the_same, lines_in, one_frame, replayed }
 import ./stage { Change, is_changed_by }
 import ./wall { Wall, stacked }
-
-// Up to this many programs at once are always read by their own sessions, and told of any mistakes.
-const programs_before_flood = 16
 
 // One program's right to draw on a child's layer. It lasts until the program leaves.
 pub data Seat { who: Size, program: Size }
@@ -136,7 +133,7 @@ fn Club.find(self, name: Str) -> Size? {
 }
 
 // Returns none if the club has nobody by that name.
-pub fn Club.join(edit self, name: Str, unread_lines: Size = 0) -> Seat? {
+pub fn Club.join(edit self, name: Str) -> Seat? {
   claim (result is none) == (old @members).all(member => member.name_key != name_key(name))
   claim if result is none { identical(self, old self) }
 
@@ -179,7 +176,7 @@ pub fn Club.join(edit self, name: Str, unread_lines: Size = 0) -> Seat? {
     @wall.start_over(who, [])
   }
 
-  member.programs.push_back(Program { coach: Coach.new(), unread_lines })
+  member.programs.push_back(Program { coach: Coach.new() })
   Seat { who, program: member.first_number + member.programs.size - 1 }
 }
 
@@ -298,7 +295,6 @@ pub fn Club.submit(edit self, seat: Seat, entry: Entry) {
     :rest_of_line => :rest_of_line
   }
 
-  if job.is_line() and program.unread_lines > 0 { program.unread_lines -= 1 }
   if place == 0 { @wall.add(seat.who, job) } else if job.is_line() { program.held.push(job) }
 }
 
@@ -327,37 +323,6 @@ pub fn Club.finish(edit self, seat: Seat) {
 
   place = @place_of(seat) else return
   @members[seat.who].programs[place].coach.see_end()
-}
-
-// Whether the child has too many programs at once for each one's session to stay and read its
-// lines.
-pub fn Club.is_in_flood(self, seat: Seat) -> Bool {
-  member = @members[seat.who]
-  member.programs.size > programs_before_flood and member.lines_not_queued() > max_short_lines
-}
-
-// Keeps a program's unread lines, if any. They have a `show`, and it stays in its place meanwhile.
-pub fn Club.hand_over(edit self, seat: Seat, take lines: List<u8>) {
-  claim identical(@wall, old @wall) and touches_only(seat.who, old self, self)
-
-  place = @place_of(seat) else return
-  @members[seat.who].programs[place].handed_over = lines
-}
-
-pub fn Club.is_handed_over(self, seat: Seat) -> Bool {
-  @program(seat)?.handed_over.is_empty() == false
-}
-
-// The programs that were handed over and are now first in line, with their unread lines.
-pub fn Club.handed_over(self) -> List<(Seat, List<u8>)> {
-  var programs = List<(Seat, List<u8>)>()
-  for who, member in @members {
-    if member.programs.first() is some(first) and not first.handed_over.is_empty() {
-      programs.push((Seat { who, program: member.first_number }, first.handed_over))
-    }
-  }
-
-  programs
 }
 
 // Whether the program has notices to take, or has to stop.

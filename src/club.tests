@@ -288,7 +288,8 @@ test "only a replaced program's finished drawing and last show count towards the
   var club = new_club()
   first = club.enter("Mere")
   club.send(first, padding + List.filled(497, "dot 0 0 red") + ["show", "dot 2 0 red"])
-  second = club.join("Mere", unread_lines: 999) else panic("she's in the club")
+  second = club.enter("Mere")
+  club.see_first_burst(second, 999)
   club.send(second, padding + List.filled(dots, "dot 1 0 red") + ["show", "dot 2 0 red"])
   if each(true, false) { club.leave(first) }
 
@@ -296,6 +297,19 @@ test "only a replaced program's finished drawing and last show count towards the
   expect club.has_room(second) == is_kept
   for seat in [first, second] { club.leave(seat) }
   expect club.after(1010) == if is_kept { "rr.b" } else { "...b" }
+}
+
+test "it's a flood when over 16 programs have over 1,000 lines unread or held" {
+  (programs, held, is_flood) = each((17, 501, true), (17, 500, false), (16, 501, false))
+  var club = new_club()
+  seats = List.filled_by(programs, _ => club.enter("Mere"))
+
+  // The first program's lines are queued as they're read, which leaves 500 unread.
+  club.see_first_burst(seats[0], 600)
+  club.send(seats[0], List.filled(100, ""))
+  club.see_first_burst(seats[1], each(0, 200, held))
+  club.send(seats[1], List.filled(held, ""))
+  expect club.is_in_flood(seats[0]) == is_flood
 }
 
 test "each program that's been handed over counts as one line, until it's been read" {

@@ -33,6 +33,9 @@ pub type Coach {
 
 pub fn Coach.new() -> Coach { Coach {} }
 
+// The child's name isn't counted.
+pub fn Coach.lines_seen(self) -> Int { @line_number - 1 }
+
 pub fn Coach.has_notices(self) -> Bool { not @notices.is_empty() }
 
 pub fn Coach.take_notices(edit self) -> Text { replace(edit @notices, "") }

@@ -6,6 +6,7 @@
 // hangs up, and one task works through them.
 import tasks
 import ./child { max_short_lines }
+import ./club { Seat }
 import ./command { Entry, Verb, max_line_bytes }
 import ./rounds { Shared, round_played }
 
@@ -13,6 +14,11 @@ import ./rounds { Shared, round_played }
 const reading_time = 4ms
 
 const verb_initials = ascii_set_where(c => Verb.all.any(verb => verb.name[0] == c.lower_ascii()))
+
+// For a program that has just joined, with what arrived along with its name.
+pub fn watch(seat: Seat, first_burst: [u8]) {
+  Shared.see_first_burst(seat, first_burst.count(byte => byte == '\n'))
+}
 
 // The whole lines that could matter, which is none unless they finish a frame. So a program that's
 // handed over has at least one line waiting, and no more than 1,000 such programs can pile up.

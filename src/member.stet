@@ -3,10 +3,11 @@ part of club
 
 type Program {
   coach: Coach,
-  unread_lines: Size,  // At least this many have arrived, and have yet to be submitted.
   held: List<Job> = [],
-  handed_over: List<u8> = [],  // the lines after those, if its session has left them to flood.stet
   has_left: Bool = false,
+  // These two are for floods (see handover.stet).
+  first_burst: Size = 0,       // how many lines arrived along with its name
+  handed_over: List<u8> = [],  // its unread lines, if its session has left them to flood.stet
 }
   claim @held.size <= max_short_lines and every job in @held { job.is_line() }
 
@@ -30,10 +31,6 @@ fn Member.new(name: ChildName) -> Member {
 fn Member.place_of(self, number: Size) -> Size? {
   place = try Size.of(number - @first_number)
   if (try @programs.get(place)).has_left { none } else { place }
-}
-
-fn Member.lines_not_queued(self) -> Int {
-  @programs.map(program => program.unread_lines + program.held.size).sum()
 }
 
 // How many lines are sure to be waiting behind the first program's, if all are replaced now.

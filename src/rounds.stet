@@ -21,6 +21,7 @@ pub shared port Shared = Club {
   is_behind,
   set_behind,
   finish,
+  see_first_burst,
   is_in_flood,
   hand_over,
   is_handed_over,

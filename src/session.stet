@@ -68,8 +68,8 @@ pub fn serve(edit connection: Connection) {
   first_line = connection.read_line(max_line_bytes)
   connection.read_timeout = none
   name = command.parse_name(first_line) else return connection.send(ask_for_name)
-  unread_lines = connection.buffered().count(byte => byte == '\n')
-  seat = Shared.join(name, unread_lines) else return connection.send(unknown_name)
+  seat = Shared.join(name) else return connection.send(unknown_name)
+  flood.watch(seat, connection.buffered())
 
   socket = connection.socket
   var session = Session { seat, socket, leader_news: LeaderNews.new(seat, socket) }
