@@ -2,6 +2,8 @@
 //
 // Each turn is worth the same number of pixels. A job that costs more than is left waits, and the
 // child saves up for it over as many turns as it takes (deficit round robin).
+part backlog
+
 import ./area { Area }
 import ./command { Command }
 import ./layer { Layer }
@@ -59,17 +61,6 @@ pub type Child {
   // Sitting out earns nothing, so nobody can store up turns for one long burst.
   claim if @waiting.is_empty() { @saved_pixels == 0 }
 
-// Whether the latest program's lines have to be drawn, if it ends with this many lines waiting.
-pub spec fn Child.is_owed_its_lines(self, lines: Int) -> Bool {
-  lines <= 1000
-    and (@lines_sent <= 1000 or (@turns_behind < turns_to_catch_up and @waiting.size < 1000))
-}
-
-// What NOTES.md counts as waiting, if the latest program is replaced now.
-pub spec fn Child.lines_owed(self) -> Int {
-  lines_in(@waiting.items()[..@left_over]) + replay.one_frame(@waiting.items()[@left_over..]).size
-}
-
 // Skipped drawing leaves the draft wrong, but only at lights that a waiting job will put right.
 spec fn follows(layer: Layer, done: [Job], waiting: [Job]) -> Bool {
   every y in 0..layer.finished.rows.size, x in 0..layer.finished.width {
@@ -112,185 +103,6 @@ pub fn Child.is_too_fast(self) -> Bool { @turns_behind >= turns_to_catch_up }
 
 // Whether the last turn wasn't enough, although every earlier program's jobs were done.
 pub fn Child.is_behind_on_own_lines(self) -> Bool { @turns_behind > 0 and @left_over == 0 }
-
-fn Child.lines_waiting(self) -> Size {
-  claim result == lines_in(@waiting.items())
-
-  @waiting.count(job => job.is_line())
-}
-
-pub fn Child.lines_once_replaced(self) -> Size {
-  claim result == @lines_owed()
-
-  jobs = @waiting.map(job => job)
-  jobs[..@left_over].count(job => job.is_line()) + one_frame_size(jobs[@left_over..])
-}
-
-// A runaway's backlog would keep going long after the child had stopped it.
-fn Child.has_run_away(self) -> Bool {
-  not @is_short() and (@is_too_fast() or @waiting.size >= max_short_lines)
-}
-
-pub fn Child.drop_backlog(edit self) {
-  @waiting = Deque.of([:forget_draft])
-  @left_over = 1
-  @saved_pixels = 0
-  @turns_behind = 0
-}
-
-// For a program that has gone. What it sent is still drawn, unless the child has run away.
-pub fn Child.break_off(edit self) {
-  claim identical(@layer, old @layer) and @done == old @done
-  claim if (old self).is_owed_its_lines(lines_in(old @waiting.items())) {
-    identical(self, old self)
-  } else {
-    @waiting.items() == [:forget_draft]
-  }
-
-  // A longer program never costs an earlier one its lines, unless over 1,000 are waiting.
-  claim if lines_in(old @waiting.items()) <= 1000 {
-    @waiting.items().starts_with((old @waiting.items())[..old @left_over])
-  }
-
-  // An endless loop of short programs would pile up a backlog too.
-  if @lines_waiting() > max_short_lines or @has_run_away() { @drop_backlog() }
-}
-
-// Moves on to another program, which may have sent some lines already. The last one goes straight
-// to the last frame that it finished.
-pub fn Child.start_over(edit self, first_lines: [Job] = []) {
-  require first_lines.size <= max_short_lines
-  proved require every job in first_lines { job.is_line() }
-  claim identical(@layer, old @layer) and @done == old @done
-  claim @waiting.items()[@left_over..] == first_lines and @lines_sent == 1 + first_lines.size
-
-  // What's kept gives the same picture as all of the frames would have, and drops the rest.
-  claim if (old self).is_owed_its_lines((old self).lines_owed()) {
-    every x: Int, y: Int {
-      replayed(@done + @waiting.items()[..@left_over], @layer.area(), x, y)
-        == replayed(@done + old @waiting.items() + [:forget_draft], @layer.area(), x, y)
-    }
-  } else if (old self).lines_owed() <= 1000 and old @left_over > 0 {
-    @left_over == old @left_over
-  } else {
-    @waiting.items()[..@left_over] == [:forget_draft]
-  }
-
-  // Earlier programs keep their last frames, and this one shows no frame but its last.
-  claim if (old self).lines_owed() <= 1000 {
-    @waiting.items().starts_with((old @waiting.items())[..old @left_over])
-  }
-
-  claim every at in old @left_over..@left_over - 1 { @waiting[at] is not :run(:show) }
-
-  // However many programs a child starts, the work that they leave doesn't pile up.
-  claim lines_in(@waiting.items()[..@left_over]) <= min((old self).lines_owed(), 1000)
-
-  // The new program doesn't start out as too fast, which could cost it its own lines.
-  claim @turns_behind <= old @turns_behind and not @is_too_fast()
-
-  // Starting again and again earns no extra pixels.
-  claim @saved_pixels <= old @saved_pixels
-
-  if @lines_once_replaced() > max_short_lines {
-    @drop_backlog()
-  } else if @has_run_away() {
-    @drop_own_lines()
-  }
-
-  @skip_to_last_frame()
-  spec settled = self
-  for at, job in first_lines {
-    invariant identical(self, Child { ..settled, waiting: @waiting, lines_sent: @lines_sent })
-    invariant @waiting.items() == settled.waiting.items() + first_lines[..at]
-    invariant @lines_sent == 1 + at
-
-    @add(job)
-  }
-
-  prove @waiting.items()[..@left_over] == settled.waiting.items()
-  if @is_too_fast() { @turns_behind = 0 }
-}
-
-// Keeps what earlier programs left.
-fn Child.drop_own_lines(edit self) {
-  proved require @lines_owed() <= max_short_lines
-  claim identical(@layer, old @layer) and @done == old @done
-  claim @turns_behind <= old @turns_behind and @saved_pixels <= old @saved_pixels
-  claim @left_over == @waiting.size
-    and @waiting.items()
-      == if old @left_over == 0 {
-        [:forget_draft]
-      } else {
-        (old @waiting.items())[..old @left_over]
-      }
-
-  if @left_over == 0 { return @drop_backlog() }
-  own = split_off(edit @waiting, @left_over)
-  @lines_sent = 1
-  proof replay.later_jobs_are_not_needed(@waiting.items(), own, @layer.area())
-}
-
-fn Child.skip_to_last_frame(edit self) {
-  proved require @lines_owed() <= max_short_lines
-  claim identical(self, Child {
-    ..old self,
-    waiting: @waiting,
-    left_over: @waiting.size,
-    lines_sent: 1,
-  })
-
-  claim every x: Int, y: Int {
-    replayed(@done + @waiting.items(), @layer.area(), x, y)
-      == replayed(@done + old @waiting.items() + [:forget_draft], @layer.area(), x, y)
-  }
-
-  claim @waiting.items().starts_with((old @waiting.items())[..old @left_over])
-  claim every at in old @left_over..@left_over - 1 { @waiting[at] is not :run(:show) }
-  claim lines_in(@waiting.items()) <= (old self).lines_owed()
-  claim if 0 < old @left_over == old @waiting.size { @waiting.items() == old @waiting.items() }
-
-  own = split_off(edit @waiting, @left_over)
-  spec earlier = @waiting.items()
-  frame = as_one_frame(own)
-  for job in frame { @waiting.push_back(job) }
-
-  // The draft may already have part of a frame that will now never be finished.
-  if @waiting.is_empty() { @waiting.push_back(:forget_draft) }
-  @left_over = @waiting.size
-  @lines_sent = 1
-  prove @waiting.items() == replay.kept(earlier, own)
-  proof replay.one_frame_is_as_good(@done, earlier, own, @layer.area())
-}
-
-fn split_off(edit jobs: Deque<Job>, first: Size) -> List<Job> {
-  require first <= jobs.size
-  claim jobs.size == first and jobs.items() + result == old jobs.items()
-
-  rest = List.filled_by(jobs.size - first, at => jobs[first + at])
-  while jobs.size > first {
-    invariant jobs.size >= first and (old jobs.items()).starts_with(jobs.items())
-
-    jobs.pop_back()
-  }
-
-  rest
-}
-
-// The shapes and slides of all of one program's finished frames, with a single `show` after them.
-fn as_one_frame(jobs: [Job]) -> List<Job> {
-  claim result == replay.one_frame(jobs)
-
-  last_show = jobs.find_last_where(job => job is :run(:show)) else return []
-  jobs[..last_show].filter(job => job is :run(:draw(_, _) | :slide(_, _))) + [:run(:show)]
-}
-
-pub fn one_frame_size(jobs: [Job]) -> Size {
-  claim result == replay.one_frame(jobs).size
-
-  last_show = jobs.find_last_where(job => job is :run(:show)) else return 0
-  jobs[..last_show].count(job => job is :run(:draw(_, _) | :slide(_, _))) + 1
-}
 
 spec fn dearest_job(layer: Layer) -> Int {
   max(layer.finished.width * layer.finished.rows.size, least_cost)

@@ -9,7 +9,7 @@ import ./color { Color }
 import ./command { Entry }
 import ./grid { Grid }
 import ./instruction { Instruction, Refusal }
-import ./replay { draw_the_same, lines_in, one_frame, replayed }
+import ./replay { draw_the_same, one_frame, replayed }
 import ./stage { Change, is_changed_by }
 import ./wall { Wall, stacked }
 
@@ -157,7 +157,7 @@ pub fn Club.join(edit self, name: Str) -> Seat? {
   // If they have all left, the child starts over at once.
   claim if result is some(seat)
       and old @members[seat.who].programs.is_empty()
-      and (old @wall.children[seat.who]).lines_owed() <= 1000 {
+      and (old @wall.children[seat.who]).queued_lines(is_replaced: true) <= 1000 {
     identical(@wall.children[seat.who], (old @wall.children[seat.who]).started_over())
   }
 
@@ -165,8 +165,9 @@ pub fn Club.join(edit self, name: Str) -> Seat? {
   edit member = @members[who]
 
   // Every earlier program is now replaced. If they're already over the limit, the rest of their
-  // lines are dropped unread.
-  if @wall.children[who].lines_once_replaced() + member.later_lines() > max_short_lines {
+  // lines are dropped unread. backlog.stet says how this fits with the other times for dropping.
+  queued = @wall.children[who].count_queued_lines(is_replaced: true)
+  if queued + member.count_held_lines_at_join() > max_short_lines {
     member.drop_programs()
     @wall.drop_backlog(who)
   }
@@ -183,7 +184,7 @@ pub fn Club.join(edit self, name: Str) -> Seat? {
 // Whether a new program is behind the earlier ones, which stay unless over 1,000 lines are waiting.
 spec fn has_joined(before: Member, child_before: Child, after: Member, child_after: Child) -> Bool {
   earlier = before.programs.items()
-  if child_before.lines_owed() + lines_owed_later(earlier) > 1000 {
+  if child_before.queued_lines(is_replaced: true) + held_lines_at_join(earlier) > 1000 {
     after.programs.size == 1 and child_after.waiting.items() == [:forget_draft]
   } else {
     after.programs.size == earlier.size + 1

@@ -748,7 +748,7 @@ test "a child's programs end as if each had been drawn in full before the next" 
   })
 }
 
-// Lines that NOTES.md doesn't count as waiting, once their program has been replaced.
+// Lines that don't count as waiting, once their program has been replaced.
 table Padding  | line: Str {
   blank        | ""
   typo         | "dot 1 1 rde"

@@ -33,23 +33,36 @@ fn Member.place_of(self, number: Size) -> Size? {
   if (try @programs.get(place)).has_left { none } else { place }
 }
 
-// How many lines are sure to be waiting behind the first program's, if all are replaced now.
-fn Member.later_lines(self) -> Int {
-  claim result == lines_owed_later(@programs.items())
+// The lines that are waiting behind the first program's, as backlog.stet counts them. Every program
+// but the last has been replaced. It leaves out lines that were handed over, which are still
+// unread.
+spec fn held_lines(programs: [Program]) -> Int {
+  if programs.size <= 1 { return 0 }
+  if programs.size == 2 { return programs[1].held.size }
+  one_frame(programs[1].held).size + held_lines(programs[1..])
+}
+
+// The same, for when a new program replaces the last one too. A program that was handed over has a
+// `show` among its unread lines, so it counts as at least one.
+spec fn held_lines_at_join(programs: [Program]) -> Int {
+  if programs.size <= 1 { return 0 }
+  programs[1..].sum(program => {
+    unread_shows = if program.handed_over.is_empty() { 0 } else { 1 }
+    max(one_frame(program.held).size, unread_shows)
+  })
+}
+
+fn Member.count_held_lines_at_join(self) -> Int {
+  claim result == held_lines_at_join(@programs.items())
 
   var lines = 0
   for place in 1..@programs.size {
     program = @programs[place]
-    lines += max(one_frame_size(program.held), min(program.handed_over.size, 1))
+    unread_shows = if program.is_handed_over() { 1 } else { 0 }
+    lines += max(one_frame_size(program.held), unread_shows)
   }
 
   lines
-}
-
-// Lines that were handed over haven't been read, but one of them is a `show`.
-spec fn lines_owed_later(programs: [Program]) -> Int {
-  if programs.size <= 1 { return 0 }
-  programs[1..].sum(program => max(one_frame(program.held).size, min(program.handed_over.size, 1)))
 }
 
 // Their seats are never given out again, so nothing more that they send counts.
@@ -138,22 +151,9 @@ spec fn all_jobs(member: Member, child: Child) -> [Job] {
   child.done + child.waiting.items() + held_jobs(member.programs.items())
 }
 
-// What NOTES.md counts as waiting, of the lines that are held. Only the last program isn't
-// replaced.
-spec fn held_lines(programs: [Program]) -> Int {
-  if programs.size <= 1 { return 0 }
-  if programs.size == 2 { return programs[1].held.size }
-  one_frame(programs[1].held).size + held_lines(programs[1..])
-}
-
 // Whether a child's programs are short, and have at most 1,000 lines waiting in all.
 spec fn is_within_limits(member: Member, child: Child) -> Bool {
-  queued = if member.programs.size > 1 {
-    child.lines_owed()
-  } else {
-    lines_in(child.waiting.items())
-  }
-
+  queued = child.queued_lines(is_replaced: member.programs.size > 1)
   child.lines_sent <= 1000
     and (every program in member.programs.items() { program.held.size < 1000 })
     and queued + held_lines(member.programs.items()) <= 1000
