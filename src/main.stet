@@ -8,6 +8,7 @@ import server/listener
 import ./club { ChildName, Club }
 import ./controls
 import ./flood
+import ./greeting
 import ./layout { Count, Layout, Side }
 import ./painter
 import ./pretend
@@ -84,7 +85,7 @@ fn run_worker(children: [ChildName], worker: Worker, layout: Layout) -> u8 {
         "a wall of {width} by {height} is listening on {worker.listen.line_with_port(port)}"
       ),
       connection => session.serve(edit connection),
-      session.say_goodbye,
+      greeting.say_goodbye,
       background: () => {
         _ = tasks.all(
           rounds.play,

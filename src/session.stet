@@ -8,25 +8,16 @@ import ./club { Seat }
 import ./coach
 import ./command { Entry, max_line_bytes }
 import ./flood
+import ./greeting
 import ./leader_news { LeaderNews }
+import ./outbox { Outbox }
 import ./rounds { Shared, club_changed }
-
-// How long a program may stop partway through its first line.
-const first_line_timeout = 10s
 
 // How long a wiped program has to read its last notice, before it's reset if it's still sending.
 const time_to_hear = 500ms
 
 // How long the reset may take to come back, when a notice is sent to a program that has exited.
 const time_to_reset = 100ms
-
-const ask_for_name =
-  "Kia ora! Please start with a line that says who you are, like this: name Mere\n"
-
-const ask_for_whole_line = ask_for_name + "Each line has to end with \\n.\n"
-
-const unknown_name =
-  "Sorry, that name isn't on the club's list. Check its spelling, or ask your leader.\n"
 
 const replaced = "Another program has started drawing with your name, so this one can stop now.\n"
 
@@ -45,10 +36,9 @@ unique type Session {
   seat: Seat,
   socket: net.ConnId,
   leader_news: LeaderNews,
+  outbox: Outbox,
   excused_until: MonotonicTime? = none,  // none until it's next told that it's too fast
   is_in_long_line: Bool = false,
-  is_deaf: Bool = false,
-  unsent: List<u8> = [],  // the rest of a notice that the network had no room for
 } cleanup leave(seat)
 
 // A program that's been handed over leaves once flood.stet has read its lines.
@@ -62,24 +52,22 @@ pub fn serve(edit connection: Connection) {
   // No child's program can give a leader's command.
   claim never uses Shared.obey
 
-  let_earlier_programs_go_first()
-  connection.mark_idle()
-  connection.read_timeout = first_line_timeout
-  first_line = connection.read_line(max_line_bytes)
-  connection.read_timeout = none
-  name = command.parse_name(first_line) else return connection.send(ask_for_name)
-  seat = Shared.join(name) else return connection.send(unknown_name)
-  flood.watch(seat, connection.buffered())
-
+  seat = greeting.let_in(edit connection) else return
   socket = connection.socket
-  var session = Session { seat, socket, leader_news: LeaderNews.new(seat, socket) }
+  var session = Session {
+    seat,
+    socket,
+    leader_news: LeaderNews.new(seat, socket),
+    outbox: Outbox.new(socket),
+  }
+
   club_changed.wake_all()
   session.run(edit connection)
   if Shared.is_wiped(seat) {
-    session.say(session.take_notices() + layer_wiped)
+    session.outbox.send(session.take_notices() + layer_wiped)
     hang_up(socket)
   } else if Shared.has_to_stop(seat) {
-    session.say(session.take_notices() + replaced)
+    session.outbox.send(session.take_notices() + replaced)
   }
 }
 
@@ -87,14 +75,6 @@ pub fn serve(edit connection: Connection) {
 fn hang_up(socket: net.ConnId) fails listener.EndReason {
   Net.shutdown(socket)
   if tasks.sleep(time_to_hear) is :woke and Net.peek(socket) is :has_input { fail :aborted }
-}
-
-// The child's last program may have sent its name since the network was last checked. If this one's
-// were read first, that one would replace it. The first sleep has the network checked, and the
-// second lets the tasks run that were woken by it.
-fn let_earlier_programs_go_first() {
-  _ = tasks.sleep(100us)
-  _ = tasks.sleep(0s)
 }
 
 fn Session.run(edit self, edit connection: Connection) fails listener.EndReason {
@@ -226,10 +206,9 @@ fn Session.wait_until(edit self, is_ready: fn() -> Bool) -> Bool fails listener.
 // child their picture, so after a notice about either, a reset says no more than an exit does.
 fn Session.has_excuse(self) -> Bool { @leader_news.was_told or Shared.has_made_mistake(@seat) }
 
-fn Session.is_broken(self) -> Bool { @is_deaf or Net.peek(@socket) is :broken }
-
 fn Session.has_gone(self) -> Bool {
-  @is_broken() and (not @has_excuse() or (@excused_until is some(end) and Clock.monotonic() >= end))
+  @outbox.is_connection_broken()
+    and (not @has_excuse() or (@excused_until is some(end) and Clock.monotonic() >= end))
 }
 
 // An excuse lasts until being told that it's too fast would have broken the connection anyway.
@@ -237,42 +216,13 @@ fn Session.pass_on_notices(edit self) {
   notices = @take_notices()
   if notices.contains(coach.too_fast) {
     @excused_until = Clock.monotonic() + time_to_reset
-  } else if not @is_broken() {
+  } else if not @outbox.is_connection_broken() {
     @excused_until = none
   }
 
-  @say(notices)
+  @outbox.send(notices)
 }
 
 fn Session.take_notices(edit self) -> Text {
   @leader_news.take_notices() + Shared.take_notices(@seat)
-}
-
-// A simple program sends its picture and exits without listening, and its lines still count. So
-// this writes to the socket itself, where `Connection.send` would end the session on a failure. It
-// never waits either: while the network is full of unread notices, new ones are dropped.
-fn Session.say(edit self, text: Str) {
-  @send_what_fits()
-  if @unsent.is_empty() {
-    @unsent.extend(text)
-    @send_what_fits()
-  }
-}
-
-fn Session.send_what_fits(edit self) {
-  if @is_deaf or @unsent.is_empty() { return }
-  match Net.write_some(@socket, @unsent) {
-    :sent(count) => @unsent.remove_range(0, count)
-    :closed | :secured => @is_deaf = true
-  }
-}
-
-pub fn say_goodbye(socket: net.Conn, reason: listener.EndReason) {
-  match reason {
-    :full => _ = Net.write(socket, "The wall is too busy just now. Please try again soon.\n")
-    :draining => _ = Net.write(socket, "The wall is switching off. Ka kite!\n")
-    // Only a first line ends in these ways.
-    :too_long | :idle | :closed => _ = Net.write(socket, ask_for_whole_line)
-    :stopped(_) | :aborted => {}
-  }
 }
