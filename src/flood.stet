@@ -20,9 +20,12 @@ pub fn watch(seat: Seat, first_burst: [u8]) {
   Shared.see_first_burst(seat, first_burst.count(byte => byte == '\n'))
 }
 
+// Keeps a program's unread lines for `read_handed_over`, so that its connection can be closed.
+pub fn hand_over(seat: Seat, arrived: [u8]) { Shared.hand_over(seat, lines_to_keep(arrived)) }
+
 // The whole lines that could matter, which is none unless they finish a frame. So a program that's
 // handed over has at least one line waiting, and no more than 1,000 such programs can pile up.
-pub fn lines_to_keep(arrived: [u8]) -> List<u8> {
+fn lines_to_keep(arrived: [u8]) -> List<u8> {
   var kept = List<u8>(), rest = arrived, has_show = false
   for _ in 0..max_short_lines {
     (line, after) = rest.cut('\n')

@@ -1,15 +1,15 @@
 // Talks to one child's program: learns its name, and then reads lines as fast as they can be drawn.
 import net
-import sockets
 import tasks
 import server/listener { Connection }
 import ./child { max_short_lines }
 import ./club { Seat }
 import ./coach
-import ./command { Entry, max_line_bytes }
+import ./command { max_line_bytes }
 import ./flood
 import ./greeting
 import ./leader_news { LeaderNews }
+import ./line_reader { LineReader }
 import ./outbox { Outbox }
 import ./rounds { Shared, club_changed }
 
@@ -37,8 +37,8 @@ unique type Session {
   socket: net.ConnId,
   leader_news: LeaderNews,
   outbox: Outbox,
+  reader: LineReader = LineReader.new(),
   excused_until: MonotonicTime? = none,  // none until it's next told that it's too fast
-  is_in_long_line: Bool = false,
 } cleanup leave(seat)
 
 // A program that's been handed over leaves once flood.stet has read its lines.
@@ -80,14 +80,14 @@ fn hang_up(socket: net.ConnId) fails listener.EndReason {
 fn Session.run(edit self, edit connection: Connection) fails listener.EndReason {
   (seat, socket) = (@seat, @socket)
   loop {
-    is_in_long_line = @is_in_long_line
+    is_in_long_line = @reader.is_in_long_line
     if not can_read(seat, is_in_long_line) { Shared.set_behind(seat, true) }
     if not @wait_until(() => can_read(seat, is_in_long_line)) {
       return @read_what_has_arrived(edit connection)
     }
 
     leader_news = @leader_news
-    progress = @read_line(edit connection, unless: () => {
+    progress = @submit_next(edit connection, unless: () => {
       Shared.has_news(seat) or leader_news.is_due() or has_caught_up(seat, socket)
     })
 
@@ -116,74 +116,39 @@ fn has_caught_up(seat: Seat, socket: net.ConnId) -> Bool {
 fn Session.read_what_has_arrived(edit self, edit connection: Connection) fails listener.EndReason {
   // An endless line could keep coming as fast as it's skipped. This many reads are enough for a
   // short program's lines, and for all the pieces of long ones that can have arrived by now.
-  most_bytes = connection.buffered_size() + receive_buffer_size(@socket)
+  most_bytes = line_reader.most_bytes_arrived(connection)
   socket = @socket
   for _ in 0..=max_short_lines + most_bytes / max_line_bytes {
     if not Shared.has_room(@seat) { return }
-    if Shared.is_in_flood(@seat) { return @hand_over(connection.buffered(), most_bytes) }
-    if @read_line(edit connection, unless: () => Net.peek(socket) is :quiet) is not :read_some {
+    if Shared.is_in_flood(@seat) {
+      return flood.hand_over(@seat, @reader.read_rest(connection, most_bytes))
+    }
+
+    if @submit_next(edit connection, unless: () => Net.peek(socket) is :quiet) is not :read_some {
       return
     }
   }
 }
 
-// Leaves the lines that have arrived for flood.stet to read, so that the connection can be closed.
-fn Session.hand_over(edit self, buffered: [u8], most_bytes: Int) {
-  var arrived = copy buffered
-  while arrived.size <= most_bytes {
-    match Net.read_some(@socket, edit arrived, most_bytes + 1 - arrived.size) {
-      :ok(0) => break
-      :ok(_) => {}
-      :closed | :broken => {
-        // Its last line needs no newline.
-        if not arrived.is_empty() and not arrived.ends_with("\n") { arrived.push('\n') }
-        break
-      }
-    }
-  }
-
-  lines = if @is_in_long_line { arrived.cut('\n').1 else return } else { arrived[..] }
-  Shared.hand_over(@seat, flood.lines_to_keep(lines))
-}
-
-// A system that doesn't say leaves just the reads for a short program's lines.
-fn receive_buffer_size(socket: net.ConnId) -> Int {
-  if Sockets.get_option(socket, :receive_buffer) is :ok(:number(size)) { size } else { 0 }
-}
-
 // Submits the next line, or piece of a line, unless the test is true before it has all come.
-fn Session.read_line(
+fn Session.submit_next(
   edit self,
   edit connection: Connection,
   unless: concurrent nonblocking fn() -> Bool,
 ) -> Progress fails listener.EndReason {
-  connection.mark_idle()
-  line = connection.read_line_or(max_line_bytes, club_changed, unless) catch reason {
-    match reason {
-      // A loop that forgets its newlines sends one endless line. Skipping that a piece at a time
-      // makes it take turns, and lets its notice out.
-      :too_long => {
-        Shared.submit(@seat, if @is_in_long_line { :rest_of_line } else { :mistake(:too_long) })
-        @is_in_long_line = true
-        connection.skip(max_line_bytes)
-        return :read_some
-      }
-      :closed | :aborted => {
-        last = connection.buffered()  // It had no newline.
-        if not last.is_empty() and not @is_in_long_line { Shared.submit(@seat, Entry.of(last)) }
-
-        if reason is :aborted and not @has_excuse() { fail reason }
-        Shared.finish(@seat)
-        return :ended
-      }
-      else => fail reason
+  match @reader.read(edit connection, unless) {
+    :line(entry) => {
+      Shared.submit(@seat, entry)
+      :read_some
+    }
+    :interrupted => :interrupted
+    :ended(last_line, was_reset) => {
+      if last_line is some(entry) { Shared.submit(@seat, entry) }
+      if was_reset and not @has_excuse() { fail :aborted }
+      Shared.finish(@seat)
+      :ended
     }
   }
-
-  bytes = line else return :interrupted
-  Shared.submit(@seat, if @is_in_long_line { :rest_of_line } else { Entry.of(bytes) })
-  @is_in_long_line = false
-  :read_some
 }
 
 // Passes on notices meanwhile. Returns false if the program has to stop first, or is too fast and
