@@ -4,7 +4,7 @@ part member, handover, leader
 import unicode
 import ./area { Area }
 import ./child { Child, Job, max_short_lines, one_frame_size, turns_to_catch_up }
-import ./coach { Coach }
+import ./coach { Coach, Notices }
 import ./color { Color }
 import ./command { Entry }
 import ./grid { Grid }
@@ -259,13 +259,16 @@ pub fn Club.is_caught_up(self, seat: Seat) -> Bool {
   @place_of(seat) == 0 and @wall.children[seat.who].waiting.is_empty()
 }
 
-// Queues or holds one line. A program has to wait for room before it reads the line.
-pub fn Club.submit(edit self, seat: Seat, entry: Entry) {
+// Queues or holds one line, and returns whether it was a mistake. A program has to wait for room
+// before it reads the line.
+pub fn Club.submit(edit self, seat: Seat, entry: Entry) -> Bool {
   require @place_of(seat) is none or @has_room(seat)
   claim touches_only(seat.who, old self, self)
 
   // A program that has left can't slip a line into the next one's frame.
   claim if old @place_of(seat) is none { identical(self, old self) }
+
+  claim if old @place_of(seat) is not none { result == coach.is_mistake(entry, @wall.area) }
 
   // The line goes after that program's others. A mistake takes its place there, and no more.
   spec before = old @wall.children[seat.who]
@@ -287,7 +290,7 @@ pub fn Club.submit(edit self, seat: Seat, entry: Entry) {
       }
   }
 
-  place = @place_of(seat) else return
+  place = @place_of(seat) else return false
   edit program = @members[seat.who].programs[place]
   is_mistake = program.coach.see_line(entry, @wall.area)
   job: Job = match entry {
@@ -297,6 +300,7 @@ pub fn Club.submit(edit self, seat: Seat, entry: Entry) {
   }
 
   if place == 0 { @wall.add(seat.who, job) } else if job.is_line() { program.held.push(job) }
+  is_mistake
 }
 
 spec fn job_for(entry: Entry, wall: Area) -> Job {
@@ -331,17 +335,13 @@ pub fn Club.has_news(self, seat: Seat) -> Bool {
   @has_to_stop(seat) or @program(seat)?.coach.has_notices() == true
 }
 
-pub fn Club.has_made_mistake(self, seat: Seat) -> Bool {
-  @program(seat)?.coach.has_seen_mistake == true
-}
-
 // How often the child has been hidden or put back.
 pub fn Club.switches(self, seat: Seat) -> Size { @wall.stage.switches[seat.who] }
 
-pub fn Club.take_notices(edit self, seat: Seat) -> Text {
+pub fn Club.take_notices(edit self, seat: Seat) -> Notices {
   claim identical(@wall, old @wall) and touches_only(seat.who, old self, self)
 
-  place = @place_of(seat) else return ""
+  place = @place_of(seat) else return Notices {}
   @members[seat.who].programs[place].coach.take_notices()
 }
 

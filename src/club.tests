@@ -18,7 +18,7 @@ fn Club.seat(edit self, name: Str) -> Seat {
 }
 
 fn Club.send(edit self, seat: Seat, lines: [Str]) {
-  for line in lines { @submit(seat, Entry.of(line)) }
+  for line in lines { _ = @submit(seat, Entry.of(line)) }
 }
 
 fn Club.after(edit self, rounds: Size) -> Text {
@@ -81,7 +81,7 @@ fn Club.act(edit self, name: Str, edit seat: Seat, action: Action) {
     :finish => @finish(seat)
     :stroke(stroke) => if @has_room(seat) { @send(seat, [stroke.typed()]) }
     :mistake => if @has_room(seat) { @send(seat, ["oops"]) }
-    :flood => while @has_room(seat) { @submit(seat, :blank) }
+    :flood => while @has_room(seat) { _ = @submit(seat, :blank) }
   }
 }
 
@@ -109,7 +109,7 @@ test "another child's runaway loop doesn't get a child told off" {
   other = club.seat(if runaway.who == 0 { "Tāne" } else { "Mere" })
   club.act("", edit runaway, :flood)
   _ = club.after(child.turns_to_catch_up)
-  expect club.take_notices(runaway).starts_with("Whoa") and not club.has_news(other)
+  expect club.take_notices(runaway).text.starts_with("Whoa") and not club.has_news(other)
 }
 
 type Few = Int where 0 <= it <= 300

@@ -10,7 +10,7 @@ pub const period = 250
 const problems_per_period = 5
 const max_quoted_bytes = 30
 
-pub const too_fast =
+const too_fast =
   "Whoa, you're drawing faster than the wall can keep up! Try a short sleep in your loop."
 
 const reminder = "Nobody can see your new drawing yet. When it's ready, send: show"
@@ -18,12 +18,13 @@ const reminder = "Nobody can see your new drawing yet. When it's ready, send: sh
 const still_working =
   "I'm still working through your drawing. It goes on the wall when I reach your show."
 
+pub data Notices { text: Text = "", has_speed_notice: Bool = false }
+
 pub type Coach {
-  notices: Text = "",
+  notices: Notices = Notices {},
   line_number: Size = 1,  // The first line was the child's name.
   round: Size = 0,
   problems: Size = 0,  // in this period
-  pub readonly has_seen_mistake: Bool = false,
   next_speed_notice: Size = 0,
   unshown_since: Size? = none,  // the round of the first drawing since the last `show`
   // Whether the wall had to stop reading, and hasn't read all that was sent since then.
@@ -36,9 +37,9 @@ pub fn Coach.new() -> Coach { Coach {} }
 // The child's name isn't counted.
 pub fn Coach.lines_seen(self) -> Int { @line_number - 1 }
 
-pub fn Coach.has_notices(self) -> Bool { not @notices.is_empty() }
+pub fn Coach.has_notices(self) -> Bool { not @notices.text.is_empty() }
 
-pub fn Coach.take_notices(edit self) -> Text { replace(edit @notices, "") }
+pub fn Coach.take_notices(edit self) -> Notices { replace(edit @notices, Notices {}) }
 
 // Returns whether the line is a mistake.
 pub fn Coach.see_line(edit self, entry: Entry, wall: Area) -> Bool {
@@ -85,6 +86,7 @@ pub fn Coach.see_round(edit self, is_too_fast: Bool) {
   if is_too_fast and @round >= @next_speed_notice {
     @next_speed_notice = @round + period
     @tell(too_fast)
+    @notices.has_speed_notice = true
   }
 
   if @unshown_since is some(since) and @round - since == period {
@@ -108,7 +110,6 @@ pub fn Coach.see_end(edit self) {
 }
 
 fn Coach.point_out(edit self, problem: Str) {
-  @has_seen_mistake = true
   @problems += 1
   if @problems <= problems_per_period { @tell(problem) }
 }
@@ -122,7 +123,7 @@ fn Coach.sum_up_problems(edit self) {
   }
 }
 
-fn Coach.tell(edit self, notice: Str) { @notices.add("{notice}\n") }
+fn Coach.tell(edit self, notice: Str) { @notices.text.add("{notice}\n") }
 
 fn explain(mistake: Mistake) -> Text {
   match mistake {

@@ -8,11 +8,11 @@ fn after(lines: [Str]) -> Coach {
 
 fn Coach.during(edit self, rounds: Size, is_too_fast: Bool = false) -> List<Text> {
   for _ in 0..rounds { @see_round(is_too_fast) }
-  notices = @take_notices()
+  notices = @take_notices().text
   notices.lines().map(line => copy line)
 }
 
-fn notice_for(line: Str) -> Text { after(["", line]).notices }
+fn notice_for(line: Str) -> Text { after(["", line]).notices.text }
 
 test notice_for {
   "dot 7 3 red"        => ""
@@ -45,6 +45,15 @@ test "a child who is too fast is told at once, and then once in each period" {
   expect coach.during(3 * period).is_empty()
   expect coach.during(1, is_too_fast: true).size == 1
   expect coach.during(2 * period, is_too_fast: true).size == 2
+}
+
+test "notices say whether one of them is about speed" {
+  is_too_fast = each(true, false)
+  var coach = after(["oops"])
+  coach.see_round(is_too_fast)
+  expect coach.take_notices().has_speed_notice == is_too_fast
+  coach.see("oops")
+  expect not coach.take_notices().has_speed_notice
 }
 
 test "a child who forgets to show is reminded once, and again at the end" {

@@ -67,7 +67,7 @@ fn read_one_for_each_child() -> Bool {
   for (seat, lines) in programs {
     for line in lines[..lines.size - 1].split('\n') {
       if not Shared.has_room(seat) { break }
-      Shared.submit(seat, Entry.of(line))
+      _ = Shared.submit(seat, Entry.of(line))
     }
 
     Shared.leave(seat)

@@ -20,7 +20,6 @@ pub type LeaderNews {
   switches_told: Size,
   not_before: MonotonicTime,
   has_program_ended: Bool = false,
-  pub readonly was_told: Bool = false,
 }
 
 pub fn LeaderNews.new(seat: Seat, socket: net.ConnId) -> LeaderNews {
@@ -47,7 +46,6 @@ pub fn LeaderNews.take_notices(edit self) -> Text {
   var notices = ""
   while @switches_told < Shared.switches(@seat) {
     @switches_told += 1
-    @was_told = true
     notices.add(if is_hidden_after(@switches_told) { layer_hidden } else { layer_put_back })
   }
 

@@ -27,7 +27,6 @@ pub shared port Shared = Club {
   is_handed_over,
   handed_over,
   has_news,
-  has_made_mistake,
   switches,
   take_notices,
   play_round,

@@ -1,11 +1,12 @@
-// Talks to one child's program: learns its name, and then reads lines as fast as they can be drawn.
+// Looks after one child's program: takes its lines as fast as they can be drawn, and passes on its
+// notices, until it ends or has to stop.
 import net
 import tasks
 import server/listener { Connection }
 import ./child { max_short_lines }
 import ./club { Seat }
-import ./coach
-import ./command { max_line_bytes }
+import ./command { Entry, max_line_bytes }
+import ./exit_rule { ExitRule }
 import ./flood
 import ./greeting
 import ./leader_news { LeaderNews }
@@ -15,9 +16,6 @@ import ./rounds { Shared, club_changed }
 
 // How long a wiped program has to read its last notice, before it's reset if it's still sending.
 const time_to_hear = 500ms
-
-// How long the reset may take to come back, when a notice is sent to a program that has exited.
-const time_to_reset = 100ms
 
 const replaced = "Another program has started drawing with your name, so this one can stop now.\n"
 
@@ -38,7 +36,7 @@ unique type Session {
   leader_news: LeaderNews,
   outbox: Outbox,
   reader: LineReader = LineReader.new(),
-  excused_until: MonotonicTime? = none,  // none until it's next told that it's too fast
+  exit_rule: ExitRule = ExitRule.new(),
 } cleanup leave(seat)
 
 // A program that's been handed over leaves once flood.stet has read its lines.
@@ -64,10 +62,10 @@ pub fn serve(edit connection: Connection) {
   club_changed.wake_all()
   session.run(edit connection)
   if Shared.is_wiped(seat) {
-    session.outbox.send(session.take_notices() + layer_wiped)
+    session.say_last_words(layer_wiped)
     hang_up(socket)
   } else if Shared.has_to_stop(seat) {
-    session.outbox.send(session.take_notices() + replaced)
+    session.say_last_words(replaced)
   }
 }
 
@@ -138,27 +136,31 @@ fn Session.submit_next(
 ) -> Progress fails listener.EndReason {
   match @reader.read(edit connection, unless) {
     :line(entry) => {
-      Shared.submit(@seat, entry)
+      @submit(entry)
       :read_some
     }
     :interrupted => :interrupted
     :ended(last_line, was_reset) => {
-      if last_line is some(entry) { Shared.submit(@seat, entry) }
-      if was_reset and not @has_excuse() { fail :aborted }
+      if last_line is some(entry) { @submit(entry) }
+      if was_reset and not @exit_rule.is_ordinary_exit() { fail :aborted }
       Shared.finish(@seat)
       :ended
     }
   }
 }
 
-// Passes on notices meanwhile. Returns false if the program has to stop first, or is too fast and
-// has gone.
+fn Session.submit(edit self, entry: Entry) {
+  is_mistake = Shared.submit(@seat, entry)
+  if is_mistake { @exit_rule.see_mistake() }
+}
+
+// Passes on notices meanwhile. Returns false if the program has to stop first, or has broken off.
 fn Session.wait_until(edit self, is_ready: fn() -> Bool) -> Bool fails listener.EndReason {
   while not Shared.has_to_stop(@seat) {
     if Shared.has_news(@seat) or @leader_news.is_due() { @pass_on_notices() }
 
     // When a runaway loop is stopped, the network still holds a great many of its lines.
-    if Shared.is_too_fast(@seat) and @has_gone() { return false }
+    if @has_broken_off_while_too_fast() { return false }
     if listener.is_draining() { fail :draining }
     if is_ready() { return true }
     if club_changed.wait() is not :woke { fail :draining }
@@ -167,27 +169,25 @@ fn Session.wait_until(edit self, is_ready: fn() -> Bool) -> Bool fails listener.
   false
 }
 
-// An unread notice turns an ordinary exit into a reset. Neither a mistake nor the leader may cost a
-// child their picture, so after a notice about either, a reset says no more than an exit does.
-fn Session.has_excuse(self) -> Bool { @leader_news.was_told or Shared.has_made_mistake(@seat) }
-
-fn Session.has_gone(self) -> Bool {
-  @outbox.is_connection_broken()
-    and (not @has_excuse() or (@excused_until is some(end) and Clock.monotonic() >= end))
+fn Session.has_broken_off_while_too_fast(self) -> Bool {
+  Shared.is_too_fast(@seat)
+    and @outbox.is_connection_broken()
+    and not @exit_rule.is_ordinary_exit_while_too_fast(Clock.monotonic())
 }
 
-// An excuse lasts until being told that it's too fast would have broken the connection anyway.
 fn Session.pass_on_notices(edit self) {
-  notices = @take_notices()
-  if notices.contains(coach.too_fast) {
-    @excused_until = Clock.monotonic() + time_to_reset
-  } else if not @outbox.is_connection_broken() {
-    @excused_until = none
+  from_leader = @leader_news.take_notices()
+  from_coach = Shared.take_notices(@seat)
+  if not from_leader.is_empty() { @exit_rule.see_leader_news() }
+  if from_coach.has_speed_notice {
+    @exit_rule.see_speed_notice(Clock.monotonic())
+  } else {
+    @exit_rule.see_other_notice(is_already_reset: @outbox.is_connection_broken())
   }
 
-  @outbox.send(notices)
+  @outbox.send(from_leader + from_coach.text)
 }
 
-fn Session.take_notices(edit self) -> Text {
-  @leader_news.take_notices() + Shared.take_notices(@seat)
+fn Session.say_last_words(edit self, words: Str) {
+  @outbox.send(@leader_news.take_notices() + Shared.take_notices(@seat).text + words)
 }
