@@ -1,161 +1,30 @@
-// These tests run the real main on a simulated network and clock, beside two fake panels.
-import codec
+// These tests run the real main on a simulated network and clock, beside fake panels.
 import net
 import tasks
 import server/scenarios {
   HostProcess, becomes_true, checkpoint, close, consistently, kill, run_command, send_sigterm,
   start, start_command, wait, write_bytes,
 }
-import ./leader_model { Line, ModelClub, Name }
+import ./leader_model { Line, ModelClub }
 import ./model { Stroke }
-import ./packet { Packet, Reply, Stamp }
-import ./panel { Panel }
-import ./sketch { sketch }
-
-type FakePanel {
-  panel: Panel = Panel.new(6, 2),
-  is_on: Bool = true,
-  replies_to_lose: Size = 0,
-  delay: Duration = 0s,
-  refuses_all: Bool = false,
-  last_sender: net.Peer? = none,
-  cut_off: List<net.Peer> = [],  // sockets that no longer lead to this panel
-  packets: List<Packet> = [],
+import ./scenes/fake_panels { FakePanels, Panels }
+import ./scenes/rig {
+  Ending, Hundreds, Setup, Strokes, Tenths, club_wall, connect_and_send, dark, end, has_square,
+  heard_so_far, last_words, lights, lit, lit_places, send, send_and_exit, slow_frame, small_wall,
+  soon_shows, square_frames, top_row, typed, with_leader, with_wall,
 }
 
-type FakePanels {
-  all: List<FakePanel> = List.filled(2, FakePanel {}),
-  by_stamp: Map<(Size, Stamp), Packet> = Map(),  // every packet that each panel has had
-}
-
-shared port Panels = FakePanels {
-  receive,
-  lights,
-  packets,
-  switch,
-  lose_replies,
-  slow_down,
-  delay,
-  refuse_all,
-  move,
-  install,
-  count,
-  color_at,
-}
-
-fn FakePanels.receive(edit self, at: Size, sender: net.Peer, bytes: List<u8>) -> List<u8>? {
-  edit fake = @all[at]
-  if not fake.is_on or fake.cut_off.has(sender) { return none }
-  fake.last_sender = sender
-  packet = Packet.decode(bytes) else panic("the worker sent something that isn't a packet")
-  fake.packets.push(packet)
-
-  // The proof in delivery.stet assumes this.
-  if @by_stamp.get_or_insert((at, packet.stamp), packet) != packet { panic("a stamp was reused") }
-
-  if fake.refuses_all {
-    return Reply { answers: packet.stamp, panel_stamp: 0 }.encode()
-  }
-
-  reply = try fake.panel.receive(packet)
-  if fake.replies_to_lose == 0 { return reply.encode() }
-  fake.replies_to_lose -= 1
-  none
-}
-
-fn FakePanels.lights(self) -> Text { @all.map(fake => sketch(fake.panel.lights)).join(" ") }
-
-fn FakePanels.packets(self, at: Size) -> List<Packet> { @all[at].packets }
-
-fn FakePanels.switch(edit self, at: Size, is_on: Bool) { @all[at] = FakePanel { is_on } }
-
-fn FakePanels.lose_replies(edit self, at: Size, count: Size) { @all[at].replies_to_lose = count }
-
-fn FakePanels.slow_down(edit self, at: Size, delay: Duration) { @all[at].delay = delay }
-
-fn FakePanels.delay(self, at: Size) -> Duration { @all[at].delay }
-
-fn FakePanels.refuse_all(edit self, at: Size) { @all[at].refuses_all = true }
-
-// Only a new socket reaches it after this, as if its name stood for another address.
-fn FakePanels.move(edit self, at: Size) {
-  edit fake = @all[at]
-  fake.cut_off.push(fake.last_sender else panic("it has been painted"))
-}
-
-fn FakePanels.install(edit self, count: Size, width: Size, height: Size) {
-  @all = List.filled(count, FakePanel { panel: Panel.new(width, height) })
-}
-
-fn FakePanels.count(self) -> Size { @all.size }
-
-fn FakePanels.color_at(self, at: Size, x: Size, y: Size) -> Text {
-  light = @all[at].panel.lights.at(x, y)
-  codec.hex([light.red, light.green, light.blue])
-}
-
-fn run_panels() {
-  tasks.each_index(Panels.count(), at => {
-    port = net.Port.of(9001 + at) else panic("it's in range")
-    socket = net.listen_udp("127.0.0.1", port) catch e { panic("{e}") }
-    loop {
-      var bytes = List<u8>()
-      :ok(_, sender) = Udp.receive(socket, edit bytes, packet.max_packet_bytes) else return
-      if Panels.delay(at) > 0s { _ = tasks.sleep(Panels.delay(at)) }
-      if Panels.receive(at, sender, bytes) is some(reply) { _ = Udp.reply(socket, sender, reply) }
-    }
-  })
-}
-
-with scenarios, Panels = FakePanels {}
-
-// The panels are one above the other, and make a wall of 6 by 4.
-const arguments = """
-  run --listen 127.0.0.1:8090 --panel 127.0.0.1:9001 --panel 127.0.0.1:9002 --columns 1
-  --panel-width 6 --panel-height 2 Mere Tāne Sam
-  """
-
-const dark = "...... ...... ...... ......"
-
-fn with_worker(scene: fn()) {
-  scenarios.run(main, settings: arguments.words().list(), beside: run_panels, () => {
-    wait(100ms)
-    scene()
-  })
-}
-
-// Sends text on the named connection, and returns what the worker says within 200 ms.
-fn send(connection: Str, text: Str) -> Text {
-  write_bytes(connection, text, 200ms).bytes().utf8_lossy()
-}
-
-// A connection that the test can half close or reset, which `send`'s can't be.
-fn connect_and_send(text: Str) -> net.Conn {
-  port = net.Port.of(8090) else panic("it's in range")
-  program = net.connect("127.0.0.1", port) catch e { panic("{e}") }
-  expect Net.write(program, text) is :sent
-  program
-}
-
-// Closes the sending side, and returns all that the worker says before it hangs up.
-fn last_words(program: net.Conn) -> Text {
-  Net.shutdown(program)
-  var heard = List<u8>()
-  while Net.read(program, edit heard, 4096) is :ok(_) {}
-  heard.utf8_lossy()
-}
-
-fn soon_shows(picture: Str) -> Bool { becomes_true(3s, () => Panels.lights() == picture) }
+with scenarios, Panels = FakePanels.new()
 
 test "a panel is painted at the start, and then only checked" {
-  with_worker(() => {
+  with_wall(small_wall, () => {
     wait(2500ms)
     expect Panels.packets(each(0, 1)).map(packet => packet.brushes.size) == [1, 0, 0]
   })
 }
 
 test "a packet is sent again until it's acknowledged" {
-  with_worker(() => {
+  with_wall(small_wall, () => {
     Panels.lose_replies(0, 2)
     wait(3s)
     [_, first, second, third, next] = Panels.packets(0)[..] else panic("expected five packets")
@@ -164,7 +33,7 @@ test "a packet is sent again until it's acknowledged" {
 }
 
 test "the leader is told when a panel goes quiet, and it's repainted when it's back" {
-  with_worker(() => {
+  with_wall(small_wall, () => {
     since = checkpoint()
     Panels.switch(1, false)
     wait(20s)
@@ -177,17 +46,17 @@ test "the leader is told when a panel goes quiet, and it's repainted when it's b
 }
 
 test "a panel that's slower than the timeout is painted, and isn't called quiet" {
-  with_worker(() => {
+  with_wall(small_wall, () => {
     since = checkpoint()
     Panels.slow_down(0, 600ms)
     _ = send("mere", "name Mere\ndot 0 0 red\nshow\n")
     wait(10s)
-    expect Panels.lights() == "r..... ...... ...... ......" and not since.was_logged("panel 1")
+    expect lights() == "r..... ...... ...... ......" and not since.was_logged("panel 1")
   })
 }
 
 test "a panel that takes a second over each packet keeps getting new frames" {
-  with_worker(() => {
+  with_wall(small_wall, () => {
     Panels.slow_down(0, 1s)
     wait(30s)
     _ = send("mere", "name Mere\ndot 0 0 red\nshow\n")
@@ -195,13 +64,11 @@ test "a panel that takes a second over each packet keeps getting new frames" {
   })
 }
 
-type Tenths = Int where 0 <= it <= 50
-
 test "a panel of any speed catches up after a stall, and is then painted as fast as it can be" (
   pace: Tenths,
   stall: Tenths,
 ) {
-  with_worker(() => {
+  with_wall(small_wall, () => {
     delay = 100ms * pace
     Panels.slow_down(0, 200ms * stall)
     wait(1100ms)  // It has begun on a check by now, and what's sent meanwhile piles up.
@@ -213,7 +80,7 @@ test "a panel of any speed catches up after a stall, and is then painted as fast
     earlier = Panels.packets(0).size
     _ = send("mere", "name Mere\ndot 0 0 red\nshow\n")
     wait(delay * 2)
-    expect Panels.lights() == "r..... ...... ...... ......"
+    expect lights() == "r..... ...... ...... ......"
     wait(2s + delay * 3)
     stamps = Panels.packets(0)[earlier..].map(packet => packet.stamp)
     expect Set.of(stamps).size == stamps.size and not since.was_logged("panel 1")
@@ -221,7 +88,7 @@ test "a panel of any speed catches up after a stall, and is then painted as fast
 }
 
 test "a panel that's quick again is soon resent a lost packet as quickly as before" {
-  with_worker(() => {
+  with_wall(small_wall, () => {
     Panels.slow_down(0, 2s)
     wait(30s)
     Panels.slow_down(0, 0s)
@@ -229,35 +96,35 @@ test "a panel that's quick again is soon resent a lost packet as quickly as befo
     Panels.lose_replies(0, 1)
     _ = send("mere", "name Mere\ndot 0 0 red\nshow\n")
     _ = send("mere", "dot 0 0 blue\nshow\n")
-    expect Panels.lights() == "b..... ...... ...... ......"
+    expect lights() == "b..... ...... ...... ......"
   })
 }
 
 test "a panel that keeps moving to another address is found each time" {
-  with_worker(() => {
+  with_wall(small_wall, () => {
     Panels.slow_down(0, each(0s, 1s))
     for (color, letter) in [("red", "r"), ("blue", "b"), ("green", "g")] {
       wait(20s)
       Panels.move(0)
       _ = send(color, "name Mere\ndot 0 0 {color}\nshow\n")
       within_time = 10s + Panels.delay(0) * 60
-      expect becomes_true(within_time, () => Panels.lights().starts_with(letter))
+      expect becomes_true(within_time, () => lights().starts_with(letter))
     }
   })
 }
 
 test "a frame that's finished while a packet is unanswered is painted next" {
-  with_worker(() => {
+  with_wall(small_wall, () => {
     Panels.lose_replies(0, 2)
     _ = send("mere", "name Mere\ndot 0 0 red\nshow\n")
     _ = send("mere", "dot 0 0 blue\nshow\n")
-    expect Panels.lights() == "r..... ...... ...... ......"
+    expect lights() == "r..... ...... ...... ......"
     expect soon_shows("b..... ...... ...... ......")
   })
 }
 
 test "a restart is noticed and logged while frames keep coming for the other panel" {
-  with_worker(() => {
+  with_wall(small_wall, () => {
     since = checkpoint()
     _ = send("mere", "name Mere\ndot 0 0 red\nshow\n" + "line 0 3 5 3 blue\nshow\n".repeat(1000))
     Panels.switch(0, true)
@@ -267,7 +134,7 @@ test "a restart is noticed and logged while frames keep coming for the other pan
 }
 
 test "a panel that refuses everything isn't sent repaints at full speed" {
-  with_worker(() => {
+  with_wall(small_wall, () => {
     Panels.refuse_all(0)
     wait(6s)
     expect 15 <= Panels.packets(0).size <= 25
@@ -275,7 +142,7 @@ test "a panel that refuses everything isn't sent repaints at full speed" {
 }
 
 test "a panel that keeps going quiet gets the latest frame each time" {
-  with_worker(() => {
+  with_wall(small_wall, () => {
     for (color, letter) in [("red", "r"), ("blue", "b"), ("green", "g")] {
       Panels.switch(0, false)
       _ = send(color, "name Mere\ndot 0 0 {color}\nshow\n")
@@ -318,19 +185,19 @@ test "a wall is refused if `clear` couldn't reach all of it" {
 }
 
 test "frames appear across the panels when they're finished, and erasing reveals what's beneath" {
-  with_worker(() => {
+  with_wall(small_wall, () => {
     expect send("mere", "name mere\nrect 0 1 6 2 red\n") == ""
-    expect Panels.lights() == dark
+    expect lights() == dark
     expect send("mere", "show\n") == ""
     expect send("sam", "name Sam\r\nline 1 0 1 3 blue\r\nshow\r\nclear\r\n") == ""
-    expect Panels.lights() == ".b.... rbrrrr rbrrrr .b...."
+    expect lights() == ".b.... rbrrrr rbrrrr .b...."
     expect send("sam", "show\n") == ""
-    expect Panels.lights() == "...... rrrrrr rrrrrr ......"
+    expect lights() == "...... rrrrrr rrrrrr ......"
   })
 }
 
 test "drawing behind someone else sends nothing to the panels" {
-  with_worker(() => {
+  with_wall(small_wall, () => {
     _ = send("sam", "name Sam\nrect 0 0 6 4 blue\nshow\n")
     _ = send("mere", "name Mere\nrect 0 0 3 3 red\nshow\n")
     expect Panels.packets(each(0, 1)).count(packet => packet.shows) == 2
@@ -338,17 +205,17 @@ test "drawing behind someone else sends nothing to the panels" {
 }
 
 test "a picture outlasts its program, and a panel's restart" {
-  with_worker(() => {
+  with_wall(small_wall, () => {
     _ = send("mere", "name Mere\ndot 5 3 green\nshow")
     close("mere")
     expect soon_shows("...... ...... ...... .....g")
     Panels.switch(1, true)
-    expect Panels.lights() == dark and soon_shows("...... ...... ...... .....g")
+    expect lights() == dark and soon_shows("...... ...... ...... .....g")
   })
 }
 
 test "a worker that restarts wipes what the last one left" {
-  with_worker(() => {
+  with_wall(small_wall, () => {
     _ = send("mere", "name Mere\nrect 0 0 6 4 red\nshow\n")
     kill()
     start([])
@@ -357,62 +224,60 @@ test "a worker that restarts wipes what the last one left" {
 }
 
 test "a dead panel doesn't hold up the other" {
-  with_worker(() => {
+  with_wall(small_wall, () => {
     Panels.switch(0, false)
     _ = send("mere", "name Mere\nrect 0 0 1 4 red\nshow\n")
-    expect Panels.lights() == "...... ...... r..... r....."
+    expect lights() == "...... ...... r..... r....."
   })
 }
 
 test "an endless loop doesn't delay another child, and stops when its program is run again" {
-  with_worker(() => {
+  with_wall(small_wall, () => {
     _ = send("loop", "name Sam\n" + "clear\ndot 0 0 red\nshow\n".repeat(2000))
     _ = send("mere", "name Mere\ndot 5 3 green\nshow\n")
-    expect Panels.lights() == "r..... ...... ...... .....g"
+    expect lights() == "r..... ...... ...... .....g"
 
     _ = send("sam", "name Sam\nclear\nshow\n")
-    expect Panels.lights() == "...... ...... ...... .....g"
+    expect lights() == "...... ...... ...... .....g"
     last_words = write_bytes("loop", "", 1s)
     expect last_words.bytes().contains("Another program has started")
   })
 }
 
 test "a program has to start with a name from the list" {
-  with_worker(() => {
+  with_wall(small_wall, () => {
     expect send("a", "dot 0 0 red\n").contains("name Mere")
     expect send("b", "name Meer\n").contains("isn't on the club's list")
   })
 }
 
-type Strokes = List<Stroke> where it.size <= 12
-
 test "children who draw at once end with the model's picture" (strokes: [Strokes; 3], lost: u8) {
-  with_worker(() => {
+  with_wall(small_wall, () => {
     Panels.lose_replies(0, lost % 3)
     names = ["Mere", "Tāne", "Sam"]
     sent: List<List<Stroke>> = strokes.map(own => own + [:show] + own.first_items(2))
     simulate(only: [], () => tasks.each_index(3, who => {
-      lines = sent[who].map(stroke => "{stroke.typed()}\n")
-      _ = send(names[who], "name {names[who]}\n{lines.join("")}")
+      _ = send(names[who], "name {names[who]}\n{typed(sent[who])}")
     }))
 
     wait(2s)
-    expect Panels.lights() == model.expected(sent)
+    expect lights() == model.expected(sent)
   })
 }
 
 test "SIGTERM stops the worker, even during an endless loop" {
-  with_worker(() => {
+  with_wall(small_wall, () => {
     _ = send("loop", "name Sam\n" + "clear\n".repeat(5000))
     _ = send("mere", "name Mere\n")
     since = checkpoint()
     send_sigterm()
     expect since.exit_codes() == [0] and send("mere", "").contains("switching off")
+    start([])
   })
 }
 
 test "a mistake costs only its own line, and only its child is told" {
-  with_worker(() => {
+  with_wall(small_wall, () => {
     _ = send("sam", "name Sam\n")
     notices = send("mere", "name Mere\ndot 0 0 bleu\n{"x".repeat(5000)}\ndot 1 0 blue\nshow\n")
     [first, second] = notices.lines()[..] else panic("expected two notices")
@@ -423,7 +288,7 @@ test "a mistake costs only its own line, and only its child is told" {
 }
 
 test "a child who draws too fast is told, and one who sleeps between frames isn't" {
-  with_worker(() => {
+  with_wall(small_wall, () => {
     frame = "clear\ndot 0 0 red\nshow\n"
     _ = send("loop", "name Sam\n" + frame.repeat(1000))
     _ = send("mere", "name Mere\n")
@@ -433,7 +298,7 @@ test "a child who draws too fast is told, and one who sleeps between frames isn'
 }
 
 test "a child who draws and then just waits is reminded to show" {
-  with_worker(() => {
+  with_wall(small_wall, () => {
     _ = send("mere", "name Mere\ndot 0 0 red\n")
     wait(6s)
     expect send("mere", "").contains("send: show")
@@ -453,7 +318,7 @@ test "pretend panels show the wall in the terminal" {
 }
 
 test "a loop that forgets its newlines is told while it's still going" {
-  with_worker(() => {
+  with_wall(small_wall, () => {
     expect send("sam", "name Sam" + "show".repeat(1000)).contains("name Mere")
     expect send("mere", "name Mere\n" + "show".repeat(1000)).contains("line 2. It's very long.")
     expect send("mere", "\noops\n").contains("line 3.")
@@ -461,7 +326,7 @@ test "a loop that forgets its newlines is told while it's still going" {
 }
 
 test "a short program that forgets its newlines is told" {
-  with_worker(() => {
+  with_wall(small_wall, () => {
     expect last_words(connect_and_send("name Meredot 1 1 redshow")).contains("end with \\n")
   })
 }
@@ -471,14 +336,13 @@ test "whatever a program sends first, it's either let in or told what to send" (
   has_name: Bool,
   keeps_waiting: Bool,
 ) {
-  with_worker(() => {
+  with_wall(small_wall, () => {
     sent = concat([if has_name { "name Mere" } else { "x" }, start])
     program = connect_and_send("")
     expect Net.write(program, sent) is :sent
     if not keeps_waiting { Net.shutdown(program) }
 
-    var heard = List<u8>()
-    while tasks.limit_waits(11s, () => Net.read(program, edit heard, 4096)) is :ok(_) {}
+    heard = heard_so_far(program, quiet_for: 11s)
     (first_line, rest) = sent.cut('\n')
     is_let_in = rest is not none and club.name_key(first_line.utf8_lossy()) == "name mere"
     expect is_let_in or heard.contains("name")
@@ -486,7 +350,7 @@ test "whatever a program sends first, it's either let in or told what to send" (
 }
 
 test "whatever fails, the panels end with the last frames" {
-  with_worker(() => {
+  with_wall(small_wall, () => {
     simulate(() => {
       _ = send("mere", "name Mere\nrect 0 0 6 4 red\nshow\n")
       Panels.switch(0, true)
@@ -496,15 +360,12 @@ test "whatever fails, the panels end with the last frames" {
 
     _ = send("mere again", "name Mere\nclear\nline 0 0 0 3 green\nshow\n")
     _ = send("sam again", "name Sam\nrect 0 0 6 3 erase\nline 0 3 5 3 blue\nshow\n")
-    expect becomes_true(10s, () => Panels.lights() == "g..... g..... g..... bbbbbb")
+    expect becomes_true(10s, () => lights() == "g..... g..... g..... bbbbbb")
   })
 }
 
-// A frame that takes about `rounds` to draw, since each line costs a third of a turn.
-fn slow_frame(rounds: Size) -> Text { "dot 0 0 red\n".repeat(3 * rounds) + "show\n" }
-
 test "the wall hangs up once a program's lines are drawn, and says what it forgot" {
-  with_worker(() => {
+  with_wall(small_wall, () => {
     started = Clock.monotonic()
     said = last_words(connect_and_send("name Mere\n{slow_frame(50)}dot 1 0 red\n"))
     expect said == "Your last drawing didn't go on the wall. Next time, finish with: show\n"
@@ -514,78 +375,77 @@ test "the wall hangs up once a program's lines are drawn, and says what it forgo
 }
 
 test "when a connection breaks, the frames that were read are drawn, and the draft is dropped" {
-  with_worker(() => {
+  with_wall(small_wall, () => {
     program = connect_and_send("name Mere\n{slow_frame(50)}dot 1 0 red\n")
     wait(100ms)
     net.reset(program)
-    expect Panels.lights() == dark and soon_shows("r..... ...... ...... ......")
+    expect lights() == dark and soon_shows("r..... ...... ...... ......")
     _ = send("again", "name Mere\ndot 2 0 blue\nshow\n")
-    expect Panels.lights() == "r.b... ...... ...... ......"
+    expect lights() == "r.b... ...... ...... ......"
   })
 }
 
 test "when a runaway's connection breaks, its backlog is dropped" {
-  with_worker(() => {
+  with_wall(small_wall, () => {
     program = connect_and_send("name Mere\n{slow_frame(each(333, 400))}")
     wait(2500ms)
     net.reset(program)
     wait(10s)
-    expect Panels.lights() == dark
+    expect lights() == dark
   })
 }
 
 test "a loop that's stopped within 1,000 lines is told off, but its frames still play" {
-  with_worker(() => {
+  with_wall(small_wall, () => {
     program =
       connect_and_send("name Mere\n{slow_frame(200)}dot 0 0 blue\nshow\n{"clear\n".repeat(396)}")
     wait(2500ms)
     expect heard_so_far(program).starts_with("Whoa")
     net.reset(program)
     wait(15s)
-    expect Panels.lights() == "b..... ...... ...... ......"
+    expect lights() == "b..... ...... ...... ......"
   })
 }
 
 test "a runaway that has sent its last line and gone is dropped at its next notice" {
-  with_worker(() => {
+  with_wall(small_wall, () => {
     program = connect_and_send("name Mere\n" + "clear\nshow\n".repeat(500) + slow_frame(1))
     Net.shutdown(program)
     wait(2500ms)
     net.reset(program)
     wait(25s)
-    expect Panels.lights() == dark
+    expect lights() == dark
   })
 }
 
 test "a program isn't told off or dropped for the backlog that the last one left" {
-  with_worker(() => {
+  with_wall(small_wall, () => {
     _ = send("first", "name Mere\n{slow_frame(200)}")
     wait(1s)
     second = connect_and_send("name Mere\ndot 1 0 green\nshow\n")
     if each(true, false) { expect last_words(second) == "" } else { Net.close(second) }
     wait(5s)
-    expect Panels.lights() == "rg.... ...... ...... ......"
+    expect lights() == "rg.... ...... ...... ......"
   })
 }
 
 test "a program that never reads its notices keeps drawing, however many there are" {
-  with_worker(() => {
+  with_wall(small_wall, () => {
     // These notices come to over 64 KB, which is all that the simulated network holds.
     program = connect_and_send("name Mere\n")
     for _ in 0..40 {
       for (color, letter) in [("red", "r"), ("blue", "b")] {
         expect Net.write(program, "dot 0 0 bleu\n".repeat(6) + "dot 0 0 {color}\nshow\n") is :sent
         wait(1s)
-        expect Panels.lights().starts_with(letter)
+        expect lights().starts_with(letter)
         wait(4s)
       }
     }
 
     // If it does read them in the end, they're whole, and new ones follow.
-    var heard = List<u8>()
-    while tasks.limit_waits(1s, () => Net.read(program, edit heard, 4096)) is :ok(_) {}
+    heard = heard_so_far(program, quiet_for: 1s)
     expect Net.write(program, "dot 0 0 red\n") is :sent
-    notices = (heard.utf8_lossy() + last_words(program)).lines().map(line => copy line)
+    notices = (heard + last_words(program)).lines().map(line => copy line)
     expect notices.last()?.starts_with("Your last drawing") == true
     expect notices[..notices.size - 1].all(notice => {
       (notice.count("Oops") == 1 and notice.starts_with("Oops") and notice.ends_with("#ff8000."))
@@ -595,19 +455,19 @@ test "a program that never reads its notices keeps drawing, however many there a
 }
 
 test "a line can have 1,024 bytes, and the end of a longer one is never taken for a command" {
-  with_worker(() => {
+  with_wall(small_wall, () => {
     ending = each("\n", "\r\n", "")
     lines = "name Mere\n{"dot 0 0 red".pad_start(1024)}\r\nshow\ndot 1 0 red\n"
     too_long = "show".pad_start(each(1025, 1028, 2048, 2052))
     said = last_words(connect_and_send(lines + too_long + ending))
     expect said.starts_with("Oops, I skipped line 5. It's very long.") and said.count("Oops") == 1
     wait(1s)
-    expect Panels.lights() == "r..... ...... ...... ......"
+    expect lights() == "r..... ...... ...... ......"
   })
 }
 
 test "a child can think for minutes, even in the middle of a line" {
-  with_worker(() => {
+  with_wall(small_wall, () => {
     _ = send("mere", "")
     wait(70s)
     _ = send("mere", "name Mere\n")
@@ -615,13 +475,12 @@ test "a child can think for minutes, even in the middle of a line" {
     _ = send("mere", "dot 0 0 r")
     wait(70s)
     _ = send("mere", "ed\nshow\n")
-    expect Panels.lights() == "r..... ...... ...... ......"
+    expect lights() == "r..... ...... ...... ......"
   })
 }
 
 test "--turn sets how fast each child draws" {
-  settings = "{arguments} --turn 240"
-  scenarios.run(main, settings: settings.words().list(), beside: run_panels, () => {
+  with_wall(Setup { ..small_wall, options: "--turn 240" }, () => {
     started = Clock.monotonic()
     expect last_words(connect_and_send("name Mere\n{slow_frame(200)}")) == ""
     expect 400ms <= Clock.monotonic() - started <= 500ms
@@ -629,45 +488,11 @@ test "--turn sets how fast each child draws" {
 }
 
 test "a second worker on the same address fails" {
-  with_worker(() => {
-    expect run_command(arguments.words().list().join(" ")).exit_code == 1
-  })
-}
-
-// The club's own wall, of 64 by 32, with Sam behind Mere.
-fn with_club_wall(scene: fn()) {
-  settings = "run --listen 127.0.0.1:8090 --panel 127.0.0.1:9001 --panel 127.0.0.1:9002 Sam Mere"
-  Panels.install(2, 32, 32)
-  scenarios.run(main, settings: settings.words().list(), beside: run_panels, () => {
-    wait(100ms)
-    scene()
-  })
-}
-
-// The first row of the club's wall, without the dark lights at its end.
-fn top_row() -> Text {
-  rows = Panels.lights().words().map(row => copy row)
-  "{rows[0]}{rows[32]}".replace(".", " ").trim_end().replace(" ", ".")
-}
-
-// Each of these takes two of the club wall's turns.
-fn square_frames(count: Size) -> Text { "clear\nrect 3 3 3 3 red\nshow\n".repeat(count) }
-
-fn has_square() -> Bool {
-  Panels.lights().words().list()[3..6].all(row => row.starts_with("...rrr."))
-}
-
-fn send_and_exit(text: Str) { Net.close(connect_and_send(text)) }
-
-// Returns all that the worker has said, and leaves the connection open.
-fn heard_so_far(program: net.Conn) -> Text {
-  var heard = List<u8>()
-  while tasks.limit_waits(100ms, () => Net.read(program, edit heard, 4096)) is :ok(_) {}
-  heard.utf8_lossy()
+  with_wall(small_wall, () => { expect run_command(small_wall.command_line()).exit_code == 1 })
 }
 
 test "a new program doesn't have to watch the last one's frames play" {
-  with_club_wall(() => {
+  with_wall(club_wall, () => {
     send_and_exit("name Mere\n{square_frames(300)}dot 1 0 green\nshow\ndot 2 0 green\n")
     wait(each(500ms, 3s))
     second = connect_and_send("name Mere\ndot 0 0 blue\nshow\n")
@@ -678,7 +503,7 @@ test "a new program doesn't have to watch the last one's frames play" {
 }
 
 test "a short program that exits without listening gets its last frame, though it's too fast" {
-  with_club_wall(() => {
+  with_wall(club_wall, () => {
     // With its name, the second has exactly 1,000 lines.
     (frames, blank_lines, time) = each((60, 0, 5s), (80, 757, 6s))
     send_and_exit(
@@ -689,14 +514,12 @@ test "a short program that exits without listening gets its last frame, though i
 }
 
 test "a short program that's replaced keeps its lines, and so does the next" {
-  with_club_wall(() => {
+  with_wall(club_wall, () => {
     first = connect_and_send("name Mere\n{square_frames(300)}")
     wait(500ms)
     send_and_exit("name Mere\ndot 0 0 green\nshow\n")
     wait(3s)
-    var heard = List<u8>()
-    while Net.read(first, edit heard, 4096) is :ok(_) {}
-    expect heard.starts_with("Another program has started")
+    expect heard_so_far(first, quiet_for: forever).starts_with("Another program has started")
 
     _third = connect_and_send("name Mere\ndot 1 0 green\nshow\n")
     expect becomes_true(1s, () => top_row() == "gg" and has_square())
@@ -704,30 +527,29 @@ test "a short program that's replaced keeps its lines, and so does the next" {
 }
 
 test "a loop that opens a connection for each dot gets all of them" {
-  with_club_wall(() => {
+  with_wall(club_wall, () => {
     for x in 0..32 { send_and_exit("name Mere\ndot {x} 0 red\nshow\n") }
     expect becomes_true(1s, () => top_row() == "r".repeat(32))
   })
 }
 
-type Ending = exits | half_closes | stays
+// A simulated reset throws away lines that are still on their way, so test/ tries a sudden crash.
+type GentleEnding = Ending where it is not :crashes
 
 type Program {
   blank_lines: u8,
   frame: Strokes,
   unfinished: Strokes,
-  ending: Ending,
+  ending: GentleEnding,
   pauses_after_name: Bool,
   pauses_at_end: Bool,
 }
 
-fn typed(strokes: [Stroke]) -> Text { strokes.map(stroke => "{stroke.typed()}\n").join("") }
-
 test "a child's programs end as if each had been drawn in full before the next" (
   programs: [Program; 4],
 ) {
-  with_worker(() => {
-    var finished = List<Stroke>(), open = List<net.Conn>()
+  with_wall(small_wall, () => {
+    var finished = List<Stroke>(), connections = List<net.Conn>()
     for program in programs {
       connection = connect_and_send("name Mere\n")
       if program.pauses_after_name { wait(30ms) }
@@ -737,14 +559,14 @@ test "a child's programs end as if each had been drawn in full before the next" 
         + typed(program.frame + [:show] + program.unfinished.filter(stroke => stroke != :show))
       expect Net.write(connection, lines) is :sent
       finished += program.frame + [:show]
-      if program.ending is :half_closes { Net.shutdown(connection) }
-      if program.ending is :exits { Net.close(connection) } else { open.push(connection) }
+      end(connection, program.ending)
+      connections.push(connection)
       if program.pauses_at_end { wait(30ms) }
     }
 
     _ = send("last", "name Mere\nshow\n")
     wait(3s)
-    expect Panels.lights() == model.expected([finished])
+    expect lights() == model.expected([finished])
   })
 }
 
@@ -764,7 +586,7 @@ test "programs that arrive at once all keep their frames, whatever else they sen
   kinds: [PaddedProgram; 3],
   count: ProgramCount,
 ) {
-  with_worker(() => {
+  with_wall(small_wall, () => {
     var finished = List<Stroke>()
     for at in 0..count {
       program = kinds[at % kinds.size]
@@ -784,22 +606,18 @@ test "programs that arrive at once all keep their frames, whatever else they sen
 
     send_and_exit("name Mere\nshow\n")
     wait(2s)
-    expect Panels.lights() == model.expected([finished])
+    expect lights() == model.expected([finished])
   })
 }
 
-// A real computer resets the connection if the program leaves anything unread.
-fn exit_without_reading(program: net.Conn) {
-  if Net.peek(program) is :quiet { Net.close(program) } else { net.reset(program) }
-}
-
-// It also resets a closed connection when a notice comes, which the simulated network doesn't.
+// A real computer resets a closed connection when a notice comes, which the simulated network
+// doesn't.
 fn reset_at_next_notice(program: net.Conn) {
   var heard = List<u8>()
   if tasks.limit_waits(7s, () => Net.read(program, edit heard, 1)) is :ok(_) { net.reset(program) }
 }
 
-type Stop = exits | half_closes | crashes
+type Stop = Ending where it is not :stays
 type Seconds = Int where 0 <= it <= 7
 
 test "a short program keeps its last frame, whatever it was told and however it stops" (
@@ -810,25 +628,18 @@ test "a short program keeps its last frame, whatever it was told and however it 
   stop: Stop,
   is_replaced: Bool,
 ) {
-  with_worker(() => {
+  with_wall(small_wall, () => {
     strokes = frame + [:dot(0, 0, :red)]
     (typo, newline) =
       (if has_typo { "dot 1 1 rde\n" } else { "" }, if has_newline { "\n" } else { "" })
     program = connect_and_send("name Mere\n{typo}{typed(strokes)}show{newline}")
     wait(10ms + 1s * pause)
-    match stop {
-      :exits => exit_without_reading(program)
-      :half_closes => Net.shutdown(program)
-      :crashes => net.reset(program)
-    }
-
+    end(program, stop)
     if is_replaced { send_and_exit("name Mere\n") }
     wait(2s)
-    expect Panels.lights() == model.expected([strokes + [:show]])
+    expect lights() == model.expected([strokes + [:show]])
   })
 }
-
-type Hundreds = Int where 0 <= it <= 25
 
 // Mere sends the same as Sam at the same time, with a blank line in place of his mistake.
 test "a program that exits keeps whatever it would have kept without its mistake" (
@@ -839,8 +650,7 @@ test "a program that exits keeps whatever it would have kept without its mistake
 ) {
   mistake = if is_typo { "dot 0 0 rde" } else { "dot 6 0 red" }
   place = each(0, 50 * length, 100 * length, 100 * length + 2)
-  settings = "{arguments} --turn {each(64, 128)}"
-  scenarios.run(main, settings: settings.words().list(), beside: run_panels, () => {
+  with_wall(Setup { ..small_wall, options: "--turn {each(64, 128)}" }, () => {
     programs = [("Sam", 0, mistake), ("Mere", 1, "")].map(((name, x, line)) => {
       var lines: List<Text> = List.filled(100 * length + 1, "dot {x} 0 red") + ["show"]
       lines.insert(place, line)
@@ -851,7 +661,7 @@ test "a program that exits keeps whatever it would have kept without its mistake
     if listens_at_first { _ = tasks.map(programs, program => heard_so_far(program)) }
     _ = tasks.map(programs, program => reset_at_next_notice(program))
     wait(7s)
-    expect Panels.lights().starts_with("r") or Panels.lights() == dark
+    expect lights().starts_with("r") or lights() == dark
   })
 }
 
@@ -862,40 +672,40 @@ test "a loop of mistakes stops within six seconds of being killed, whenever it b
   lifetime: Seconds,
   pause: Rounds,
 ) {
-  with_worker(() => {
+  with_wall(small_wall, () => {
     program = connect_and_send("name Mere\n")
     wait(20ms * each(pause, 147, 150))
     expect Net.write(program, "oops\nrect 0 0 6 4 red\nshow\nclear\nshow\n".repeat(1500)) is :sent
     wait(10ms + 1s * lifetime)
-    exit_without_reading(program)
+    end(program, :exits)
     wait(6s)
-    lights = Panels.lights()
-    expect consistently(1s, () => Panels.lights() == lights)
+    picture = lights()
+    expect consistently(1s, () => lights() == picture)
   })
 }
 
 test "a program that's replaced is still told of its mistakes, and half a line doesn't count" {
-  with_worker(() => {
+  with_wall(small_wall, () => {
     first = connect_and_send("name Mere\ndot 0 0 red\nshow\n\n\noops\ndot 1 0 red\nshow")
     _second = connect_and_send("name Mere\ndot 2 0 blue\nshow\n")
     [mistake, goodbye] = heard_so_far(first).lines()[..] else panic("expected two notices")
     expect mistake.starts_with("Oops, I skipped line 6.") and goodbye.starts_with("Another program")
     wait(1s)
-    expect Panels.lights() == "r.b... ...... ...... ......"
+    expect lights() == "r.b... ...... ...... ......"
   })
 }
 
 test "a short program's lines count even behind a line that fills its queue" {
-  with_worker(() => {
+  with_wall(small_wall, () => {
     program = connect_and_send("name Mere\n")
     expect Net.write(program, "x".repeat(1_080_000) + "\ndot 0 0 red\nshow\n") is :sent
     _ = send("second", "name Mere\ndot 1 0 blue\nshow\n")
-    expect Panels.lights() == "rb.... ...... ...... ......"
+    expect lights() == "rb.... ...... ...... ......"
   })
 }
 
 test "an endless loop of short programs doesn't take another child's turn" {
-  with_club_wall(() => {
+  with_wall(club_wall, () => {
     _ = tasks.all(
       () => {
         for _ in 0..2500 {
@@ -923,31 +733,18 @@ test "an endless loop of short programs doesn't take another child's turn" {
 }
 
 test "a runaway loop is replaced at once" {
-  with_club_wall(() => {
+  with_wall(club_wall, () => {
     _loop = connect_and_send("name Mere\n" + "rect 0 0 64 32 red\nshow\nclear\nshow\n".repeat(1500))
     wait(each(100ms, 3s))
     _second = connect_and_send("name Mere\nclear\ndot 0 0 green\nshow\n")
     for pause in [200ms, 1s, 5s] {
       wait(pause)
-      expect top_row() == "g" and Panels.lights().replace(".", "").trim() == "g"
+      expect top_row() == "g" and lights().replace(".", "").trim() == "g"
     }
   })
 }
 
-// The club's wall, with a leader. The scene gets the worker, to type at.
-fn with_leader(scene: fn(HostProcess), option: Str = "--controls", names: Str = "Sam Mere Tāne") {
-  Panels.install(2, 32, 32)
-  scenarios.run(main, autostart: false, beside: run_panels, () => {
-    worker = start_command(
-      "run {option} --listen 127.0.0.1:8090 --panel 127.0.0.1:9001 --panel 127.0.0.1:9002 " + names
-    )
-
-    wait(100ms)
-    scene(worker)
-    worker.signal(:term)
-    expect worker.wait_for_exit(1s) == 0
-  })
-}
+const club_of_three: Setup = Setup { ..club_wall, children: "Sam Mere Tāne" }
 
 // Returns what the worker prints within 100 ms.
 fn type_in(worker: HostProcess, bytes: [u8]) -> Text {
@@ -962,7 +759,7 @@ fn ask(worker: HostProcess, line: Str) -> Text { type_in(worker, "{line}\n").tri
 fn is_refusal(answer: Str) -> Bool { answer.starts_with("sorry: ") and answer.lines().size == 1 }
 
 test "the leader can ask whose finished frame is on top, and black is a colour" {
-  with_leader(worker => {
+  with_leader(club_of_three, worker => {
     _ = send("sam", "name sam\nrect 0 0 4 4 red\nshow\n")
     _ = send("tane", "name TĀNE\ndot 1 0 black\nshow\nrect 0 0 64 32 blue\n")
     expect ask(worker, "who 0 0\nwho 1 0\r\nwho 63 31") == "ok: Sam\nok: Tāne\nok: nobody"
@@ -970,7 +767,7 @@ test "the leader can ask whose finished frame is on top, and black is a colour" 
 }
 
 test "each wrong command gets one refusal, a blank line gets nothing, and a child can't lead" {
-  with_leader(worker => {
+  with_leader(club_of_three, worker => {
     for line in ["dance", "hide", "hide Tane", "add MERE", "list all", "who 64 0", "who 1.5 0"] {
       expect is_refusal(ask(worker, line))
     }
@@ -983,7 +780,7 @@ test "each wrong command gets one refusal, a blank line gets nothing, and a chil
 }
 
 test "a leader's line can have 1,024 bytes, and no part of a longer one is obeyed" {
-  with_leader(worker => {
+  with_leader(club_of_three, worker => {
     ending = each("\n", "\r\n")
     expect type_in(worker, "li") == ""
     expect type_in(worker, "st".pad_end(1022) + ending) == "ok: Sam, Mere, Tāne\n"
@@ -994,7 +791,7 @@ test "a leader's line can have 1,024 bytes, and no part of a longer one is obeye
 }
 
 test "the last command needs no newline, and the wall carries on after it" {
-  with_leader(worker => {
+  with_leader(club_of_three, worker => {
     expect type_in(worker, "add Ana") == ""
     worker.close_input()
     wait(100ms)
@@ -1004,14 +801,14 @@ test "the last command needs no newline, and the wall carries on after it" {
 }
 
 test "without --controls, the input gets no answer" {
-  with_leader(option: "", worker => {
+  with_leader(Setup { ..club_of_three, options: "" }, worker => {
     expect ask(worker, "add Ana") == ""
     expect send("ana", "name Ana\n").contains("isn't on the club's list")
   })
 }
 
 test "the leader can move a layer after its child has gone home" {
-  with_leader(worker => {
+  with_leader(club_of_three, worker => {
     send_and_exit("name Sam\nrect 0 0 4 4 red\nshow\n")
     send_and_exit("name Mere\nrect 0 0 64 32 black\nshow\n")
     wait(100ms)
@@ -1025,7 +822,7 @@ test "the leader can move a layer after its child has gone home" {
 }
 
 test "a name with an arrow key in it is refused, and a tab is a space" {
-  with_leader(names: "Sam Mere", worker => {
+  with_leader(club_wall, worker => {
     answer = ask(worker, "add Aroah\u{1b}[D\u{1b}[Dha")
     expect is_refusal(answer) and answer.contains("arrow key") and not answer.contains("\u{1b}")
     expect ask(worker, "list") == "ok: Sam, Mere"
@@ -1042,7 +839,7 @@ test "a wall won't start with an arrow key in a name" {
 }
 
 test "a latecomer is added at the front, and a move keeps an unfinished frame" {
-  with_leader(worker => {
+  with_leader(club_of_three, worker => {
     _ = send("tane", "name Tāne\nrect 0 0 2 1 blue\nshow\ndot 2 0 blue\n")
     expect send("early", "name Te Aroha\n").contains("isn't on the club's list")
     expect ask(worker, "add Te Aroha") == "ok"
@@ -1057,11 +854,8 @@ test "a latecomer is added at the front, and a move keeps an unfinished frame" {
 const told_hidden = "Your leader has hidden your layer for now. You can keep drawing.\n"
 const told_put_back = "Your leader has put your layer back.\n"
 
-// The lights of the whole wall that aren't dark.
-fn lit() -> Text { Panels.lights().replace(".", "").replace(" ", "") }
-
 test "a hidden child is told once and keeps drawing, out of sight even after a panel's restart" {
-  with_leader(worker => {
+  with_leader(club_of_three, worker => {
     send_and_exit("name Sam\ndot 0 0 red\nshow\n")
     mere = connect_and_send("name Mere\ndot 0 0 blue\nshow\n")
     wait(100ms)
@@ -1072,7 +866,7 @@ test "a hidden child is told once and keeps drawing, out of sight even after a p
     expect Net.write(mere, "dot 1 0 green\nshow\n") is :sent
     wait(100ms)
     expect top_row() == "r" and ask(worker, "who 1 0") == "ok: nobody"
-    Panels.install(2, 32, 32)
+    Panels.switch(0, true)
     expect lit() == "" and becomes_true(2s, () => top_row() == "r" and lit() == "r")
 
     expect ask(worker, "unhide Mere\nunhide Mere") == "ok\nok"
@@ -1081,7 +875,7 @@ test "a hidden child is told once and keeps drawing, out of sight even after a p
 }
 
 test "each program that starts while hidden is told, and those notices aren't mistakes" {
-  with_leader(worker => {
+  with_leader(club_of_three, worker => {
     _ = ask(worker, "hide Mere\nunhide Mere\nhide Mere")
     expect send("first", "name Mere\n") == told_hidden
     expect send("second", "name Mere\n") == told_hidden
@@ -1093,7 +887,7 @@ test "each program that starts while hidden is told, and those notices aren't mi
 }
 
 test "a spotlight shows one layer, until it's ended or that child is hidden" {
-  with_leader(worker => {
+  with_leader(club_of_three, worker => {
     _ = send("sam", "name Sam\nrect 0 0 3 1 red\nshow\n")
     _ = send("mere", "name Mere\ndot 1 0 green\nshow\n")
     _ = send("tane", "name Tāne\ndot 2 0 blue\nshow\n")
@@ -1115,12 +909,11 @@ fn is_hung_up_on(program: net.Conn) -> Bool {
 }
 
 test "a wipe drops a short program's waiting lines, and the next one starts afresh" {
-  with_leader(worker => {
+  with_leader(club_of_three, worker => {
     send_and_exit("name Sam\ndot 3 3 blue\nshow\n")
-    ending = each(Ending.all)
+    ending: Ending = each(:exits, :half_closes, :stays)
     first = connect_and_send("name Mere\n{square_frames(300)}dot 0 0 green\nshow\n")
-    if ending is :half_closes { Net.shutdown(first) }
-    if ending is :exits { Net.close(first) }
+    end(first, ending)
     wait(500ms)
     expect ask(worker, "wipe Mere") == "ok" and lit() == "b"
     if ending is not :exits {
@@ -1135,7 +928,7 @@ test "a wipe drops a short program's waiting lines, and the next one starts afre
 }
 
 test "a wipe hangs up on a runaway, and drops the lines that haven't been read" {
-  with_leader(worker => {
+  with_leader(club_of_three, worker => {
     tane = connect_and_send("name Tāne\n" + "rect 0 0 64 32 red\nshow\n".repeat(2000))
     wait(3s)
     expect ask(worker, "wipe Tāne") == "ok"
@@ -1146,7 +939,7 @@ test "a wipe hangs up on a runaway, and drops the lines that haven't been read" 
 }
 
 test "a wiped child loses their unfinished frame, and keeps their place, hidden or in the spotlight" {
-  with_leader(worker => {
+  with_leader(club_of_three, worker => {
     _ = send("first", "name Sam\ndot 0 0 red\n")
     expect ask(worker, "spotlight Sam\nwipe Sam") == "ok\nok"
     _ = send("second", "name Sam\ndot 1 0 red\nshow\n")
@@ -1157,7 +950,7 @@ test "a wiped child loses their unfinished frame, and keeps their place, hidden 
 }
 
 test "the leader's news waits for a program that's just sending its picture" {
-  with_leader(worker => {
+  with_leader(club_of_three, worker => {
     _ = ask(worker, "hide Mere")
     program = connect_and_send("name Mere\n")
     wait(50ms)
@@ -1168,7 +961,7 @@ test "the leader's news waits for a program that's just sending its picture" {
 }
 
 test "a program is told that it's hidden, however far behind it is and whether or not it has ended" {
-  with_leader(worker => {
+  with_leader(club_of_three, worker => {
     program = connect_and_send("name Mere\n{square_frames(each(300, 2000))}")
     if each(true, false) { Net.shutdown(program) }
     wait(each(100ms, 3s))
@@ -1179,7 +972,7 @@ test "a program is told that it's hidden, however far behind it is and whether o
 }
 
 test "a hidden runaway's backlog is still dropped when it's stopped" {
-  with_leader(worker => {
+  with_leader(club_of_three, worker => {
     program = connect_and_send("name Mere\n{square_frames(500)}dot 0 0 green\nshow\n")
     wait(3s)
     _ = ask(worker, "hide Mere")
@@ -1196,10 +989,7 @@ test "children who draw while the leader types end with the model's picture" (
   lines: Lines,
   lost: u8,
 ) {
-  scenarios.run(main, autostart: false, beside: run_panels, () => {
-    settings = arguments.replace("Mere Tāne Sam", "--controls Sam Mere Tāne")
-    worker = start_command(settings.words().list().join(" "))
-    wait(100ms)
+  with_leader(Setup { ..small_wall, children: "Sam Mere Tāne", options: "--controls" }, worker => {
     Panels.lose_replies(0, lost % 3)
 
     // Each child has joined, so a wipe takes all of their drawing whenever it comes.
@@ -1227,14 +1017,13 @@ test "children who draw while the leader types end with the model's picture" (
 
     for line in lines { _ = expected.obey(line) }
     wait(3s)
-    expect Panels.lights() == expected.picture()
+    expect lights() == expected.picture()
     expect worker.stdout().lines().size == 1 + lines.size
-    worker.signal(:kill)
   })
 }
 
 test "10,000 commands at once each get an answer, and don't delay a child's dots" {
-  with_leader(worker => {
+  with_leader(club_of_three, worker => {
     mere = connect_and_send("name Mere\n")
     worker.type_text("front Sam\nback Sam\n".repeat(5000))
     for x in 0..10 {
@@ -1248,19 +1037,6 @@ test "10,000 commands at once each get an answer, and don't delay a child's dots
   })
 }
 
-// Each light of the club's wall that isn't dark, in reading order, as in "0 0 r, 32 5 b".
-fn lit_places() -> Text {
-  rows = Panels.lights().words().map(row => copy row)
-  var places = List<Text>()
-  for y in 0..32 {
-    for x, letter in "{rows[y]}{rows[32 + y]}".bytes {
-      if letter != '.' { places.push("{x} {y} {Char(letter)}") }
-    }
-  }
-
-  places.join(", ")
-}
-
 // Sends lines that get no notice, and returns what's lit a second later.
 fn lit_after(connection: Str, lines: Str) -> Text {
   expect send(connection, lines) == ""
@@ -1269,7 +1045,7 @@ fn lit_after(connection: Str, lines: Str) -> Text {
 }
 
 test "a slide moves the whole drawing, either way" {
-  with_leader(names: "Sam Mere", _ => {
+  with_wall(club_wall, () => {
     dots = "name Sam\ndot 0 0 red\ndot 1 0 green\ndot 2 0 blue\n"
     expect lit_after("sam", dots + "slide 1 0\nshow\n") == "1 0 r, 2 0 g, 3 0 b"
     expect lit_after("sam", "SLIDE -1 2\nshow\n") == "0 2 r, 1 2 g, 2 2 b"
@@ -1277,14 +1053,14 @@ test "a slide moves the whole drawing, either way" {
 }
 
 test "a slide is seen at the next show, crosses panels, and doesn't move later shapes" {
-  with_leader(names: "Sam Mere", _ => {
+  with_wall(club_wall, () => {
     expect lit_after("sam", "name Sam\nrect 30 5 2 1 red\nshow\nslide 1 0\n") == "30 5 r, 31 5 r"
     expect lit_after("sam", "dot 0 0 blue\nshow\n") == "0 0 b, 31 5 r, 32 5 r"
   })
 }
 
 test "a slide moves only my layer, reveals what's beneath, and keeps black as a colour" {
-  with_leader(names: "Sam Mere", worker => {
+  with_leader(club_wall, worker => {
     expect send("sam", "name Sam\nrect 0 0 4 1 red\nshow\n") == ""
     expect send("mere", "name Mere\ndot 0 0 black\ndot 1 0 green\nshow\n") == ""
     expect lit_after("mere", "slide 2 0\nshow\n") == "0 0 r, 1 0 r, 3 0 g"
@@ -1293,7 +1069,7 @@ test "a slide moves only my layer, reveals what's beneath, and keeps black as a 
 }
 
 test "what's over the edge of the wall never slides back" {
-  with_leader(names: "Sam Mere", _ => {
+  with_wall(club_wall, () => {
     expect lit_after("sam", "name Sam\nrect 62 0 4 1 red\nslide -2 0\nshow\n") == "60 0 r, 61 0 r"
     expect lit_after("sam", "slide 3 0\nslide -3 0\nshow\n") == "60 0 r"
     expect lit_after("sam", "slide 0 0\nshow\n") == "60 0 r"
@@ -1302,7 +1078,7 @@ test "what's over the edge of the wall never slides back" {
 }
 
 test "a slide with a mistake is skipped, and an unknown command's notice lists slide" {
-  with_leader(names: "Sam Mere", _ => {
+  with_wall(club_wall, () => {
     mistakes = "slide 1\nslide 1 0 red\nslide 1.5 0\nslide 1000001 0\nscroll 1 0\n"
     said = send("sam", "name Sam\ndot 5 5 red\n{mistakes}show\n")
     notices = said.lines()
@@ -1313,7 +1089,7 @@ test "a slide with a mistake is skipped, and an unknown command's notice lists s
 }
 
 test "a slide that's never shown is dropped, and a new program can slide the last one's picture" {
-  with_leader(names: "Sam Mere", _ => {
+  with_wall(club_wall, () => {
     expect last_words(connect_and_send("name Sam\ndot 5 5 red\nshow\n")) == ""
     said = last_words(connect_and_send("name Sam\nslide 1 0\n"))
     expect said == "Your last drawing didn't go on the wall. Next time, finish with: show\n"
@@ -1324,7 +1100,7 @@ test "a slide that's never shown is dropped, and a new program can slide the las
 }
 
 test "a new program doesn't wait for old frames that each clear, draw and slide" {
-  with_club_wall(() => {
+  with_wall(club_wall, () => {
     frames = List.filled_by(200, at => "clear\nrect 0 0 2 1 red\nslide {at % 50} 0\nshow\n")
     send_and_exit("name Mere\n{frames.join("")}slide 1 0\n")
     wait(500ms)
@@ -1348,7 +1124,7 @@ fn slides_and_dots() -> Text {
 }
 
 test "a child whose show hasn't been read yet isn't told to send it" {
-  with_leader(names: "Sam Mere", _ => {
+  with_wall(club_wall, () => {
     sam = connect_and_send(slides_and_dots() + "show\n")
     Net.shutdown(sam)
     expect becomes_true(9s, () => lit() == "r".repeat(2048))
@@ -1357,7 +1133,7 @@ test "a child whose show hasn't been read yet isn't told to send it" {
 }
 
 test "a reminder that was put off comes once the wall has read everything" {
-  with_leader(names: "Sam Mere", _ => {
+  with_wall(club_wall, () => {
     sam = connect_and_send(slides_and_dots())
     wait(8800ms)
     expect without_speed_notices(heard_so_far(sam)) == told_to_wait + told_to_show
@@ -1371,7 +1147,7 @@ test "a child is told to send show just when they haven't, however far behind th
   length: Hundreds,
   has_show: Bool,
 ) {
-  with_worker(() => {
+  with_wall(small_wall, () => {
     drawing = "dot 0 0 red\n".repeat(1 + 100 * length) + if has_show { "show\n" } else { "" }
     program = connect_and_send("name Mere\n{slow_frame(33 * earlier_frame)}{drawing}")
     has_ended = each(false, true)
@@ -1390,7 +1166,7 @@ test "a child is told to send show just when they haven't, however far behind th
 const told_too_late = "Your last drawing didn't go on the wall. Next time, finish with: show\n"
 
 test "a long drawing with no show gets each reminder in turn, and the wall stays dark" {
-  with_leader(names: "Sam Mere", _ => {
+  with_wall(club_wall, () => {
     sam = connect_and_send(slides_and_dots())
     Net.shutdown(sam)
     expect consistently(10s, () => lit() == "")
@@ -1399,7 +1175,7 @@ test "a long drawing with no show gets each reminder in turn, and the wall stays
 }
 
 test "a program is told of five mistakes, then how many more, and then that it forgot to show" {
-  with_leader(names: "Sam Mere", _ => {
+  with_wall(club_wall, () => {
     said = last_words(connect_and_send("name Sam\ndot 64 0 red\n" + "dot 1\n".repeat(6)))
     expect said == """
       Line 2 is off the edge of the wall. Try x from 0 to 63 and y from 0 to 31.
@@ -1415,7 +1191,7 @@ test "a program is told of five mistakes, then how many more, and then that it f
 }
 
 test "each refusal says what's wrong, and what to try" {
-  with_leader(names: "Sam Mere", worker => {
+  with_leader(club_wall, worker => {
     expect ask(worker, "who 64 0")
       == "sorry: That light is off the edge of the wall. Try x from 0 to 63 and y from 0 to 31."
     expect ask(worker, "who 1.5 0")
@@ -1447,7 +1223,7 @@ test "colours have their names in te reo Māori, and black hides what's beneath"
     ("mangu", "000000"),
   ]
 
-  with_leader(names: "Sam Mere", _ => {
+  with_wall(club_wall, () => {
     _ = send("sam", "name Sam\nrect 0 0 11 1 white\nshow\n")
     expect top_row() == "w".repeat(11)
     dots = List.filled_by(colors.size, x => "dot {x} 0 {colors[x].0}\n")
@@ -1457,13 +1233,7 @@ test "colours have their names in te reo Māori, and black hides what's beneath"
 }
 
 test "a shape is shared out among two rows of panels" {
-  settings = """
-    run --controls --listen 127.0.0.1:8090 --columns 2 --panel-width 7 --panel-height 5 Sam Mere
-    --panel 127.0.0.1:9001 --panel 127.0.0.1:9002 --panel 127.0.0.1:9003 --panel 127.0.0.1:9004
-    """
-
-  Panels.install(4, 7, 5)
-  scenarios.run(main, settings: settings.words().list(), beside: run_panels, () => {
+  with_wall(Setup { ..club_wall, rows: 2, panel_width: 7, panel_height: 5 }, () => {
     said = last_words(connect_and_send("name Sam\nrect 6 4 2 2 red\ndot 14 0 red\nshow\n"))
     expect said == "Line 3 is off the edge of the wall. Try x from 0 to 13 and y from 0 to 9.\n"
     wait(100ms)
