@@ -1,157 +1,20 @@
-// These tests run the real main on a simulated network and clock, beside fake panels.
+// The command line, starting and stopping. The scenes of each other subject are in scenes/.
 import net
 import tasks
 import server/scenarios {
-  HostProcess, becomes_true, checkpoint, close, consistently, kill, run_command, send_sigterm,
-  start, start_command, wait, write_bytes,
+  becomes_true, checkpoint, consistently, run_command, send_sigterm, start, start_command, wait,
 }
+import ./club
 import ./leader_model { Line, ModelClub }
 import ./model { Stroke }
 import ./scenes/fake_panels { FakePanels, Panels }
 import ./scenes/rig {
-  Ending, Hundreds, Setup, Strokes, Tenths, club_wall, connect_and_send, dark, end, has_square,
-  heard_so_far, last_words, lights, lit, lit_places, send, send_and_exit, slow_frame, small_wall,
-  soon_shows, square_frames, top_row, typed, with_leader, with_wall,
+  Ending, Hundreds, Setup, Strokes, Tenths, ask, club_wall, connect_and_send, dark, end, has_square,
+  heard_so_far, last_words, lights, lit, send, send_and_exit, slow_frame, small_wall, soon_shows,
+  square_frames, top_row, type_in, typed, with_leader, with_wall,
 }
 
 with scenarios, Panels = FakePanels.new()
-
-test "a panel is painted at the start, and then only checked" {
-  with_wall(small_wall, () => {
-    wait(2500ms)
-    expect Panels.packets(each(0, 1)).map(packet => packet.brushes.size) == [1, 0, 0]
-  })
-}
-
-test "a packet is sent again until it's acknowledged" {
-  with_wall(small_wall, () => {
-    Panels.lose_replies(0, 2)
-    wait(3s)
-    [_, first, second, third, next] = Panels.packets(0)[..] else panic("expected five packets")
-    expect first == second and second == third and next.builds_on == first.stamp
-  })
-}
-
-test "the leader is told when a panel goes quiet, and it's repainted when it's back" {
-  with_wall(small_wall, () => {
-    since = checkpoint()
-    Panels.switch(1, false)
-    wait(20s)
-    Panels.switch(1, true)
-    wait(2s)
-    expect Panels.packets(1).count(packet => packet.shows) == 1
-    expect since.log_lines().count(line => line.contains("panel 2 isn't answering")) == 1
-    expect since.was_logged("panel 2 is answering again") and not since.was_logged("panel 1")
-  })
-}
-
-test "a panel that's slower than the timeout is painted, and isn't called quiet" {
-  with_wall(small_wall, () => {
-    since = checkpoint()
-    Panels.slow_down(0, 600ms)
-    _ = send("mere", "name Mere\ndot 0 0 red\nshow\n")
-    wait(10s)
-    expect lights() == "r..... ...... ...... ......" and not since.was_logged("panel 1")
-  })
-}
-
-test "a panel that takes a second over each packet keeps getting new frames" {
-  with_wall(small_wall, () => {
-    Panels.slow_down(0, 1s)
-    wait(30s)
-    _ = send("mere", "name Mere\ndot 0 0 red\nshow\n")
-    expect soon_shows("r..... ...... ...... ......")
-  })
-}
-
-test "a panel of any speed catches up after a stall, and is then painted as fast as it can be" (
-  pace: Tenths,
-  stall: Tenths,
-) {
-  with_wall(small_wall, () => {
-    delay = 100ms * pace
-    Panels.slow_down(0, 200ms * stall)
-    wait(1100ms)  // It has begun on a check by now, and what's sent meanwhile piles up.
-    Panels.slow_down(0, delay)
-    wait(15s + delay * 30)
-
-    // A frame waits for one check at most. Nothing is lost, so nothing needs to be sent twice.
-    since = checkpoint()
-    earlier = Panels.packets(0).size
-    _ = send("mere", "name Mere\ndot 0 0 red\nshow\n")
-    wait(delay * 2)
-    expect lights() == "r..... ...... ...... ......"
-    wait(2s + delay * 3)
-    stamps = Panels.packets(0)[earlier..].map(packet => packet.stamp)
-    expect Set.of(stamps).size == stamps.size and not since.was_logged("panel 1")
-  })
-}
-
-test "a panel that's quick again is soon resent a lost packet as quickly as before" {
-  with_wall(small_wall, () => {
-    Panels.slow_down(0, 2s)
-    wait(30s)
-    Panels.slow_down(0, 0s)
-    wait(10s)
-    Panels.lose_replies(0, 1)
-    _ = send("mere", "name Mere\ndot 0 0 red\nshow\n")
-    _ = send("mere", "dot 0 0 blue\nshow\n")
-    expect lights() == "b..... ...... ...... ......"
-  })
-}
-
-test "a panel that keeps moving to another address is found each time" {
-  with_wall(small_wall, () => {
-    Panels.slow_down(0, each(0s, 1s))
-    for (color, letter) in [("red", "r"), ("blue", "b"), ("green", "g")] {
-      wait(20s)
-      Panels.move(0)
-      _ = send(color, "name Mere\ndot 0 0 {color}\nshow\n")
-      within_time = 10s + Panels.delay(0) * 60
-      expect becomes_true(within_time, () => lights().starts_with(letter))
-    }
-  })
-}
-
-test "a frame that's finished while a packet is unanswered is painted next" {
-  with_wall(small_wall, () => {
-    Panels.lose_replies(0, 2)
-    _ = send("mere", "name Mere\ndot 0 0 red\nshow\n")
-    _ = send("mere", "dot 0 0 blue\nshow\n")
-    expect lights() == "r..... ...... ...... ......"
-    expect soon_shows("b..... ...... ...... ......")
-  })
-}
-
-test "a restart is noticed and logged while frames keep coming for the other panel" {
-  with_wall(small_wall, () => {
-    since = checkpoint()
-    _ = send("mere", "name Mere\ndot 0 0 red\nshow\n" + "line 0 3 5 3 blue\nshow\n".repeat(1000))
-    Panels.switch(0, true)
-    expect soon_shows("r..... ...... ...... bbbbbb")
-    expect since.was_logged("panel 1 has lost its picture") and not since.was_logged("panel 2")
-  })
-}
-
-test "a panel that refuses everything isn't sent repaints at full speed" {
-  with_wall(small_wall, () => {
-    Panels.refuse_all(0)
-    wait(6s)
-    expect 15 <= Panels.packets(0).size <= 25
-  })
-}
-
-test "a panel that keeps going quiet gets the latest frame each time" {
-  with_wall(small_wall, () => {
-    for (color, letter) in [("red", "r"), ("blue", "b"), ("green", "g")] {
-      Panels.switch(0, false)
-      _ = send(color, "name Mere\ndot 0 0 {color}\nshow\n")
-      wait(5s)
-      Panels.switch(0, true)
-      expect soon_shows("{letter}..... ...... ...... ......")
-    }
-  })
-}
 
 test "a command line that can't make a wall is refused" {
   scenarios.run(main, autostart: false, () => {
@@ -184,84 +47,10 @@ test "a wall is refused if `clear` couldn't reach all of it" {
   if is_allowed { expect options.layout() succeeds } else { expect options.layout() fails _ }
 }
 
-test "frames appear across the panels when they're finished, and erasing reveals what's beneath" {
-  with_wall(small_wall, () => {
-    expect send("mere", "name mere\nrect 0 1 6 2 red\n") == ""
-    expect lights() == dark
-    expect send("mere", "show\n") == ""
-    expect send("sam", "name Sam\r\nline 1 0 1 3 blue\r\nshow\r\nclear\r\n") == ""
-    expect lights() == ".b.... rbrrrr rbrrrr .b...."
-    expect send("sam", "show\n") == ""
-    expect lights() == "...... rrrrrr rrrrrr ......"
-  })
-}
-
-test "drawing behind someone else sends nothing to the panels" {
-  with_wall(small_wall, () => {
-    _ = send("sam", "name Sam\nrect 0 0 6 4 blue\nshow\n")
-    _ = send("mere", "name Mere\nrect 0 0 3 3 red\nshow\n")
-    expect Panels.packets(each(0, 1)).count(packet => packet.shows) == 2
-  })
-}
-
-test "a picture outlasts its program, and a panel's restart" {
-  with_wall(small_wall, () => {
-    _ = send("mere", "name Mere\ndot 5 3 green\nshow")
-    close("mere")
-    expect soon_shows("...... ...... ...... .....g")
-    Panels.switch(1, true)
-    expect lights() == dark and soon_shows("...... ...... ...... .....g")
-  })
-}
-
-test "a worker that restarts wipes what the last one left" {
-  with_wall(small_wall, () => {
-    _ = send("mere", "name Mere\nrect 0 0 6 4 red\nshow\n")
-    kill()
-    start([])
-    expect soon_shows(dark)
-  })
-}
-
-test "a dead panel doesn't hold up the other" {
-  with_wall(small_wall, () => {
-    Panels.switch(0, false)
-    _ = send("mere", "name Mere\nrect 0 0 1 4 red\nshow\n")
-    expect lights() == "...... ...... r..... r....."
-  })
-}
-
-test "an endless loop doesn't delay another child, and stops when its program is run again" {
-  with_wall(small_wall, () => {
-    _ = send("loop", "name Sam\n" + "clear\ndot 0 0 red\nshow\n".repeat(2000))
-    _ = send("mere", "name Mere\ndot 5 3 green\nshow\n")
-    expect lights() == "r..... ...... ...... .....g"
-
-    _ = send("sam", "name Sam\nclear\nshow\n")
-    expect lights() == "...... ...... ...... .....g"
-    last_words = write_bytes("loop", "", 1s)
-    expect last_words.bytes().contains("Another program has started")
-  })
-}
-
 test "a program has to start with a name from the list" {
   with_wall(small_wall, () => {
     expect send("a", "dot 0 0 red\n").contains("name Mere")
     expect send("b", "name Meer\n").contains("isn't on the club's list")
-  })
-}
-
-test "children who draw at once end with the model's picture" (strokes: [Strokes; 3], lost: u8) {
-  with_wall(small_wall, () => {
-    Panels.lose_replies(0, lost % 3)
-    names = ["Mere", "Tāne", "Sam"]
-    sent: List<List<Stroke>> = strokes.map(own => own + [:show] + own.first_items(2))
-    simulate(only: [], () => tasks.each_index(3, who => {
-      _ = send(names[who], "name {names[who]}\n{typed(sent[who])}")
-    }))
-
-    wait(2s)
-    expect lights() == model.expected(sent)
   })
 }
 
@@ -346,21 +135,6 @@ test "whatever a program sends first, it's either let in or told what to send" (
     (first_line, rest) = sent.cut('\n')
     is_let_in = rest is not none and club.name_key(first_line.utf8_lossy()) == "name mere"
     expect is_let_in or heard.contains("name")
-  })
-}
-
-test "whatever fails, the panels end with the last frames" {
-  with_wall(small_wall, () => {
-    simulate(() => {
-      _ = send("mere", "name Mere\nrect 0 0 6 4 red\nshow\n")
-      Panels.switch(0, true)
-      _ = send("sam", "name Sam\nrect 0 0 6 4 blue\nshow\nrect 0 0 6 4 white\n")
-      wait(1s)
-    })
-
-    _ = send("mere again", "name Mere\nclear\nline 0 0 0 3 green\nshow\n")
-    _ = send("sam again", "name Sam\nrect 0 0 6 3 erase\nline 0 3 5 3 blue\nshow\n")
-    expect becomes_true(10s, () => lights() == "g..... g..... g..... bbbbbb")
   })
 }
 
@@ -476,14 +250,6 @@ test "a child can think for minutes, even in the middle of a line" {
     wait(70s)
     _ = send("mere", "ed\nshow\n")
     expect lights() == "r..... ...... ...... ......"
-  })
-}
-
-test "--turn sets how fast each child draws" {
-  with_wall(Setup { ..small_wall, options: "--turn 240" }, () => {
-    started = Clock.monotonic()
-    expect last_words(connect_and_send("name Mere\n{slow_frame(200)}")) == ""
-    expect 400ms <= Clock.monotonic() - started <= 500ms
   })
 }
 
@@ -704,34 +470,6 @@ test "a short program's lines count even behind a line that fills its queue" {
   })
 }
 
-test "an endless loop of short programs doesn't take another child's turn" {
-  with_wall(club_wall, () => {
-    _ = tasks.all(
-      () => {
-        for _ in 0..2500 {
-          send_and_exit("name Sam\nrect 0 0 64 32 red\nshow\n")
-          _ = tasks.sleep(2ms)
-        }
-      },
-      () => {
-        mere = connect_and_send("name Mere\n")
-        for x in 0..20 {
-          expect Net.write(mere, "dot {x} 0 green\nshow\n") is :sent
-          _ = tasks.sleep(200ms)
-          expect top_row().starts_with("g".repeat(x + 1))
-        }
-
-        expect heard_so_far(mere) == ""
-      },
-    )
-
-    wait(1s)
-    _sam = connect_and_send("name Sam\nrect 0 0 64 32 blue\nshow\n")
-    wait(21s)  // He has at most 1,000 lines waiting, and each takes a turn.
-    expect top_row() == "g".repeat(20) + "b".repeat(44)
-  })
-}
-
 test "a runaway loop is replaced at once" {
   with_wall(club_wall, () => {
     _loop = connect_and_send("name Mere\n" + "rect 0 0 64 32 red\nshow\nclear\nshow\n".repeat(1500))
@@ -745,16 +483,6 @@ test "a runaway loop is replaced at once" {
 }
 
 const club_of_three: Setup = Setup { ..club_wall, children: "Sam Mere Tāne" }
-
-// Returns what the worker prints within 100 ms.
-fn type_in(worker: HostProcess, bytes: [u8]) -> Text {
-  earlier = worker.stdout().size
-  worker.type_bytes(bytes)
-  wait(100ms)
-  worker.stdout()[earlier..]
-}
-
-fn ask(worker: HostProcess, line: Str) -> Text { type_in(worker, "{line}\n").trim_suffix("\n") }
 
 fn is_refusal(answer: Str) -> Bool { answer.starts_with("sorry: ") and answer.lines().size == 1 }
 
@@ -1037,77 +765,6 @@ test "10,000 commands at once each get an answer, and don't delay a child's dots
   })
 }
 
-// Sends lines that get no notice, and returns what's lit a second later.
-fn lit_after(connection: Str, lines: Str) -> Text {
-  expect send(connection, lines) == ""
-  wait(800ms)
-  lit_places()
-}
-
-test "a slide moves the whole drawing, either way" {
-  with_wall(club_wall, () => {
-    dots = "name Sam\ndot 0 0 red\ndot 1 0 green\ndot 2 0 blue\n"
-    expect lit_after("sam", dots + "slide 1 0\nshow\n") == "1 0 r, 2 0 g, 3 0 b"
-    expect lit_after("sam", "SLIDE -1 2\nshow\n") == "0 2 r, 1 2 g, 2 2 b"
-  })
-}
-
-test "a slide is seen at the next show, crosses panels, and doesn't move later shapes" {
-  with_wall(club_wall, () => {
-    expect lit_after("sam", "name Sam\nrect 30 5 2 1 red\nshow\nslide 1 0\n") == "30 5 r, 31 5 r"
-    expect lit_after("sam", "dot 0 0 blue\nshow\n") == "0 0 b, 31 5 r, 32 5 r"
-  })
-}
-
-test "a slide moves only my layer, reveals what's beneath, and keeps black as a colour" {
-  with_leader(club_wall, worker => {
-    expect send("sam", "name Sam\nrect 0 0 4 1 red\nshow\n") == ""
-    expect send("mere", "name Mere\ndot 0 0 black\ndot 1 0 green\nshow\n") == ""
-    expect lit_after("mere", "slide 2 0\nshow\n") == "0 0 r, 1 0 r, 3 0 g"
-    expect ask(worker, "who 0 0\nwho 2 0") == "ok: Sam\nok: Mere" and send("sam", "") == ""
-  })
-}
-
-test "what's over the edge of the wall never slides back" {
-  with_wall(club_wall, () => {
-    expect lit_after("sam", "name Sam\nrect 62 0 4 1 red\nslide -2 0\nshow\n") == "60 0 r, 61 0 r"
-    expect lit_after("sam", "slide 3 0\nslide -3 0\nshow\n") == "60 0 r"
-    expect lit_after("sam", "slide 0 0\nshow\n") == "60 0 r"
-    expect lit_after("sam", "slide 0 -1000000\nshow\n") == ""
-  })
-}
-
-test "a slide with a mistake is skipped, and an unknown command's notice lists slide" {
-  with_wall(club_wall, () => {
-    mistakes = "slide 1\nslide 1 0 red\nslide 1.5 0\nslide 1000001 0\nscroll 1 0\n"
-    said = send("sam", "name Sam\ndot 5 5 red\n{mistakes}show\n")
-    notices = said.lines()
-    expect notices.size == 5 and notices[4].ends_with("dot, line, rect, clear, show, slide.")
-    for at, notice in notices { expect notice.starts_with("Oops, I skipped line {at + 3}.") }
-    expect lit_after("sam", "") == "5 5 r"
-  })
-}
-
-test "a slide that's never shown is dropped, and a new program can slide the last one's picture" {
-  with_wall(club_wall, () => {
-    expect last_words(connect_and_send("name Sam\ndot 5 5 red\nshow\n")) == ""
-    said = last_words(connect_and_send("name Sam\nslide 1 0\n"))
-    expect said == "Your last drawing didn't go on the wall. Next time, finish with: show\n"
-    wait(1s)
-    expect lit_places() == "5 5 r"
-    expect lit_after("third", "name Sam\nslide 0 1\nshow\n") == "5 6 r"
-  })
-}
-
-test "a new program doesn't wait for old frames that each clear, draw and slide" {
-  with_wall(club_wall, () => {
-    frames = List.filled_by(200, at => "clear\nrect 0 0 2 1 red\nslide {at % 50} 0\nshow\n")
-    send_and_exit("name Mere\n{frames.join("")}slide 1 0\n")
-    wait(500ms)
-    expect lit_after("second", "name Mere\ndot 0 0 blue\nshow\n") == "0 0 b, 49 0 r, 50 0 r"
-  })
-}
-
 const told_to_show = "Nobody can see your new drawing yet. When it's ready, send: show\n"
 
 const told_to_wait =
@@ -1205,41 +862,5 @@ test "each refusal says what's wrong, and what to try" {
     expect ask(worker, "dance")
       == `sorry: I don't know "dance". Try one of these: `
         + "list, who, add, front, back, hide, unhide, spotlight, together, wipe."
-  })
-}
-
-test "colours have their names in te reo Māori, and black hides what's beneath" {
-  colors = [
-    ("karaka", "ff8000"),
-    ("kowhai", "ffff00"),
-    ("kikorangi", "0000ff"),
-    ("kahurangi", "0000ff"),
-    ("waiporoporo", "8000ff"),
-    ("māwhero", "ff69b4"),
-    ("parauri", "8b4513"),
-    ("kiwikiwi", "808080"),
-    ("gray", "808080"),
-    ("pango", "000000"),
-    ("mangu", "000000"),
-  ]
-
-  with_wall(club_wall, () => {
-    _ = send("sam", "name Sam\nrect 0 0 11 1 white\nshow\n")
-    expect top_row() == "w".repeat(11)
-    dots = List.filled_by(colors.size, x => "dot {x} 0 {colors[x].0}\n")
-    expect send("mere", "name Mere\n{dots.join("")}show\n") == ""
-    for x, (_, code) in colors { expect Panels.color_at(0, x, 0) == code }
-  })
-}
-
-test "a shape is shared out among two rows of panels" {
-  with_wall(Setup { ..club_wall, rows: 2, panel_width: 7, panel_height: 5 }, () => {
-    said = last_words(connect_and_send("name Sam\nrect 6 4 2 2 red\ndot 14 0 red\nshow\n"))
-    expect said == "Line 3 is off the edge of the wall. Try x from 0 to 13 and y from 0 to 9.\n"
-    wait(100ms)
-    expect lit() == "rrrr"
-    for at, (x, y) in [(6, 4), (0, 4), (6, 0), (0, 0)] {
-      expect Panels.color_at(at, x, y) == "ff0000"
-    }
   })
 }

@@ -177,3 +177,15 @@ pub fn has_square() -> Bool { Panels.rows()[3..6].all(row => row.starts_with("..
 // Sizes for generated lengths and pauses.
 pub type Tenths = Int where 0 <= it <= 50
 pub type Hundreds = Int where 0 <= it <= 25
+
+// Playing the leader
+
+// Returns what the worker prints within 100 ms.
+pub fn type_in(worker: HostProcess, bytes: [u8]) -> Text {
+  earlier = worker.stdout().size
+  worker.type_bytes(bytes)
+  wait(100ms)
+  worker.stdout()[earlier..]
+}
+
+pub fn ask(worker: HostProcess, line: Str) -> Text { type_in(worker, "{line}\n").trim_suffix("\n") }
