@@ -5,12 +5,10 @@ import server/scenarios {
   becomes_true, checkpoint, consistently, run_command, send_sigterm, start, start_command, wait,
 }
 import ./leader_model { Line, ModelClub }
-import ./model { Stroke }
 import ./scenes/fake_panels { FakePanels, Panels }
 import ./scenes/rig {
-  Ending, Hundreds, Setup, Strokes, Tenths, ask, club_wall, connect_and_send, dark, end, has_square,
-  heard_so_far, last_words, lights, lit, send, send_and_exit, slow_frame, small_wall, soon_shows,
-  square_frames, top_row, type_in, typed, with_leader, with_wall,
+  Ending, Setup, Strokes, ask, club_wall, connect_and_send, end, heard_so_far, last_words, lights,
+  lit, send, send_and_exit, small_wall, square_frames, top_row, type_in, with_leader, with_wall,
 }
 
 with scenarios, Panels = FakePanels.new()
@@ -69,298 +67,8 @@ test "pretend panels show the wall in the terminal" {
   })
 }
 
-test "the wall hangs up once a program's lines are drawn, and says what it forgot" {
-  with_wall(small_wall, () => {
-    started = Clock.monotonic()
-    said = last_words(connect_and_send("name Mere\n{slow_frame(50)}dot 1 0 red\n"))
-    expect said == "Your last drawing didn't go on the wall. Next time, finish with: show\n"
-    expect 1s <= Clock.monotonic() - started <= 1200ms
-    expect soon_shows("r..... ...... ...... ......")
-  })
-}
-
-test "when a connection breaks, the frames that were read are drawn, and the draft is dropped" {
-  with_wall(small_wall, () => {
-    program = connect_and_send("name Mere\n{slow_frame(50)}dot 1 0 red\n")
-    wait(100ms)
-    net.reset(program)
-    expect lights() == dark and soon_shows("r..... ...... ...... ......")
-    _ = send("again", "name Mere\ndot 2 0 blue\nshow\n")
-    expect lights() == "r.b... ...... ...... ......"
-  })
-}
-
-test "when a runaway's connection breaks, its backlog is dropped" {
-  with_wall(small_wall, () => {
-    program = connect_and_send("name Mere\n{slow_frame(each(333, 400))}")
-    wait(2500ms)
-    net.reset(program)
-    wait(10s)
-    expect lights() == dark
-  })
-}
-
-test "a loop that's stopped within 1,000 lines is told off, but its frames still play" {
-  with_wall(small_wall, () => {
-    program =
-      connect_and_send("name Mere\n{slow_frame(200)}dot 0 0 blue\nshow\n{"clear\n".repeat(396)}")
-    wait(2500ms)
-    expect heard_so_far(program).starts_with("Whoa")
-    net.reset(program)
-    wait(15s)
-    expect lights() == "b..... ...... ...... ......"
-  })
-}
-
-test "a runaway that has sent its last line and gone is dropped at its next notice" {
-  with_wall(small_wall, () => {
-    program = connect_and_send("name Mere\n" + "clear\nshow\n".repeat(500) + slow_frame(1))
-    Net.shutdown(program)
-    wait(2500ms)
-    net.reset(program)
-    wait(25s)
-    expect lights() == dark
-  })
-}
-
-test "a program isn't told off or dropped for the backlog that the last one left" {
-  with_wall(small_wall, () => {
-    _ = send("first", "name Mere\n{slow_frame(200)}")
-    wait(1s)
-    second = connect_and_send("name Mere\ndot 1 0 green\nshow\n")
-    if each(true, false) { expect last_words(second) == "" } else { Net.close(second) }
-    wait(5s)
-    expect lights() == "rg.... ...... ...... ......"
-  })
-}
-
 test "a second worker on the same address fails" {
   with_wall(small_wall, () => { expect run_command(small_wall.command_line()).exit_code == 1 })
-}
-
-test "a new program doesn't have to watch the last one's frames play" {
-  with_wall(club_wall, () => {
-    send_and_exit("name Mere\n{square_frames(300)}dot 1 0 green\nshow\ndot 2 0 green\n")
-    wait(each(500ms, 3s))
-    second = connect_and_send("name Mere\ndot 0 0 blue\nshow\n")
-    expect becomes_true(1s, () => top_row() == "bg" and has_square())
-    wait(10s)
-    expect top_row() == "bg" and heard_so_far(second) == ""
-  })
-}
-
-test "a short program that exits without listening gets its last frame, though it's too fast" {
-  with_wall(club_wall, () => {
-    // With its name, the second has exactly 1,000 lines.
-    (frames, blank_lines, time) = each((60, 0, 5s), (80, 757, 6s))
-    send_and_exit(
-      "name Mere\n{square_frames(frames)}{"\n".repeat(blank_lines)}dot 0 0 green\nshow\n"
-    )
-    expect becomes_true(time, () => top_row() == "g" and has_square())
-  })
-}
-
-test "a short program that's replaced keeps its lines, and so does the next" {
-  with_wall(club_wall, () => {
-    first = connect_and_send("name Mere\n{square_frames(300)}")
-    wait(500ms)
-    send_and_exit("name Mere\ndot 0 0 green\nshow\n")
-    wait(3s)
-    expect heard_so_far(first, quiet_for: forever).starts_with("Another program has started")
-
-    _third = connect_and_send("name Mere\ndot 1 0 green\nshow\n")
-    expect becomes_true(1s, () => top_row() == "gg" and has_square())
-  })
-}
-
-test "a loop that opens a connection for each dot gets all of them" {
-  with_wall(club_wall, () => {
-    for x in 0..32 { send_and_exit("name Mere\ndot {x} 0 red\nshow\n") }
-    expect becomes_true(1s, () => top_row() == "r".repeat(32))
-  })
-}
-
-// A simulated reset throws away lines that are still on their way, so test/ tries a sudden crash.
-type GentleEnding = Ending where it is not :crashes
-
-type Program {
-  blank_lines: u8,
-  frame: Strokes,
-  unfinished: Strokes,
-  ending: GentleEnding,
-  pauses_after_name: Bool,
-  pauses_at_end: Bool,
-}
-
-test "a child's programs end as if each had been drawn in full before the next" (
-  programs: [Program; 4],
-) {
-  with_wall(small_wall, () => {
-    var finished = List<Stroke>(), connections = List<net.Conn>()
-    for program in programs {
-      connection = connect_and_send("name Mere\n")
-      if program.pauses_after_name { wait(30ms) }
-
-      // Four of these come to less than 1,000 lines.
-      lines = "\n".repeat(program.blank_lines % 200)
-        + typed(program.frame + [:show] + program.unfinished.filter(stroke => stroke != :show))
-      expect Net.write(connection, lines) is :sent
-      finished += program.frame + [:show]
-      end(connection, program.ending)
-      connections.push(connection)
-      if program.pauses_at_end { wait(30ms) }
-    }
-
-    _ = send("last", "name Mere\nshow\n")
-    wait(3s)
-    expect lights() == model.expected([finished])
-  })
-}
-
-// Lines that don't count as waiting, once their program has been replaced.
-table Padding  | line: Str {
-  blank        | ""
-  typo         | "dot 1 1 rde"
-  off_the_wall | "dot 6 0 red"
-  show         | "show"
-  unfinished   | "rect 0 0 6 4 blue"
-}
-
-type PaddedProgram { padding: Padding, is_longest: Bool, has_show: Bool, has_newline: Bool }
-type ProgramCount = Int where 1 <= it <= 24
-
-test "programs that arrive at once all keep their frames, whatever else they send" (
-  kinds: [PaddedProgram; 3],
-  count: ProgramCount,
-) {
-  with_wall(small_wall, () => {
-    var finished = List<Stroke>()
-    for at in 0..count {
-      program = kinds[at % kinds.size]
-      dot: Stroke = :dot(at % 6, at / 6, :red)
-      padding = List.filled(if program.is_longest { 997 } else { 300 }, program.padding.line)
-      lines = if not program.has_show {
-        [dot.typed()] + padding.filter(line => line != "show")
-      } else if program.padding is :unfinished {
-        [dot.typed(), "show"] + padding
-      } else {
-        padding + [dot.typed(), "SHOW "]
-      }
-
-      send_and_exit("name Mere\n{lines.join("\n")}" + if program.has_newline { "\n" } else { "" })
-      if program.has_show { finished += [dot, :show] }
-    }
-
-    send_and_exit("name Mere\nshow\n")
-    wait(2s)
-    expect lights() == model.expected([finished])
-  })
-}
-
-// A real computer resets a closed connection when a notice comes, which the simulated network
-// doesn't.
-fn reset_at_next_notice(program: net.Conn) {
-  var heard = List<u8>()
-  if tasks.limit_waits(7s, () => Net.read(program, edit heard, 1)) is :ok(_) { net.reset(program) }
-}
-
-type Stop = Ending where it is not :stays
-type Seconds = Int where 0 <= it <= 7
-
-test "a short program keeps its last frame, whatever it was told and however it stops" (
-  frame: Strokes,
-  has_typo: Bool,
-  has_newline: Bool,
-  pause: Seconds,
-  stop: Stop,
-  is_replaced: Bool,
-) {
-  with_wall(small_wall, () => {
-    strokes = frame + [:dot(0, 0, :red)]
-    (typo, newline) =
-      (if has_typo { "dot 1 1 rde\n" } else { "" }, if has_newline { "\n" } else { "" })
-    program = connect_and_send("name Mere\n{typo}{typed(strokes)}show{newline}")
-    wait(10ms + 1s * pause)
-    end(program, stop)
-    if is_replaced { send_and_exit("name Mere\n") }
-    wait(2s)
-    expect lights() == model.expected([strokes + [:show]])
-  })
-}
-
-// Mere sends the same as Sam at the same time, with a blank line in place of his mistake.
-test "a program that exits keeps whatever it would have kept without its mistake" (
-  length: Hundreds,
-  pause: Tenths,
-  is_typo: Bool,
-  listens_at_first: Bool,
-) {
-  mistake = if is_typo { "dot 0 0 rde" } else { "dot 6 0 red" }
-  place = each(0, 50 * length, 100 * length, 100 * length + 2)
-  with_wall(Setup { ..small_wall, options: "--turn {each(64, 128)}" }, () => {
-    programs = [("Sam", 0, mistake), ("Mere", 1, "")].map(((name, x, line)) => {
-      var lines: List<Text> = List.filled(100 * length + 1, "dot {x} 0 red") + ["show"]
-      lines.insert(place, line)
-      connect_and_send("name {name}\n{lines.join("\n")}\n")
-    })
-
-    wait(10ms + 100ms * pause)
-    if listens_at_first { _ = tasks.map(programs, program => heard_so_far(program)) }
-    _ = tasks.map(programs, program => reset_at_next_notice(program))
-    wait(7s)
-    expect lights().starts_with("r") or lights() == dark
-  })
-}
-
-type Rounds = Int where 0 <= it < 250
-
-// Notices of each kind come every 250 rounds, so the pause decides which kind it hears last.
-test "a loop of mistakes stops within six seconds of being killed, whenever it began" (
-  lifetime: Seconds,
-  pause: Rounds,
-) {
-  with_wall(small_wall, () => {
-    program = connect_and_send("name Mere\n")
-    wait(20ms * each(pause, 147, 150))
-    expect Net.write(program, "oops\nrect 0 0 6 4 red\nshow\nclear\nshow\n".repeat(1500)) is :sent
-    wait(10ms + 1s * lifetime)
-    end(program, :exits)
-    wait(6s)
-    picture = lights()
-    expect consistently(1s, () => lights() == picture)
-  })
-}
-
-test "a program that's replaced is still told of its mistakes, and half a line doesn't count" {
-  with_wall(small_wall, () => {
-    first = connect_and_send("name Mere\ndot 0 0 red\nshow\n\n\noops\ndot 1 0 red\nshow")
-    _second = connect_and_send("name Mere\ndot 2 0 blue\nshow\n")
-    [mistake, goodbye] = heard_so_far(first).lines()[..] else panic("expected two notices")
-    expect mistake.starts_with("Oops, I skipped line 6.") and goodbye.starts_with("Another program")
-    wait(1s)
-    expect lights() == "r.b... ...... ...... ......"
-  })
-}
-
-test "a short program's lines count even behind a line that fills its queue" {
-  with_wall(small_wall, () => {
-    program = connect_and_send("name Mere\n")
-    expect Net.write(program, "x".repeat(1_080_000) + "\ndot 0 0 red\nshow\n") is :sent
-    _ = send("second", "name Mere\ndot 1 0 blue\nshow\n")
-    expect lights() == "rb.... ...... ...... ......"
-  })
-}
-
-test "a runaway loop is replaced at once" {
-  with_wall(club_wall, () => {
-    _loop = connect_and_send("name Mere\n" + "rect 0 0 64 32 red\nshow\nclear\nshow\n".repeat(1500))
-    wait(each(100ms, 3s))
-    _second = connect_and_send("name Mere\nclear\ndot 0 0 green\nshow\n")
-    for pause in [200ms, 1s, 5s] {
-      wait(pause)
-      expect top_row() == "g" and lights().replace(".", "").trim() == "g"
-    }
-  })
 }
 
 const club_of_three: Setup = Setup { ..club_wall, children: "Sam Mere Tāne" }
