@@ -1,7 +1,6 @@
 // What shapes, colours and slides put on the wall, and that each child gets their turn.
 import tasks
 import server/scenarios { wait, write_bytes }
-import /src/leader_model { Line }
 import /src/model { Stroke }
 import ./fake_panels { FakePanels, Panels }
 import ./rig {

@@ -1,6 +1,5 @@
 // What a program is told about its mistakes, its speed and a missing `show`.
 import server/scenarios { becomes_true, consistently, wait }
-import /src/leader_model { Line }
 import ./fake_panels { FakePanels, Panels }
 import ./rig {
   Hundreds, club_wall, connect_and_send, heard_so_far, last_words, lights, lit, send, slow_frame,
