@@ -8,11 +8,14 @@ fn new_club() -> Club {
   Club.new(["Mere", "Tāne"], width: 4, height: 1, turn_pixels: 8)
 }
 
-fn Club.enter(edit self, name: Str) -> Seat { @join(name) else panic("they're in the club") }
+// Joins while the child's earlier programs stay, so its lines are held until they have left.
+fn Club.join_alongside(edit self, name: Str) -> Seat {
+  @join(name) else panic("they're in the club")
+}
 
-// Joins, and has the child's last program leave at once.
-fn Club.seat(edit self, name: Str) -> Seat {
-  seat = @enter(name)
+// Joins, and has the child's last program leave at once, so its lines don't wait for that one.
+fn Club.take_over(edit self, name: Str) -> Seat {
+  seat = @join_alongside(name)
   if seat.program > 0 { @leave(Seat { ..seat, program: seat.program - 1 }) }
   seat
 }
@@ -34,9 +37,9 @@ test "only the club's children can join, in any capitals" {
 
 test "a new program keeps the last one's finished frame, and none of its unfinished one" {
   var club = new_club()
-  first = club.seat("Mere")
+  first = club.take_over("Mere")
   club.send(first, ["dot 0 0 red", "show", "dot 1 0 red"])
-  second = club.seat("Mere")
+  second = club.take_over("Mere")
   club.send(first, ["dot 2 0 red"])
   club.send(second, ["dot 3 0 blue", "show"])
   expect club.is_replaced(first) and club.after(10) == "r..b"
@@ -44,27 +47,27 @@ test "a new program keeps the last one's finished frame, and none of its unfinis
 
 test "a runaway loop's backlog is dropped when it's replaced or breaks off" {
   var club = new_club()
-  runaway = club.seat("Mere")
+  runaway = club.take_over("Mere")
   club.send(runaway, ["dot 0 0 red", "show"])
   for _ in 0..500 { club.send(runaway, ["dot 1 0 red", "dot 2 0 red"]) }
   club.send(runaway, ["show"])
   expect club.after(child.turns_to_catch_up) == "r..." and club.is_too_fast(runaway)
 
   if each(true, false) { club.leave(runaway) }
-  club.send(club.seat("Mere"), ["dot 3 0 blue", "show"])
+  club.send(club.take_over("Mere"), ["dot 3 0 blue", "show"])
   expect club.after(4) == "r..b"
 }
 
 test "a loop that keeps joining can't overfill its queue or delay anyone" {
   var club = new_club()
-  club.send(club.seat("Mere"), ["dot 0 0 red", "show"])
-  for _ in 0..3 * child.max_waiting { _ = club.seat("Tāne") }
+  club.send(club.take_over("Mere"), ["dot 0 0 red", "show"])
+  for _ in 0..3 * child.max_waiting { _ = club.take_over("Tāne") }
   expect club.after(3) == "r..."
 }
 
 test "a program that has been replaced can't break off the new one" {
   var club = new_club()
-  (first, second) = (club.seat("Mere"), club.seat("Mere"))
+  (first, second) = (club.take_over("Mere"), club.take_over("Mere"))
   club.leave(first)
   club.send(second, ["dot 0 0 red", "show"])
   expect not club.is_replaced(second) and club.after(3) == "r..."
@@ -75,8 +78,8 @@ type Step = mere(Action) | tane(Action) | rounds(u8)
 
 fn Club.act(edit self, name: Str, edit seat: Seat, action: Action) {
   match action {
-    :join => seat = @seat(name)
-    :overlap => seat = @enter(name)
+    :join => seat = @take_over(name)
+    :overlap => seat = @join_alongside(name)
     :leave => @leave(seat)
     :finish => @finish(seat)
     :stroke(stroke) => if @has_room(seat) { @send(seat, [stroke.typed()]) }
@@ -87,7 +90,9 @@ fn Club.act(edit self, name: Str, edit seat: Seat, action: Action) {
 
 test "a child's frames and notices are the same whatever another child does" (steps: List<Step>) {
   var busy = new_club(), quiet = new_club()
-  var mere = busy.seat("Mere"), tane = busy.seat("Tāne"), tane_alone = quiet.seat("Tāne")
+  var mere = busy.take_over("Mere")
+  var tane = busy.take_over("Tāne")
+  var tane_alone = quiet.take_over("Tāne")
   for step in steps {
     match step {
       :mere(action) => busy.act("Mere", edit mere, action)
@@ -105,8 +110,8 @@ test "a child's frames and notices are the same whatever another child does" (st
 
 test "another child's runaway loop doesn't get a child told off" {
   var club = new_club()
-  var runaway = club.seat(each("Mere", "Tāne"))
-  other = club.seat(if runaway.who == 0 { "Tāne" } else { "Mere" })
+  var runaway = club.take_over(each("Mere", "Tāne"))
+  other = club.take_over(if runaway.who == 0 { "Tāne" } else { "Mere" })
   club.act("", edit runaway, :flood)
   _ = club.after(child.turns_to_catch_up)
   expect club.take_notices(runaway).text.starts_with("Whoa") and not club.has_news(other)
@@ -120,11 +125,11 @@ test "a program is told the same, whatever the child's last one left" (
   dots: Few,
 ) {
   var used = new_club(), fresh = new_club()
-  used.send(used.seat("Mere"), List.filled(backlog, "dot 0 0 red"))
+  used.send(used.take_over("Mere"), List.filled(backlog, "dot 0 0 red"))
   _ = used.after(pause)
 
   lines = List.filled(dots, "dot 1 0 blue") + ["show"]
-  (second, first) = (used.seat("Mere"), fresh.seat("Mere"))
+  (second, first) = (used.take_over("Mere"), fresh.take_over("Mere"))
   used.send(second, lines)
   fresh.send(first, lines)
   expect used.after(700) == fresh.after(700)
@@ -150,10 +155,10 @@ test "a program that's replaced goes straight to the last frame that it finished
 ) {
   var club = model_club(turn_pixels: 8)
   strokes = frames.flat_map(frame => frame + [:show]) + unfinished
-  club.draw(club.seat("Mere"), strokes)
+  club.draw(club.take_over("Mere"), strokes)
   before = club.after(pause)
 
-  second = club.seat("Mere")
+  second = club.take_over("Mere")
   club.send(second, ["show"])
   last_frame = model.expected([strokes])
   while not club.is_caught_up(second) { expect [before, last_frame].has(club.after(1)) }
@@ -167,8 +172,8 @@ test "a replaced program's shapes are hidden work if a later frame soon covers t
   var club = model_club(turn_pixels: 8)
   cover: Stroke = if has_clear { :clear } else { :rect(0, 0, 9, 9, :red) }
   strokes = frames.flat_map(frame => frame + [:show, cover]) + [:show]
-  club.draw(club.seat("Mere"), strokes)
-  second = club.seat("Mere")
+  club.draw(club.take_over("Mere"), strokes)
+  second = club.take_over("Mere")
 
   // A line takes one turn, and only the last cover and its `show` take three.
   _ = club.after(strokes.size + 6)
@@ -192,12 +197,12 @@ test "every mix of five shapes, slides and shows gives the model's picture, howe
     strokes = List.filled_by(5, at => sliding_strokes[(mix / count.pow(at)) % count])
     finished = strokes[..(strokes.find_last_where(stroke => stroke is :show) else -1) + 1]
     var club = model_club(turn_pixels: 24)
-    first = club.seat("Mere")
+    first = club.take_over("Mere")
     club.draw(first, strokes)
     _ = club.after(mix % 4)
 
     var replaced = copy club
-    replaced.draw(replaced.seat("Mere"), [:slide(1, 0), :show])
+    replaced.draw(replaced.take_over("Mere"), [:slide(1, 0), :show])
     expect replaced.after(8) == model.expected([finished + [:slide(1, 0), :show]])
     club.draw(first, [:show])
     expect club.after(8) == model.expected([strokes + [:show]])
@@ -218,7 +223,7 @@ test "a short program's last frame goes on its layer, however and whenever it en
 ) {
   var club = model_club(turn_pixels: 8), finished = List<Stroke>()
   for program in programs {
-    seat = club.seat("Mere")
+    seat = club.take_over("Mere")
     club.send(seat, List.filled(program.blank_lines, ""))
     club.draw(
       seat,
@@ -239,7 +244,7 @@ test "programs that overlap count in the order that they joined, whoever sends o
   events: Events,
 ) {
   var club = model_club(turn_pixels: 8)
-  var seats: List<Seat> = [club.enter("Mere")], sent: List<List<Stroke>> = [[]]
+  var seats: List<Seat> = [club.join_alongside("Mere")], sent: List<List<Stroke>> = [[]]
   for event in events {
     (which, strokes): (u8, List<Stroke>) = match event {
       :draw(which, strokes) => (which, strokes)
@@ -249,7 +254,7 @@ test "programs that overlap count in the order that they joined, whoever sends o
         continue
       }
       :join => {
-        seats.push(club.enter("Mere"))
+        seats.push(club.join_alongside("Mere"))
         sent.push([])
         continue
       }
@@ -272,10 +277,10 @@ test "programs that overlap count in the order that they joined, whoever sends o
 
 test "a runaway that's replaced before its turn to queue lines is dropped like any other" {
   var club = new_club()
-  first = club.enter("Mere")
-  runaway = club.enter("Mere")
+  first = club.join_alongside("Mere")
+  runaway = club.join_alongside("Mere")
   while club.has_room(runaway) { club.send(runaway, ["dot 0 0 red", "show"]) }
-  club.send(club.enter("Mere"), ["dot 3 0 blue", "show"])
+  club.send(club.join_alongside("Mere"), ["dot 3 0 blue", "show"])
   club.leave(runaway)
   expect club.after(10) == "...."
   club.leave(first)
@@ -286,14 +291,14 @@ test "only a replaced program's finished drawing and last show count towards the
   (dots, is_kept) = each((501, true), (502, false))
   padding: List<Str> = ["", "oops", "dot 4 0 red", "show"].flat_map(line => List.filled(100, line))
   var club = new_club()
-  first = club.enter("Mere")
+  first = club.join_alongside("Mere")
   club.send(first, padding + List.filled(497, "dot 0 0 red") + ["show", "dot 2 0 red"])
-  second = club.enter("Mere")
+  second = club.join_alongside("Mere")
   club.see_first_burst(second, 999)
   club.send(second, padding + List.filled(dots, "dot 1 0 red") + ["show", "dot 2 0 red"])
   if each(true, false) { club.leave(first) }
 
-  club.send(club.enter("Mere"), ["dot 3 0 blue", "show"])
+  club.send(club.join_alongside("Mere"), ["dot 3 0 blue", "show"])
   expect club.has_room(second) == is_kept
   for seat in [first, second] { club.leave(seat) }
   expect club.after(1010) == if is_kept { "rr.b" } else { "...b" }
@@ -302,7 +307,7 @@ test "only a replaced program's finished drawing and last show count towards the
 test "it's a flood when over 16 programs have over 1,000 lines unread or held" {
   (programs, held, is_flood) = each((17, 501, true), (17, 500, false), (16, 501, false))
   var club = new_club()
-  seats = List.filled_by(programs, _ => club.enter("Mere"))
+  seats = List.filled_by(programs, _ => club.join_alongside("Mere"))
 
   // The first program's lines are queued as they're read, which leaves 500 unread.
   club.see_first_burst(seats[0], 600)
@@ -315,19 +320,22 @@ test "it's a flood when over 16 programs have over 1,000 lines unread or held" {
 test "each program that's been handed over counts as one line, until it's been read" {
   (programs, is_kept) = each((1000, true), (1001, false))
   var club = new_club()
-  first = club.enter("Mere")
-  for _ in 0..programs { club.hand_over(club.enter("Mere"), copy "show\n".bytes) }
-  _ = club.enter("Mere")
+  first = club.join_alongside("Mere")
+  for _ in 0..programs {
+    club.hand_over(club.join_alongside("Mere"), copy "show\n".bytes)
+  }
+
+  _ = club.join_alongside("Mere")
   club.leave(first)
   expect club.handed_over().size == if is_kept { 1 } else { 0 }
 }
 
 test "a longer program that's replaced costs an earlier one nothing, if few of its lines count" {
   var club = new_club()
-  club.send(club.seat("Mere"), ["dot 0 0 red", "show"])
-  runaway = club.seat("Mere")
+  club.send(club.take_over("Mere"), ["dot 0 0 red", "show"])
+  runaway = club.take_over("Mere")
   while club.has_room(runaway) { club.send(runaway, ["show"]) }
-  club.send(club.seat("Mere"), ["dot 3 0 blue", "show"])
+  club.send(club.take_over("Mere"), ["dot 3 0 blue", "show"])
   expect club.after(5) == "r..b"
 }
 
@@ -337,12 +345,12 @@ fn Club.lead(edit self, line: Str) -> Text? {
 
 test "a wipe drops the lines of every program that has joined, and none can cost the next its own" {
   var club = new_club()
-  seats = List.filled_by(3, _ => club.enter("Mere"))
+  seats = List.filled_by(3, _ => club.join_alongside("Mere"))
   for seat in seats { club.send(seat, ["dot 0 0 red", "show", "dot 1 0 red"]) }
   _ = club.after(each(0, 1, 3))
   _ = club.lead("wipe Mere")
 
-  next = club.enter("Mere")
+  next = club.join_alongside("Mere")
   for seat in seats {
     expect club.is_wiped(seat) and not club.has_room(seat)
     club.send(seat, ["dot 2 0 red", "show"])
@@ -400,7 +408,7 @@ test "a child's frames and turns are the same whatever the leader does, short of
   steps: List<LedStep>,
 ) {
   var led = new_club(), alone = new_club()
-  var tane = led.seat("Tāne"), tane_alone = alone.seat("Tāne")
+  var tane = led.take_over("Tāne"), tane_alone = alone.take_over("Tāne")
   for step in steps {
     match step {
       :leads(line) => if line != :wipe(:tane) { _ = led.answer(line) }
