@@ -18,7 +18,9 @@ pub data Seat { who: Size, program: Size }
 
 pub type Club { wall: Wall, members: List<Member> }
   claim @members.size == @wall.children.size
-  claim every who, child in @wall.children { @members[who].turns_behind <= child.turns_behind }
+  claim every who, child in @wall.children {
+    @members[who].program_turns_behind <= child.turns_behind
+  }
 
   // Lines are only ever held for a program that has yet to leave.
   claim every member in @members {
@@ -28,7 +30,7 @@ pub type Club { wall: Wall, members: List<Member> }
   // A program is never too fast while its lines wait behind an earlier program's. A long one that's
   // too fast loses its backlog when it breaks off.
   claim every who, child in @wall.children {
-    if @members[who].is_too_fast() { child.is_too_fast() and child.left_over == 0 }
+    if @members[who].is_program_too_fast() { child.is_too_fast() and child.left_over == 0 }
   }
 
   // A program that was wiped never has a place again, so nothing more that it sends is drawn.
@@ -173,7 +175,7 @@ pub fn Club.join(edit self, name: Str) -> Seat? {
   }
 
   if member.programs.is_empty() {
-    member.turns_behind = 0
+    member.program_turns_behind = 0
     @wall.start_over(who, [])
   }
 
@@ -251,11 +253,11 @@ pub fn Club.has_room(self, seat: Seat) -> Bool {
 
 pub fn Club.is_full(self, seat: Seat) -> Bool { @wall.children[seat.who].is_full() }
 
-pub fn Club.is_too_fast(self, seat: Seat) -> Bool {
-  @place_of(seat) == 0 and @members[seat.who].is_too_fast()
+pub fn Club.is_program_too_fast(self, seat: Seat) -> Bool {
+  @place_of(seat) == 0 and @members[seat.who].is_program_too_fast()
 }
 
-pub fn Club.is_caught_up(self, seat: Seat) -> Bool {
+pub fn Club.is_all_drawn(self, seat: Seat) -> Bool {
   @place_of(seat) == 0 and @wall.children[seat.who].waiting.is_empty()
 }
 
@@ -312,14 +314,16 @@ spec fn job_for(entry: Entry, wall: Area) -> Job {
   }
 }
 
-// Whether the wall is too far behind to have read all that the program has sent.
-pub fn Club.is_behind(self, seat: Seat) -> Bool { @program(seat)?.coach.is_behind == true }
+// Whether the wall had to stop reading the program, and hasn't yet read all that it has sent.
+pub fn Club.has_unread_lines(self, seat: Seat) -> Bool {
+  @program(seat)?.coach.has_unread_lines == true
+}
 
-pub fn Club.set_behind(edit self, seat: Seat, is_behind: Bool) {
+pub fn Club.set_has_unread_lines(edit self, seat: Seat, has_unread_lines: Bool) {
   claim identical(@wall, old @wall) and touches_only(seat.who, old self, self)
 
   place = @place_of(seat) else return
-  @members[seat.who].programs[place].coach.set_behind(is_behind)
+  @members[seat.who].programs[place].coach.set_has_unread_lines(has_unread_lines)
 }
 
 // For a program that has sent its last line.

@@ -51,7 +51,7 @@ test "a runaway loop's backlog is dropped when it's replaced or breaks off" {
   club.send(runaway, ["dot 0 0 red", "show"])
   for _ in 0..500 { club.send(runaway, ["dot 1 0 red", "dot 2 0 red"]) }
   club.send(runaway, ["show"])
-  expect club.after(child.turns_to_catch_up) == "r..." and club.is_too_fast(runaway)
+  expect club.after(child.turns_to_catch_up) == "r..." and club.is_program_too_fast(runaway)
 
   if each(true, false) { club.leave(runaway) }
   club.send(club.take_over("Mere"), ["dot 3 0 blue", "show"])
@@ -161,7 +161,7 @@ test "a program that's replaced goes straight to the last frame that it finished
   second = club.take_over("Mere")
   club.send(second, ["show"])
   last_frame = model.expected([strokes])
-  while not club.is_caught_up(second) { expect [before, last_frame].has(club.after(1)) }
+  while not club.is_all_drawn(second) { expect [before, last_frame].has(club.after(1)) }
   expect club.after(0) == last_frame
 }
 
@@ -177,7 +177,7 @@ test "a replaced program's shapes are hidden work if a later frame soon covers t
 
   // A line takes one turn, and only the last cover and its `show` take three.
   _ = club.after(strokes.size + 6)
-  expect club.is_caught_up(second)
+  expect club.is_all_drawn(second)
 }
 
 // Random strokes are seldom big enough to be skipped, or slid so little that they stay in sight.

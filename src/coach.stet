@@ -28,7 +28,7 @@ pub type Coach {
   next_speed_notice: Size = 0,
   unshown_since: Size? = none,  // the round of the first drawing since the last `show`
   // Whether the wall had to stop reading, and hasn't read all that was sent since then.
-  pub readonly is_behind: Bool = false,
+  pub readonly has_unread_lines: Bool = false,
   is_reminder_put_off: Bool = false,
 }
 
@@ -90,19 +90,19 @@ pub fn Coach.see_round(edit self, is_too_fast: Bool) {
   }
 
   if @unshown_since is some(since) and @round - since == period {
-    @is_reminder_put_off = @is_behind
-    @tell(if @is_behind { still_working } else { reminder })
+    @is_reminder_put_off = @has_unread_lines
+    @tell(if @has_unread_lines { still_working } else { reminder })
   }
 }
 
-pub fn Coach.set_behind(edit self, is_behind: Bool) {
-  @is_behind = is_behind
-  if not is_behind and replace(edit @is_reminder_put_off, false) { @tell(reminder) }
+pub fn Coach.set_has_unread_lines(edit self, has_unread_lines: Bool) {
+  @has_unread_lines = has_unread_lines
+  if not has_unread_lines and replace(edit @is_reminder_put_off, false) { @tell(reminder) }
 }
 
 // For when the program has sent its last line.
 pub fn Coach.see_end(edit self) {
-  @set_behind(false)
+  @set_has_unread_lines(false)
   @sum_up_problems()
   if @unshown_since.take() is not none {
     @tell("Your last drawing didn't go on the wall. Next time, finish with: show")

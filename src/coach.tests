@@ -73,14 +73,14 @@ test "a loop that slides without showing doesn't put off its reminder" {
   expect coach.during(1).size == 1
 }
 
-test "a reminder that falls due while the wall is behind waits, and a show cancels it" {
+test "a reminder that falls due while lines are unread waits, and a show cancels it" {
   var coach = after(["dot 1 1 red"])
-  coach.set_behind(true)
+  coach.set_has_unread_lines(true)
   expect coach.during(3 * period) == [still_working]
 
   has_show = each(true, false)
   coach.see(if has_show { "show" } else { "" })
   coach.see("dot 1 1 red")
-  for is_behind in [false, true, false] { coach.set_behind(is_behind) }
+  for has_unread_lines in [false, true, false] { coach.set_has_unread_lines(has_unread_lines) }
   expect coach.during(1) == if has_show { [] } else { [reminder] }
 }

@@ -110,7 +110,7 @@ fn Club.wipe(edit self, who: Size) {
   edit member = @members[who]
   member.drop_programs()
   member.first_unwiped = member.first_number
-  member.turns_behind = 0
+  member.program_turns_behind = 0
   @wall.wipe(who)
 }
 

@@ -38,7 +38,7 @@ pub fn LeaderNews.see_end(edit self) { @has_program_ended = true }
 pub fn LeaderNews.is_due(self) -> Bool {
   Shared.switches(@seat) > @switches_told
     and (@has_program_ended
-      or Shared.is_too_fast(@seat)
+      or Shared.is_program_too_fast(@seat)
       or (Clock.monotonic() >= @not_before and Net.peek(@socket) is :quiet))
 }
 

@@ -20,7 +20,8 @@ type Member {
   first_number: Size = 0,
   // Programs with lower numbers joined before the leader last wiped the child.
   first_unwiped: Size = 0,
-  turns_behind: Size = 0,  // those of the child's that are down to the first program's own lines
+  // Those of the child's `turns_behind` that are down to the first program's own lines.
+  program_turns_behind: Size = 0,
 }
 
 fn Member.new(name: ChildName) -> Member {
@@ -71,7 +72,7 @@ fn Member.drop_programs(edit self) {
   @programs.clear()
 }
 
-fn Member.is_too_fast(self) -> Bool { @turns_behind >= turns_to_catch_up }
+fn Member.is_program_too_fast(self) -> Bool { @program_turns_behind >= turns_to_catch_up }
 
 fn Member.see_round(edit self, child: Child) {
   claim @name_key == old @name_key and @first_number == old @first_number
@@ -79,10 +80,11 @@ fn Member.see_round(edit self, child: Child) {
     identical(@programs[place], Program { ..old @programs[place], coach: @programs[place].coach })
   }
 
-  claim @turns_behind == if child.is_behind_on_own_lines() { old @turns_behind + 1 } else { 0 }
+  claim @program_turns_behind
+    == if child.is_behind_on_own_lines() { old @program_turns_behind + 1 } else { 0 }
 
-  @turns_behind = if child.is_behind_on_own_lines() { @turns_behind + 1 } else { 0 }
-  is_too_fast = @is_too_fast()
+  @program_turns_behind = if child.is_behind_on_own_lines() { @program_turns_behind + 1 } else { 0 }
+  is_too_fast = @is_program_too_fast()
   if edit @programs.first() is some(program) { program.coach.see_round(is_too_fast) }
 }
 
@@ -97,7 +99,7 @@ fn Member.move_up(edit self, edit wall: Wall, who: Size) {
 
   @programs.pop_front()
   @first_number += 1
-  @turns_behind = 0
+  @program_turns_behind = 0
   edit next = @programs.first() else return wall.break_off(who)
   spec later = held_jobs((old @programs.items())[1..])
   spec lines = next.held
@@ -173,7 +175,7 @@ spec fn has_moved_up(
 
   moved > 0
     and after.programs.size == before.programs.size - moved
-    and after.turns_behind == 0
+    and after.program_turns_behind == 0
     and (every place in 0..moved { before.programs[place].has_left })
     and (every place in 1..after.programs.size {
       identical(after.programs[place], before.programs[place + moved])

@@ -15,11 +15,11 @@ pub shared port Shared = Club {
   has_to_stop,
   has_room,
   is_full,
-  is_too_fast,
-  is_caught_up,
+  is_program_too_fast,
+  is_all_drawn,
   submit,
-  is_behind,
-  set_behind,
+  has_unread_lines,
+  set_has_unread_lines,
   finish,
   see_first_burst,
   is_in_flood,

@@ -79,24 +79,26 @@ fn Session.run(edit self, edit connection: Connection) fails listener.EndReason 
   (seat, socket) = (@seat, @socket)
   loop {
     is_in_long_line = @reader.is_in_long_line
-    if not can_read(seat, is_in_long_line) { Shared.set_behind(seat, true) }
+    if not can_read(seat, is_in_long_line) { Shared.set_has_unread_lines(seat, true) }
     if not @wait_until(() => can_read(seat, is_in_long_line)) {
       return @read_what_has_arrived(edit connection)
     }
 
     leader_news = @leader_news
     progress = @submit_next(edit connection, unless: () => {
-      Shared.has_news(seat) or leader_news.is_due() or has_caught_up(seat, socket)
+      Shared.has_news(seat) or leader_news.is_due() or has_just_read_all(seat, socket)
     })
 
     if progress is :ended { break }
-    if progress is :interrupted and has_caught_up(seat, socket) { Shared.set_behind(seat, false) }
+    if progress is :interrupted and has_just_read_all(seat, socket) {
+      Shared.set_has_unread_lines(seat, false)
+    }
   }
 
   @leader_news.see_end()
 
   // Staying open until it's all drawn lets a program wait for that.
-  _ = @wait_until(() => Shared.is_caught_up(seat))
+  _ = @wait_until(() => Shared.is_all_drawn(seat))
 }
 
 // A program with one endless line stays short, and has to take turns all the same.
@@ -104,10 +106,10 @@ fn can_read(seat: Seat, is_in_long_line: Bool) -> Bool {
   Shared.has_room(seat) and not (is_in_long_line and Shared.is_full(seat))
 }
 
-// Whether a wall that was behind, and has no whole line left in its buffer, has now read
-// everything.
-fn has_caught_up(seat: Seat, socket: net.ConnId) -> Bool {
-  Shared.is_behind(seat) and Net.peek(socket) is :quiet
+// Whether the lines that were left unread have now all been read. It's only asked when the buffer
+// has no whole line left.
+fn has_just_read_all(seat: Seat, socket: net.ConnId) -> Bool {
+  Shared.has_unread_lines(seat) and Net.peek(socket) is :quiet
 }
 
 // For a program that's been replaced or has gone. It never waits for more to be sent.
@@ -170,7 +172,7 @@ fn Session.wait_until(edit self, is_ready: fn() -> Bool) -> Bool fails listener.
 }
 
 fn Session.has_broken_off_while_too_fast(self) -> Bool {
-  Shared.is_too_fast(@seat)
+  Shared.is_program_too_fast(@seat)
     and @outbox.is_connection_broken()
     and not @exit_rule.is_ordinary_exit_while_too_fast(Clock.monotonic())
 }
