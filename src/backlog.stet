@@ -120,7 +120,7 @@ pub fn Child.start_over(edit self, first_lines: [Job] = []) {
     invariant @waiting.items() == settled.waiting.items() + first_lines[..at]
     invariant @lines_sent == 1 + at
 
-    @add(job)
+    @add_job(job)
   }
 
   prove @waiting.items()[..@left_over] == settled.waiting.items()

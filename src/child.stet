@@ -7,7 +7,7 @@ part backlog
 import ./area { Area }
 import ./command { Command }
 import ./layer { Layer }
-import ./replay { are_settled, lines_in, overwrites, replayed, starts_afresh }
+import ./replay { are_settled, lines_in, overwrites, replayed, overwrites_all }
 
 // A program is short while it has sent at most this many lines, and then none of them is dropped,
 // unless the child has more than this many waiting in all.
@@ -67,7 +67,7 @@ spec fn follows(layer: Layer, done: [Job], waiting: [Job]) -> Bool {
     layer.finished.at(x, y) == replayed(done, layer.area(), x, y).finished
       and (layer.drafted(x, y) == replayed(done, layer.area(), x, y).draft
         or overwrites(waiting, x, y)
-        or starts_afresh(waiting, layer.area()))
+        or overwrites_all(waiting, layer.area()))
   }
 }
 
@@ -84,7 +84,7 @@ pub fn Child.is_full(self) -> Bool { @waiting.size >= max_waiting }
 // A short program's lines always fit, whatever earlier programs have left.
 pub fn Child.has_room(self) -> Bool { @is_short() or not @is_full() }
 
-pub fn Child.add(edit self, job: Job) {
+pub fn Child.add_job(edit self, job: Job) {
   require @has_room()
   proved require job is not :forget_draft
   claim identical(self, Child { ..old self, waiting: @waiting, lines_sent: @lines_sent })
@@ -185,7 +185,7 @@ pub fn Child.take_turn(edit self, allowance: Size) -> Turn {
 pub fn Child.with_job(take self, job: Job) -> Child {
   proved require job is not :forget_draft
 
-  @add(job)
+  @add_job(job)
   self
 }
 
@@ -255,7 +255,7 @@ fn is_next_hidden(waiting: Deque<Job>, wall: Area) -> Bool {
   }
 
   // So each of its lights is drawn again before anyone sees it.
-  claim if result and not starts_afresh(waiting.items()[1..], wall) {
+  claim if result and not overwrites_all(waiting.items()[1..], wall) {
     waiting[0] is :run(:draw(shape, _))
       and every y in wall.top..wall.bottom, x in wall.left..wall.right {
         if shape.touches(x, y) { overwrites(waiting.items()[1..], x, y) }

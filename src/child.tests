@@ -3,7 +3,7 @@ import ./command
 fn child_with(lines: [Str]) -> Child {
   var child = Child.new(10, 10)
   for line in lines {
-    child.add(:run(command.parse(line) else panic("it isn't blank")))
+    child.add_job(:run(command.parse(line) else panic("it isn't blank")))
   }
 
   child
@@ -28,7 +28,7 @@ test "a child saves up for a shape that's bigger than a turn" {
 
 test "lines that touch nothing still use up the turn" {
   var child = Child.new(10, 10)
-  while child.has_room() { child.add(:nothing) }
+  while child.has_room() { child.add_job(:nothing) }
   _ = child.take_turn(80)
   expect child.waiting.size == max_waiting - 10
 }
@@ -36,7 +36,7 @@ test "lines that touch nothing still use up the turn" {
 test "sitting out earns nothing" {
   var child = child_with([])
   for _ in 0..50 { _ = child.take_turn(30) }
-  child.add(:run(command.clear))
+  child.add_job(:run(command.clear))
   expect child.take_turn(30).pixels == 0
 }
 
@@ -68,7 +68,7 @@ test "the dearest jobs take just the turns that are promised" {
 }
 
 fn Child.add_blank_lines(edit self, count: Size) {
-  for _ in 0..count { @add(:nothing) }
+  for _ in 0..count { @add_job(:nothing) }
 }
 
 test "a program's backlog is dropped once it's too fast, but only if it's over 1,000 lines long" {
@@ -76,7 +76,7 @@ test "a program's backlog is dropped once it's too fast, but only if it's over 1
   var child = child_with([])
   child.add_blank_lines(lines - 4)
   _ = child.take_turn(1000 * least_cost)
-  for job in child_with(["rect 0 0 10 10 red", "clear", "show"]).waiting { child.add(job) }
+  for job in child_with(["rect 0 0 10 10 red", "clear", "show"]).waiting { child.add_job(job) }
   for _ in 0..turns { _ = child.take_turn(0) }
 
   after = if each(true, false) { child.started_over() } else { child.broken_off() }
@@ -87,7 +87,7 @@ test "short programs' lines are kept, until there are over 1,000 in all" {
   (programs, is_kept) = each((1000, true), (1001, false))
   var child = child_with([]).started_over()
   for _ in 0..programs {
-    child.add(:run(:show))
+    child.add_job(:run(:show))
     child.start_over()
     child.start_over()  // Names aren't waiting lines.
   }
@@ -104,14 +104,14 @@ test "a short program has room behind any backlog, and a longer one has to wait"
   var child = child_with(List.filled(998, "clear") + ["show"]).started_over()
   child.add_blank_lines(999)
   expect child.is_short() and child.has_room()
-  child.add(:nothing)
+  child.add_job(:nothing)
   expect not child.is_short() and not child.has_room()
 }
 
 test "a line that's too long counts once, however many pieces it comes in" {
   var child = child_with(["clear"])
-  for _ in 0..5000 { child.add(:rest_of_line) }
-  child.add(:run(:show))
+  for _ in 0..5000 { child.add_job(:rest_of_line) }
+  child.add_job(:run(:show))
   expect child.waiting.size == max_waiting + 1
   expect child.started_over().waiting == child_with(["clear", "show"]).waiting
 }
@@ -119,7 +119,7 @@ test "a line that's too long counts once, however many pieces it comes in" {
 test "each program that's replaced keeps its own last frame, and nothing that came after it" {
   var child = child_with(["dot 0 0 red", "show", "dot 1 0 red", "show", "dot 2 0 red"])
   child.start_over()
-  for job in child_with(["dot 3 0 red", "show", "clear"]).waiting { child.add(job) }
+  for job in child_with(["dot 3 0 red", "show", "clear"]).waiting { child.add_job(job) }
   child.start_over()
   expect child.waiting
     == child_with(["dot 0 0 red", "dot 1 0 red", "show", "dot 3 0 red", "show"]).waiting
@@ -133,13 +133,13 @@ test "a replaced program's shapes that nothing covers are paid for in the child'
 
 test "showing or dropping a draft costs the rectangle around what changed" {
   var child = child_with(["dot 1 1 red", "dot 5 4 red"])
-  child.add(each(:run(:show), :forget_draft))
+  child.add_job(each(:run(:show), :forget_draft))
   expect child.take_turn(1000).pixels == 2 * least_cost + 5 * 4
 }
 
 test "a slide costs the whole wall, and so does showing it or dropping it" {
   var child = child_with([each("slide 1 0", "slide 0 0", "slide 0 -99")])
-  child.add(each(:run(:show), :forget_draft))
+  child.add_job(each(:run(:show), :forget_draft))
   expect child.take_turn(1000).pixels == 200
 }
 

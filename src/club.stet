@@ -11,7 +11,7 @@ import ./grid { Grid }
 import ./instruction { Instruction, Refusal }
 import ./replay { draw_the_same, one_frame, replayed }
 import ./stage { Change, is_changed_by }
-import ./wall { Wall, stacked }
+import ./wall { Wall, keeps_other_children, stacked }
 
 // One program's right to draw on a child's layer. It lasts until the program leaves.
 pub data Seat { who: Size, program: Size }
@@ -50,7 +50,9 @@ pub type Club { wall: Wall, members: List<Member> }
   }
 
   // Frames are only finished in a round, and only the leader adds or wipes one.
-  claim every method except [play_round, obey, add, wipe] { has_same_frames(old @wall, @wall) }
+  claim every method except [play_round, obey, add_child, wipe] {
+    has_same_frames(old @wall, @wall)
+  }
 
   // The painters can tell from the version that the picture may have changed.
   claim every method {
@@ -59,7 +61,7 @@ pub type Club { wall: Wall, members: List<Member> }
   }
 
   // Nothing that a program does adds a child or rearranges the layers.
-  claim every method except [obey, add] {
+  claim every method except [obey, add_child] {
     @members.size == old @members.size and @wall.stage == old @wall.stage
   }
 
@@ -105,7 +107,7 @@ spec fn is_untouched(who: Int, before: Club, after: Club) -> Bool {
     and identical(after.wall.children.get(who), before.wall.children.get(who))
 }
 
-spec fn touches_only(who: Int, before: Club, after: Club) -> Bool {
+spec fn others_are_untouched(who: Int, before: Club, after: Club) -> Bool {
   every other in 0..before.members.size { other == who or is_untouched(other, before, after) }
 }
 
@@ -147,7 +149,7 @@ pub fn Club.join(edit self, name: Str) -> Seat? {
       and not @is_replaced(seat)
       and not @is_wiped(seat)
       and @has_room(seat)
-      and touches_only(seat.who, old self, self)
+      and others_are_untouched(seat.who, old self, self)
       and has_joined(
         old @members[seat.who],
         old @wall.children[seat.who],
@@ -198,7 +200,7 @@ spec fn has_joined(before: Member, child_before: Child, after: Member, child_aft
 
 // For a program that will send no more, however it ended.
 pub fn Club.leave(edit self, seat: Seat) {
-  claim touches_only(seat.who, old self, self) and @place_of(seat) is none
+  claim others_are_untouched(seat.who, old self, self) and @place_of(seat) is none
   claim if old @place_of(seat) is none { identical(self, old self) }
 
   // If nothing has replaced it, its frames go on playing, unless it ran away.
@@ -265,7 +267,7 @@ pub fn Club.is_all_drawn(self, seat: Seat) -> Bool {
 // before it reads the line.
 pub fn Club.submit(edit self, seat: Seat, entry: Entry) -> Bool {
   require @place_of(seat) is none or @has_room(seat)
-  claim touches_only(seat.who, old self, self)
+  claim others_are_untouched(seat.who, old self, self)
 
   // A program that has left can't slip a line into the next one's frame.
   claim if old @place_of(seat) is none { identical(self, old self) }
@@ -301,7 +303,7 @@ pub fn Club.submit(edit self, seat: Seat, entry: Entry) -> Bool {
     :rest_of_line => :rest_of_line
   }
 
-  if place == 0 { @wall.add(seat.who, job) } else if job.is_line() { program.held.push(job) }
+  if place == 0 { @wall.add_job(seat.who, job) } else if job.is_line() { program.held.push(job) }
   is_mistake
 }
 
@@ -320,7 +322,7 @@ pub fn Club.has_unread_lines(self, seat: Seat) -> Bool {
 }
 
 pub fn Club.set_has_unread_lines(edit self, seat: Seat, has_unread_lines: Bool) {
-  claim identical(@wall, old @wall) and touches_only(seat.who, old self, self)
+  claim identical(@wall, old @wall) and others_are_untouched(seat.who, old self, self)
 
   place = @place_of(seat) else return
   @members[seat.who].programs[place].coach.set_has_unread_lines(has_unread_lines)
@@ -328,7 +330,7 @@ pub fn Club.set_has_unread_lines(edit self, seat: Seat, has_unread_lines: Bool) 
 
 // For a program that has sent its last line.
 pub fn Club.finish(edit self, seat: Seat) {
-  claim identical(@wall, old @wall) and touches_only(seat.who, old self, self)
+  claim identical(@wall, old @wall) and others_are_untouched(seat.who, old self, self)
 
   place = @place_of(seat) else return
   @members[seat.who].programs[place].coach.see_end()
@@ -343,7 +345,7 @@ pub fn Club.has_news(self, seat: Seat) -> Bool {
 pub fn Club.switches(self, seat: Seat) -> Size { @wall.stage.switches[seat.who] }
 
 pub fn Club.take_notices(edit self, seat: Seat) -> Notices {
-  claim identical(@wall, old @wall) and touches_only(seat.who, old self, self)
+  claim identical(@wall, old @wall) and others_are_untouched(seat.who, old self, self)
 
   place = @place_of(seat) else return Notices {}
   @members[seat.who].programs[place].coach.take_notices()

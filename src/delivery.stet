@@ -29,7 +29,7 @@ pub type Delivery {
 
   // Each packet keeps a panel on its way to the goal, whenever it's drawn.
   claim every at, each in @sent {
-    starts_afresh(each) or (at > 0 and carries_on(@sent[at - 1], each))
+    is_repaint(each) or (at > 0 and carries_on(@sent[at - 1], each))
   }
 
   // So a panel's stamp tells how far it has got.
@@ -53,7 +53,7 @@ spec fn is_on_course(sent: Sent, color: Color, x: Int, y: Int) -> Bool {
   sent.goal.rows.get(y)?.get(x) == delivered(sent.rest, color, x, y)
 }
 
-spec fn starts_afresh(sent: Sent) -> Bool {
+spec fn is_repaint(sent: Sent) -> Bool {
   sent.packet.shows == sent.rest.is_empty()
     and every y in 0..sent.goal.rows.size, x in 0..sent.goal.width, before: Color {
       is_on_course(sent, painted(sent.packet.brushes, before, x, y), x, y)
@@ -109,7 +109,7 @@ pub fn Delivery.aim_at(edit self, target: Picture) {
 
   // The first packet is a repaint, or goes on from the picture that the link believed in.
   prove if added.size > 0 {
-    starts_afresh(added[0]) or (@sent.size > 0 and carries_on(@sent[@sent.size - 1], added[0]))
+    is_repaint(added[0]) or (@sent.size > 0 and carries_on(@sent[@sent.size - 1], added[0]))
   }
 
   @wanted = proof_only(@wanted + [target])

@@ -8,7 +8,7 @@ const programs_before_flood = 16
 
 // For a program that has just joined, with how many lines arrived along with its name.
 pub fn Club.see_first_burst(edit self, seat: Seat, lines: Size) {
-  claim identical(@wall, old @wall) and touches_only(seat.who, old self, self)
+  claim identical(@wall, old @wall) and others_are_untouched(seat.who, old self, self)
 
   place = @place_of(seat) else return
   @members[seat.who].programs[place].first_burst = lines
@@ -27,7 +27,7 @@ fn Program.share_of_flood(self) -> Int { max(@first_burst - @coach.lines_seen(),
 
 // Keeps a program's unread lines, if any. They have a `show`, and it stays in its place meanwhile.
 pub fn Club.hand_over(edit self, seat: Seat, take lines: List<u8>) {
-  claim identical(@wall, old @wall) and touches_only(seat.who, old self, self)
+  claim identical(@wall, old @wall) and others_are_untouched(seat.who, old self, self)
 
   place = @place_of(seat) else return
   @members[seat.who].programs[place].handed_over = lines

@@ -30,7 +30,7 @@ pub fn Club.obey(edit self, instruction: Instruction) -> Text? fails Refusal {
   match instruction {
     :list => return @wall.stage.order.map(who => @as_listed(who)).join(", ")
     :who(x, y) => return @name_on_top(x, y)
-    :add(name) => @add(name)
+    :add(name) => @add_child(name)
     :front(name) => @wall.arrange(:front(@named(name)))
     :back(name) => @wall.arrange(:back(@named(name)))
     :hide(name) => @wall.arrange(:hide(@named(name)))
@@ -98,7 +98,7 @@ spec fn is_fresh(member: Member, child: Child) -> Bool {
     and child.turns_behind == 0
 }
 
-fn Club.add(edit self, name: ChildName) fails Refusal {
+fn Club.add_child(edit self, name: ChildName) fails Refusal {
   if @find(name) is some(who) { fail :name_taken(@members[who].name) }
   @members.push(Member.new(name))
   @wall.add_child()

@@ -92,7 +92,7 @@ fn Member.see_round(edit self, child: Child) {
 fn Member.move_up(edit self, edit wall: Wall, who: Size) {
   proved require who < wall.children.size and @programs.first()?.has_left == true
   spec before = old wall.children[who]
-  claim changes_only(who, old wall, wall) and @name_key == old @name_key
+  claim keeps_frames_and_other_children(who, old wall, wall) and @name_key == old @name_key
   claim @first_number == old @first_number + 1
     and has_moved_up(old self, before, self, wall.children[who])
   claim if @programs.is_empty() { identical(wall.children[who], before.broken_off()) }
@@ -125,7 +125,7 @@ fn Member.move_up(edit self, edit wall: Wall, who: Size) {
 fn Member.move_past_those_gone(edit self, edit wall: Wall, who: Size) {
   proved require who < wall.children.size
   spec before = old wall.children[who]
-  claim changes_only(who, old wall, wall) and @name_key == old @name_key
+  claim keeps_frames_and_other_children(who, old wall, wall) and @name_key == old @name_key
   claim has_moved_up(old self, before, self, wall.children[who])
   claim @programs.first()?.has_left != true
   claim if old @programs.size == 1 and @programs.is_empty() {
@@ -192,13 +192,10 @@ spec fn has_moved_up(
         )))
 }
 
-// Whether just this child's queue has changed.
-spec fn changes_only(who: Int, before: Wall, after: Wall) -> Bool {
+// Whether the other children are as they were, and so is every finished frame, even this child's.
+spec fn keeps_frames_and_other_children(who: Int, before: Wall, after: Wall) -> Bool {
   (after.area, after.turn_pixels, after.version)
       == (before.area, before.turn_pixels, before.version)
-    and after.children.size == before.children.size
     and has_same_frames(before, after)
-    and every other in 0..after.children.size {
-      other == who or identical(after.children[other], before.children[other])
-    }
+    and keeps_other_children(who, before.children, after.children)
 }

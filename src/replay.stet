@@ -76,7 +76,7 @@ spec fn reads_draft(job: Job) -> Bool { job is :run(:show | :slide(_, _)) }
 
 // Whether the jobs replace the whole draft before they show it, so that no slide on the way
 // matters.
-pub spec fn starts_afresh(jobs: [Job], wall: Area) -> Bool {
+pub spec fn overwrites_all(jobs: [Job], wall: Area) -> Bool {
   any at in 0..jobs.size {
     replaces_all(jobs[at], wall) and every earlier in 0..at { jobs[earlier] is not :run(:show) }
   }
@@ -91,9 +91,9 @@ spec fn replaces_all(job: Job, wall: Area) -> Bool {
 
 pub proof fn first_job_decides(jobs: [Job], wall: Area) {
   require jobs.size > 0
-  claim starts_afresh(jobs, wall)
+  claim overwrites_all(jobs, wall)
     == (replaces_all(jobs[0], wall)
-      or (jobs[0] is not :run(:show) and starts_afresh(jobs[1..], wall)))
+      or (jobs[0] is not :run(:show) and overwrites_all(jobs[1..], wall)))
   claim every x: Int, y: Int {
     overwrites(jobs, x, y)
       == (replaces(jobs[0], x, y) or (not reads_draft(jobs[0]) and overwrites(jobs[1..], x, y)))
@@ -146,14 +146,14 @@ pub proof fn one_frame_is_as_good(done: [Job], earlier: [Job], own: [Job], wall:
     still_overwritten(earlier, own, x, y)
   }
 
-  claim if starts_afresh(earlier + own, wall) { starts_afresh(jobs, wall) }
+  claim if overwrites_all(earlier + own, wall) { overwrites_all(jobs, wall) }
 }
 
 // Whole frames put the draft right by themselves, if anything that's waiting does.
 pub proof fn later_jobs_are_not_needed(earlier: [Job], own: [Job], wall: Area) {
   require are_settled(earlier) and earlier.size > 0
   claim earlier.size - 1 <= lines_in(earlier)
-  claim if starts_afresh(earlier + own, wall) { starts_afresh(earlier, wall) }
+  claim if overwrites_all(earlier + own, wall) { overwrites_all(earlier, wall) }
   claim every x: Int, y: Int {
     if overwrites(earlier + own, x, y) { overwrites(earlier, x, y) }
   }

@@ -33,7 +33,7 @@ pub fn Wall.add_child(edit self) {
 
 pub fn Wall.wipe(edit self, who: Size) {
   require who < @children.size
-  claim only_changed(who, old @children, @children)
+  claim keeps_other_children(who, old @children, @children)
 
   @children[who] = Child.new(@area.right, @area.bottom)
   @version +%= 1
@@ -46,24 +46,24 @@ pub fn Wall.arrange(edit self, change: Change) {
   @version +%= 1
 }
 
-pub fn Wall.add(edit self, who: Size, job: Job) {
+pub fn Wall.add_job(edit self, who: Size, job: Job) {
   require who < @children.size and @children[who].has_room()
   proved require job is not :forget_draft
-  claim only_changed(who, old @children, @children)
+  claim keeps_other_children(who, old @children, @children)
 
-  @children[who].add(job)
+  @children[who].add_job(job)
 }
 
 pub fn Wall.drop_backlog(edit self, who: Size) {
   require who < @children.size
-  claim only_changed(who, old @children, @children)
+  claim keeps_other_children(who, old @children, @children)
 
   @children[who].drop_backlog()
 }
 
 pub fn Wall.break_off(edit self, who: Size) {
   require who < @children.size
-  claim only_changed(who, old @children, @children)
+  claim keeps_other_children(who, old @children, @children)
 
   @children[who].break_off()
 }
@@ -71,12 +71,13 @@ pub fn Wall.break_off(edit self, who: Size) {
 pub fn Wall.start_over(edit self, who: Size, first_lines: [Job]) {
   require who < @children.size
   proved require every job in first_lines { job.is_line() }
-  claim only_changed(who, old @children, @children)
+  claim keeps_other_children(who, old @children, @children)
 
   @children[who].start_over(first_lines)
 }
 
-spec fn only_changed(who: Int, before: [Child], after: [Child]) -> Bool {
+// Whether every other child's layer, queue and savings are as they were.
+pub spec fn keeps_other_children(who: Int, before: [Child], after: [Child]) -> Bool {
   after.size == before.size
     and every other in 0..after.size { other == who or identical(after[other], before[other]) }
 }

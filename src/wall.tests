@@ -4,7 +4,7 @@ import ./sketch { sketch }
 
 fn Wall.send(edit self, who: Size, lines: [Str]) {
   for line in lines {
-    @add(who, :run(command.parse(line) else panic("it isn't blank")))
+    @add_job(who, :run(command.parse(line) else panic("it isn't blank")))
   }
 }
 
