@@ -119,7 +119,9 @@ fn is_plain(name: Str) -> Bool {
 }
 
 // Names are the same if they differ only in capitals or spacing.
-pub fn name_key(name: Str) -> Text { unicode.name_key(name.words().list().join(" ")) }
+pub fn name_key(name: Str) -> Text { unicode.name_key(single_spaced(name)) }
+
+fn single_spaced(name: Str) -> Text { name.words().list().join(" ") }
 
 pub fn Club.new(names: [ChildName], width: Size, height: Size, turn_pixels: Size) -> Club {
   claim result.wall.turn_pixels == turn_pixels and result.members.size == names.size

@@ -50,28 +50,29 @@ pub fn Coach.see_line(edit self, entry: Entry, wall: Area) -> Bool {
     @problems == old @problems and @notices == old @notices and @unshown_since is not none
   }
 
-  earlier_problems = @problems
   if entry is not :rest_of_line { @line_number += 1 }
   match entry {
-    :blank | :rest_of_line => {}
-    :mistake(mistake) => @point_out("Oops, I skipped line {@line_number}. {explain(mistake)}")
+    :blank | :rest_of_line | :mistake(_) => {}
     :command(:show) => {
       @unshown_since = none
       @is_reminder_put_off = false
     }
-    :command(:slide(_, _)) => @unshown_since = @unshown_since else @round
-    :command(:draw(shape, _)) => {
-      @unshown_since = @unshown_since else @round
-      if shape.misses(wall) {
-        @point_out(
-          "Line {@line_number} is off the edge of the wall. "
-            + "Try x from 0 to {wall.right - 1} and y from 0 to {wall.bottom - 1}."
-        )
-      }
-    }
+    :command(:draw(_, _) | :slide(_, _)) => @unshown_since = @unshown_since else @round
   }
 
-  @problems > earlier_problems
+  problem = problem_with(entry, @line_number, wall) else return false
+  @point_out(problem)
+  true
+}
+
+fn problem_with(entry: Entry, line_number: Size, wall: Area) -> Text? {
+  match entry {
+    :mistake(mistake) => "Oops, I skipped line {line_number}. {explain(mistake)}"
+    :command(:draw(shape, _)) if shape.misses(wall) =>
+      "Line {line_number} is off the edge of the wall. "
+        + "Try x from 0 to {wall.right - 1} and y from 0 to {wall.bottom - 1}."
+    :command(_) | :blank | :rest_of_line => none
+  }
 }
 
 // A shape counts as a mistake just when it has no light on the wall.

@@ -25,7 +25,7 @@ type Member {
 }
 
 fn Member.new(name: ChildName) -> Member {
-  Member { name: name.words().list().join(" "), name_key: name_key(name) }
+  Member { name: single_spaced(name), name_key: name_key(name) }
 }
 
 // Returns none if the program has left.
