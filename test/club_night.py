@@ -17,7 +17,7 @@ def noise(width, side):
 
 
 def slow_lossy_panels_show_only_whole_frames():
-    with wall(["Mere"], panels=2, side=32, delay=0.005, loss=0.15) as panels:
+    with wall(["Mere"], panels=2, side=32, delay=0.005, loss=0.15) as (_, panels):
         frames = [noise(64, 32) for _ in range(5)]
         shown = []
         panels[0].on_show = shown.append
@@ -34,7 +34,7 @@ def slow_lossy_panels_show_only_whole_frames():
 def thirty_runaways_leave_a_child_their_turn():
     loops = ["rect 0 0 64 32 red\nshow\nclear\nshow\n", "oops\n", "\n", "clear\n", "dot 1 1 red\n"]
     names = [f"loop{number}" for number in range(30)]
-    with wall([*names, "Mere"], panels=2, side=32, delay=0.005) as panels:
+    with wall([*names, "Mere"], panels=2, side=32, delay=0.005) as (_, panels):
         programs = [run_away(name, loops[at % 5]) for at, name in enumerate(names)]
         assert programs[0].recv(100).startswith(b"Whoa")
         mere = join("Mere", "dot 5 5 green\nshow\n")
@@ -43,7 +43,7 @@ def thirty_runaways_leave_a_child_their_turn():
 
 
 def a_program_need_not_listen():
-    with wall(["Mere"], panels=2, side=32) as panels:
+    with wall(["Mere"], panels=2, side=32) as (_, panels):
         # The notice about the first line resets the connection, while most of the rest is unread.
         lines, lights = noise(64, 32)
         join("Mere", f"oops\n{lines}show\n").close()
@@ -51,7 +51,7 @@ def a_program_need_not_listen():
 
 
 def a_stopped_runaway_stops_drawing():
-    with wall(["Sam"], panels=1, side=8) as [panel]:
+    with wall(["Sam"], panels=1, side=8) as (_, [panel]):
         shows = [time.monotonic()]
         panel.on_show = lambda _: shows.append(time.monotonic())
         program = join("Sam", "rect 0 0 8 8 red\nshow\nclear\nshow\n" * 2000)
@@ -62,7 +62,7 @@ def a_stopped_runaway_stops_drawing():
 
 def a_runaway_that_is_stopped_after_its_last_line_is_dropped():
     # The simulated network doesn't report a reset after a half close, so this is tried here.
-    with wall(["Sam"], panels=1, side=5) as [panel]:
+    with wall(["Sam"], panels=1, side=5) as (_, [panel]):
         program = join("Sam", "dot 0 0 green\n" * 999 + "show\n")  # 6.5 s of turns
         program.shutdown(socket.SHUT_WR)
         assert program.recv(4, socket.MSG_PEEK) == b"Whoa"
@@ -72,7 +72,7 @@ def a_runaway_that_is_stopped_after_its_last_line_is_dropped():
 
 
 def the_largest_panels_take_a_frame_of_noise():
-    with wall(["Mere"], panels=2, side=255) as panels:
+    with wall(["Mere"], panels=2, side=255) as (_, panels):
         lines, lights = noise(510, 255)
         program = join("Mere", lines + "show")
         program.shutdown(socket.SHUT_WR)
@@ -81,7 +81,7 @@ def the_largest_panels_take_a_frame_of_noise():
 
 def the_largest_panels_slide_beside_runaways_that_slide():
     names = [f"loop{number}" for number in range(30)]
-    with wall([*names, "Mere"], panels=2, side=255) as panels:
+    with wall([*names, "Mere"], panels=2, side=255) as (_, panels):
         programs = [run_away(name, "slide 1 0\nslide -1 1\nshow\n") for name in names]
         assert programs[0].recv(100).startswith(b"Whoa")
         lines, lights = noise(510, 255)

@@ -1,13 +1,13 @@
 #!/usr/bin/env python3
 """Runs a program from examples/, as a child would."""
 import pathlib, subprocess, sys
-from rig import PORT, ask, eventually, lit, worker_and_wall
+from rig import PORT, ask, club_wall, eventually, lit
 
 EXAMPLES = pathlib.Path(__file__).resolve().parent.parent / "examples"
 
 
 def a_latecomer_with_a_space_in_her_name_draws_the_maunga():
-    with worker_and_wall(["--controls", "Sam", "Mere"], panels=2, side=32) as (worker, panels):
+    with club_wall() as (worker, panels):
         assert ask(worker, "add Te Aroha") == "ok"
         command = [sys.executable, "-B", EXAMPLES / "maunga.py", "Te Aroha", f"127.0.0.1:{PORT}"]
         result = subprocess.run(command, capture_output=True, timeout=60)

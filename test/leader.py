@@ -1,14 +1,12 @@
 #!/usr/bin/env python3
 """Tries the leader's controls on real pipes and sockets."""
 import contextlib, threading, time
-from rig import BLACK, BLUE, GREEN, RED, ask, consistently, eventually, join, lit, run_away
-from rig import type_in, worker_and_wall
+from rig import (
+    BLACK, BLUE, GREEN, RED, ask, club_wall, consistently, eventually, join, lit, run_away, type_in,
+    wall,
+)
 
 WIPED = b"Your leader has wiped your layer. Start your program again to draw.\n"
-
-
-def club_wall():
-    return worker_and_wall(["--controls", "Sam", "Mere", "Tāne"], panels=2, side=32)
 
 
 def is_dark(panels):
@@ -16,7 +14,7 @@ def is_dark(panels):
 
 
 def a_wiped_runaway_is_hung_up_on():
-    with club_wall() as (worker, panels):
+    with club_wall(["Sam", "Mere", "Tāne"]) as (worker, panels):
         with run_away("Tāne", "rect 0 0 64 32 red\nshow\n") as tane:
             time.sleep(3)
             assert panels[1].at(0, 0) == RED and ask(worker, "wipe Tāne") == "ok"
@@ -28,7 +26,7 @@ def a_wiped_runaway_is_hung_up_on():
 
 
 def a_wiped_loop_that_never_listens_is_stopped():
-    with club_wall() as (worker, [panel, _]), join("Tāne", "dot 0 0 red\nshow\n") as tane:
+    with club_wall(["Sam", "Mere", "Tāne"]) as (worker, [panel, _]), join("Tāne", "dot 0 0 red\nshow\n") as tane:
         eventually("the loop has begun", lambda: panel.at(0, 0) == RED, seconds=1)
         assert ask(worker, "wipe Tāne") == "ok"
         start = time.monotonic()
@@ -40,7 +38,7 @@ def a_wiped_loop_that_never_listens_is_stopped():
 
 def a_wipe_drops_a_flood_that_has_not_been_read():
     typos = "dot 1 1 rde\n" * 996
-    with worker_and_wall(["--controls", "Sam", "Mere"], panels=2, side=32) as (worker, panels):
+    with club_wall() as (worker, panels):
         join("Mere", "dot 0 31 green\nshow\n").close()
         for at in range(400):
             join("Sam", f"dot {at % 64} {at // 64} red\n{typos}show\n").close()
@@ -68,7 +66,7 @@ def a_hidden_program_need_not_listen(dots, pause, ending):
 
 
 def hiding_does_not_drop_the_backlog_of_a_program_that_has_gone():
-    with worker_and_wall(["--controls", "Sam"], panels=1, side=6) as (worker, [panel]):
+    with wall(["Sam"], panels=1, side=6, options=["--controls"]) as (worker, [panel]):
         with join("Sam", "dot 0 0 green\n" * 1200 + "show\n") as sam:  # 5.3 s of turns
             assert sam.recv(200).startswith(b"Whoa")
         assert ask(worker, "hide Sam") == "ok" and ask(worker, "unhide Sam") == "ok"
@@ -115,7 +113,7 @@ def commands_work_when_nobody_hears_the_answers():
 
 
 def a_huge_line_is_refused_and_a_silent_input_does_not_delay_stopping():
-    with club_wall() as (worker, _):
+    with club_wall(["Sam", "Mere", "Tāne"]) as (worker, _):
         assert ask(worker, "x" * 100_000_000).startswith("sorry: ")
         assert ask(worker, "list") == "ok: Sam, Mere, Tāne"
         type_in(worker, "wipe Sa")

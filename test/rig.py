@@ -54,15 +54,10 @@ class Panel:
 
 
 @contextlib.contextmanager
-def wall(names, panels, side, delay=0, loss=0):
-    with worker_and_wall(names, panels, side, delay, loss) as (_, panels):
-        yield panels
-
-
-@contextlib.contextmanager
-def worker_and_wall(arguments, panels, side, delay=0, loss=0):
+def wall(children, panels, side, options=(), delay=0, loss=0):
+    """Gives the running worker, and its square panels from left to right."""
     panels = [Panel(side, delay, loss) for _ in range(panels)]
-    command = [os.environ["PROGRAM"], "run", "--listen", f"127.0.0.1:{PORT}", *arguments]
+    command = [os.environ["PROGRAM"], "run", "--listen", f"127.0.0.1:{PORT}", *options, *children]
     command += ["--panel-width", str(side), "--panel-height", str(side), "--ack-timeout", "50ms"]
     for panel in panels:
         command += ["--panel", "%s:%d" % panel.socket.getsockname()]
@@ -74,6 +69,11 @@ def worker_and_wall(arguments, panels, side, delay=0, loss=0):
         assert worker.wait(20) == 0
     finally:
         worker.kill()
+
+
+def club_wall(children=("Sam", "Mere")):
+    """The club's own wall of 64 by 32, with a leader."""
+    return wall(children, panels=2, side=32, options=["--controls"])
 
 
 def type_in(worker, text):

@@ -1,14 +1,10 @@
 #!/usr/bin/env python3
 """Tries short programs on real sockets, which close and reset as the simulated ones don't."""
 import os, signal, socket, struct, threading, time
-from rig import BLACK, BLUE, GREEN, RED, eventually, join, lit, run_away, wall, worker_and_wall
+from rig import BLACK, BLUE, GREEN, RED, club_wall, eventually, join, lit, run_away, wall
 
 FRAME = "clear\nrect 3 3 3 3 red\nshow\n"
 PADDINGS = ["\n" * 997, "oops\n" * 997, "dot 64 0 red\n" * 997, "show\n" * 997, "x" * 9000 + "\n"]
-
-
-def club_wall():
-    return wall(["Sam", "Mere"], panels=2, side=32)
 
 
 def reset(program):
@@ -23,13 +19,13 @@ def shows(panel, *top_row):
 
 
 def a_short_program_that_exits_gets_its_last_frame(frames, blank_lines, seconds):
-    with club_wall() as [panel, _]:
+    with club_wall() as (_, [panel, _]):
         join("Mere", FRAME * frames + "\n" * blank_lines + "dot 0 0 green\nshow\n").close()
         eventually(f"the dot after {frames} frames", lambda: shows(panel, GREEN), seconds)
 
 
 def a_connection_for_each_dot_loses_none():
-    with club_wall() as [panel, _]:
+    with club_wall() as (_, [panel, _]):
         for y in range(32):
             for x in range(32):
                 join("Mere", f"dot {x} {y} red\nshow\n").close()
@@ -38,7 +34,7 @@ def a_connection_for_each_dot_loses_none():
 
 def programs_in_quick_succession_lose_nothing(programs, lights):
     for is_paused in [False, True] * 3:
-        with worker_and_wall(["--controls", "Sam", "Mere"], panels=2, side=32) as (worker, panels):
+        with club_wall() as (worker, panels):
             if is_paused:
                 worker.send_signal(signal.SIGSTOP)
             for lines in programs:
@@ -50,7 +46,7 @@ def programs_in_quick_succession_lose_nothing(programs, lights):
 
 def two_childrens_floods_each_stay_in_order():
     blank_lines = "\n" * 900
-    with worker_and_wall(["--controls", "Sam", "Mere"], panels=2, side=32) as (worker, panels):
+    with club_wall() as (worker, panels):
         worker.send_signal(signal.SIGSTOP)
         for n in range(40):
             color = "blue" if n % 2 else "red"
@@ -64,7 +60,7 @@ def two_childrens_floods_each_stay_in_order():
 
 def programs_that_run_one_after_another_stay_in_order():
     # One that was let in ahead of its turn could be replaced before it had sent its dot.
-    with club_wall() as [panel, _]:
+    with club_wall() as (_, [panel, _]):
         for y in range(8):
             for x in range(32):
                 with join("Mere") as program:
@@ -75,7 +71,7 @@ def programs_that_run_one_after_another_stay_in_order():
 
 def whole_lines_count_however_a_program_ends():
     paddings = ["", "oops\n" * 996, "x" * 50_000 + "\n"]
-    with club_wall() as [panel, _]:
+    with club_wall() as (_, [panel, _]):
         for y, padding in enumerate(paddings):
             for x, end in enumerate([reset, socket.socket.close, lambda _: None]):
                 program = join("Mere", f"{padding}dot {x} {y} red\nshow\ndot 9 9 red\n")
@@ -86,7 +82,7 @@ def whole_lines_count_however_a_program_ends():
 
 
 def a_new_program_does_not_wait_for_an_endless_line():
-    with club_wall() as [panel, _]:
+    with club_wall() as (_, [panel, _]):
         with run_away("Mere", "show" * 10_000):
             time.sleep(0.5)
             join("Mere", "dot 0 0 green\nshow\n").close()
@@ -94,7 +90,7 @@ def a_new_program_does_not_wait_for_an_endless_line():
 
 
 def a_new_program_skips_to_the_last_frame(pause):
-    with club_wall() as [panel, _]:
+    with club_wall() as (_, [panel, _]):
         join("Mere", FRAME * 300 + "dot 1 0 green\nshow\ndot 2 0 green\n").close()
         time.sleep(pause)
         with join("Mere", "dot 0 0 blue\nshow\n"):
@@ -111,7 +107,7 @@ def a_flood_of_programs_leaves_a_child_their_turn_and_does_not_pile_up(lines):
         while time.monotonic() < end:
             reset(join("Sam", lines))
 
-    with worker_and_wall(["Sam", "Mere"], panels=2, side=32) as (worker, [panel, _]):
+    with wall(["Sam", "Mere"], panels=2, side=32) as (worker, [panel, _]):
         end = time.monotonic() + 3
         sam = threading.Thread(target=flood)
         sam.start()
