@@ -3,9 +3,9 @@
 import contextlib, threading, time
 from rig import (
     BLACK, BLUE, GREEN, RED, ask, club_wall, consistently, eventually, join, lit, run_away, type_in,
-    wall,
 )
 
+THREE = ["Sam", "Mere", "Tāne"]
 WIPED = b"Your leader has wiped your layer. Start your program again to draw.\n"
 
 
@@ -14,7 +14,7 @@ def is_dark(panels):
 
 
 def a_wiped_runaway_is_hung_up_on():
-    with club_wall(["Sam", "Mere", "Tāne"]) as (worker, panels):
+    with club_wall(THREE) as (worker, panels):
         with run_away("Tāne", "rect 0 0 64 32 red\nshow\n") as tane:
             time.sleep(3)
             assert panels[1].at(0, 0) == RED and ask(worker, "wipe Tāne") == "ok"
@@ -26,7 +26,7 @@ def a_wiped_runaway_is_hung_up_on():
 
 
 def a_wiped_loop_that_never_listens_is_stopped():
-    with club_wall(["Sam", "Mere", "Tāne"]) as (worker, [panel, _]), join("Tāne", "dot 0 0 red\nshow\n") as tane:
+    with club_wall(THREE) as (worker, [panel, _]), join("Tāne", "dot 0 0 red\nshow\n") as tane:
         eventually("the loop has begun", lambda: panel.at(0, 0) == RED, seconds=1)
         assert ask(worker, "wipe Tāne") == "ok"
         start = time.monotonic()
@@ -51,26 +51,6 @@ def a_wipe_drops_a_flood_that_has_not_been_read():
         consistently("only Mere's dot is lit", lambda: lit(panels) == meres, seconds=3)
         join("Sam", "dot 5 5 blue\nshow\n").close()
         eventually("Sam starts again", lambda: lit(panels) == {**meres, (5, 5): BLUE}, seconds=1)
-
-
-def a_hidden_program_need_not_listen(dots, pause, ending):
-    # The simulated network doesn't reset a connection that's closed with a notice unread.
-    with club_wall() as (worker, [panel, _]):
-        assert ask(worker, "hide Mere") == "ok"
-        with join("Mere") as mere:
-            time.sleep(pause)
-            mere.sendall(("dot 1 1 red\n" * dots + "dot 0 0 green\nshow" + ending).encode())
-        time.sleep(0.1)
-        assert ask(worker, "unhide Mere") == "ok"
-        eventually(f"{dots} dots that were hidden", lambda: panel.at(0, 0) == GREEN, seconds=5)
-
-
-def hiding_does_not_drop_the_backlog_of_a_program_that_has_gone():
-    with wall(["Sam"], panels=1, side=6, options=["--controls"]) as (worker, [panel]):
-        with join("Sam", "dot 0 0 green\n" * 1200 + "show\n") as sam:  # 5.3 s of turns
-            assert sam.recv(200).startswith(b"Whoa")
-        assert ask(worker, "hide Sam") == "ok" and ask(worker, "unhide Sam") == "ok"
-        eventually("the last frame of a long program", lambda: panel.at(0, 0) == GREEN, seconds=15)
 
 
 def a_flood_of_commands_leaves_a_child_their_turn():
@@ -113,7 +93,7 @@ def commands_work_when_nobody_hears_the_answers():
 
 
 def a_huge_line_is_refused_and_a_silent_input_does_not_delay_stopping():
-    with club_wall(["Sam", "Mere", "Tāne"]) as (worker, _):
+    with club_wall(THREE) as (worker, _):
         assert ask(worker, "x" * 100_000_000).startswith("sorry: ")
         assert ask(worker, "list") == "ok: Sam, Mere, Tāne"
         type_in(worker, "wipe Sa")
@@ -124,10 +104,6 @@ def a_huge_line_is_refused_and_a_silent_input_does_not_delay_stopping():
 a_wiped_runaway_is_hung_up_on()
 a_wiped_loop_that_never_listens_is_stopped()
 a_wipe_drops_a_flood_that_has_not_been_read()
-a_hidden_program_need_not_listen(dots=3, pause=0.3, ending="")
-a_hidden_program_need_not_listen(dots=2040, pause=0.3, ending="\n")
-a_hidden_program_need_not_listen(dots=15_000, pause=0, ending="\n")
-hiding_does_not_drop_the_backlog_of_a_program_that_has_gone()
 a_flood_of_commands_leaves_a_child_their_turn()
 unread_answers_hold_up_nothing_else()
 commands_work_when_nobody_hears_the_answers()

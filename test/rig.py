@@ -1,8 +1,9 @@
 """Runs the built worker on real sockets, with panels that are written from README.md alone."""
-import contextlib, os, random, socket, subprocess, threading, time
+import contextlib, os, random, socket, struct, subprocess, threading, time
 
 PORT = int(os.environ["PORT"])
 RED, GREEN, BLUE, BLACK = b"\xff\0\0", b"\0\xff\0", b"\0\0\xff", b"\0\0\0"
+SQUARE_FRAME = "clear\nrect 3 3 3 3 red\nshow\n"
 
 
 class Panel:
@@ -92,6 +93,23 @@ def join(name, lines=""):
     return program
 
 
+def reset(program):
+    program.setsockopt(socket.SOL_SOCKET, socket.SO_LINGER, struct.pack("ii", 1, 0))
+    program.close()
+
+
+def noise(width, side):
+    """A frame of random dots, and what each panel in one row should then show."""
+    rows = [os.urandom(3 * width) for _ in range(side)]
+    lines = [
+        f"dot {x} {y} #{row[3 * x : 3 * x + 3].hex()}\n"
+        for y, row in enumerate(rows)
+        for x in range(width)
+    ]
+    lefts = range(0, 3 * width, 3 * side)
+    return "".join(lines), [b"".join(row[at : at + 3 * side] for row in rows) for at in lefts]
+
+
 def run_away(name, lines):
     def loop():
         with contextlib.suppress(OSError):
@@ -127,3 +145,9 @@ def lit(panels):
         for x in range(panel.side)
         if panel.at(x, y) != BLACK
     }
+
+
+def has_square(panel, *top_row):
+    """Whether it has SQUARE_FRAME's square, and its first row starts with these colours."""
+    square = {panel.at(x, y) for x in range(3, 6) for y in range(3, 6)}
+    return square == {RED} and all(panel.at(x, 0) == color for x, color in enumerate(top_row))

@@ -1,27 +1,12 @@
 #!/usr/bin/env python3
-"""Tries short programs on real sockets, which close and reset as the simulated ones don't."""
-import os, signal, socket, struct, threading, time
-from rig import BLACK, BLUE, GREEN, RED, club_wall, eventually, join, lit, run_away, wall
+"""Tries short programs that replace each other on real sockets, from two up to a flood."""
+import os, signal, threading, time
+from rig import (
+    BLACK, BLUE, GREEN, RED, SQUARE_FRAME, club_wall, eventually, has_square, join, lit, reset,
+    run_away, wall,
+)
 
-FRAME = "clear\nrect 3 3 3 3 red\nshow\n"
 PADDINGS = ["\n" * 997, "oops\n" * 997, "dot 64 0 red\n" * 997, "show\n" * 997, "x" * 9000 + "\n"]
-
-
-def reset(program):
-    program.setsockopt(socket.SOL_SOCKET, socket.SO_LINGER, struct.pack("ii", 1, 0))
-    program.close()
-
-
-def shows(panel, *top_row):
-    """Whether it has the red square, and its first row starts with these colours."""
-    square = {panel.at(x, y) for x in range(3, 6) for y in range(3, 6)}
-    return square == {RED} and all(panel.at(x, 0) == color for x, color in enumerate(top_row))
-
-
-def a_short_program_that_exits_gets_its_last_frame(frames, blank_lines, seconds):
-    with club_wall() as (_, [panel, _]):
-        join("Mere", FRAME * frames + "\n" * blank_lines + "dot 0 0 green\nshow\n").close()
-        eventually(f"the dot after {frames} frames", lambda: shows(panel, GREEN), seconds)
 
 
 def a_connection_for_each_dot_loses_none():
@@ -69,18 +54,6 @@ def programs_that_run_one_after_another_stay_in_order():
             eventually(f"row {y}", lambda: all(panel.at(x, y) == GREEN for x in range(32)), 1)
 
 
-def whole_lines_count_however_a_program_ends():
-    paddings = ["", "oops\n" * 996, "x" * 50_000 + "\n"]
-    with club_wall() as (_, [panel, _]):
-        for y, padding in enumerate(paddings):
-            for x, end in enumerate([reset, socket.socket.close, lambda _: None]):
-                program = join("Mere", f"{padding}dot {x} {y} red\nshow\ndot 9 9 red\n")
-                end(program)
-                join("Mere", "show\n").close()
-                eventually(f"the dot at {x} {y}", lambda: panel.at(x, y) == RED, 2)
-        assert panel.at(9, 9) == BLACK
-
-
 def a_new_program_does_not_wait_for_an_endless_line():
     with club_wall() as (_, [panel, _]):
         with run_away("Mere", "show" * 10_000):
@@ -91,10 +64,10 @@ def a_new_program_does_not_wait_for_an_endless_line():
 
 def a_new_program_skips_to_the_last_frame(pause):
     with club_wall() as (_, [panel, _]):
-        join("Mere", FRAME * 300 + "dot 1 0 green\nshow\ndot 2 0 green\n").close()
+        join("Mere", SQUARE_FRAME * 300 + "dot 1 0 green\nshow\ndot 2 0 green\n").close()
         time.sleep(pause)
         with join("Mere", "dot 0 0 blue\nshow\n"):
-            eventually("the second program's dot", lambda: shows(panel, BLUE, GREEN, BLACK), 1)
+            eventually("the second program's dot", lambda: has_square(panel, BLUE, GREEN, BLACK), 1)
 
 
 def peak_megabytes(worker):
@@ -120,8 +93,6 @@ def a_flood_of_programs_leaves_a_child_their_turn_and_does_not_pile_up(lines):
         assert peak_megabytes(worker) < 50
 
 
-a_short_program_that_exits_gets_its_last_frame(frames=60, blank_lines=0, seconds=5)
-a_short_program_that_exits_gets_its_last_frame(frames=80, blank_lines=757, seconds=6)
 a_connection_for_each_dot_loses_none()
 programs_in_quick_succession_lose_nothing(
     ["".join(f"dot {x} {y} red\nshow\n" for x in range(64)) for y in range(12)],
@@ -138,7 +109,6 @@ programs_in_quick_succession_lose_nothing(
 )
 two_childrens_floods_each_stay_in_order()
 programs_that_run_one_after_another_stay_in_order()
-whole_lines_count_however_a_program_ends()
 a_new_program_does_not_wait_for_an_endless_line()
 a_new_program_skips_to_the_last_frame(pause=0.5)
 a_new_program_skips_to_the_last_frame(pause=3)
