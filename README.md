@@ -1,32 +1,44 @@
 # Shared Light Wall
 
-Children's programs draw dots, lines and rectangles on one wall of coloured lights. This worker
-gives each child a layer and an equal turn, works out what's visible, and sends each slow panel
-just the changes. It resends what's lost, repaints panels that restart, and tells children kindly
-about mistakes and loops that are too fast.
+This program runs a wall of coloured lights for a children's coding club. Each child writes a
+program that draws dots, lines and rectangles, and all of their pictures share the one wall.
 
-## Try it without panels
+The program in this folder is called the *worker*. It gives each child a layer of their own and an
+equal turn, works out what's visible, and sends each of the wall's slow panels just the changes. It
+resends what's lost, repaints panels that restart, and tells children kindly about mistakes and
+loops that are too fast.
+
+## Running a wall
+You need Stet to build the worker, and Python 3 for the examples, but you don't need any panels to
+try it. Build it in this folder:
 
     stet build -o tmp/light-wall
 
-Then run each of these in a terminal of its own. The first shows the wall.
+Then run each of these in a terminal of its own, in this order. The first shows two pretend panels,
+and the second is the worker. The others draw a mountain for Tāne, and a bouncing ball for Mere.
+Press Ctrl-C to stop any that's still running.
 
     tmp/light-wall pretend --port 7001 --port 7002
-    tmp/light-wall run --listen 127.0.0.1:7000 --panel 127.0.0.1:7001 --panel 127.0.0.1:7002 Mere Tāne
-    python3 examples/maunga.py Mere
-    python3 examples/bounce.py Tāne
+    tmp/light-wall run --controls --listen 127.0.0.1:7000 --panel 127.0.0.1:7001 --panel 127.0.0.1:7002 Tāne Mere
+    python3 examples/maunga.py Tāne
+    python3 examples/bounce.py Mere
 
-At the club, use `--listen 0.0.0.0:7000` and the real panels' addresses, in reading order. The names
-are the children who may draw, from the back layer to the front. There are no passwords, so keep it
-on the club's own network. `run --help` lists the options for the wall's shape and speed.
+The names after `run` are the children who may draw, from the back layer to the front. On a command
+line, a name with a space needs quotes, as in `python3 examples/maunga.py "Te Aroha"`. Without them,
+that example ends in a traceback, and the worker would take Te and Aroha for two children.
+
+At the club, use `--listen 0.0.0.0:7000` and the real panels' addresses, in reading order. A child
+on another computer gives an example the wall's address after their name, as `HOST:PORT`. There are
+no passwords, so keep the wall on the club's own network. `tmp/light-wall run --help` lists the
+options for its shape and speed.
 
 Turns share out the drawing, but not a panel's time. A noisy picture, with many lights changing to
 different colours, takes many packets, and slows everyone's updates on that panel. The pictures
 don't outlast the worker, so the wall starts dark each time.
 
 ## Leading the wall
-Add `--controls` to `run`, and type commands in the worker's terminal, one to a line. Without that
-option, its input is never read. If the input ends, the wall carries on.
+With `--controls`, the club's leader can type commands in the worker's terminal, one to a line.
+Without that option, its input is never read. If the input ends, the wall carries on.
 
 | Command | What it does |
 |-|-|
@@ -39,12 +51,15 @@ option, its input is never read. If the input ends, the wall carries on.
 | `together` | Ends the spotlight. Hidden layers stay hidden. |
 | `wipe NAME` | Throws away all of that child's drawing, for good. |
 
-NAME is the rest of the line, in any capitals, but with its macrons. A name that has a control
-character, such as an arrow key sends, is refused here and on the command line. Each command gets one
-line in answer. `ok` means that it's done, or was so already, and `sorry` that nothing has changed.
-Here a leader finds out whose picture is at 10 5, takes it down, and lets a latecomer in.
+NAME is the rest of the line, with no quotes. It can be in any capitals, but needs its macrons. A
+name that has a control character, such as an arrow key sends, is refused here and on the command
+line. Each command gets one line in answer. `ok` means that it's done, or was so already, and `sorry`
+means that nothing has changed.
 
-    who 10 5
+On the wall above, a leader finds out whose picture is at the top left, takes it down, and lets a
+latecomer in. Each command is followed by the worker's answer.
+
+    who 0 0
     ok: Tāne
     hide Tane
     sorry: I don't know anyone called "Tane". To see the names, type: list
@@ -53,14 +68,14 @@ Here a leader finds out whose picture is at 10 5, takes it down, and lets a late
     add Te Aroha
     ok
     list
-    ok: Mere, Tāne (hidden), Te Aroha
+    ok: Tāne (hidden), Mere, Te Aroha
 
 **Hiding can be undone.** A child who is hidden, or outside the spotlight, keeps their turns and can
 go on drawing. Their program is told when they're hidden and when they're put back, and so is one
 that starts while they're hidden. A hidden child can't have the spotlight, and hiding the child who
 has it ends it.
 
-**Wiping can't be.** It empties the child's layer, drops all of their waiting lines, and tells their
+**Wiping can't be undone.** It empties the child's layer, drops all of their waiting lines, and tells their
 program and hangs up on it. They keep their place, stay hidden or in the spotlight, and can start
 again at once. If they keep sending the same picture, hide them instead.
 
@@ -68,14 +83,26 @@ A panel finishes an update once that has first been sent. So one that's slow or 
 show one more old picture before it catches up, even a picture that has since been hidden or wiped.
 
 ## Drawing
-A program connects by TCP and sends lines of text. examples/wall.py does that for Python.
+A child's program connects to the worker by TCP and sends lines of text. examples/wall.py does that
+for Python, and sends the name for you. Save this beside it as examples/flag.py:
+
+    from wall import Wall
+
+    with Wall() as wall:
+        wall.send("clear")
+        wall.send("rect", 3, 2, 10, 6, "red")
+        wall.send("line", 2, 2, 2, 14, "white")
+        wall.send("show")
+
+Then `python3 examples/flag.py Mere` puts a red flag on Mere's layer. These are all of the lines that
+a program can send.
 
 | Line | What it does |
 |-|-|
 | `name Mere` | Says who you are. Send it first. |
-| `dot X Y COLOUR` | One light. `0 0` is the top left. |
-| `line X1 Y1 X2 Y2 COLOUR` | A line, with both of its ends. |
-| `rect X Y WIDTH HEIGHT COLOUR` | A filled rectangle. |
+| `dot X Y COLOUR` | Colours one light. `0 0` is the top left. |
+| `line X1 Y1 X2 Y2 COLOUR` | Draws a line, with both of its ends. |
+| `rect X Y WIDTH HEIGHT COLOUR` | Draws a filled rectangle. |
 | `clear` | Erases your whole layer. |
 | `slide DX DY` | Moves all that you've drawn so far DX lights right and DY lights down. |
 | `show` | Finishes your frame and puts it on the wall. The next frame starts as a copy of it. |
@@ -91,7 +118,7 @@ and up. Like any drawing, it's seen at the next `show`, and shapes that come aft
 own numbers say. A light that nothing slides onto is erased. Whatever is over the edge of the wall
 is gone, and sliding back doesn't return it. examples/waka.py draws a waka once, and sails it across:
 
-    python3 examples/waka.py Tāne
+    python3 examples/waka.py Mere
 
 The wall answers only when it has a notice for you:
 
@@ -162,9 +189,28 @@ drawn or not, unless a brush doesn't fit on it. An idle panel gets an empty pack
 which is how a restart is noticed.
 
 ## What's proved and what's tested
-The rules below are proved for every input, as long as the code doesn't panic or hang. They start
-from lines and commands that have been read and understood. A child's *draft* is their unfinished
-frame, and their *queue* is their lines that are waiting for a turn.
+A rule that's *proved* has been checked for every possible input. One that's *only tested* has been
+tried on many examples, which could have missed something. These are the main things that are proved.
+They start from lines and commands that the worker has read and understood, and hold as long as it
+doesn't crash or hang.
+
+- A child can only draw on their own layer, and nobody sees a frame until it's finished. Where they
+  erase, whatever is beneath shows through.
+- Every child gets their full turn's worth of pixels, whatever the others' programs do.
+- A short program's last picture is kept, if that child's other programs are short too. They can
+  still lose it by having over 1,000 lines waiting, or by being wiped.
+- Only `wipe` lets the leader change a child's drawing, and no child's program can give a leader's
+  command.
+- The worker only ever puts whole pictures on a panel that works as it should, and the latest one
+  appears once packets get through. A late packet can bring back an older one, even a wiped one.
+
+Much of the rest is only tested. That includes reading what children and the leader send, the loop
+that sends packets to the panels, every notice and answer, and how long anything takes. So is the
+rule that `hide` always hides the child who is named.
+
+### The proofs in detail
+The same conditions apply here. A child's *draft* is their unfinished frame, and their *queue* is
+their lines that are waiting for a turn.
 
 **Drawing** (shape.stet, layer.stet, wall.stet, coach.stet)
 - A shape colours or erases its own lights in the draft, and no others. A line has the nearest
@@ -188,7 +234,7 @@ frame, and their *queue* is their lines that are waiting for a turn.
 - If no more lines come, the queue empties. That takes at most a whole wall's worth of pixels for
   each line, or 8 on a tiny wall.
 
-**Short programs** (child.stet, replay.stet, club.stet, member.stet)
+**Short programs** (backlog.stet, child.stet, replay.stet, club.stet, member.stet)
 - A short program's lines are kept when it stops or is replaced, however fast it was, unless the
   child has over 1,000 waiting or is wiped. Of a replaced program, that counts only the drawing in its
   finished frames and one `show`. That's proved when the child's other programs are short too. That
@@ -242,32 +288,33 @@ The proofs about panels assume that a panel behaves as panel.stet does, that pac
 on the way, and that two runs of the worker never use the same stamp. Each run picks its first stamp
 at random, from 2^62.
 
-**Only tested**
-- The loop that keeps a panel painted, in painter.stet: asking for a new picture, resending at the
-  panel's pace, hearing its answers, and checking an idle panel. The proofs use delivery.stet in its
-  place.
-- Reading a program's lines and working out what they say, and noticing that it has gone. That its
-  last line counts however it ends, and that a notice about a mistake doesn't cost it its picture.
-- Reading every line that has reached the wall from a program that has gone or been replaced, and
-  not waiting for more. The order in which names are read.
-- Putting a flood's lines aside and reading them later, in flood.stet, and that each program that's
-  put aside has a `show` waiting.
-- Which spellings count as the same name, for a program and for the leader. That a name with a
-  control character is refused, and that no answer to the leader has one.
-- Reading the leader's lines and working out what they say, and the words of each answer. That
-  waiting for a command, or a flood of them, doesn't delay drawing or stopping.
-- Telling a program that it's hidden, put back or wiped, and hanging up on it. That those notices
-  don't cost it the lines that have reached the wall.
-- That a flood of programs doesn't keep another child from connecting, or pile up connections or
-  memory.
-- What each line costs, how much hidden work is skipped, and how compact the brushes are.
-- That a runaway program is counted as too fast.
-- The notices, the command line, the pretend wall, and all timing.
+### What's only tested
+Besides the exceptions above, none of this is proved.
+- **Painting.** The proofs use delivery.stet in place of painter.stet's loop, which asks for new
+  pictures, resends at a panel's pace, hears its answers and checks it when it's idle.
+- **Reading programs.** Tests check that names are read in order, that each line is understood, and
+  that a program's last line counts however it ends. They check that a program that has gone is
+  noticed, and that the wall reads every line that has reached it from one that has gone or been
+  replaced, without waiting for more.
+- **Notices.** Tests check what programs are told, and that a wiped one is hung up on. They check
+  that a notice about a mistake or from the leader costs no line that has reached the wall, and that
+  a runaway program is counted as too fast.
+- **Floods of programs.** Tests check that a flood's lines are put aside and read later, and that
+  each program that's put aside has a `show` waiting. They check that a flood doesn't keep another
+  child from connecting, or pile up connections or memory.
+- **Names.** Tests check which spellings count as the same name, for a program and for the leader,
+  and that a name with a control character is refused.
+- **The leader's typing.** Tests check how each line is understood, the words of each answer, and
+  that no answer has a control character. They check that waiting for a command, or a flood of them,
+  doesn't delay drawing or stopping.
+- **Costs and the rest.** Tests check what each line costs, how much hidden work is skipped and how
+  compact the brushes are. The command line, the pretend wall and all timing are only tested too.
 
-The tests compare the worker with a simple model, run it in simulations, and run it on real sockets
-in test/, with a separately written panel, 30 endless loops at once, and floods of short programs
-and of the leader's commands.
+The tests compare the worker with a simple model, and run it on a simulated network in src/scenes/.
+The scripts in test/ run it on real sockets, with a separately written panel, 30 endless loops at
+once, and floods of short programs and of the leader's commands. `stet prove` checks the proofs, and
+`stet test --scripts` runs the tests.
 
-**Checked at run time:** each `require`, and indexes and arithmetic that aren't proved safe. If one
-fails during a round, or while a line is queued, a command obeyed or a panel painted, the worker
-stops.
+Each `require` is checked as the worker runs, and so is any index or arithmetic that isn't proved
+safe. If one fails during a round, or while a line is queued, a command obeyed or a panel painted,
+the worker stops.
