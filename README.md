@@ -75,9 +75,9 @@ go on drawing. Their program is told when they're hidden and when they're put ba
 that starts while they're hidden. A hidden child can't have the spotlight, and hiding the child who
 has it ends it.
 
-**Wiping can't be undone.** It empties the child's layer, drops all of their waiting lines, and tells their
-program and hangs up on it. They keep their place, stay hidden or in the spotlight, and can start
-again at once. If they keep sending the same picture, hide them instead.
+**Wiping can't be undone.** It empties the child's layer, drops all of their waiting lines, and
+tells their program and hangs up on it. They keep their place, stay hidden or in the spotlight, and
+can start again at once. If they keep sending the same picture, hide them instead.
 
 A panel finishes an update once that has first been sent. So one that's slow or out of reach may
 show one more old picture before it catches up, even a picture that has since been hidden or wiped.
