@@ -52,6 +52,8 @@ These are the ones that neither SPEC.md nor README.md gives.
   slides can for 10.
 - When a child has over 16 programs at once, with over 1,000 lines unread or held among them, the
   replaced ones are hung up on first and read afterwards. So they may not be told of their mistakes.
+- Programs are let in as they connected, so one that starts during a flood may wait a moment. It's
+  never turned away for having waited.
 
 ### Dropping waiting lines
 - The limit of 1,000 waiting lines leaves out names, and a line that's too long counts once, whatever

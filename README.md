@@ -301,7 +301,7 @@ Besides the exceptions above, none of this is proved.
   a runaway program is counted as too fast.
 - **Floods of programs.** Tests check that a flood's lines are put aside and read later, and that
   each program that's put aside has a `show` waiting. They check that a flood doesn't keep another
-  child from connecting, or pile up connections or memory.
+  child from connecting, even on a very busy computer, or pile up connections or memory.
 - **Names.** Tests check which spellings count as the same name, for a program and for the leader,
   and that a name with a control character is refused.
 - **The leader's typing.** Tests check how each line is understood, the words of each answer, and

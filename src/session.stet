@@ -24,7 +24,8 @@ const layer_wiped = "Your leader has wiped your layer. Start your program again 
 pub const options: listener.Options = listener.Options {
   idle_timeout: forever,  // A child may think for as long as they like.
   shutdown_timeout: 1s,
-  queues_new_callers: false,  // Its queue lets a later program overtake an earlier one.
+  queues_new_callers: false,      // Its queue lets a later program overtake an earlier one.
+  accept_queue_timeout: forever,  // Or one child's flood would have the others turned away.
   files_per_connection: 0,
   memory_per_connection: 128 << 10,
 }

@@ -93,6 +93,25 @@ def a_flood_of_programs_leaves_a_child_their_turn_and_does_not_pile_up(lines):
         assert peak_megabytes(worker) < 50
 
 
+def nobody_is_turned_away_for_waiting_behind_a_flood():
+    with club_wall() as (worker, panels):
+        worker.send_signal(signal.SIGSTOP)
+        for x in range(64):
+            for _ in range(50):
+                reset(join("Sam", "dot 1 1 red\n" * 999))
+            join("Mere", f"dot {x} 0 green\nshow\n").close()
+
+        # As on a very busy computer, the worker stays behind with letting them in, for six seconds.
+        for _ in range(60):
+            worker.send_signal(signal.SIGCONT)
+            time.sleep(0.001)
+            worker.send_signal(signal.SIGSTOP)
+            time.sleep(0.1)
+        worker.send_signal(signal.SIGCONT)
+        picture = {(x, 0): GREEN for x in range(64)}
+        eventually("every dot behind a flood", lambda: lit(panels) == picture, 10)
+
+
 a_connection_for_each_dot_loses_none()
 programs_in_quick_succession_lose_nothing(
     ["".join(f"dot {x} {y} red\nshow\n" for x in range(64)) for y in range(12)],
@@ -120,3 +139,4 @@ for lines in [
     ("x" * 60 + "\n") * 998 + "show\n",
 ]:
     a_flood_of_programs_leaves_a_child_their_turn_and_does_not_pile_up(lines)
+nobody_is_turned_away_for_waiting_behind_a_flood()
